@@ -1,0 +1,49 @@
+// One filling head: the cans that were weighed from it, and the bell curve that they suggest.
+import ./measures { Share, Weight, all_cans, average, share_of }
+
+// Two weights give a scatter, but one that means next to nothing.
+pub type MinSamples = Int where 3 <= it <= 1000
+
+// `typos` are the entries that couldn't be read as weights.
+pub data Head { key number: Int, weights: List<Weight>, typos: List<Text> = [] }
+
+// `offset` is how far the head's average can is above the dial's setting. `scatter` is the standard
+// deviation of its cans. Turning the dial is taken to change neither.
+pub data Curve { key number: Int, offset: Weight, scatter: F64 }
+
+// A typo makes a head unknown too, since the can that it stands for may be the light one.
+pub fn Head.is_known(self, min_samples: MinSamples) -> Bool {
+  @weights.size >= min_samples and @typos.is_empty()
+}
+
+// `setting` is where the dial stood when the samples were filled.
+pub fn Head.curve(self, setting: Weight) -> Curve {
+  require @weights.size >= 2
+
+  mean = average(@weights)
+  squares = @weights.sum(weight => F64(weight - mean).powi(2))
+  Curve {
+    number: @number,
+    offset: mean - setting,
+    scatter: (squares / F64(@weights.size - 1)).sqrt(),
+  }
+}
+
+pub fn Curve.mean(self, setting: Weight) -> Weight { setting + @offset }
+
+pub fn Curve.share_under(self, weight: Weight, setting: Weight) -> Share {
+  tail(@mean(setting) - weight, @scatter)
+}
+
+pub fn Curve.share_over(self, weight: Weight, setting: Weight) -> Share {
+  tail(weight - @mean(setting), @scatter)
+}
+
+// The share of a bell curve that lies more than `margin` to one side of its middle.
+fn tail(margin: Weight, scatter: F64) -> Share {
+  if scatter == 0.0 {
+    return if margin < 0 { all_cans } else { 0 }
+  }
+
+  share_of((F64(margin) / scatter / 2.0.sqrt()).erfc() / 2.0)
+}

@@ -1,0 +1,37 @@
+import ./measures { one_percent }
+
+test "a curve has its samples' average and their standard deviation, with n - 1" {
+  curve = Head { number: 3, weights: [428.0, 430.0, 432.0] }.curve(431.0)
+  expect curve == Curve { number: 3, offset: -1.0, scatter: 2.0 }
+  expect curve.mean(440.0) == 439.0
+}
+
+test "the tails match a printed table of the normal distribution" {
+  curve = Curve { number: 1, offset: 0.0, scatter: 2.0 }
+  expect curve.share_under(430.0, 430.0) == 50 * one_percent
+  expect curve.share_under(428.0, 430.0) == 158_655_254
+  expect curve.share_under(426.0, 430.0) == 22_750_132
+  expect curve.share_under(422.0, 430.0) == 31_672
+  expect curve.share_under(432.0, 430.0) == 841_344_747
+  expect curve.share_over(434.0, 430.0) == 22_750_132
+}
+
+test "with no scatter, a can that weighs just the limit is on neither side of it" {
+  curve = Head { number: 1, weights: [425.1, 425.1, 425.1] }.curve(425.0)
+  expect curve.scatter == 0.0
+  expect curve.share_under(425.1, 425.0) == 0 and curve.share_over(425.1, 425.0) == 0
+  expect curve.share_under(425.2, 425.0) == all_cans
+  expect curve.share_over(425.0, 425.0) == all_cans
+}
+
+test "a head is known once it has enough weights and no typos" {
+  head = Head { number: 1, weights: [1.0, 2.0, 3.0, 4.0] }
+  expect head.is_known(4) and not head.is_known(5)
+  expect not Head { ..head, typos: ["43l"] }.is_known(4)
+}
+
+test "turning the dial up never makes more light cans" (setting: u16, turn: u8, scatter: u8) {
+  curve = Curve { number: 1, offset: -2.5, scatter: F64(scatter) / 7.0 }
+  (lower, higher) = (Weight(Int(setting) % 500), Weight(Int(setting) % 500 + turn))
+  expect curve.share_under(425.0, higher) <= curve.share_under(425.0, lower)
+}
