@@ -1,0 +1,68 @@
+// The limits that a quality lead can enter, and whether a setting of the dial meets them. Every
+// head is taken to fill the same number of cans.
+import ./head { Curve }
+import ./measures { Share, Weight }
+
+pub type Machine = List<Curve> where not it.is_empty()
+
+pub type Limit =
+  | average(label: Weight)
+  | light(label: Weight, allowed: Share)
+  | light_from_one_head(label: Weight, allowed: Share)
+  | very_light(floor: Weight, allowed: Share)
+  | heavy(ceiling: Weight, allowed: Share)
+
+// Each head's share is worked out from its own curve, and only then are they combined. One curve
+// through all the cans would hide a light head among the good ones.
+pub fn share_under(machine: Machine, weight: Weight, setting: Weight) -> Share {
+  spec total = machine.sum(curve => curve.share_under(weight, setting))
+  claim (result - 1) * machine.size < total <= result * machine.size
+
+  machine.sum(curve => curve.share_under(weight, setting)).ceil_div(machine.size)
+}
+
+pub fn share_over(machine: Machine, weight: Weight, setting: Weight) -> Share {
+  spec total = machine.sum(curve => curve.share_over(weight, setting))
+  claim (result - 1) * machine.size < total <= result * machine.size
+
+  machine.sum(curve => curve.share_over(weight, setting)).ceil_div(machine.size)
+}
+
+// Rounds down, so that it's at least the label only if the heads' averages really are.
+pub fn average_can(machine: Machine, setting: Weight) -> Weight {
+  spec total = machine.sum(curve => curve.offset.units)
+  spec offset = result.units - setting.units
+  claim offset * machine.size <= total < (offset + 1) * machine.size
+
+  setting + Weight.units(machine.sum(curve => curve.offset.units).floor_div(machine.size))
+}
+
+pub fn Limit.is_met(self, machine: Machine, setting: Weight) -> Bool {
+  // This says it in totals over the heads, so no rounding can let a limit slip or refuse a tie.
+  claim result == match self {
+    :average(label) =>
+      machine.sum(curve => curve.offset.units) >= (label.units - setting.units) * machine.size
+    :light(weight, allowed) | :very_light(weight, allowed) =>
+      machine.sum(curve => curve.share_under(weight, setting)) <= allowed * machine.size
+    :light_from_one_head(label, allowed) => every curve in machine {
+      curve.share_under(label, setting) <= allowed
+    }
+    :heavy(ceiling, allowed) =>
+      machine.sum(curve => curve.share_over(ceiling, setting)) <= allowed * machine.size
+  }
+
+  match self {
+    :average(label) => average_can(machine, setting) >= label
+    :light(label, allowed) => share_under(machine, label, setting) <= allowed
+    :light_from_one_head(label, allowed) =>
+      machine.all(curve => curve.share_under(label, setting) <= allowed)
+    :very_light(floor, allowed) => share_under(machine, floor, setting) <= allowed
+    :heavy(ceiling, allowed) => share_over(machine, ceiling, setting) <= allowed
+  }
+}
+
+pub fn meets_all(machine: Machine, limits: [Limit], setting: Weight) -> Bool {
+  claim result == every limit in limits { limit.is_met(machine, setting) }
+
+  limits.all(limit => limit.is_met(machine, setting))
+}

@@ -1,0 +1,97 @@
+import ./head { Curve }
+import ./measures { one_percent }
+
+// The heads' averages are 430 and 426, and their standard deviations are 2 and 1.
+fn study(limits: List<Limit>) -> Study {
+  Study {
+    heads: [
+      Head { number: 1, weights: [428.0, 430.0, 432.0] },
+      Head { number: 2, weights: [425.0, 426.0, 427.0] },
+    ],
+    min_samples: 3,
+    sampled_at: 430.0,
+    dial: Dial { lowest: 420.0, step: 0.5, last_step: 40 },
+    limits,
+  }
+}
+
+const one_in_100 = Limit.light(425.0, one_percent)
+
+// At 431 the heads make 0.13% and 2.28% light cans, and at 431.5 they make 0.06% and 0.62%. One
+// curve through all six cans would ask for 433.5.
+test "the target comes from the heads' own curves" {
+  expect study([one_in_100]).advice() == :set_to(23)
+}
+
+test "the strictest limit sets the target" {
+  expect study([one_in_100, :average(430.0)]).advice() == :set_to(24)
+  expect study([:average(425.0), one_in_100]).advice() == :set_to(23)
+}
+
+// At 431.5 the first head has 4.01% of its cans over 435, and the second has none.
+test "limits that pull opposite ways can leave no setting" {
+  expect study([one_in_100, :heavy(435.0, 2 * one_percent)]).advice() == :no_setting
+  expect study([one_in_100, :heavy(435.0, 3 * one_percent)]).advice() == :set_to(23)
+}
+
+test "both ends of the dial count, and nothing past them" {
+  expect study([:average(400.0)]).advice() == :set_to(0)
+  expect study([:average(438.0)]).advice() == :set_to(40)
+  expect study([:average(438.1)]).advice() == :no_setting
+}
+
+test "one unknown head blocks the advice, though the others still have curves" {
+  var short = study([one_in_100])
+  short.heads.push(Head { number: 7, weights: [440.0, 441.0] })
+  expect short.advice() == :weigh_more
+  expect short.unknown_heads().map(head => head.number) == [7]
+  expect short.known_machine()?.map(curve => curve.number) == [1, 2]
+}
+
+test "a machine with no heads gets no advice" {
+  expect Study { ..study([one_in_100]), heads: [] }.advice() == :weigh_more
+}
+
+test "averages in thirds that add up to exactly the label meet it" {
+  heads: List<Head> = [
+    Head { number: 1, weights: [430.0, 430.0, 431.0] },
+    Head { number: 2, weights: [430.0, 430.0, 429.0] },
+  ]
+  expect Study { ..study([:average(425.0)]), heads }.advice() == :set_to(10)
+}
+
+// The area under a bell curve below `weight`, added up in thin strips, with no error function.
+fn area_under(mean: F64, scatter: F64, weight: F64) -> F64 {
+  start = mean - 8.0 * scatter
+  width = (weight.clamp(start, mean + 8.0 * scatter) - start) / 2000.0
+  var area = 0.0
+  for strip in 0..2000 {
+    z = (start + (F64(strip) + 0.5) * width - mean) / scatter
+    area += (-z * z / 2.0).exp() / (scatter * 2.5066282746310002) * width
+  }
+
+  area
+}
+
+fn light_at(curves: [Curve], setting: Weight) -> F64 {
+  curves.sum(curve => area_under(F64(setting + curve.offset), curve.scatter, 425.0))
+    / F64(curves.size)
+}
+
+test "the target agrees with a slow model" (first: (i8, u8), others: List<(i8, u8)>, tenths: u8) {
+  var curves = List<Curve>()
+  for number, (offset, scatter) in List.filled(1, first) + others {
+    curves.push(Curve {
+      number,
+      offset: Weight.units(Int(offset) * 100_000),
+      scatter: 0.2 + F64(scatter) / 50.0,
+    })
+  }
+
+  dial = Dial { lowest: 380.0, step: 0.5, last_step: 200 }
+  allowed = Int(tenths) + 1
+  steps = lowest_step(curves, [:light(425.0, allowed * one_percent / 10)], dial)
+    else panic("the dial is wide enough")
+  expect light_at(curves, dial.setting(steps)) <= F64(allowed) / 1000.0 + 1e-5
+  expect light_at(curves, dial.setting(steps - 1)) > F64(allowed) / 1000.0 - 1e-5
+}
