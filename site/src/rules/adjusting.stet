@@ -1,0 +1,89 @@
+// What the target would be if a head were adjusted, and which head is the worst.
+import ./dial { Dial }
+import ./head { Curve }
+import ./limits { Limit, Machine, average_can, meets_all }
+import ./measures { Weight }
+import ./spread { Spread }
+import ./target { lowest_step }
+
+// A machine as it runs at one setting of the dial.
+pub data Run { machine: Machine, setting: Weight, average: Weight }
+
+pub fn Run.at(machine: Machine, setting: Weight) -> Run {
+  Run { machine, setting, average: average_can(machine, setting) }
+}
+
+// The machine at its own target, or none if no setting meets the limits.
+pub fn Run.at_target(machine: Machine, limits: [Limit], dial: Dial) -> Run? {
+  // A saving is never got by breaking a limit.
+  claim if result is some(run) { meets_all(run.machine, limits, run.setting) }
+
+  Run.at(machine, dial.setting(try lowest_step(machine, limits, dial)))
+}
+
+// Moves one head's average to that of the others.
+pub fn recentered(machine: Machine, index: Size) -> Machine {
+  require index < machine.size
+
+  claim result.size == machine.size and identical(result[index].scatter, machine[index].scatter)
+  claim every i in 0..machine.size { i == index or identical(result[i], machine[i]) }
+
+  others = all_but(machine, index) else return machine
+  with_head(machine, index, Curve { ..machine[index], offset: average_can(others, 0) })
+}
+
+// Recenters one head, and also brings its scatter down to that of the others if it's wider.
+pub fn serviced(machine: Machine, index: Size) -> Machine {
+  require index < machine.size
+
+  claim result.size == machine.size
+  claim every i in 0..machine.size { i == index or identical(result[i], machine[i]) }
+
+  others = all_but(machine, index) else return machine
+  moved = recentered(machine, index)[index]
+  with_head(machine, index, Curve {
+    ..moved,
+    scatter: min(moved.scatter, Spread.of(others).within),
+  })
+}
+
+// Gives every head the same average, which leaves only the scatter within each.
+pub fn evened(machine: Machine) -> Machine {
+  offset = average_can(machine, 0)
+  machine.map(curve => Curve { ..curve, offset })
+}
+
+fn all_but(machine: Machine, index: Size) -> Machine? {
+  Machine.of(machine[..index] + machine[index + 1..])
+}
+
+fn with_head(machine: Machine, index: Size, curve: Curve) -> Machine {
+  var changed = copy machine
+  changed[index] = curve
+  changed
+}
+
+// For each head, how the machine would run at its new target if that head alone were serviced.
+pub fn service_each(machine: Machine, limits: [Limit], dial: Dial) -> List<Run?> {
+  List.filled_by(machine.size, index => Run.at_target(serviced(machine, index), limits, dial))
+}
+
+// The worst head is the one whose service leaves the lightest average can, and so saves the most.
+// That finds a head that runs heavy, as well as one that runs light or wide.
+pub fn worst_head(runs: [Run?]) -> Size? {
+  claim (result is none) == every run in runs { run is none }
+  claim if result is some(worst) {
+    worst < runs.size and runs[worst] is some(best) and every run in runs {
+      if run is some(other) { best.average <= other.average }
+    }
+  }
+
+  var worst: (Size, Weight)? = none
+  for index, run in runs {
+    average = run?.average else continue
+    if worst is some((_, lightest)) and lightest <= average { continue }
+    worst = (index, average)
+  }
+
+  worst?.0
+}

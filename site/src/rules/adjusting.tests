@@ -1,0 +1,54 @@
+import ./measures { one_percent }
+
+const wide_dial = Dial { lowest: 400.0, step: 0.5, last_step: 100 }
+const one_in_100 = [Limit.light(425.0, one_percent)]
+
+// Two good heads, and a third as given.
+fn machine_with(offset: Weight, scatter: F64) -> Machine {
+  [
+    Curve { number: 1, offset: 0.0, scatter: 1.0 },
+    Curve { number: 2, offset: 1.0, scatter: 1.0 },
+    Curve { number: 3, offset, scatter },
+  ]
+}
+
+test "recentering moves a head to the others' average, and a service also narrows it" {
+  expect recentered(machine_with(-6.0, 3.0), 2) == machine_with(0.5, 3.0)
+  expect serviced(machine_with(-6.0, 3.0), 2) == machine_with(0.5, 1.0)
+  expect evened(machine_with(-7.0, 3.0)).map(curve => curve.offset) == [-2.0, -2.0, -2.0]
+}
+
+test "a service never widens a head" {
+  expect serviced(machine_with(-6.0, 0.25), 2) == machine_with(0.5, 0.25)
+}
+
+test "a single head has no others to be matched to" {
+  alone: Machine = [Curve { number: 1, offset: 2.0, scatter: 1.0 }]
+  expect serviced(alone, 0) == alone and recentered(alone, 0) == alone
+}
+
+// At 427, the serviced machine's heads make 2.28%, 0.13% and 0.62% light cans, or 1.01% together.
+test "an adjusted machine gets its own target" {
+  run = Run.at_target(serviced(machine_with(-6.0, 3.0), 2), one_in_100, wide_dial)
+  expect run?.setting == 427.5 and run?.average == 428.0
+}
+
+test "the worst head may be light, heavy or wide" {
+  for machine in [machine_with(-6.0, 1.0), machine_with(9.0, 1.0), machine_with(0.5, 5.0)] {
+    expect worst_head(service_each(machine, one_in_100, wide_dial)) == 2
+  }
+}
+
+test "servicing the worst head can meet limits that no setting met" {
+  limits = [one_in_100[0], :heavy(433.0, one_percent)]
+  expect Run.at_target(machine_with(-6.0, 1.0), limits, wide_dial) is none
+  runs = service_each(machine_with(-6.0, 1.0), limits, wide_dial)
+  expect runs.map(run => run?.setting) == [none, none, 427.5]
+  expect worst_head(runs) == 2
+}
+
+test "of two heads that are equally bad, the first is named" {
+  run = Run.at_target(machine_with(0.0, 1.0), one_in_100, wide_dial)
+  expect worst_head([none, run, run]) == 1
+  expect worst_head([none, none]) is none
+}
