@@ -1,0 +1,46 @@
+// Reads the weights that were typed or pasted for a head.
+import ./head { Head }
+import ./measures { Weight }
+
+// A hundred kilograms is past any can, and keeps every sum far from overflowing.
+pub const max_weight = 100_000
+
+pub fn read_weight(text: Str) -> Weight? {
+  weight = try Weight.read(text)
+  if 0 < weight <= max_weight { weight } else { none }
+}
+
+// Weights are separated by spaces, line breaks, semicolons or commas.
+pub fn read_head(number: Int, text: Str) -> Head {
+  var head = Head { number, weights: [] }
+  for word in text.replace(";", " ").replace("\u{a0}", " ").words() {
+    if is_ambiguous(word) {
+      head.typos.push(word)
+      continue
+    }
+
+    for entry in word.split(',') {
+      if read_weight(entry) is some(weight) {
+        head.weights.push(weight)
+      } else if not entry.is_empty() {
+        head.typos.push(entry)
+      }
+    }
+  }
+
+  head
+}
+
+// "431,5" may be one weight or two, and so may "1,234.5". A wrong guess would go unnoticed.
+fn is_ambiguous(word: Str) -> Bool {
+  parts = word.split(',').list().filter(part => not part.is_empty())
+  parts.size == 2 and not parts[0].has('.')
+}
+
+// The weights that are more than a tenth away from the head's middle one, as 43.2 is from 432. They
+// still count, since only the person who weighed them knows whether they're slips.
+pub fn strays(weights: [Weight]) -> List<Weight> {
+  if weights.size < 3 { return [] }
+  middle = weights.sorted()[weights.size / 2]
+  weights.filter(weight => (weight - middle).abs() * 10 > middle)
+}

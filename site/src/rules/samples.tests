@@ -1,0 +1,29 @@
+test "weights can be separated in any of the usual ways" {
+  for text in ["431.5 432 433", " 431.5,432, 433,\n", "431.5;432\t433", "431.5\r\n432\u{a0}433"] {
+    expect read_head(2, text) == Head { number: 2, weights: [431.5, 432.0, 433.0] }
+  }
+
+  expect read_head(1, "431.5,432.5").weights == [431.5, 432.5]
+}
+
+test "what isn't a weight is kept as a typo" {
+  head = read_head(1, "431 43l -5 0 1e9 4.3.2 432")
+  expect head.weights == [431.0, 432.0]
+  expect head.typos == ["43l", "-5", "0", "1e9", "4.3.2"]
+}
+
+test "a comma that may be part of a number isn't guessed at" {
+  expect read_head(1, "431,5 1,234.5 431,5,").typos == ["431,5", "1,234.5", "431,5,"]
+}
+
+test "every word is either a weight or a typo" (words: List<(u16, Bool)>) {
+  text = words.map(((number, is_typo)) => if is_typo { "{number}x" } else { "{Int(number) + 1}" })
+  head = read_head(1, text.join(" "))
+  expect head.weights == words.filter(word => not word.1).map(word => Weight(Int(word.0) + 1))
+  expect head.typos.size == words.count(word => word.1)
+}
+
+test "a slipped point or swapped digits stand out" {
+  expect strays([432.0, 43.2, 431.0, 342.0, 440.0, 4330.0]) == [43.2, 342.0, 4330.0]
+  expect strays([432.0, 43.2]).is_empty()
+}
