@@ -1,0 +1,154 @@
+// Turns a sheet's text into numbers, and says what's wrong where it can't.
+import ./cost { Costing, Price }
+import ./dial { Dial, max_steps }
+import ./head { MinSamples }
+import ./limits { Limit }
+import ./measures { Share, Weight, all_cans }
+import ./samples { max_weight, read_head, read_weight }
+import ./sheet { Field, Sheet }
+import ./target { Study }
+
+pub type Problem = missing | wrong(Text)
+
+// With seven places, a percentage counts in parts per billion, as a Share does.
+type Percent = Decimal(7)
+
+// These keep a year's cost within an Int.
+const max_cans = 10_000_000_000
+const max_price = 10_000
+
+fn is_blank(sheet: Sheet, field: Field) -> Bool { sheet.entry(field).is_blank() }
+
+pub fn weight(sheet: Sheet, field: Field) -> Weight? { read_weight(sheet.entry(field).trim()) }
+
+// A bell curve never quite reaches zero, so a share of 0 could never be met.
+fn share(sheet: Sheet, field: Field) -> Share? {
+  text = sheet.entry(field)
+  parts = try Percent.read((text.trim().strip_suffix("%") else text).trim())
+  if 0 < parts.units < all_cans { parts.units } else { none }
+}
+
+pub fn min_samples(sheet: Sheet) -> MinSamples? {
+  MinSamples.of(try sheet.entry(:min_samples).trim().to_int())
+}
+
+// Commas have to mark thousands, so that "1,5" isn't taken for 15.
+fn cans_a_year(sheet: Sheet) -> Int? {
+  text = sheet.entry(:cans_a_year).replace(" ", "")
+  cans = try text.replace(",", "").to_int()
+  if text.has(',') and text != cans.with_commas() { return none }
+  if 0 < cans <= max_cans { cans } else { none }
+}
+
+fn price(sheet: Sheet) -> Price? {
+  amount = try Price.read(sheet.entry(:price).trim())
+  if 0 < amount <= max_price { amount } else { none }
+}
+
+// A limit that has two fields needs both once either is filled in.
+fn is_needed(sheet: Sheet, field: Field) -> Bool {
+  match field {
+    :head_share => false
+    :floor => not is_blank(sheet, :floor_share)
+    :floor_share => not is_blank(sheet, :floor)
+    :ceiling => not is_blank(sheet, :ceiling_share)
+    :ceiling_share => not is_blank(sheet, :ceiling)
+    else => true
+  }
+}
+
+pub fn problem(sheet: Sheet, field: Field) -> Problem? {
+  if is_blank(sheet, field) {
+    return if is_needed(sheet, field) { :missing } else { none }
+  }
+
+  :wrong(try (misreading(sheet, field) else conflict(sheet, field)))
+}
+
+fn misreading(sheet: Sheet, field: Field) -> Text? {
+  match field {
+    :label | :floor | :ceiling | :sampled_at | :step | :lowest | :highest
+      if weight(sheet, field) is none =>
+        "Enter a weight above 0, such as 12.5, up to {max_weight.with_commas()}."
+    :light_share | :head_share | :floor_share | :ceiling_share if share(sheet, field) is none =>
+      "Enter a share above 0 and below 100, such as 0.5."
+    :min_samples if min_samples(sheet) is none => "Enter a whole number from 3 to 1000."
+    :cans_a_year if cans_a_year(sheet) is none => "Enter a whole number, from 1 to ten billion."
+    :price if price(sheet) is none =>
+      "Enter a price above 0, such as 1.15, up to {max_price.with_commas()}."
+    else => none
+  }
+}
+
+// What's wrong with a weight that reads well, but doesn't fit with the others.
+fn conflict(sheet: Sheet, field: Field) -> Text? {
+  value = try weight(sheet, field)
+  match field {
+    :floor if value >= (try weight(sheet, :label)) => "This has to be below the label weight."
+    :ceiling if value <= (try weight(sheet, :label)) => "This has to be above the label weight."
+    :highest if value < (try weight(sheet, :lowest)) => "This can't be below the lowest mark."
+    :step => {
+      (lowest, highest) = (try weight(sheet, :lowest), try weight(sheet, :highest))
+      if lowest > highest or Dial.between(lowest, highest, value) is not none { return none }
+      "That makes over {max_steps.with_commas()} steps. Bring the dial's marks closer together."
+    }
+    else => none
+  }
+}
+
+// The fields that keep a target from being found. It doesn't need those about money.
+pub fn blocking_fields(sheet: Sheet) -> List<Field> {
+  Field.all.filter(
+    field => field is not :cans_a_year | :price and problem(sheet, field) is not none
+  )
+}
+
+pub fn study(sheet: Sheet) -> Study? {
+  if not blocking_fields(sheet).is_empty() { return none }
+  Study {
+    heads: sheet.heads.map(entry => read_head(entry.number, entry.weights)),
+    min_samples: try min_samples(sheet),
+    sampled_at: try weight(sheet, :sampled_at),
+    dial: try Dial.between(
+      try weight(sheet, :lowest),
+      try weight(sheet, :highest),
+      try weight(sheet, :step),
+    ),
+    limits: try entered_limits(sheet),
+  }
+}
+
+// Returns none if any limit was begun and can't be read.
+fn entered_limits(sheet: Sheet) -> List<Limit>? {
+  // No limit that she has typed anything for is left out.
+  claim if result is some(found) {
+    found.any(limit => limit is :light(_, _))
+      and (is_blank(sheet, :head_share) or found.any(limit => limit is :light_from_one_head(_, _)))
+      and (is_blank(sheet, :floor) and is_blank(sheet, :floor_share)
+        or found.any(limit => limit is :very_light(_, _)))
+      and (is_blank(sheet, :ceiling) and is_blank(sheet, :ceiling_share)
+        or found.any(limit => limit is :heavy(_, _)))
+      and (not sheet.needs_average or found.any(limit => limit is :average(_)))
+  }
+
+  label = try weight(sheet, :label)
+  var found: List<Limit> = [:light(label, try share(sheet, :light_share))]
+  if not is_blank(sheet, :head_share) {
+    found.push(:light_from_one_head(label, try share(sheet, :head_share)))
+  }
+
+  if not is_blank(sheet, :floor) or not is_blank(sheet, :floor_share) {
+    found.push(:very_light(try weight(sheet, :floor), try share(sheet, :floor_share)))
+  }
+
+  if not is_blank(sheet, :ceiling) or not is_blank(sheet, :ceiling_share) {
+    found.push(:heavy(try weight(sheet, :ceiling), try share(sheet, :ceiling_share)))
+  }
+
+  if sheet.needs_average { found.push(:average(label)) }
+  found
+}
+
+pub fn costing(sheet: Sheet) -> Costing? {
+  Costing { cans_a_year: try cans_a_year(sheet), price: try price(sheet), unit: sheet.unit }
+}

@@ -1,0 +1,66 @@
+import ./measures { one_percent }
+
+fn example_with(field: Field, text: Str) -> Sheet {
+  var changed = Sheet.example()
+  changed.entries[field] = text
+  changed
+}
+
+test "each field reaches its own place in the study" {
+  found = study(example_with(:head_share, " 7.5 % ")) else panic("the example reads")
+  expect found.limits == [
+    :light(425.0, 2 * one_percent),
+    :light_from_one_head(425.0, 75_000_000),
+    :very_light(418.0, one_percent / 100),
+    :heavy(446.0, one_percent / 10),
+    :average(425.0),
+  ]
+  expect found.dial == Dial { lowest: 420.0, step: 0.5, last_step: 50 }
+  expect found.sampled_at == 437.0 and found.min_samples == 5 and found.heads.size == 6
+  expect costing(Sheet.example()) == Costing { cans_a_year: 12_000_000, price: 1.15, unit: :grams }
+}
+
+test "half of a limit blocks the study" {
+  field = each(Field.floor, :floor_share, :ceiling, :ceiling_share)
+  expect problem(example_with(field, " "), field) == :missing
+  expect study(example_with(field, " ")) is none
+}
+
+test "a blank sheet lacks only what's required" {
+  expect blocking_fields(Sheet.blank())
+    == [:label, :light_share, :sampled_at, :step, :lowest, :highest]
+}
+
+test "an entry that can't be right is refused" {
+  wrong: List<(Field, Text)> = [
+    (:label, "0"),
+    (:label, "4,25"),
+    (:light_share, "0"),
+    (:light_share, "100"),
+    (:head_share, "some"),
+    (:floor, "425"),
+    (:ceiling, "425"),
+    (:step, "0.01"),
+    (:highest, "419"),
+    (:min_samples, "2"),
+  ]
+  for (field, text) in wrong {
+    expect problem(example_with(field, text), field) is some(:wrong(_))
+    expect study(example_with(field, text)) is none
+  }
+}
+
+test "a mistake about money loses the cost, but not the target" {
+  changed = example_with(each(Field.cans_a_year, :price), each("", "1,5", "-3", "0", "99999999999"))
+  expect costing(changed) is none and study(changed) is not none
+}
+
+test "a study is refused just when a field says why" (field: Field, text: Text, number: u16) {
+  changed = example_with(field, each(text, "{number}"))
+  expect (study(changed) is none) == not blocking_fields(changed).is_empty()
+}
+
+test "the largest entries don't overflow the cost" {
+  largest = Costing { cans_a_year: max_cans, price: max_price, unit: :ounces }
+  expect largest.yearly_cost(Weight(2 * max_weight)) == 1_250_000_000_000_000_000
+}
