@@ -76,3 +76,8 @@ pub fn Study.advice(self) -> Advice {
   machine = @whole_machine() else return :weigh_more
   :set_to(lowest_step(machine, @limits, @dial) else return :no_setting)
 }
+
+// Where the target would be with no limit on overfull cans, which explains why there's no setting.
+pub fn Study.heavy_enough_step(self) -> Int? {
+  lowest_step(try @whole_machine(), @limits.filter(limit => limit is not :heavy(_, _)), @dial)
+}

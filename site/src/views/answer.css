@@ -1,0 +1,22 @@
+.answer {
+  display: flex;
+  align-items: center;
+  gap: 1rem 2.25rem;
+  min-height: 15rem;
+  padding: 1.5rem 2rem;
+  border: 0;
+  background: var(--enamel);
+  color: var(--cream);
+}
+
+.words { display: grid; flex: 1; gap: 0.6rem; }
+h2 { font-size: 2rem; line-height: 1.1; }
+h2 small { display: block; color: var(--pea); font-size: 1.25rem; }
+h2 b { font-size: clamp(3rem, 6vw, 4.5rem); font-variant-numeric: lining-nums; }
+p { max-width: 38rem; }
+.provisional { color: var(--corn); }
+
+.to-do { display: flex; flex-wrap: wrap; gap: 0.5rem; margin: 0; padding: 0; list-style: none; }
+.to-do li { margin: 0; }
+.to-do button { border-color: var(--pea); background: transparent; color: inherit; }
+.to-do button:hover { background: rgb(255 255 255 / 12%); }

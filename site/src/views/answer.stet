@@ -1,0 +1,96 @@
+// The recommendation, or else what stands in its way.
+import ../rules/adjusting { Run }
+import ../rules/reading
+import ../rules/target { Study }
+import ../wording
+import ../worksheet
+
+pub view Answer() {
+  <section class="answer" aria-label="Recommendation">
+    <div class="words" role="status">
+      if worksheet.study is some(study) and worksheet.advice is some(advice) {
+        match advice {
+          :set_to(steps) => <Target study={study} steps={steps}/>
+          :no_setting => <NoSetting study={study}/>
+          :weigh_more => <WeighMore study={study}/>
+        }
+      } else {
+        <Unfinished/>
+      }
+    </div>
+  </section>
+}
+
+view Target(study: Study, steps: Int) {
+  setting = study.dial.setting(steps)
+  turn = setting - study.sampled_at
+  symbol = worksheet.unit.symbol
+  sampled_at = "{wording.setting(study.sampled_at, study.dial)} {symbol}"
+
+  <h2>
+    <small>"Set the dial to "</small> <b>"{wording.setting(setting, study.dial)} {symbol}"</b>
+  </h2>
+  <p>
+    if turn == 0 {
+      "That's where it stood for your samples. "
+    } else {
+      direction = if turn < 0 { "down" } else { "up" }
+      "That's {wording.setting(turn.abs(), study.dial)} {symbol} {direction} from {sampled_at}. "
+    }
+    if steps == 0 {
+      "It's the dial's lowest mark, and it meets every limit."
+    } else {
+      "It's the lowest step that meets every limit."
+    }
+  </p>
+}
+
+view NoSetting(study: Study) {
+  symbol = worksheet.unit.symbol
+
+  <h2>"No setting meets every limit"</h2>
+  <p>
+    if study.heavy_enough_step() is some(steps) {
+      setting = wording.setting(study.dial.setting(steps), study.dial)
+      "The cans aren't heavy enough below {setting} {symbol}, and from there up too many are overfull."
+    } else {
+      highest = wording.setting(study.dial.highest(), study.dial)
+      "The cans aren't heavy enough even at the dial's highest step, {highest} {symbol}."
+    }
+  </p>
+}
+
+view WeighMore(study: Study) {
+  numbers = study.unknown_heads().map(head => "{head.number}")
+
+  <h2>"No final setting yet"</h2>
+  <p>
+    match numbers.size {
+      0 => "Add a head, and enter some weights from it. "
+      1 => "Head {numbers[0]} is unknown, and it could be the light one. "
+      else => "Heads {wording.series(numbers)} are unknown. "
+    }
+    "Each head needs at least {study.min_samples} weights, with none that can't be read."
+  </p>
+  if study.known_machine() is some(machine)
+      and Run.at_target(machine, study.limits, study.dial) is some(run) {
+    <p class="provisional">
+      "Provisional: the other heads alone would need "
+      "{wording.setting(run.setting, study.dial)} {worksheet.unit.symbol}. Don't set the filler by that."
+    </p>
+  }
+}
+
+view Unfinished() {
+  <h2>"Finish the sheet"</h2>
+  <p>"These need to be filled in or corrected before a setting can be found."</p>
+  <ul class="to-do">
+    for field in reading.blocking_fields(worksheet.current) {
+      <li>
+        <button aria-label="Go to {field.title}" on.click={Window.focus("field-{field.name}")}>
+          {field.title}
+        </button>
+      </li>
+    }
+  </ul>
+}
