@@ -1,5 +1,6 @@
 // Where to Set the Filler finds the lowest setting that keeps light cans rare.
 import ./views/answer { Answer }
+import ./views/heads { HeadFields }
 import ./views/settings { CanFields, DialFields, LimitFields, MoneyFields }
 
 view Page() {
@@ -10,6 +11,7 @@ view Page() {
     <Answer/>
     <section class="sheet" aria-label="Your sheet">
       <CanFields/>
+      <HeadFields/>
       <DialFields/>
       <LimitFields/>
       <MoneyFields/>

@@ -63,3 +63,56 @@ test "the sheet outlasts a reload, even half typed" {
   tab.reload()
   expect tab.value("Product") == "Sweet corn" and tab.value("Label weight") == "42x"
 }
+
+test "a head with too few samples is unknown, and blocks the setting until it has enough" {
+  tab = open_tab("/")
+  tab.type("Head 4", "432.9 434.1 435.3 432.7")
+  expect tab.texts(css(".head.unknown .count")) == ["Unknown 4 of 5 cans"]
+  expect tab.texts(css(".answer h2")) == ["No final setting yet"]
+  expect tab.has_text(css(".answer"), "Head 4 is unknown")
+  expect tab.has_text(css(".provisional"), "would need 429.5 g")
+
+  tab.type("Head 4", "432.9 434.1 435.3 432.7 426.7")
+  expect tab.count(css(".head.unknown")) == 0 and tab.count(css(".answer h2 b")) == 1
+}
+
+test "asking for more samples makes every head unknown" {
+  tab = open_tab("/")
+  tab.type("Fewest samples per head", "9")
+  expect tab.has_text(css(".answer"), "Heads 1, 2, 3, 4, 5 and 6 are unknown.")
+  expect tab.count(css(".provisional")) == 0
+}
+
+test "a typo is named and blocks the setting, however many good weights there are" {
+  tab = open_tab("/")
+  tab.type("Head 2", "433 434 435 436 437 41l 431,5")
+  expect tab.texts(css(".doubts p"))
+    == ["Can't read “41l” and “431,5”. Use a point for decimals, and a space between weights."]
+  expect tab.texts(css(".answer h2")) == ["No final setting yet"]
+}
+
+test "weights that look doubtful are pointed out" {
+  tab = open_tab("/")
+  tab.type("Head 1", "433 434 43.5 436 437")
+  tab.type("Head 2", "435 435 435 435 435")
+  expect tab.texts(css(".doubts p")) == [
+    "Far from the rest, but still counted: 43.5.",
+    "These are all the same. A finer scale would show their scatter.",
+  ]
+}
+
+test "heads keep their numbers as others come and go" {
+  tab = open_tab("/")
+  tab.click("Remove head 4")
+  expect tab.texts(css(".head label")) == ["Head 1", "Head 2", "Head 3", "Head 5", "Head 6"]
+  expect tab.texts(css(".answer h2 b")) == ["429.5 g"]
+  tab.click("Add a head")
+  expect tab.is_focused("Head 4") and tab.value("Head 4") == ""
+  expect tab.texts(css(".answer h2")) == ["No final setting yet"]
+}
+
+test "with no heads at all, the page asks for one" {
+  tab = open_tab("/")
+  for number in 1..=6 { tab.click("Remove head {number}") }
+  expect tab.has_text(css(".answer"), "Add a head, and enter some weights from it.")
+}

@@ -34,12 +34,13 @@ pub view DialFields() {
 pub view LimitFields() {
   <fieldset>
     <legend>"More limits"</legend>
-    <p class="note">"Leave blank any that you don't work to."</p>
+    <p class="note">"Leave blank any weight or share that you don't work to."</p>
     <Entry field={:floor} unit={worksheet.unit.symbol}/>
     <Entry field={:floor_share} unit="%"/>
     <Entry field={:ceiling} unit={worksheet.unit.symbol}/>
     <Entry field={:ceiling_share} unit="%"/>
     <Entry field={:head_share} unit="%"/>
+    <Entry field={:min_samples} unit="cans"/>
     <label class="whole-row">
       <input
         type="checkbox"
@@ -69,7 +70,7 @@ pub view MoneyFields() {
   </fieldset>
 }
 
-pub view Entry(field: Field, unit: Str) {
+view Entry(field: Field, unit: Str) {
   live problem = reading.problem(worksheet.current, field)
 
   <div class="entry">
