@@ -33,6 +33,8 @@ body { background: var(--paper); }
   background: var(--panel);
 }
 
+h1, h2, h3, p { margin: 0; }
+h1, h2 { font-family: var(--font-heading); }
 h1 { font-size: 1.4rem; }
 
 main {
@@ -50,6 +52,34 @@ main {
 .sheet fieldset { min-width: 0; margin: 0; padding: 0; border: 0; }
 .sheet legend { margin-bottom: 0.5rem; padding: 0; font: 700 1.2rem var(--font-heading); }
 .note { color: var(--muted-foreground); font-size: 0.875rem; }
+
+.findings { display: grid; grid-area: findings; grid-template-columns: minmax(0, 1fr); gap: 1.25rem; }
+
+.panel {
+  display: grid;
+  grid-template-columns: minmax(0, 1fr);
+  gap: 0.9rem;
+  padding: 1.25rem 1.5rem;
+  border: 1px solid var(--border);
+  border-radius: 1rem;
+  background: var(--panel);
+}
+
+.panel > header { display: flex; align-items: center; justify-content: space-between; gap: 1rem; min-height: 2rem; }
+.panel h2 { font-size: 1.4rem; }
+
+/* A row whose middle column stands for the dial, from its lowest mark to its highest. */
+.gauge-row {
+  display: grid;
+  grid-template-columns: 15rem minmax(0, 1fr) 8.5rem;
+  align-items: center;
+  gap: 0.1rem 1rem;
+  font-variant-numeric: tabular-nums;
+}
+
+.gauge-row > :last-child { justify-self: end; }
+.trial { padding-top: 1rem; border-top: 1px solid var(--border); }
+.trial input { width: 100%; margin: 0; }
 
 @media (max-width: 62rem) {
   main { grid-template: "answer" "sheet" "findings" / minmax(0, 1fr); padding: 1rem; }

@@ -15,7 +15,7 @@ test "the target follows each limit, and the dial's step" {
   tab = open_tab("/")
   for (field, text, setting) in [
     ("Light cans allowed", "1", "435.0 g"),
-    ("Light cans from any one head", "3", "436.0 g"),
+    ("Light cans from one head", "3", "436.0 g"),
     ("Very light cans allowed", "0.0001", "437.0 g"),
     ("Very light is under", "417", "436.0 g"),
     ("One step", "2.5", "437.5 g"),

@@ -5,7 +5,7 @@ import ./rules/measures { Share, Weight, all_cans, one_percent }
 import ./rules/sheet { Currency }
 
 // Drops the zeros at the end of a number, but keeps at least `places` after the point.
-fn trimmed(number: Str, places: Int) -> Text {
+pub fn trimmed(number: Str, places: Int) -> Text {
   (whole, after) = number.cut('.')
   var fraction = Text(after else "")
   while fraction.size > places and fraction.ends_with("0") { fraction.truncate(fraction.size - 1) }

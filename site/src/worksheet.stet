@@ -1,7 +1,6 @@
 // The sheet, which is saved in the browser, and all that's worked out from it.
 import storage
 import ./rules/reading
-import ./rules/samples { read_head }
 import ./rules/sheet { Currency, Field, Sheet }
 import ./rules/cost { Unit }
 
@@ -9,7 +8,6 @@ live store = storage.slot("sheet", Sheet.example())
 
 pub live current = @store.value
 pub live unit = @current.unit
-pub live heads = @current.heads.map(entry => read_head(entry.number, entry.weights))
 pub live study = reading.study(@current)
 pub live advice = @study?.advice()
 

@@ -27,6 +27,12 @@ pub fn Dial.setting(self, steps: Int) -> Weight { @lowest + @step * steps }
 
 pub fn Dial.highest(self) -> Weight { @setting(@last_step) }
 
+pub fn Dial.nearest_step(self, setting: Weight) -> Int {
+  (F64(setting - @lowest) / F64(@step)).round().to_int_clamped(0, @last_step)
+}
+
+expect Dial.between(420.0, 450.0, 0.5)?.nearest_step(421.4) == 3
+expect Dial.between(420.0, 450.0, 0.5)?.nearest_step(499.0) == 60
 expect Dial.between(420.0, 450.2, 0.5)?.highest() == 450.0
 expect Dial.between(420.0, 420.0, 0.5)?.last_step == 0
 expect Dial.between(1.0, 201.0, 0.1)?.last_step == max_steps

@@ -19,7 +19,7 @@ const max_price = 10_000
 
 fn is_blank(sheet: Sheet, field: Field) -> Bool { sheet.entry(field).is_blank() }
 
-pub fn weight(sheet: Sheet, field: Field) -> Weight? { read_weight(sheet.entry(field).trim()) }
+fn weight(sheet: Sheet, field: Field) -> Weight? { read_weight(sheet.entry(field).trim()) }
 
 // A bell curve never quite reaches zero, so a share of 0 could never be met.
 fn share(sheet: Sheet, field: Field) -> Share? {
@@ -106,6 +106,7 @@ pub fn blocking_fields(sheet: Sheet) -> List<Field> {
 pub fn study(sheet: Sheet) -> Study? {
   if not blocking_fields(sheet).is_empty() { return none }
   Study {
+    label: try weight(sheet, :label),
     heads: sheet.heads.map(entry => read_head(entry.number, entry.weights)),
     min_samples: try min_samples(sheet),
     sampled_at: try weight(sheet, :sampled_at),

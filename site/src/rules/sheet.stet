@@ -5,7 +5,7 @@ import ./cost { Unit }
 pub table Field | title: Str {
   label         | "Label weight"
   light_share   | "Light cans allowed"
-  head_share    | "Light cans from any one head"
+  head_share    | "Light cans from one head"
   floor         | "Very light is under"
   floor_share   | "Very light cans allowed"
   ceiling       | "Overfull is over"

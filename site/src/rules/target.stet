@@ -6,6 +6,7 @@ import ./measures { Weight }
 
 // `sampled_at` is where the dial stood when the samples were filled.
 pub data Study {
+  label: Weight,
   heads: List<Head>,
   min_samples: MinSamples,
   sampled_at: Weight,

@@ -4,6 +4,7 @@ import ./measures { one_percent }
 // The heads' averages are 430 and 426, and their standard deviations are 2 and 1.
 fn study(limits: List<Limit>) -> Study {
   Study {
+    label: 425.0,
     heads: [
       Head { number: 1, weights: [428.0, 430.0, 432.0] },
       Head { number: 2, weights: [425.0, 426.0, 427.0] },

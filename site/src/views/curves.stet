@@ -1,0 +1,119 @@
+// Each head's bell curve, drawn against the limits.
+import ../plot { Axis, Bell }
+import ../rules/limits { Limit, Machine }
+import ../rules/measures { Share, Weight }
+import ../rules/target { Study }
+import ../wording
+import ../worksheet
+
+table MarkKind | title: Str {
+  label        | "Label"
+  floor        | "Very light"
+  ceiling      | "Overfull"
+}
+
+// A weight that a limit draws a line at.
+data Mark { key kind: MarkKind, weight: Weight }
+
+fn mark_of(limit: Limit) -> Mark? {
+  match limit {
+    :light(weight, _) => Mark { kind: :label, weight }
+    :very_light(weight, _) => Mark { kind: :floor, weight }
+    :heavy(weight, _) => Mark { kind: :ceiling, weight }
+    :average(_) | :light_from_one_head(_, _) => none
+  }
+}
+
+// The axis also covers the `home` setting, so it holds still while nearby ones are tried.
+pub view Curves(study: Study, machine: Machine, setting: Weight, home: Weight) {
+  live marks = study.limits.filter_map(limit => mark_of(limit))
+  live axis = Axis.around(
+    @marks.map(mark => F64(mark.weight))
+      + plot.extent(machine, home)
+      + plot.extent(machine, setting)
+  )
+  live tallest = plot.tallest_scatter(machine)
+
+  <div class="curves" class.crowded={study.heads.size > 10}>
+    <div class="lane">
+      <div class="marks">
+        for mark in @marks {
+          <span class="mark {mark.kind.name}" style.left="{@axis.x(F64(mark.weight))}%">
+            "{mark.kind.title} {wording.exact(mark.weight)}"
+          </span>
+        }
+      </div>
+      <span class="heading">"Light cans"</span>
+    </div>
+    for sampled in study.heads {
+      curve = machine.first_where(known => known.number == sampled.number)
+      <div class="lane ridge" data-head={sampled.number}>
+        <b>"Head {sampled.number}"</b>
+        <svg viewBox="0 0 100 100" preserveAspectRatio="none" aria-hidden="true">
+          if curve is some(known) {
+            <Hill bell={Bell.of(known, setting, @axis, @tallest)} marks={@marks}/>
+          } else {
+            <rect class="unknown" x="0" y="30" width="100" height="70"/>
+          }
+          for mark in @marks {
+            x = @axis.x(F64(mark.weight))
+            <line class="limit {mark.kind.name}" x1={x} x2={x} y1="0" y2="100"/>
+          }
+          for i, weight in sampled.weights key i {
+            x = @axis.x(F64(weight + setting - study.sampled_at))
+            if 0.0 <= x <= 100.0 { <line class="can" x1={x} x2={x} y1="90" y2="90"/> }
+          }
+        </svg>
+        if curve is some(known) {
+          share = known.share_under(study.label, setting)
+          <span class="share" class.over={is_over(study, share)}>{wording.percent(share)}</span>
+        } else {
+          <span class="share muted">"Unknown"</span>
+        }
+      </div>
+    }
+    <div class="lane"><Ticks axis={@axis}/><span class="heading">{worksheet.unit.name}</span></div>
+  </div>
+  <ul class="key">
+    <li class="key-can">"A sampled can, moved with the dial"</li>
+    <li class="key-bad">"Outside a limit"</li>
+    <li class="key-given">"From the label to the head's average"</li>
+  </ul>
+}
+
+// Whether one head makes more than the share of light cans that the whole machine is allowed.
+fn is_over(study: Study, share: Share) -> Bool {
+  study.limits.any(limit => limit is :light(_, allowed) and share > allowed)
+}
+
+view Hill(bell: Bell, marks: List<Mark>) {
+  <polygon class="hill" points={bell.area()}/>
+  for mark in marks {
+    weight = F64(mark.weight)
+    match mark.kind {
+      :label => {
+        <polygon class="tail light" points={bell.area(to: weight)}/>
+        if bell.mean > weight {
+          <line class="given" x1={bell.axis.x(weight)} x2={bell.axis.x(bell.mean)} y1="98" y2="98"/>
+        }
+      }
+      :ceiling => <polygon class="tail heavy" points={bell.area(from: weight)}/>
+      :floor => {}
+    }
+  }
+  <line
+    class="mean"
+    x1={bell.axis.x(bell.mean)}
+    x2={bell.axis.x(bell.mean)}
+    y1={bell.y(bell.mean)}
+    y2="100"
+  />
+}
+
+pub view Ticks(axis: Axis) {
+  <div class="ticks" aria-hidden="true">
+    for i, tick in axis.ticks() key i {
+      <span style.left="{axis.x(tick)}%">{wording.trimmed(tick.to_fixed(9), 0)}</span>
+    }
+  </div>
+}

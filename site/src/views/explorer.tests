@@ -1,0 +1,74 @@
+import test_tabs { BrowserTab, css, open_tab }
+
+with test_tabs
+
+fn number(tab: BrowserTab, selector: Str, name: Str) -> F64 {
+  tab.attribute(css(selector), name)?.to_float() else panic("{selector} has no {name}")
+}
+
+// Reads a weight back off the drawing, by the lines at 425 g and 446 g.
+fn weight_at(tab: BrowserTab, x: F64) -> F64 {
+  (label, ceiling) =
+    (number(tab, "[data-head='1'] .label", "x1"), number(tab, "[data-head='1'] .ceiling", "x1"))
+  425.0 + 21.0 * (x - label) / (ceiling - label)
+}
+
+fn is_drawn_at(tab: BrowserTab, selector: Str, weight: F64) -> Bool {
+  weight_at(tab, number(tab, selector, "x1")).is_near(weight, 0.02)
+}
+
+// The weights at the two ends of a filled area.
+fn ends(tab: BrowserTab, selector: Str) -> (F64, F64) {
+  points = tab.attribute(css(selector), "points") else ""
+  xs = points.split(' ').list().filter_map(point => point.cut(',').0.to_float())
+  (weight_at(tab, xs[0]).round_to(1), weight_at(tab, xs[xs.size - 1]).round_to(1))
+}
+
+test "each head shows its own share of light cans at the target" {
+  tab = open_tab("/")
+  expect tab.is_visible("Each head at 434.0 g")
+  expect tab.texts(css(".ridge .share"))
+    == ["<0.0001%", "0.0066%", "<0.0001%", "10.44%", "0.00090%", "<0.0001%"]
+  expect tab.texts(css(".share.over")) == ["10.44%"]
+  expect tab.texts(css(".marks span")) == ["Label 425", "Very light 418", "Overfull 446"]
+}
+
+test "the curves, the cans and the limits are drawn where they belong" {
+  tab = open_tab("/")
+  for number, mean in [434.6, 433.4, 435.6, 428.9, 433.99, 436.2] {
+    expect is_drawn_at(tab, "[data-head='{number + 1}'] .mean", mean)
+  }
+
+  expect is_drawn_at(tab, "[data-head='4'] .floor", 418.0)
+  expect is_drawn_at(tab, "[data-head='4'] .can:last-child", 428.5)
+  expect ends(tab, "[data-head='4'] .hill") == (418.0, 439.8)
+  expect ends(tab, "[data-head='4'] .tail.light") == (418.0, 425.0)
+}
+
+test "another setting can be tried without changing the advice" {
+  tab = open_tab("/")
+  tab.type("Try another setting", "27")
+  expect tab.is_visible("Each head at 433.5 g") and tab.texts(css(".share.over")) == ["13.65%"]
+  expect is_drawn_at(tab, "[data-head='4'] .mean", 428.4)
+  expect tab.texts(css(".answer h2 b")) == ["434.0 g"]
+  tab.click("Back to 434.0 g")
+  expect tab.is_visible("Each head at 434.0 g") and tab.value("Try another setting") == "28"
+}
+
+test "a change to the sheet goes back to the target" {
+  tab = open_tab("/")
+  tab.type("Try another setting", "50")
+  expect ends(tab, "[data-head='6'] .tail.heavy") == (446.0, 454.2)
+  tab.type("Light cans allowed", "1")
+  expect tab.is_visible("Each head at 435.0 g")
+  tab.type("One step", "0.1")
+  expect tab.is_visible("Each head at 435.0 g") and tab.value("Try another setting") == "150"
+}
+
+test "an unknown head has no curve, and the rest are shown as they were sampled" {
+  tab = open_tab("/")
+  tab.type("Head 2", "436 437")
+  expect tab.is_visible("Each head at 437.0 g")
+  expect tab.texts(css("[data-head='2'] .share")) == ["Unknown"]
+  expect tab.count(css(".ridge .hill")) == 5 and tab.count(css("[data-head='2'] .can")) == 2
+}
