@@ -1,4 +1,4 @@
-import test_tabs { css, open_tab }
+import test_tabs { BrowserTab, css, open_tab }
 
 with test_tabs
 
@@ -115,4 +115,18 @@ test "with no heads at all, the page asks for one" {
   tab = open_tab("/")
   for number in 1..=6 { tab.click("Remove head {number}") }
   expect tab.has_text(css(".answer"), "Add a head, and enter some weights from it.")
+}
+
+// The dial's 250 degrees run from 420 to 445, so each gram is ten degrees.
+test "the dial's needle points at the target, and goes when there's none" {
+  tab = open_tab("/")
+  expect degrees(tab, ".needle").is_near(15.0, 0.01) and degrees(tab, ".was").is_near(45.0, 0.01)
+  tab.click("Add a head")
+  expect tab.count(css(".needle")) == 0 and tab.count(css(".safe")) == 0
+}
+
+fn degrees(tab: BrowserTab, selector: Str) -> F64 {
+  style = tab.attribute(css(selector), "style") else ""
+  style.replace("rotate:", "").replace("deg;", "").trim().to_float()
+    else panic("no angle in {style}")
 }

@@ -20,11 +20,20 @@ pub fn setting(weight: Weight, marks: Dial) -> Text {
   trimmed("{weight}", exact(marks.step).cut('.').1?.size else 0)
 }
 
+fn places_for(unit: Unit) -> Int {
+  if unit == :grams { 2 } else { 3 }
+}
+
 // A weight that was worked out, such as an average or a scatter.
 pub fn measured(amount: F64, unit: Unit) -> Text {
-  rounded = amount.abs().to_fixed(if unit == :grams { 2 } else { 3 })
+  rounded = amount.abs().to_fixed(places_for(unit))
   is_negative = amount < 0.0 and rounded.to_float() != 0.0
   "{if is_negative { "−" } else { "" }}{rounded} {unit.symbol}"
+}
+
+// So that an average that's just short of the label never looks as if it reached it.
+pub fn rounded_down(weight: Weight, unit: Unit) -> Text {
+  measured(F64(weight.round(places_for(unit), :floor) else panic("a weight is small")), unit)
 }
 
 pub fn signed(amount: F64, unit: Unit) -> Text {
@@ -64,6 +73,7 @@ expect setting(434.0, Dial { lowest: 420.0, step: 0.25, last_step: 9 }) == "434.
 expect setting(434.5, Dial { lowest: 420.5, step: 1.0, last_step: 9 }) == "434.5"
 expect measured(-0.001, :grams) == "0.00 g" and measured(-1.5, :ounces) == "−1.500 oz"
 expect [-1.0, 0.001, 1.0].map(amount => signed(amount, :grams)) == ["−1.00 g", "0.00 g", "+1.00 g"]
+expect rounded_down(424.999, :grams) == "424.99 g"
 expect exact_percent(one_percent / 100) == "0.01%" and exact_percent(20 * one_percent) == "20%"
 expect percent(2 * one_percent + 1) == "2.01%" and percent(all_cans) == "100.00%"
 expect percent(36_742) == "0.0037%" and percent(999) == "<0.0001%"

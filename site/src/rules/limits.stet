@@ -66,3 +66,7 @@ pub fn meets_all(machine: Machine, limits: [Limit], setting: Weight) -> Bool {
 
   limits.all(limit => limit.is_met(machine, setting))
 }
+
+pub fn largest_share_under(machine: Machine, weight: Weight, setting: Weight) -> Share {
+  machine.map(curve => curve.share_under(weight, setting)).max() else panic("a machine has a head")
+}

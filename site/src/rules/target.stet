@@ -82,3 +82,12 @@ pub fn Study.advice(self) -> Advice {
 pub fn Study.heavy_enough_step(self) -> Int? {
   lowest_step(try @whole_machine(), @limits.filter(limit => limit is not :heavy(_, _)), @dial)
 }
+
+// The first and the last step that meet the limits. Each limit only gets easier, or only harder, as
+// the dial turns up, so the steps between them do too.
+pub fn steps_meeting(machine: Machine, limits: [Limit], dial: Dial) -> (Int, Int)? {
+  first = try lowest_step(machine, limits, dial)
+  var last = dial.last_step
+  while not meets_all(machine, limits, dial.setting(last)) { last -= 1 }
+  (first, last)
+}

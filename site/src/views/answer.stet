@@ -4,9 +4,11 @@ import ../rules/reading
 import ../rules/target { Study }
 import ../wording
 import ../worksheet
+import ./gauge { Gauge }
 
 pub view Answer() {
   <section class="answer" aria-label="Recommendation">
+    if worksheet.study is some(study) { <Gauge study={study}/> }
     <div class="words" role="status">
       if worksheet.study is some(study) and worksheet.advice is some(advice) {
         match advice {

@@ -2,6 +2,7 @@
 import ../rules/target { Study }
 import ../wording
 import ../worksheet
+import ./checks { Checks }
 import ./curves { Curves }
 
 // The step that's shown until another is tried.
@@ -57,6 +58,11 @@ pub view Explorer(study: Study) {
         />
         <b>{@shown}</b>
       </div>
+      if study.whole_machine() is some(whole) {
+        <Checks study={study} machine={whole} steps={@steps}/>
+      } else {
+        <p class="note">"The limits are checked once every head is known."</p>
+      }
     </section>
   }
 }

@@ -72,3 +72,41 @@ test "an unknown head has no curve, and the rest are shown as they were sampled"
   expect tab.texts(css("[data-head='2'] .share")) == ["Unknown"]
   expect tab.count(css(".ridge .hill")) == 5 and tab.count(css("[data-head='2'] .can")) == 2
 }
+
+test "every limit is met at the target, and one is broken a step lower" {
+  tab = open_tab("/")
+  tab.type("Light cans from one head", "20")
+  expect tab.texts(css(".checks .rule")) == [
+    "At most 2% under 425 g",
+    "At most 20% light from one head",
+    "At most 0.01% under 418 g",
+    "At most 0.1% over 446 g",
+    "Average at least 425 g",
+  ]
+  expect tab.texts(css(".standing"))
+    == ["1.74% met", "10.44% met", "0.0037% met", "<0.0001% met", "433.78 g met"]
+
+  tab.type("Try another setting", "27")
+  expect tab.texts(css(".standing"))
+    == ["2.28% broken", "13.65% met", "0.0067% met", "<0.0001% met", "433.28 g met"]
+  tab.type("Try another setting", "38")
+  expect tab.texts(css(".broken .standing")) == ["0.19% broken"]
+}
+
+test "each limit shows the part of the dial where it's met" {
+  tab = open_tab("/")
+  for row, span in ["434.0 to 445.0", "433.5 to 445.0", "420.0 to 438.5", "425.5 to 445.0"] {
+    expect tab.attribute(css(".checks li:nth-child({row + 1}) .track"), "aria-label")
+      == "Met from {span}"
+  }
+
+  expect tab.attribute(css(".checks li:nth-child(1) .band"), "style") == "left: 56%; right: 0%;"
+  expect tab.attribute(css(".checks li:nth-child(3) .band"), "style") == "left: 0%; right: 26%;"
+}
+
+test "no limit is called met while a head is unknown" {
+  tab = open_tab("/")
+  tab.click("Add a head")
+  expect tab.count(css(".checks")) == 0
+  expect tab.is_visible("The limits are checked once every head is known.")
+}

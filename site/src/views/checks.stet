@@ -1,0 +1,75 @@
+// Every limit, with the part of the dial where it's met, and how it stands at one setting.
+import icons { Icon }
+import ../rules/cost { Unit }
+import ../rules/dial { Dial }
+import ../rules/limits { Limit, Machine }
+import ../rules/measures { Weight }
+import ../rules/target { Study, steps_meeting }
+import ../wording
+import ../worksheet
+
+pub view Checks(study: Study, machine: Machine, steps: Int) {
+  <ul class="checks" aria-label="Limits">
+    for i, limit in study.limits key i {
+      <Check limit={limit} machine={machine} marks={study.dial} steps={steps}/>
+    }
+  </ul>
+}
+
+view Check(limit: Limit, machine: Machine, marks: Dial, steps: Int) {
+  live band = steps_meeting(machine, [limit], marks)
+  live is_met = limit.is_met(machine, marks.setting(steps))
+
+  <li class="gauge-row" class.broken={not @is_met}>
+    <span class="rule">{describe(limit, worksheet.unit)}</span>
+    <div class="track" role="img" aria-label={describe_band(@band, marks)}>
+      if @band is some((first, last)) {
+        <div
+          class="band"
+          style.left="{along(marks, first)}%"
+          style.right="{100.0 - along(marks, last)}%"
+        ></div>
+      }
+      <div class="pointer" style.left="{along(marks, steps)}%"></div>
+    </div>
+    <span class="standing">
+      {measure(limit, machine, marks.setting(steps), worksheet.unit)}
+      <Icon name={if @is_met { icons.circle_check } else { icons.circle_x }}/>
+      <span class="sr-only">
+        if @is_met { "met" } else { "broken" }
+      </span>
+    </span>
+  </li>
+}
+
+// How far along the dial a step is, as a percentage.
+fn along(marks: Dial, steps: Int) -> F64 { 100.0 * F64(steps) / F64(max(marks.last_step, 1)) }
+
+fn describe(limit: Limit, unit: Unit) -> Text {
+  match limit {
+    :average(label) => "Average at least {wording.exact(label)} {unit.symbol}"
+    :light(weight, allowed) | :very_light(weight, allowed) =>
+      "At most {wording.exact_percent(allowed)} under {wording.exact(weight)} {unit.symbol}"
+    :light_from_one_head(_, allowed) =>
+      "At most {wording.exact_percent(allowed)} light from one head"
+    :heavy(ceiling, allowed) =>
+      "At most {wording.exact_percent(allowed)} over {wording.exact(ceiling)} {unit.symbol}"
+  }
+}
+
+fn describe_band(band: (Int, Int)?, marks: Dial) -> Text {
+  (first, last) = band else return "Met at no setting"
+  "Met from {wording.setting(marks.setting(first), marks)} to {wording.setting(marks.setting(last), marks)}"
+}
+
+// The figure that a limit is about.
+fn measure(limit: Limit, machine: Machine, setting: Weight, unit: Unit) -> Text {
+  match limit {
+    :average(_) => wording.rounded_down(limits.average_can(machine, setting), unit)
+    :light(weight, _) | :very_light(weight, _) =>
+      wording.percent(limits.share_under(machine, weight, setting))
+    :light_from_one_head(label, _) =>
+      wording.percent(limits.largest_share_under(machine, label, setting))
+    :heavy(ceiling, _) => wording.percent(limits.share_over(machine, ceiling, setting))
+  }
+}
