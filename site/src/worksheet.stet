@@ -1,8 +1,11 @@
 // The sheet, which is saved in the browser, and all that's worked out from it.
 import storage
+import ./rules/adjusting { Run }
+import ./rules/limits { Machine }
 import ./rules/reading
 import ./rules/sheet { Currency, Field, Sheet }
 import ./rules/cost { Unit }
+import ./tally { Tally }
 
 live store = storage.slot("sheet", Sheet.example())
 
@@ -10,6 +13,23 @@ pub live current = @store.value
 pub live unit = @current.unit
 pub live study = reading.study(@current)
 pub live advice = @study?.advice()
+
+// These are none while any head is unknown.
+pub live machine = @study?.whole_machine()
+pub live as_sampled: Run? = Run.at(try @machine, try @study?.sampled_at)
+pub live at_target = run_at_target(try @machine)
+
+pub live tally: Tally? = Tally {
+  label: try @study?.label,
+  unit: @unit,
+  currency: @current.currency,
+  costing: reading.costing(@current),
+}
+
+pub fn run_at_target(adjusted: Machine) -> Run? {
+  found = try @study
+  Run.at_target(adjusted, found.limits, found.dial)
+}
 
 pub fn set_entry(field: Field, text: Str) { @store.change(it => it.entries[field] = text) }
 

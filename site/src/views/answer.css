@@ -20,3 +20,17 @@ p { max-width: 38rem; }
 .to-do li { margin: 0; }
 .to-do button { border-color: var(--pea); background: transparent; color: inherit; }
 .to-do button:hover { background: rgb(255 255 255 / 12%); }
+
+.giveaway {
+  display: block;
+  flex: none;
+  margin: 0;
+  padding-inline-start: 2rem;
+  border-inline-start: 1px solid rgb(255 255 255 / 18%);
+}
+
+dt { color: var(--pea); font-weight: 400; }
+dd + dt { margin-top: 0.75rem; }
+dd { margin: 0; }
+.figure b { color: var(--corn); font: 700 2.25rem/1.15 var(--font-heading); }
+.saving { font-size: 1.05rem; font-weight: 700; }

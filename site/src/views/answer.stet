@@ -2,6 +2,7 @@
 import ../rules/adjusting { Run }
 import ../rules/reading
 import ../rules/target { Study }
+import ../tally { Tally }
 import ../wording
 import ../worksheet
 import ./gauge { Gauge }
@@ -20,7 +21,33 @@ pub view Answer() {
         <Unfinished/>
       }
     </div>
+    if worksheet.tally is some(tally)
+        and worksheet.at_target is some(run)
+        and worksheet.as_sampled is some(before) {
+      <Giveaway tally={tally} run={run} before={before}/>
+    }
   </section>
+}
+
+view Giveaway(tally: Tally, run: Run, before: Run) {
+  overfill = max(tally.overfill(run), 0)
+
+  <dl class="giveaway">
+    <dt>"Given away at this setting"</dt>
+    <dd class="figure"><b>{tally.given_away(run)}</b> " {tally.period()}"</dd>
+    <dd>
+      if tally.costing is some(costing) {
+        "{wording.measured(F64(overfill), tally.unit)} a can, or "
+        "{costing.yearly_bulk(overfill).with_commas()} {tally.unit.bulk_symbol} in all"
+      } else {
+        "Fill in “The money” to price it."
+      }
+    </dd>
+    if run.setting != before.setting {
+      <dt>"Turning the dial"</dt>
+      <dd class="saving">{tally.change(before, run)}</dd>
+    }
+  </dl>
 }
 
 view Target(study: Study, steps: Int) {
@@ -74,8 +101,7 @@ view WeighMore(study: Study) {
     }
     "Each head needs at least {study.min_samples} weights, with none that can't be read."
   </p>
-  if study.known_machine() is some(machine)
-      and Run.at_target(machine, study.limits, study.dial) is some(run) {
+  if study.known_machine() is some(machine) and worksheet.run_at_target(machine) is some(run) {
     <p class="provisional">
       "Provisional: the other heads alone would need "
       "{wording.setting(run.setting, study.dial)} {worksheet.unit.symbol}. Don't set the filler by that."
