@@ -17,6 +17,7 @@
   --good: light-dark(#3d8548, #7fc284);
   --bad: light-dark(#c23a22, #ff8a70);
   --given-away: light-dark(#d99a1c, #e0ad45);
+  --chosen: light-dark(#6a3fa0, #c3a4f0);
 }
 
 body { background: var(--paper); }

@@ -1,5 +1,6 @@
 // Where to Set the Filler finds the lowest setting that keeps light cans rare.
 import ./views/answer { Answer }
+import ./views/comparison { Comparison }
 import ./views/explorer { Explorer }
 import ./views/heads { HeadFields }
 import ./views/settings { CanFields, DialFields, LimitFields, MoneyFields }
@@ -21,6 +22,11 @@ view Page() {
     <div class="findings">
       if worksheet.study is some(study) {
         <Explorer study={study}/>
+        if worksheet.machine is some(machine)
+            and machine.size > 1
+            and worksheet.tally is some(tally) {
+          <Comparison study={study} machine={machine} tally={tally}/>
+        }
       }
     </div>
   </main>

@@ -70,7 +70,7 @@ test "a head with too few samples is unknown, and blocks the setting until it ha
   expect tab.texts(css(".head.unknown .count")) == ["Unknown 4 of 5 cans"]
   expect tab.texts(css(".answer h2")) == ["No final setting yet"]
   expect tab.has_text(css(".answer"), "Head 4 is unknown")
-  expect tab.has_text(css(".provisional"), "would need 429.5 g")
+  expect tab.has_text(css(".aside"), "would need 429.5 g")
 
   tab.type("Head 4", "432.9 434.1 435.3 432.7 426.7")
   expect tab.count(css(".head.unknown")) == 0 and tab.count(css(".answer h2 b")) == 1
@@ -80,7 +80,7 @@ test "asking for more samples makes every head unknown" {
   tab = open_tab("/")
   tab.type("Fewest samples per head", "9")
   expect tab.has_text(css(".answer"), "Heads 1, 2, 3, 4, 5 and 6 are unknown.")
-  expect tab.count(css(".provisional")) == 0
+  expect tab.count(css(".aside")) == 0
 }
 
 test "a typo is named and blocks the setting, however many good weights there are" {

@@ -19,6 +19,11 @@ pub live machine = @study?.whole_machine()
 pub live as_sampled: Run? = Run.at(try @machine, try @study?.sampled_at)
 pub live at_target = run_at_target(try @machine)
 
+pub live services: List<Run?>? =
+  adjusting.service_each(try @machine, try @study?.limits, try @study?.dial)
+
+pub live worst = adjusting.worth_adjusting(try @services, @at_target)
+
 pub live tally: Tally? = Tally {
   label: try @study?.label,
   unit: @unit,

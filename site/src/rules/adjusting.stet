@@ -70,7 +70,7 @@ pub fn service_each(machine: Machine, limits: [Limit], dial: Dial) -> List<Run?>
 
 // The worst head is the one whose service leaves the lightest average can, and so saves the most.
 // That finds a head that runs heavy, as well as one that runs light or wide.
-pub fn worst_head(runs: [Run?]) -> Size? {
+fn worst_head(runs: [Run?]) -> Size? {
   claim (result is none) == every run in runs { run is none }
   claim if result is some(worst) {
     worst < runs.size and runs[worst] is some(best) and every run in runs {
@@ -87,3 +87,20 @@ pub fn worst_head(runs: [Run?]) -> Size? {
 
   worst?.0
 }
+
+// The worst head, unless servicing even that one would be no better than leaving the machine alone.
+pub fn worth_adjusting(runs: [Run?], unadjusted: Run?) -> Size? {
+  claim if result is not none { result == worst_head(runs) }
+  claim (result is not none)
+    == any run in runs { run is some(after) and is_better(after, unadjusted) }
+
+  // The harm to avoid is sending a mechanic to a head when that would raise the overfill.
+  claim if result is some(worst) and unadjusted is some(before) {
+    worst < runs.size and runs[worst] is some(after) and after.average < before.average
+  }
+
+  worst = try worst_head(runs)
+  if is_better(try runs[worst], unadjusted) { worst } else { none }
+}
+
+fn is_better(run: Run, other: Run?) -> Bool { run.average < (other?.average else return true) }

@@ -52,3 +52,9 @@ test "of two heads that are equally bad, the first is named" {
   expect worst_head([none, run, run]) == 1
   expect worst_head([none, none]) is none
 }
+
+test "on an even machine, no head is worth adjusting" {
+  even = evened(machine_with(0.5, 1.0))
+  unadjusted = Run.at_target(even, one_in_100, wide_dial)
+  expect worth_adjusting(service_each(even, one_in_100, wide_dial), unadjusted) is none
+}

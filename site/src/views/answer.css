@@ -14,7 +14,7 @@ h2 { font-size: 2rem; line-height: 1.1; }
 h2 small { display: block; color: var(--pea); font-size: 1.25rem; }
 h2 b { font-size: clamp(3rem, 6vw, 4.5rem); font-variant-numeric: lining-nums; }
 p { max-width: 38rem; }
-.provisional { color: var(--corn); }
+.aside { color: var(--corn); }
 
 .to-do { display: flex; flex-wrap: wrap; gap: 0.5rem; margin: 0; padding: 0; list-style: none; }
 .to-do li { margin: 0; }

@@ -47,6 +47,10 @@ view Giveaway(tally: Tally, run: Run, before: Run) {
       <dt>"Turning the dial"</dt>
       <dd class="saving">{tally.change(before, run)}</dd>
     }
+    if worksheet.worst is some(worst) and worksheet.services?.get(worst) is some(some(after)) {
+      <dt>"Then adjusting head {after.machine[worst].number}"</dt>
+      <dd class="saving">{tally.change(run, after)}</dd>
+    }
   </dl>
 }
 
@@ -87,6 +91,9 @@ view NoSetting(study: Study) {
       "The cans aren't heavy enough even at the dial's highest step, {highest} {symbol}."
     }
   </p>
+  if worksheet.worst is some(worst) and study.heads.get(worst) is some(culprit) {
+    <p class="aside">"Adjusting head {culprit.number} would make a setting possible."</p>
+  }
 }
 
 view WeighMore(study: Study) {
@@ -102,7 +109,7 @@ view WeighMore(study: Study) {
     "Each head needs at least {study.min_samples} weights, with none that can't be read."
   </p>
   if study.known_machine() is some(machine) and worksheet.run_at_target(machine) is some(run) {
-    <p class="provisional">
+    <p class="aside">
       "Provisional: the other heads alone would need "
       "{wording.setting(run.setting, study.dial)} {worksheet.unit.symbol}. Don't set the filler by that."
     </p>

@@ -5,8 +5,12 @@ with test_tabs
 // The average can is 433.78125 g, and 8.78125 g in each of 12 million cans is 105,375 kg.
 test "the overfill is priced at the target, and against the sampled setting" {
   tab = open_tab("/")
-  expect tab.texts(css(".giveaway dd"))
-    == ["$121,181 a year", "8.78 g a can, or 105,375 kg in all", "saves $41,400 a year"]
+  expect tab.texts(css(".giveaway dd")) == [
+    "$121,181 a year",
+    "8.78 g a can, or 105,375 kg in all",
+    "saves $41,400 a year",
+    "saves $55,527 a year",
+  ]
 }
 
 test "a target above the sampled setting costs more, and one at it changes nothing" {

@@ -1,0 +1,68 @@
+import test_tabs { BrowserTab, css, open_tab }
+
+with test_tabs
+
+fn amounts(tab: BrowserTab) -> List<Text> { tab.texts(css(".amount b")) }
+
+fn settings(tab: BrowserTab) -> List<Text> { tab.texts(css(".name small")) }
+
+test "the worst head is named, and its adjustment is priced" {
+  tab = open_tab("/")
+  expect tab.is_visible("What adjusting head 4 would save")
+  expect tab.texts(css(".comparison .summary")) == [
+    "Head 4 runs 5.86 g lighter than the others, and scatters by 3.10 g where they scatter by 2.03 g.",
+  ]
+  expect settings(tab)
+    == ["Dial at 437.0 g", "Dial at 434.0 g", "Dial at 429.5 g", "Dial at 429.0 g"]
+  expect amounts(tab) == ["$162,581", "$121,181", "$72,554", "$65,654"]
+  expect tab.texts(css(".amount small")) == ["saves $48,627 a year", "saves $55,527 a year"]
+  expect tab.texts(css(".giveaway > *")).reversed()[..2]
+    == ["saves $55,527 a year", "Then adjusting head 4"]
+}
+
+test "the bars and the pictures are drawn to scale" {
+  tab = open_tab("/")
+  for row, percent in [100, 75, 45, 40] {
+    expect tab.attribute(css(".courses li:nth-child({row + 1}) .length div"), "style")
+      == "width: {percent}%;"
+  }
+
+  widths =
+    [1, 2].filter_map(n => tab.attribute(css("figure:nth-child({n}) .given"), "width")?.to_float())
+  expect (widths[1] / widths[0]).is_near(4.7575 / 8.78125, 0.001)
+  expect tab.texts(css("figcaption")) == ["As it is, set to 434.0 g", "Adjusted, set to 429.0 g"]
+}
+
+test "another head can be tried, even if adjusting it would cost more" {
+  tab = open_tab("/")
+  tab.type("Head to adjust", "Head 2")
+  expect amounts(tab)[2..] == ["$122,234", "$122,234"]
+  expect tab.texts(css(".amount small")).last() == "takes $1,053 more a year"
+  tab.click("Remove head 2")
+  expect tab.is_visible("What adjusting head 4 would save")
+}
+
+test "the worst head is named by its number, not its place" {
+  tab = open_tab("/")
+  tab.click("Remove head 1")
+  expect tab.is_visible("What adjusting head 4 would save")
+    and tab.is_visible("Then adjusting head 4")
+}
+
+test "when no setting will do, the comparison shows the adjustment that would" {
+  tab = open_tab("/")
+  tab.type("Overfull is over", "440")
+  expect tab.is_visible("Adjusting head 4 would make a setting possible.")
+  expect tab.texts(css(".courses li"))[1] == "At the target No setting meets every limit"
+  expect settings(tab).first() == "Dial at 437.0 g, which breaks a limit"
+  expect settings(tab).last() == "Dial at 429.0 g"
+}
+
+test "heads that are alike have no worst, and one head has no comparison" {
+  tab = open_tab("/")
+  for number in 1..=6 { tab.type("Head {number}", "435 436 437 438 439") }
+  expect tab.has_text(css(".comparison"), "No one head is worth adjusting.")
+  expect tab.texts(css(".amount small")) == ["saves nothing", "saves nothing"]
+  for number in 2..=6 { tab.click("Remove head {number}") }
+  expect tab.count(css(".comparison")) == 0 and tab.count(css(".answer h2 b")) == 1
+}
