@@ -4,6 +4,7 @@ import ./views/comparison { Comparison }
 import ./views/explorer { Explorer }
 import ./views/heads { HeadFields }
 import ./views/settings { CanFields, DialFields, LimitFields, MoneyFields }
+import ./views/variation { Variation }
 import ./worksheet
 
 view Page() {
@@ -27,6 +28,7 @@ view Page() {
             and worksheet.tally is some(tally) {
           <Comparison study={study} machine={machine} tally={tally}/>
         }
+        if study.known_machine() is some(machine) { <Variation study={study} machine={machine}/> }
       }
     </div>
   </main>

@@ -34,14 +34,15 @@ pub fn lowest_step(machine: Machine, limits: [Limit], dial: Dial) -> Int? {
   none
 }
 
+pub fn Study.known_heads(self) -> List<Head> { @heads.filter(head => head.is_known(@min_samples)) }
+
 pub fn Study.unknown_heads(self) -> List<Head> {
   @heads.filter(head => not head.is_known(@min_samples))
 }
 
 // The curves of the heads that are known, or none if no head is.
 pub fn Study.known_machine(self) -> Machine? {
-  known = @heads.filter(head => head.is_known(@min_samples))
-  Machine.of(known.map(head => head.curve(@sampled_at)))
+  Machine.of(@known_heads().map(head => head.curve(@sampled_at)))
 }
 
 // The curves of all the heads, or none unless every one is known.

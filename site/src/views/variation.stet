@@ -1,0 +1,112 @@
+// How much of the variation lies between the heads and how much within them, head by head.
+import fields
+import extra/data_table
+import ../rules/adjusting
+import ../rules/head { Head }
+import ../rules/limits { Machine, average_can }
+import ../rules/spread { Spread }
+import ../rules/target { Study }
+import ../wording
+import ../worksheet
+
+pub view Variation(study: Study, machine: Machine) {
+  live split = Spread.of(machine)
+  live sample_sizes = study.known_heads().map(sampled => sampled.weights.size)
+
+  <section class="panel variation">
+    <header><h2>"Between the heads, or within them?"</h2></header>
+    if machine.size < study.heads.size {
+      <p class="warning">"This covers only {machine.size} of the {study.heads.size} heads."</p>
+    }
+    if @split.percent_between() is some(between) {
+      <div class="split-bar" aria-hidden="true">
+        <div class="between" style.width="{between}%"></div>
+        <div class="within" style.width="{100 - between}%"></div>
+      </div>
+      <div class="sources">
+        <div class="between">
+          <h3><b>"{between}%"</b> " of the variance is between heads"</h3>
+          <p>
+            "Their averages differ by ±{wording.measured(@split.between, worksheet.unit)}. "
+            "Luck in sampling alone would show about "
+            "±{wording.measured(@split.between_by_luck(@sample_sizes), worksheet.unit)}."
+          </p>
+        </div>
+        <div class="within">
+          <h3><b>"{100 - between}%"</b> " is within each head"</h3>
+          <p>
+            "One head's cans scatter by ±{wording.measured(@split.within, worksheet.unit)}. "
+            "Recentering can't remove that."
+          </p>
+        </div>
+      </div>
+      if machine.size > 1 { <PriceOfUnevenness study={study} machine={machine}/> }
+    } else {
+      <p>"Every sampled can weighs the same, so there's no variation to split."</p>
+    }
+    <HeadTable study={study} machine={machine}/>
+  </section>
+}
+
+view PriceOfUnevenness(study: Study, machine: Machine) {
+  tally = worksheet.tally else return
+  uneven = worksheet.at_target else return
+  even = worksheet.run_at_target(adjusting.evened(machine)) else return
+
+  <p class="unevenness">
+    if even.average < uneven.average {
+      "The unevenness costs " <b>"{tally.gap(uneven, even)} {tally.period()}"</b>
+      ". If every head had the same average, the dial could go to "
+      "{wording.setting(even.setting, study.dial)} {tally.unit.symbol}."
+    } else {
+      "Giving every head the same average wouldn't lower the target."
+    }
+  </p>
+}
+
+// The figures are numbers, so that they sort as numbers. An unknown head has none.
+data HeadRow {
+  number: Int,
+  cans: Int,
+  average: F64? = none,
+  offset: F64? = none,
+  scatter: F64? = none,
+}
+
+HeadRow is fields.Fields
+
+fn row_for(sampled: Head, study: Study, machine: Machine) -> HeadRow {
+  row = HeadRow { number: sampled.number, cans: sampled.weights.size }
+  curve = machine.first_where(known => known.number == sampled.number) else return row
+  mean = curve.mean(study.sampled_at)
+  offset = mean - average_can(machine, study.sampled_at)
+  HeadRow { ..row, average: F64(mean), offset: F64(offset), scatter: curve.scatter }
+}
+
+const columns = [
+  data_table.column("number", "Head"),
+  data_table.column("cans", "Cans weighed"),
+  data_table.column("average", "Average as sampled"),
+  data_table.column("offset", "From the machine's"),
+  data_table.column("scatter", "Scatter"),
+]
+
+view HeadTable(study: Study, machine: Machine) {
+  live rows = study.heads.map(sampled => row_for(sampled, study, machine))
+  live table = data_table.table(@rows, row => "{row.number}", columns)
+
+  <data_table.Table table={@table} label="Heads">
+    view cell(row, field) { {cell_text(row, field) else "Unknown"} }
+  </data_table.Table>
+  if @table.page_count > 1 { <data_table.Footer table={@table}/> }
+}
+
+fn cell_text(row: HeadRow, field: Str) -> Text? {
+  match field {
+    "number" => "Head {row.number}"
+    "cans" => "{row.cans}"
+    "average" => wording.measured(try row.average, worksheet.unit)
+    "offset" => wording.signed(try row.offset, worksheet.unit)
+    else => wording.measured(try row.scatter, worksheet.unit)
+  }
+}

@@ -1,0 +1,44 @@
+import test_tabs { css, open_tab }
+
+with test_tabs
+
+test "the variance is split, and the unevenness is priced" {
+  tab = open_tab("/")
+  expect tab.texts(css(".sources h3, .sources p")) == [
+    "53% of the variance is between heads",
+    "Their averages differ by ±2.37 g. Luck in sampling alone would show about ±0.72 g.",
+    "47% is within each head",
+    "One head's cans scatter by ±2.24 g. Recentering can't remove that.",
+  ]
+  expect tab.attribute(css(".split-bar .between"), "style") == "width: 53%;"
+  expect tab.texts(css(".unevenness")) == [
+    "The unevenness costs $55,200 a year. If every head had the same average, the dial could go to 430.0 g.",
+  ]
+}
+
+test "the table has each head's figures, and sorts by them" {
+  tab = open_tab("/")
+  expect tab.texts(css("tbody td:nth-child(3)"))
+    == ["437.60 g", "436.40 g", "438.60 g", "431.90 g", "436.99 g", "439.20 g"]
+  tab.click("From the machine's")
+  expect tab.texts(css("tbody td:nth-child(4)"))
+    == ["−4.88 g", "−0.38 g", "+0.21 g", "+0.82 g", "+1.82 g", "+2.42 g"]
+  expect tab.texts(css("tbody td:nth-child(5)"))
+    == ["3.10 g", "2.20 g", "2.10 g", "2.02 g", "1.80 g", "1.99 g"]
+}
+
+test "an unknown head has no figures, and is left out of the split" {
+  tab = open_tab("/")
+  tab.type("Head 4", "400 401")
+  expect tab.texts(css("tbody td"))[15..20] == ["Head 4", "2", "Unknown", "Unknown", "Unknown"]
+  expect tab.is_visible("This covers only 5 of the 6 heads.")
+  expect tab.texts(css(".sources h3 b")) == ["20%", "80%"]
+  expect tab.count(css(".unevenness")) == 0
+}
+
+test "cans that all weigh the same have nothing to split" {
+  tab = open_tab("/")
+  for number in 1..=6 { tab.type("Head {number}", "437 437 437 437 437") }
+  expect tab.is_visible("Every sampled can weighs the same, so there's no variation to split.")
+  expect tab.texts(css(".answer h2 b")) == ["425.0 g"]
+}
