@@ -20,23 +20,11 @@
   --chosen: light-dark(#6a3fa0, #c3a4f0);
 }
 
+html { scroll-padding-top: 5rem; }
 body { background: var(--paper); }
-
-.masthead {
-  position: sticky;
-  top: 0;
-  z-index: 5;
-  display: flex;
-  align-items: center;
-  gap: 1rem;
-  padding: 0.6rem max(1.5rem, 50% - 42.5rem);
-  border-bottom: 1px solid var(--border);
-  background: var(--panel);
-}
 
 h1, h2, h3, p { margin: 0; }
 h1, h2 { font-family: var(--font-heading); }
-h1 { font-size: 1.4rem; }
 
 main {
   display: grid;

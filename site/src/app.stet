@@ -1,16 +1,16 @@
 // Where to Set the Filler finds the lowest setting that keeps light cans rare.
+import widgets/tooltips
 import ./views/answer { Answer }
 import ./views/comparison { Comparison }
 import ./views/explorer { Explorer }
 import ./views/heads { HeadFields }
+import ./views/masthead { Masthead }
 import ./views/settings { CanFields, DialFields, LimitFields, MoneyFields }
 import ./views/variation { Variation }
 import ./worksheet
 
 view Page() {
-  <header class="masthead">
-    <h1>"Where to Set the Filler"</h1>
-  </header>
+  <Masthead/>
   <main>
     <Answer/>
     <section class="sheet" aria-label="Your sheet">
@@ -32,4 +32,5 @@ view Page() {
       }
     </div>
   </main>
+  <tooltips.Tooltips/>
 }

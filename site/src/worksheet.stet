@@ -1,13 +1,17 @@
 // The sheet, which is saved in the browser, and all that's worked out from it.
 import storage
+import extra/undo
 import ./rules/adjusting { Run }
+import ./rules/cost { Unit }
 import ./rules/limits { Machine }
 import ./rules/reading
 import ./rules/sheet { Currency, Field, Sheet }
-import ./rules/cost { Unit }
 import ./tally { Tally }
 
-live store = storage.slot("sheet", Sheet.example())
+live store = storage.slot("sheet", Sheet.example(), on.outside_change: forget_history())
+
+var history = undo.History<Sheet>.new()
+var typing_in: Text? = none
 
 pub live current = @store.value
 pub live unit = @current.unit
@@ -36,21 +40,66 @@ pub fn run_at_target(adjusted: Machine) -> Run? {
   Run.at_target(adjusted, found.limits, found.dial)
 }
 
-pub fn set_entry(field: Field, text: Str) { @store.change(it => it.entries[field] = text) }
+pub live can_undo = @history.can_undo()
+pub live can_redo = @history.can_redo()
 
-pub fn set_product(name: Str) { @store.change(it => it.product = name) }
+// Changes in a row that name the same `field` are undone together, so a word is one step.
+fn change(make_change: pure fn(edit Sheet), field: Str? = none) {
+  before = @store.change(it => {
+    was = copy it
+    make_change(edit it)
+    was
+  })
 
-pub fn set_unit(chosen: Unit) { @store.change(it => it.unit = chosen) }
+  if before == @store.value { return }
+  if field is none or field != @typing_in { @history.record(before) }
+  @typing_in = field.map(name => Text(name))
+}
 
-pub fn set_currency(chosen: Currency) { @store.change(it => it.currency = chosen) }
+pub fn undo_change() {
+  var restored = copy @current
+  if @history.undo(edit restored) { restore(restored) }
+}
 
-pub fn set_needs_average(is_needed: Bool) { @store.change(it => it.needs_average = is_needed) }
+pub fn redo_change() {
+  var restored = copy @current
+  if @history.redo(edit restored) { restore(restored) }
+}
 
-pub fn set_weights(number: Int, text: Str) { @store.change(it => it.set_weights(number, text)) }
+fn restore(restored: Sheet) {
+  @store.set(restored)
+  @typing_in = none
+}
+
+// Otherwise Undo would erase what another tab has saved.
+fn forget_history() {
+  @history.clear()
+  @typing_in = none
+}
+
+pub fn start_over(fresh: Sheet) { change(it => it = fresh) }
+
+pub fn set_entry(field: Field, text: Str) {
+  change(it => it.entries[field] = text, field: field.name)
+}
+
+pub fn set_product(name: Str) { change(it => it.product = name, field: "product") }
+
+pub fn set_unit(chosen: Unit) { change(it => it.unit = chosen) }
+
+pub fn set_currency(chosen: Currency) { change(it => it.currency = chosen) }
+
+pub fn set_needs_average(is_needed: Bool) { change(it => it.needs_average = is_needed) }
+
+pub fn set_weights(number: Int, text: Str) {
+  change(it => it.set_weights(number, text), field: "head {number}")
+}
 
 // Returns the new head's number.
-pub fn add_head() -> Int { @store.change(it => it.add_head()) }
-
-pub fn remove_head(number: Int) {
-  @store.change(it => it.heads.retain(head => head.number != number))
+pub fn add_head() -> Int {
+  number = @current.free_number()
+  change(it => it.add_head())
+  number
 }
+
+pub fn remove_head(number: Int) { change(it => it.heads.retain(head => head.number != number)) }

@@ -41,12 +41,15 @@ pub Sheet is Json
 pub fn Sheet.entry(self, field: Field) -> Text { @entries.get(field) else "" }
 
 // Heads keep the numbers that are on the machine, so a new one fills the first gap.
-pub fn Sheet.add_head(edit self) -> Int {
+pub fn Sheet.free_number(self) -> Int {
   var number = 1
   while @heads.any(head => head.number == number) { number += 1 }
-  @heads.push(HeadEntry { number })
-  @heads.sort_by(head => head.number)
   number
+}
+
+pub fn Sheet.add_head(edit self) {
+  @heads.push(HeadEntry { number: @free_number() })
+  @heads.sort_by(head => head.number)
 }
 
 pub fn Sheet.set_weights(edit self, number: Int, weights: Str) {
@@ -84,7 +87,7 @@ pub fn Sheet.example() -> Sheet {
   ]
 
   Sheet {
-    product: "Garden peas",
+    product: "Example: garden peas",
     entries: Map.of(entries, entry => entry),
     heads: numbered_heads([
       "435.0 438.5 439.8 436.5 434.8 437.5 438.7 440.0",
@@ -100,6 +103,8 @@ pub fn Sheet.example() -> Sheet {
 test "a new head takes the first number that's free" {
   var sheet = Sheet.example()
   sheet.heads.retain(head => head.number != 2)
-  expect sheet.add_head() == 2 and sheet.add_head() == 7
+  expect sheet.free_number() == 2
+  sheet.add_head()
+  sheet.add_head()
   expect sheet.heads.map(head => head.number) == [1, 2, 3, 4, 5, 6, 7]
 }

@@ -1,0 +1,72 @@
+import test_tabs { css, open_tab }
+
+with test_tabs
+
+// At 16.20 oz these two heads make 1.48% light cans, and at 16.25 oz they make 0.68%.
+test "a blank sheet can be filled in from nothing" {
+  tab = open_tab("/")
+  tab.click("New sheet")
+  tab.click("Start blank")
+  expect tab.texts(css(".verdict")) == ["No target"] and tab.count(css(".to-do li")) == 6
+
+  tab.type("Weigh in", "ounces")
+  for (field, text) in [
+    ("Label weight", "15"),
+    ("Light cans allowed", "1"),
+    ("Setting when sampled", "16"),
+    ("One step", "0.05"),
+    ("Lowest mark", "14"),
+    ("Highest mark", "18"),
+    ("Head 1", "15.1 15.2 15.3 15.4 15.5"),
+    ("Head 2", "14.9, 15.0, 15.1, 15.2, 15.3"),
+  ] {
+    tab.type(field, text)
+  }
+
+  expect tab.has_text(css(".answer"), "Heads 3 and 4 are unknown.")
+  tab.click("Remove head 3")
+  tab.click("Remove head 4")
+  expect tab.texts(css(".verdict")) == ["Target 16.25 oz"]
+
+  tab.click("New sheet")
+  tab.click("Load the example")
+  expect tab.texts(css(".verdict")) == ["Target 434.0 g"]
+}
+
+test "a removed head and a cleared sheet can be brought back" {
+  tab = open_tab("/")
+  expect tab.is_disabled("Undo") and tab.is_disabled("Redo")
+  tab.click("Remove head 4")
+  tab.click("New sheet")
+  tab.click("Start blank")
+  tab.click("Undo")
+  expect tab.texts(css(".verdict")) == ["Target 429.5 g"]
+  tab.click("Undo")
+  expect tab.texts(css(".verdict")) == ["Target 434.0 g"] and tab.is_disabled("Undo")
+  tab.click("Redo")
+  tab.reload()
+  expect tab.texts(css(".verdict")) == ["Target 429.5 g"]
+}
+
+test "typing in one field is undone in one step" {
+  tab = open_tab("/")
+  tab.type("Label weight", "4")
+  tab.type("Label weight", "424")
+  tab.type("One step", "1")
+  tab.click("Undo")
+  expect tab.value("One step") == "0.5" and tab.value("Label weight") == "424"
+  tab.type("One step", "2")
+  expect tab.is_disabled("Redo")
+  tab.click("Undo")
+  tab.click("Undo")
+  expect tab.value("Label weight") == "425" and tab.is_disabled("Undo")
+}
+
+test "two tabs share the sheet, and Undo in one can't erase the other's work" {
+  (first, second) = (open_tab("/"), open_tab("/"))
+  first.type("Light cans allowed", "1")
+  second.type("One step", "2")
+  expect first.texts(css(".verdict")) == ["Target 436 g"]
+  expect second.texts(css(".verdict")) == ["Target 436 g"]
+  expect first.is_disabled("Undo") and not second.is_disabled("Undo")
+}
