@@ -5,7 +5,7 @@ import ./rules/adjusting { Run }
 import ./rules/cost { Unit }
 import ./rules/limits { Machine }
 import ./rules/reading
-import ./rules/sheet { Currency, Field, Sheet }
+import ./rules/sheet { Currency, Field, HeadEntry, Sheet }
 import ./tally { Tally }
 
 live store = storage.slot("sheet", Sheet.example(), on.outside_change: forget_history())
@@ -94,6 +94,8 @@ pub fn set_needs_average(is_needed: Bool) { change(it => it.needs_average = is_n
 pub fn set_weights(number: Int, text: Str) {
   change(it => it.set_weights(number, text), field: "head {number}")
 }
+
+pub fn set_heads(heads: List<HeadEntry>) { change(it => it.heads = heads) }
 
 // Returns the new head's number.
 pub fn add_head() -> Int {

@@ -6,8 +6,11 @@ import ../rules/samples { read_head, strays }
 import ../rules/sheet { HeadEntry }
 import ../wording
 import ../worksheet
+import ./paste { PasteDialog }
 
 pub view HeadFields() {
+  var is_pasting = false
+
   <fieldset id="heads" tabindex="-1">
     <legend>"Sample weights"</legend>
     <p class="note">"Net weights in {worksheet.unit.name}, with a space between each."</p>
@@ -16,8 +19,12 @@ pub view HeadFields() {
       <button on.click={Window.focus("weights-{worksheet.add_head()}")}>
         <Icon name={icons.plus}/>"Add a head"
       </button>
+      <button on.click={@is_pasting = true}>
+        <Icon name={icons.clipboard_paste}/>"Paste cells"
+      </button>
     </div>
   </fieldset>
+  if @is_pasting { <PasteDialog on.close={@is_pasting = false}/> }
 }
 
 view HeadField(entry: HeadEntry) {

@@ -1,0 +1,3 @@
+textarea { min-height: 8rem; max-height: 14rem; font-variant-numeric: tabular-nums; white-space: pre; }
+.preview { display: flex; flex-wrap: wrap; gap: 0.4rem; margin: 0; padding: 0; }
+.preview li { margin: 0; }
