@@ -45,6 +45,8 @@ main {
 .findings { display: grid; grid-area: findings; grid-template-columns: minmax(0, 1fr); gap: 1.25rem; }
 
 .panel {
+  --background: var(--panel);
+
   display: grid;
   grid-template-columns: minmax(0, 1fr);
   gap: 0.9rem;
@@ -60,7 +62,7 @@ main {
 /* A row whose middle column stands for the dial, from its lowest mark to its highest. */
 .gauge-row {
   display: grid;
-  grid-template-columns: 15rem minmax(0, 1fr) 8.5rem;
+  grid-template-columns: min(16rem, 36%) minmax(0, 1fr) 6.5rem;
   align-items: center;
   gap: 0.1rem 1rem;
   font-variant-numeric: tabular-nums;
@@ -72,4 +74,19 @@ main {
 
 @media (max-width: 62rem) {
   main { grid-template: "answer" "sheet" "findings" / minmax(0, 1fr); padding: 1rem; }
+}
+
+@media (max-width: 44rem) {
+  .panel { padding: 1rem; }
+  .panel > header { flex-wrap: wrap; gap: 0.5rem; }
+  .gauge-row { grid-template-columns: minmax(0, 1fr) auto; row-gap: 0.35rem; }
+  .gauge-row > :nth-child(2) { grid-area: 2 / 1 / auto / -1; }
+}
+
+/* On paper the findings come first, and the sheet follows as their record. */
+@media print {
+  body { background: none; print-color-adjust: exact; }
+  main { grid-template: "answer" "findings" "sheet" / minmax(0, 1fr); padding: 1rem 0; }
+  .panel, .sheet fieldset { break-inside: avoid; }
+  .sheet button { display: none; }
 }

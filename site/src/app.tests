@@ -130,3 +130,11 @@ fn degrees(tab: BrowserTab, selector: Str) -> F64 {
   style.replace("rotate:", "").replace("deg;", "").trim().to_float()
     else panic("no angle in {style}")
 }
+
+test "the page fits a phone, a tablet and a laptop" {
+  tab = open_tab("/")
+  for width in [340, 720, 1000, 1400] {
+    tab.resize(width, 800)
+    expect not tab.overflows_horizontally(css("html"))
+  }
+}

@@ -1,6 +1,9 @@
 .answer {
+  container-type: inline-size;
   display: flex;
+  flex-wrap: wrap;
   align-items: center;
+  justify-content: center;
   gap: 1rem 2.25rem;
   min-height: 15rem;
   padding: 1.5rem 2rem;
@@ -9,10 +12,11 @@
   color: var(--cream);
 }
 
-.words { display: grid; flex: 1; gap: 0.6rem; }
+.words { display: grid; flex: 1 1 0; gap: 0.6rem; }
 h2 { font-size: 2rem; line-height: 1.1; }
 h2 small { display: block; color: var(--pea); font-size: 1.25rem; }
 h2 b { font-size: clamp(3rem, 6vw, 4.5rem); font-variant-numeric: lining-nums; }
+p b { white-space: nowrap; }
 p { max-width: 38rem; }
 .aside { color: var(--corn); }
 
@@ -34,3 +38,18 @@ dd + dt { margin-top: 0.75rem; }
 dd { margin: 0; }
 .figure b { color: var(--corn); font: 700 2.25rem/1.15 var(--font-heading); }
 .saving { font-size: 1.05rem; font-weight: 700; }
+
+@container (max-width: 50rem) {
+  .giveaway {
+    flex-basis: 100%;
+    padding: 1rem 0 0;
+    border: 0;
+    border-top: 1px solid rgb(255 255 255 / 18%);
+  }
+}
+
+@container (max-width: 30rem) {
+  .words { flex-basis: 100%; text-align: center; }
+  .to-do { justify-content: center; }
+  .giveaway { text-align: center; }
+}

@@ -20,7 +20,7 @@ test "a target above the sampled setting costs more, and one at it changes nothi
   expect tab.texts(css(".giveaway .saving")).first() == "takes $13,800 more a year"
   tab.type("Light cans allowed", "0.25")
   expect tab.has_text(css(".answer"), "That's where it stood for your samples.")
-  expect not tab.is_visible("Turning the dial")
+  expect tab.texts(css(".giveaway dt")) == ["Given away at this setting", "Then adjusting head 4"]
 }
 
 test "ounces are priced by the pound, in the chosen currency" {

@@ -1,4 +1,4 @@
-.checks { display: grid; gap: 0.4rem; margin: 0; padding: 0; }
+.checks { display: grid; gap: 0.55rem; margin: 0; padding: 0; }
 li { margin: 0; }
 
 /* The margin is half of the slider's thumb, so the pointers line up under it. */

@@ -44,3 +44,11 @@ line, polygon { vector-effect: non-scaling-stroke; }
 .key .key-can::before { border-radius: 50%; background: var(--good); }
 .key .key-bad::before { background: var(--bad); }
 .key .key-given::before { width: 1rem; height: 3px; background: var(--given-away); }
+
+@media (max-width: 44rem) {
+  .lane { grid-template-columns: 2.9rem minmax(0, 1fr) 3.6rem; gap: 0.25rem; font-size: 0.75rem; }
+  .marks, .ticks, .heading { font-size: 0.6875rem; }
+  .heading { align-self: start; }
+  .can { stroke-width: 4; }
+  svg { height: 2.75rem; }
+}

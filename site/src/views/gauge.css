@@ -7,6 +7,7 @@
 .needle { fill: var(--cream); }
 .knob { fill: #0f2e1d; stroke: rgb(255 255 255 / 22%); stroke-width: 5; stroke-dasharray: 2.3 2.3; }
 text { fill: var(--cream); font-size: 13px; text-anchor: middle; }
+.was-at { fill: var(--corn); }
 .doubt { fill: var(--corn); font: 700 44px var(--font-heading); }
 
 @media (prefers-reduced-motion: no-preference) {

@@ -14,3 +14,10 @@ h3 b { color: var(--source); font: 700 1.9rem var(--font-heading); }
   border-radius: var(--radius);
   background: color-mix(in srgb, var(--given-away) 18%, transparent);
 }
+
+.variation :global(:is(th, td):first-child) { width: 4rem; font-weight: 700; }
+
+@media (max-width: 44rem) {
+  .variation :global(:is(th, td)) { padding-inline: 0.2rem; font-size: 0.75rem; }
+  .variation :global(:is(th, td):first-child) { width: auto; }
+}

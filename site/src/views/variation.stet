@@ -85,9 +85,9 @@ fn row_for(sampled: Head, study: Study, machine: Machine) -> HeadRow {
 
 const columns = [
   data_table.column("number", "Head"),
-  data_table.column("cans", "Cans weighed"),
-  data_table.column("average", "Average as sampled"),
-  data_table.column("offset", "From the machine's"),
+  data_table.column("cans", "Cans"),
+  data_table.column("average", "Average"),
+  data_table.column("offset", "Off center"),
   data_table.column("scatter", "Scatter"),
 ]
 
@@ -95,7 +95,8 @@ view HeadTable(study: Study, machine: Machine) {
   live rows = study.heads.map(sampled => row_for(sampled, study, machine))
   live table = data_table.table(@rows, row => "{row.number}", columns)
 
-  <data_table.Table table={@table} label="Heads">
+  <h3>"The heads as you sampled them"</h3>
+  <data_table.Table table={@table} label="Heads" cards={false}>
     view cell(row, field) { {cell_text(row, field) else "Unknown"} }
   </data_table.Table>
   if @table.page_count > 1 { <data_table.Footer table={@table}/> }
@@ -103,7 +104,7 @@ view HeadTable(study: Study, machine: Machine) {
 
 fn cell_text(row: HeadRow, field: Str) -> Text? {
   match field {
-    "number" => "Head {row.number}"
+    "number" => "{row.number}"
     "cans" => "{row.cans}"
     "average" => wording.measured(try row.average, worksheet.unit)
     "offset" => wording.signed(try row.offset, worksheet.unit)

@@ -20,7 +20,7 @@ test "the table has each head's figures, and sorts by them" {
   tab = open_tab("/")
   expect tab.texts(css("tbody td:nth-child(3)"))
     == ["437.60 g", "436.40 g", "438.60 g", "431.90 g", "436.99 g", "439.20 g"]
-  tab.click("From the machine's")
+  tab.click("Off center")
   expect tab.texts(css("tbody td:nth-child(4)"))
     == ["−4.88 g", "−0.38 g", "+0.21 g", "+0.82 g", "+1.82 g", "+2.42 g"]
   expect tab.texts(css("tbody td:nth-child(5)"))
@@ -30,7 +30,7 @@ test "the table has each head's figures, and sorts by them" {
 test "an unknown head has no figures, and is left out of the split" {
   tab = open_tab("/")
   tab.type("Head 4", "400 401")
-  expect tab.texts(css("tbody td"))[15..20] == ["Head 4", "2", "Unknown", "Unknown", "Unknown"]
+  expect tab.texts(css("tbody td"))[15..20] == ["4", "2", "Unknown", "Unknown", "Unknown"]
   expect tab.is_visible("This covers only 5 of the 6 heads.")
   expect tab.texts(css(".sources h3 b")) == ["20%", "80%"]
   expect tab.count(css(".unevenness")) == 0
