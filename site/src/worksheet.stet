@@ -4,9 +4,11 @@ import extra/undo
 import ./rules/adjusting { Run }
 import ./rules/cost { Unit }
 import ./rules/limits { Machine }
+import ./rules/measures { Weight }
 import ./rules/reading
 import ./rules/sheet { Currency, Field, HeadEntry, Sheet }
 import ./tally { Tally }
+import ./wording
 
 live store = storage.slot("sheet", Sheet.example(), on.outside_change: forget_history())
 
@@ -38,6 +40,17 @@ pub live tally: Tally? = Tally {
 pub fn run_at_target(adjusted: Machine) -> Run? {
   found = try @study
   Run.at_target(adjusted, found.limits, found.dial)
+}
+
+// Writes a setting as the dial shows it, as in "434.0 g".
+pub fn on_dial(setting: Weight) -> Text {
+  number = if @study is some(found) {
+    wording.setting(setting, found.dial)
+  } else {
+    wording.exact(setting)
+  }
+
+  "{number} {@unit.symbol}"
 }
 
 pub live can_undo = @history.can_undo()

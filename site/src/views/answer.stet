@@ -57,18 +57,17 @@ view Giveaway(tally: Tally, run: Run, before: Run) {
 view Target(study: Study, steps: Int) {
   setting = study.dial.setting(steps)
   turn = setting - study.sampled_at
-  symbol = worksheet.unit.symbol
-  sampled_at = "{wording.setting(study.sampled_at, study.dial)} {symbol}"
+  sampled_at = worksheet.on_dial(study.sampled_at)
 
   <h2>
-    <small>"Set the dial to "</small> <b>"{wording.setting(setting, study.dial)} {symbol}"</b>
+    <small>"Set the dial to "</small> <b>{worksheet.on_dial(setting)}</b>
   </h2>
   <p>
     if turn == 0 {
       "That's where it stood for your samples. "
     } else {
       direction = if turn < 0 { "down" } else { "up" }
-      "That's {wording.setting(turn.abs(), study.dial)} {symbol} {direction} from {sampled_at}. "
+      "That's {worksheet.on_dial(turn.abs())} {direction} from {sampled_at}. "
     }
     if steps == 0 {
       "It's the dial's lowest mark, and it meets every limit."
@@ -79,16 +78,14 @@ view Target(study: Study, steps: Int) {
 }
 
 view NoSetting(study: Study) {
-  symbol = worksheet.unit.symbol
-
   <h2>"No setting meets every limit"</h2>
   <p>
     if study.heavy_enough_step() is some(steps) {
-      setting = wording.setting(study.dial.setting(steps), study.dial)
-      "The cans aren't heavy enough below {setting} {symbol}, and from there up too many are overfull."
+      setting = worksheet.on_dial(study.dial.setting(steps))
+      "The cans aren't heavy enough below {setting}, and from there up too many are overfull."
     } else {
-      highest = wording.setting(study.dial.highest(), study.dial)
-      "The cans aren't heavy enough even at the dial's highest step, {highest} {symbol}."
+      highest = worksheet.on_dial(study.dial.highest())
+      "The cans aren't heavy enough even at the dial's highest step, {highest}."
     }
   </p>
   if worksheet.worst is some(worst) and study.heads.get(worst) is some(culprit) {
@@ -111,7 +108,7 @@ view WeighMore(study: Study) {
   if study.known_machine() is some(machine) and worksheet.run_at_target(machine) is some(run) {
     <p class="aside">
       "Provisional: the other heads alone would need "
-      "{wording.setting(run.setting, study.dial)} {worksheet.unit.symbol}. Don't set the filler by that."
+      <b>{worksheet.on_dial(run.setting)}</b> ". Don't set the filler by that."
     </p>
   }
 }

@@ -103,7 +103,7 @@ view Picture(title: Str, run: Run, number: Int, axis: Axis, study: Study) {
 
   <figure>
     <figcaption>
-      <b>{title}</b> ", set to {wording.setting(run.setting, study.dial)} {worksheet.unit.symbol}"
+      <b>{title}</b> ", set to {worksheet.on_dial(run.setting)}"
     </figcaption>
     <svg viewBox="0 0 100 100" preserveAspectRatio="none" aria-hidden="true">
       <rect class="given" x={label} y="0" width={max(average - label, 0.0)} height="100"/>
@@ -125,7 +125,7 @@ view Bar(course: Course, longest: Weight, study: Study, tally: Tally) {
       <b>{course.name}</b>
       if course.run is some(run) {
         <small>
-          "Dial at {wording.setting(run.setting, study.dial)} {tally.unit.symbol}"
+          "Dial at {worksheet.on_dial(run.setting)}"
           if not meets_all(run.machine, study.limits, run.setting) {
             <span class="danger">", which breaks a limit"</span>
           }

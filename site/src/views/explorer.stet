@@ -1,6 +1,5 @@
 // The curves at the target, or at any other step of the dial that someone wants to try.
 import ../rules/target { Study }
-import ../wording
 import ../worksheet
 import ./checks { Checks }
 import ./curves { Curves }
@@ -19,7 +18,7 @@ pub view Explorer(study: Study) {
   live home = home_step(study)
   live steps = @tried else @home
   live setting = study.dial.setting(@steps)
-  live shown = "{wording.setting(@setting, study.dial)} {worksheet.unit.symbol}"
+  live shown = worksheet.on_dial(@setting)
 
   // A step that was tried on other numbers would hide the new target.
   task forget_trial {
@@ -40,7 +39,7 @@ pub view Explorer(study: Study) {
               Window.focus("trial")
             }
           >
-            "Back to {wording.setting(study.dial.setting(@home), study.dial)} {worksheet.unit.symbol}"
+            "Back to {worksheet.on_dial(study.dial.setting(@home))}"
           </button>
         }
       </header>

@@ -2,7 +2,6 @@
 import icons { Icon }
 import widgets/menus
 import ../rules/sheet { Sheet }
-import ../wording
 import ../worksheet
 
 pub view Masthead() {
@@ -12,10 +11,8 @@ pub view Masthead() {
       <h1>"Where to Set the Filler"</h1>
       <p>"The lowest setting that keeps light cans rare"</p>
     </hgroup>
-    if worksheet.at_target is some(run) and worksheet.study is some(study) {
-      <span class="verdict">
-        "Target {wording.setting(run.setting, study.dial)} {worksheet.unit.symbol}"
-      </span>
+    if worksheet.at_target is some(run) {
+      <span class="verdict">"Target {worksheet.on_dial(run.setting)}"</span>
     } else {
       <span class="verdict none">"No target"</span>
     }

@@ -40,7 +40,7 @@ pub view Variation(study: Study, machine: Machine) {
           </p>
         </div>
       </div>
-      if machine.size > 1 { <PriceOfUnevenness study={study} machine={machine}/> }
+      if machine.size > 1 { <PriceOfUnevenness machine={machine}/> }
     } else {
       <p>"Every sampled can weighs the same, so there's no variation to split."</p>
     }
@@ -48,7 +48,7 @@ pub view Variation(study: Study, machine: Machine) {
   </section>
 }
 
-view PriceOfUnevenness(study: Study, machine: Machine) {
+view PriceOfUnevenness(machine: Machine) {
   tally = worksheet.tally else return
   uneven = worksheet.at_target else return
   even = worksheet.run_at_target(adjusting.evened(machine)) else return
@@ -57,7 +57,7 @@ view PriceOfUnevenness(study: Study, machine: Machine) {
     if even.average < uneven.average {
       "The unevenness costs " <b>"{tally.gap(uneven, even)} {tally.period()}"</b>
       ". If every head had the same average, the dial could go to "
-      "{wording.setting(even.setting, study.dial)} {tally.unit.symbol}."
+      "{worksheet.on_dial(even.setting)}."
     } else {
       "Giving every head the same average wouldn't lower the target."
     }
