@@ -1,0 +1,66 @@
+import json
+import test_tabs { BrowserTab, css, open_tab }
+import ./rules/sheet { numbered_heads }
+
+with test_tabs
+
+fn open_with(saved: Sheet) -> BrowserTab {
+  tab = open_tab("/")
+  tab.store(:local, "sheet", json.encode(saved))
+  tab
+}
+
+fn shows_nonsense(tab: BrowserTab) -> Bool {
+  ["NaN", "inf", "Inf"].any(word => tab.screen().contains(word))
+}
+
+const extremes: List<Text> = ["0.000001", "425", "425.000001", "100000"]
+
+test "extreme weights break no part of the page" {
+  set_time_limit(120s)
+  (most, odd) = (extremes[each(0..4)], extremes[each(0..4)])
+  tab = open_tab("/")
+  tab.type("Head 1", "{most} {most} {most} {most} {odd}")
+  for field in [Field.ceiling, :floor, :sampled_at, :highest, :step, :lowest, :label] {
+    before = tab.value(field.title)
+    tab.type(field.title, odd)
+    expect tab.count(css(".answer h2")) == 1 and not shows_nonsense(tab)
+    tab.type(field.title, before)
+  }
+}
+
+test "a dial with a single mark can still be the target" {
+  tab = open_tab("/")
+  tab.type("Lowest mark", "436")
+  tab.type("Highest mark", "436")
+  expect tab.texts(css(".answer h2 b")) == ["436.0 g"]
+  expect tab.has_text(css(".answer"), "It's the dial's lowest mark")
+}
+
+// Heads 1 to 59 average 437 and head 60 averages 427, and all scatter by 1.58.
+test "sixty heads on a dial of two thousand steps" {
+  set_time_limit(120s)
+  var saved = Sheet.example()
+  saved.heads =
+    numbered_heads(List.filled(59, Text("435 436 437 438 439")) + ["425 426 427 428 429"])
+  saved.entries[:lowest] = "250"
+  saved.entries[:highest] = "450"
+  saved.entries[:step] = "0.1"
+  tab = open_with(saved)
+  expect tab.texts(css(".answer h2 b")) == ["432.0 g"]
+  expect tab.is_visible("What adjusting head 60 would save")
+}
+
+test "a saved sheet that can't be read gives way to the example" {
+  tab = open_tab("/")
+  tab.store(:local, "sheet", "[1, 2")
+  tab.reload()
+  expect tab.texts(css(".answer h2 b")) == ["434.0 g"]
+}
+
+test "random clicking and typing breaks nothing" {
+  set_time_limit(120s)
+  tab = open_tab("/")
+  tab.run_random_steps(50)
+  expect not shows_nonsense(tab)
+}
