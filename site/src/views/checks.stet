@@ -1,5 +1,6 @@
 // Every limit, with the part of the dial where it's met, and how it stands at one setting.
 import icons { Icon }
+import ../rules/adjusting { Run }
 import ../rules/cost { Unit }
 import ../rules/dial { Dial }
 import ../rules/limits { Limit, Machine }
@@ -14,6 +15,13 @@ pub view Checks(study: Study, machine: Machine, steps: Int) {
       <Check limit={limit} machine={machine} marks={study.dial} steps={steps}/>
     }
   </ul>
+  if worksheet.tally is some(tally) {
+    <p class="gauge-row cost">
+      <span>"Given away {tally.period()}"</span>
+      <span></span>
+      <b>{tally.given_away(Run.at(machine, study.dial.setting(steps)))}</b>
+    </p>
+  }
 }
 
 view Check(limit: Limit, machine: Machine, marks: Dial, steps: Int) {

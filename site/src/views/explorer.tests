@@ -110,3 +110,11 @@ test "no limit is called met while a head is unknown" {
   expect tab.count(css(".checks")) == 0
   expect tab.is_visible("The limits are checked once every head is known.")
 }
+
+test "a tried setting is priced, and one that leaves the cans short gives nothing away" {
+  tab = open_tab("/")
+  tab.type("Try another setting", "27")
+  expect tab.texts(css(".cost b")) == ["$114,281"]
+  tab.type("Try another setting", "0")
+  expect tab.texts(css(".cost b")) == ["$0"]
+}
