@@ -19,12 +19,18 @@ const max_price = 10_000
 
 fn is_blank(sheet: Sheet, field: Field) -> Bool { sheet.entry(field).is_blank() }
 
-fn weight(sheet: Sheet, field: Field) -> Weight? { read_weight(sheet.entry(field).trim()) }
+// Some phones' keypads have only a comma, so it's taken as a point unless it may mark thousands.
+fn decimal_text(text: Str) -> Text {
+  (whole, some(fraction)) = text.trim().cut(',') else return text.trim()
+  if fraction.size == 3 and whole != "0" { text.trim() } else { "{whole}.{fraction}" }
+}
+
+fn weight(sheet: Sheet, field: Field) -> Weight? { read_weight(decimal_text(sheet.entry(field))) }
 
 // A bell curve never quite reaches zero, so a share of 0 could never be met.
 fn share(sheet: Sheet, field: Field) -> Share? {
   text = sheet.entry(field)
-  parts = try Percent.read((text.trim().strip_suffix("%") else text).trim())
+  parts = try Percent.read(decimal_text(text.trim().strip_suffix("%") else text))
   if 0 < parts.units < all_cans { parts.units } else { none }
 }
 
@@ -41,7 +47,7 @@ fn cans_a_year(sheet: Sheet) -> Int? {
 }
 
 fn price(sheet: Sheet) -> Price? {
-  amount = try Price.read(sheet.entry(:price).trim())
+  amount = try Price.read(decimal_text(sheet.entry(:price)))
   if 0 < amount <= max_price { amount } else { none }
 }
 

@@ -34,7 +34,7 @@ test "a blank sheet lacks only what's required" {
 test "an entry that can't be right is refused" {
   wrong: List<(Field, Text)> = [
     (:label, "0"),
-    (:label, "4,25"),
+    (:label, "4,250"),
     (:light_share, "0"),
     (:light_share, "100"),
     (:head_share, "some"),
@@ -51,7 +51,8 @@ test "an entry that can't be right is refused" {
 }
 
 test "a mistake about money loses the cost, but not the target" {
-  changed = example_with(each(Field.cans_a_year, :price), each("", "1,5", "-3", "0", "99999999999"))
+  changed =
+    example_with(each(Field.cans_a_year, :price), each("", "1,5,0", "-3", "0", "99999999999"))
   expect costing(changed) is none and study(changed) is not none
 }
 
@@ -63,4 +64,11 @@ test "a study is refused just when a field says why" (field: Field, text: Text, 
 test "the largest entries don't overflow the cost" {
   largest = Costing { cans_a_year: max_cans, price: max_price, unit: :ounces }
   expect largest.yearly_cost(Weight(2 * max_weight)) == 1_250_000_000_000_000_000
+}
+
+test "a comma in a field is a decimal point, except in a count of cans" {
+  expect study(example_with(:step, "0,125"))?.dial.step == 0.125
+  expect study(example_with(:label, "425,5"))?.label == 425.5
+  expect costing(example_with(:price, "1,5"))?.price == 1.5
+  expect costing(example_with(:cans_a_year, "1,5")) is none
 }
