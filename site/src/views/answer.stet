@@ -33,23 +33,29 @@ view Giveaway(tally: Tally, run: Run, before: Run) {
   overfill = max(tally.overfill(run), 0)
 
   <dl class="giveaway">
-    <dt>"Given away at this setting"</dt>
-    <dd class="figure"><b>{tally.given_away(run)}</b> " {tally.period()}"</dd>
-    <dd>
-      if tally.costing is some(costing) {
-        "{wording.measured(F64(overfill), tally.unit)} a can, or "
-        "{costing.yearly_bulk(overfill).with_commas()} {tally.unit.bulk_symbol} in all"
-      } else {
-        "Fill in “The money” to price it."
-      }
-    </dd>
+    <div>
+      <dt>"Given away at this setting"</dt>
+      <dd class="figure"><b>{tally.given_away(run)}</b> " {tally.period()}"</dd>
+      <dd>
+        if tally.costing is some(costing) {
+          "{wording.measured(F64(overfill), tally.unit)} a can, or "
+          "{costing.yearly_bulk(overfill).with_commas()} {tally.unit.bulk_symbol} in all"
+        } else {
+          "Fill in “The money” to price it."
+        }
+      </dd>
+    </div>
     if run.setting != before.setting {
-      <dt>"Turning the dial"</dt>
-      <dd class="saving">{tally.change(before, run)}</dd>
+      <div>
+        <dt>"Turning the dial"</dt>
+        <dd class="saving">{tally.change(before, run)}</dd>
+      </div>
     }
     if worksheet.worst is some(worst) and worksheet.services?.get(worst) is some(some(after)) {
-      <dt>"Then adjusting head {after.machine[worst].number}"</dt>
-      <dd class="saving">{tally.change(run, after)}</dd>
+      <div>
+        <dt>"Then adjusting head {after.machine[worst].number}"</dt>
+        <dd class="saving">{tally.change(run, after)}</dd>
+      </div>
     }
   </dl>
 }

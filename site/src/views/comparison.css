@@ -13,7 +13,7 @@ polygon.chosen { fill: color-mix(in srgb, var(--chosen) 25%, transparent); strok
 
 li {
   display: grid;
-  grid-template-columns: 15rem minmax(0, 1fr) 11rem;
+  grid-template-columns: min(16rem, 36%) minmax(0, 1fr) 9.5rem;
   align-items: center;
   gap: 0.2rem 1rem;
   margin: 0;

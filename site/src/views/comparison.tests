@@ -16,7 +16,7 @@ test "the worst head is named, and its adjustment is priced" {
     == ["Dial at 437.0 g", "Dial at 434.0 g", "Dial at 429.5 g", "Dial at 429.0 g"]
   expect amounts(tab) == ["$162,581", "$121,181", "$72,554", "$65,654"]
   expect tab.texts(css(".amount small")) == ["saves $48,627 a year", "saves $55,527 a year"]
-  expect tab.texts(css(".giveaway > *")).reversed()[..2]
+  expect tab.texts(css(".giveaway dt, .giveaway dd")).reversed()[..2]
     == ["saves $55,527 a year", "Then adjusting head 4"]
 }
 

@@ -1,4 +1,4 @@
-.gauge { flex: none; width: 13rem; height: auto; }
+.gauge { flex: none; width: clamp(11rem, 24cqi, 13rem); height: auto; }
 .rim, .safe { fill: none; stroke-width: 7; }
 .rim { stroke: rgb(255 255 255 / 14%); }
 .safe { stroke: var(--pea); }

@@ -54,7 +54,7 @@ pub view Gauge(study: Study) {
       <circle class="knob" r="44"/>
       <text class="doubt" y="15">"?"</text>
     }
-    <text class="was-at" y="76">"▼ {wording.exact(study.sampled_at)}"</text>
+    <text class="was-at" y="76">"was {wording.exact(study.sampled_at)}"</text>
     <text x="-62" y="76">{wording.exact(@marks.lowest)}</text>
     <text x="62" y="76">{wording.exact(@marks.highest())}</text>
   </svg>
