@@ -138,3 +138,9 @@ test "the page fits a phone, a tablet and a laptop" {
     expect not tab.overflows_horizontally(css("html"))
   }
 }
+
+// The ends are 15 and 60 degrees round a circle of radius 82.
+test "the dial is green from 434.0 to 438.5, where every limit is met" {
+  arc = open_tab("/").attribute(css(".safe"), "d") else ""
+  expect arc.starts_with("M21.22,-79.21 ") and arc.ends_with(" 71.01,-41.00")
+}

@@ -66,3 +66,19 @@ test "heads that are alike have no worst, and one head has no comparison" {
   for number in 2..=6 { tab.click("Remove head {number}") }
   expect tab.count(css(".comparison")) == 0 and tab.count(css(".answer h2 b")) == 1
 }
+
+// Reads the middle of the picked-out curve off a picture, whose band runs from 425 g to `average`.
+fn middle_of_chosen(tab: BrowserTab, picture: Int, average: F64) -> F64? {
+  figure = "figure:nth-child({picture})"
+  label = try tab.attribute(css("{figure} .given"), "x")?.to_float()
+  width = try tab.attribute(css("{figure} .given"), "width")?.to_float()
+  points = try tab.attribute(css("{figure} .chosen"), "points")
+  xs = points.split(' ').list().filter_map(point => point.cut(',').0.to_float())
+  (425.0 + (xs[xs.size / 2] - label) / width * (average - 425.0)).round_to(1)
+}
+
+test "the pictures show the chosen head before and after" {
+  tab = open_tab("/")
+  expect middle_of_chosen(tab, 1, 433.78125) == 428.9
+  expect middle_of_chosen(tab, 2, 429.7575) == 429.8
+}

@@ -118,3 +118,17 @@ test "a tried setting is priced, and one that leaves the cans short gives nothin
   tab.type("Try another setting", "0")
   expect tab.texts(css(".cost b")) == ["$0"]
 }
+
+test "the scale, the overfill and the limits' pointers agree with the curves" {
+  tab = open_tab("/")
+  expect tab.texts(css(".curves .ticks span:nth-child(3)")) == ["430"]
+  style = tab.attribute(css(".curves .ticks span:nth-child(3)"), "style") else ""
+  left = style.replace("left: ", "").replace("%;", "").to_float() else panic("no place in {style}")
+  expect weight_at(tab, left).is_near(430.0, 0.02)
+
+  expect is_drawn_at(tab, "[data-head='6'] .given", 425.0)
+  expect weight_at(tab, number(tab, "[data-head='6'] .given", "x2")).is_near(436.2, 0.02)
+
+  tab.type("Try another setting", "10")
+  expect tab.attribute(css(".checks li:first-child .pointer"), "style") == "left: 20%;"
+}
