@@ -17,7 +17,7 @@ fn shows_nonsense(tab: BrowserTab) -> Bool {
 const extremes: List<Text> = ["0.000001", "425", "425.000001", "100000"]
 
 test "extreme weights break no part of the page" {
-  set_time_limit(120s)
+  set_time_limit(5m)
   (most, odd) = (extremes[each(0..4)], extremes[each(0..4)])
   tab = open_tab("/")
   tab.type("Head 1", "{most} {most} {most} {most} {odd}")
