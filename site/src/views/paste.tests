@@ -1,4 +1,5 @@
-import test_tabs { css, open_tab }
+import test_tabs { BrowserTab, css, open_tab }
+import ../rules/sheet { Sheet }
 
 with test_tabs
 
@@ -28,4 +29,43 @@ test "the wrong layout shows in the preview, and leaving changes nothing" {
   expect tab.count(css("dialog")) == 0 and tab.is_disabled("Undo")
   tab.click("Paste cells")
   expect tab.value("Cells") == ""
+}
+
+// The example's weights, a list for each head, after that head's heading if there are any.
+fn example_heads(headings: [Str] = []) -> List<List<Text>> {
+  var heads = Sheet.example().heads.map(head => head.weights.words().list().map(word => Text(word)))
+  for index, heading in headings { heads[index].insert(0, heading) }
+  heads
+}
+
+fn in_columns(heads: [List<Text>], divider: Str = "\t") -> Text {
+  List
+    .filled_by(heads[0].size, row => heads.map(head => head.get(row) else "").join(divider))
+    .join("\n")
+}
+
+const named: List<Str> = ["Head 1", "Head 2", "Head 3", "Head 4", "Head 5", "Head 6"]
+
+fn paste(text: Str, layout: Layout = :columns) -> BrowserTab {
+  tab = open_tab("/")
+  tab.click("Paste cells")
+  tab.type("Layout", layout.title)
+  tab.type("Cells", text)
+  tab
+}
+
+// The dialog's reason, which has to stand in place of the preview, with the button off.
+fn refusal_in(tab: BrowserTab) -> Text {
+  expect tab.is_disabled("Use these weights") and tab.count(css(".preview")) == 0
+  tab.texts(css(`dialog [role="alert"]`)).join("")
+}
+
+test "columns that aren't divided by tabs are refused, and the sheet stays as it was" {
+  heads = if each(false, true) { example_heads(headings: named) } else { example_heads() }
+  tab = paste(in_columns(heads, divider: each(",", ";", " ")))
+  expect refusal_in(tab).starts_with("The columns weren't found")
+  expect refusal_in(tab).ends_with("Copy the cells from a spreadsheet.")
+  tab.click("Cancel")
+  expect tab.is_disabled("Undo") and tab.texts(css(".answer h2 b")) == ["434.0 g"]
+  expect Sheet.example().heads.all(head => tab.value("Head {head.number}") == head.weights)
 }
