@@ -1,3 +1,6 @@
+import extra/data_table/clipboard_text
+import ./samples { read_head }
+
 fn cells(rows: [Str]) -> List<List<Text>> {
   rows.map(row => row.split('|').list().map(cell => Text(cell)))
 }
@@ -21,4 +24,39 @@ test "a typo in the first row isn't taken for a heading" {
 test "an empty head is kept in the middle, and dropped at the end" {
   expect weights_by_head(cells(["431||451|"]), :columns) == ["431", "", "451"]
   expect weights_by_head(cells([""]), each(Layout.columns, :rows)).is_empty()
+}
+
+table Divider  | text: Str | is_visible: Bool {
+  tab          | "\t"      | true
+  comma        | ","       | true
+  spaced_comma | ", "      | true
+  semicolon    | ";"       | true
+  space        | " "       | false
+  fixed_space  | "\u{a0}"  | false
+}
+
+// A column of a table, with what follows each of its cells. `filled` says which rows have a weight.
+data Column { divider: Divider, filled: [Bool; 4], has_decimals: Bool }
+type Columns = List<Column> where 1 <= it.size <= 5
+
+test "weights from different columns are never counted as one head" (columns: Columns) {
+  // Blanks alone can't show where a cell is missing, so such a table has every cell filled.
+  may_have_gaps = columns.all(column => column.divider.is_visible)
+  var text = ""
+  for row in 0..4 {
+    for index, column in columns {
+      if index > 0 { text.add(columns[index - 1].divider.text) }
+      if column.filled[row] or not may_have_gaps {
+        // The hundreds say which column a weight came from.
+        text.add("{index + 1}0{row}{if column.has_decimals { ".5" } else { "" }}")
+      }
+    }
+
+    text.add("\n")
+  }
+
+  for weights in weights_by_head(clipboard_text.read(text), :columns) {
+    counted = read_head(1, weights).weights
+    expect counted.all(weight => (weight - counted[0]).abs() < 50)
+  }
 }
