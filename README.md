@@ -18,6 +18,12 @@ The page opens with an example. Change any figure, or choose **New sheet**, then
 
 The page gives the target and its yearly overfill, draws each head's curve against the limits, and has a slider to try other settings. Below that are what adjusting the worst head would save, and how much of the variation is between heads or within them. The sheet is saved in the browser, and Undo goes back through the changes made since the page was opened.
 
+## Pasting
+
+A paste replaces all the sample weights, and has a column or a row for each head. A refusal shows in place of the preview, and the sheet stays as it was until the text or the layout is put right.
+
+- **Only tabs divide cells.** With a column for each head, a paste is refused if a cell holds more than one weight, or a weight that begins after a comma or a semicolon, as in `,433.5`. With a row for each head, a cell may hold several. A cell with a tab in it, which takes quotes or ditto marks, is refused in both.
+
 ## The rules, and what's proved
 
 The rules are in site/src/rules/, which has no vars or views. The proofs start from each head's curve, and cover the calls that return.

@@ -1,9 +1,13 @@
 // Turns a block of a spreadsheet's cells into the weights of each head.
+import ./samples { read_head }
 
 pub table Layout | title: Str {
   columns        | "A column for each head"
   rows           | "A row for each head"
 }
+
+// Why a paste can't be used.
+pub type Refusal = undivided(cell: Text)
 
 // An empty head between two others is kept, so that the later ones keep their numbers.
 pub fn weights_by_head(cells: [List<Text>], layout: Layout) -> List<Text> {
@@ -11,12 +15,30 @@ pub fn weights_by_head(cells: [List<Text>], layout: Layout) -> List<Text> {
   while heads.last() is some(last) and last.all(cell => cell.is_blank()) { _ = heads.pop() }
 
   skipped = if has_headings(heads) { 1 } else { 0 }
+  for head in heads {
+    for cell in head[skipped..] {
+      if is_undivided(cell, layout) { fail Refusal.undivided(cell) }
+    }
+  }
+
   heads.map(
     head => head[skipped..]
       .filter(cell => not cell.is_blank())
       .map(cell => Text(cell.trim()))
       .join(" ")
   )
+}
+
+// Whether a cell may hold what belongs to several heads.
+fn is_undivided(cell: Str, layout: Layout) -> Bool {
+  // A tab only gets into a cell between quotes, as when two ditto marks swallow all between them.
+  if cell.has('\t') { return true }
+  if layout == :rows { return false }
+
+  // "431,5" isn't read, but it's at least one weight. In ",431.5" the weight is in a second column.
+  found = read_head(1, cell)
+  weights = found.weights.size + found.typos.count(typo => typo.has(','))
+  weights > 1 or (weights == 1 and cell.trim().bytes.first() is some(',' | ';'))
 }
 
 fn transposed(cells: [List<Text>]) -> List<List<Text>> {

@@ -26,6 +26,22 @@ test "an empty head is kept in the middle, and dropped at the end" {
   expect weights_by_head(cells([""]), each(Layout.columns, :rows)).is_empty()
 }
 
+test "a cell can hold several weights in a row, but not in a column" {
+  cell = each("431.5,432", "431;432", "431 432", "431\n432", "431,5;432,5", ",,431")
+  expect weights_by_head(cells(["430|{cell}"]), :columns) fails Refusal.undivided(_)
+  expect weights_by_head(cells(["430|{cell}"]), :rows) == ["430 {cell}"]
+}
+
+test "one weight that's badly written is left for the sheet to point out" {
+  cell = each("431,5", "1,234.5", "431 g", "431.5,")
+  expect weights_by_head(cells(["430", cell]), :columns) == ["430 {cell}"]
+}
+
+test "ditto marks don't join two heads" {
+  block = clipboard_text.read("431\t\"\n441\t\"\n")
+  expect weights_by_head(block, each(Layout.columns, :rows)) fails Refusal.undivided(_)
+}
+
 table Divider  | text: Str | is_visible: Bool {
   tab          | "\t"      | true
   comma        | ","       | true
@@ -55,7 +71,12 @@ test "weights from different columns are never counted as one head" (columns: Co
     text.add("\n")
   }
 
-  for weights in weights_by_head(clipboard_text.read(text), :columns) {
+  heads = weights_by_head(clipboard_text.read(text), :columns) catch _ {
+    expect columns[..columns.size - 1].any(column => column.divider != :tab)
+    return
+  }
+
+  for weights in heads {
     counted = read_head(1, weights).weights
     expect counted.all(weight => (weight - counted[0]).abs() < 50)
   }

@@ -1,15 +1,26 @@
 // A dialog that takes every head's weights at once, from a spreadsheet.
 import extra/data_table/clipboard_text
 import widgets/dialog
-import ../rules/pasting { Layout, weights_by_head }
+import ../rules/pasting { Layout, Refusal, weights_by_head }
 import ../rules/samples { read_head }
-import ../rules/sheet { numbered_heads }
+import ../rules/sheet { HeadEntry, numbered_heads }
 import ../worksheet
+
+type Outcome = found(List<HeadEntry>) | refused(Refusal)
+
+fn outcome_of(pasted: Str, layout: Layout) -> Outcome {
+  weights = weights_by_head(clipboard_text.read(pasted), layout) catch refusal {
+    return :refused(refusal)
+  }
+
+  :found(numbered_heads(weights))
+}
 
 pub view PasteDialog(on.close) {
   var pasted = ""
   var layout = Layout.columns
-  live heads = numbered_heads(weights_by_head(clipboard_text.read(@pasted), @layout))
+  live outcome = outcome_of(@pasted, @layout)
+  live heads: List<HeadEntry> = if @outcome is :found(found) { found } else { [] }
 
   fn accept() {
     if @heads.is_empty() { return }
@@ -32,19 +43,34 @@ pub view PasteDialog(on.close) {
           for choice in Layout.all { <option value={choice.name}>{choice.title}</option> }
         </select>
       </label>
-      <ul class="preview" aria-label="Heads found">
-        for entry in @heads {
-          found = read_head(entry.number, entry.weights)
-          <li class="badge" class.danger={not found.typos.is_empty()}>
-            "Head {entry.number}: {found.weights.size.with_noun("can", "cans")}"
-            if not found.typos.is_empty() { ", {found.typos.size} unreadable" }
-          </li>
-        }
-      </ul>
+      if @outcome is :refused(refusal) {
+        <p class="alert danger" role="alert">{explain(refusal, @layout)}</p>
+      } else {
+        <Preview heads={@heads}/>
+      }
       <footer>
         <button type="button" on.click={on.close()}>"Cancel"</button>
         <button class="primary" disabled={@heads.is_empty()}>"Use these weights"</button>
       </footer>
     </form>
   </dialog.Dialog>
+}
+
+view Preview(heads: List<HeadEntry>) {
+  <ul class="preview" aria-label="Heads found">
+    for entry in heads {
+      found = read_head(entry.number, entry.weights)
+      <li class="badge" class.danger={not found.typos.is_empty()}>
+        "Head {entry.number}: {found.weights.size.with_noun("can", "cans")}"
+        if not found.typos.is_empty() { ", {found.typos.size} unreadable" }
+      </li>
+    }
+  </ul>
+}
+
+fn explain(refusal: Refusal, layout: Layout) -> Text {
+  match refusal {
+    :undivided(cell) => "The {layout.name} weren't found, since “{cell}” is all in one cell. "
+      + "Copy the cells from a spreadsheet."
+  }
 }

@@ -69,3 +69,19 @@ test "columns that aren't divided by tabs are refused, and the sheet stays as it
   expect tab.is_disabled("Undo") and tab.texts(css(".answer h2 b")) == ["434.0 g"]
   expect Sheet.example().heads.all(head => tab.value("Head {head.number}") == head.weights)
 }
+
+test "a refusal goes as soon as the layout or the text is put right" {
+  lines = example_heads().map(head => head.join(",")).join("\n")
+  tab = paste(lines)
+  expect refusal_in(tab).contains("“435.0,438.5,439.8,436.5,434.8,437.5,438.7,440.0”")
+  if each(true, false) {
+    tab.type("Layout", Layout.rows.title)
+  } else {
+    tab.type("Cells", in_columns(example_heads()))
+  }
+
+  expect tab.count(css("dialog .alert")) == 0
+  expect tab.texts(css(".preview li")) == named.map(name => "{name}: 8 cans")
+  tab.click("Use these weights")
+  expect tab.texts(css(".answer h2 b")) == ["434.0 g"]
+}
