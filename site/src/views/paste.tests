@@ -85,3 +85,8 @@ test "a refusal goes as soon as the layout or the text is put right" {
   tab.click("Use these weights")
   expect tab.texts(css(".answer h2 b")) == ["434.0 g"]
 }
+
+test "a row whose weights are in its heading's cell is refused" {
+  tab = paste(example_heads(headings: named).map(head => head.join(",")).join("\n"), layout: :rows)
+  expect refusal_in(tab).starts_with("The rows weren't found, since “Head 1,435.0,438.5,")
+}
