@@ -81,3 +81,41 @@ test "weights from different columns are never counted as one head" (columns: Co
     expect counted.all(weight => (weight - counted[0]).abs() < 50)
   }
 }
+
+table Heading | text: Str {
+  absent      | ""
+  letter      | "A"
+  named       | "Head #"
+  joined      | "head#"
+  with_colon  | "Head #:"
+  numbered    | "Line 2 nozzle #"
+}
+
+// A head's heading and its weights, with the divider that comes before each weight. A word, a space
+// and a number make a heading, as in "Lane 1.2", so a letter isn't followed by a bare space.
+data Samples { heading: Heading, dividers: List<Divider>, is_under_one: Bool }
+  where 2 <= dividers.size <= 4 and (heading != :letter or dividers[0].is_visible)
+
+type Heads = List<Samples> where 1 <= it.size <= 3
+
+test "no weight of a paste that's accepted vanishes" (heads: Heads, layout: Layout) {
+  var lines = List<List<Text>>(), weights = List<Text>()
+  for index, head in heads {
+    var line = head.heading.text.replace("#", "{index + 1}")
+    for can, divider in head.dividers {
+      weight = "{if head.is_under_one { "" } else { "43" }}.{index}{can}5"
+      line.add(if line.is_empty() { weight } else { "{divider.text}{weight}" })
+      weights.push(weight)
+    }
+
+    lines.push(line.split('\t').list().map(cell => Text(cell)))
+  }
+
+  block = if layout == :rows { lines } else { transposed(lines) }
+  kept = weights_by_head(block, layout) catch _ {
+    expect heads.any(head => head.dividers.any(divider => divider != :tab))
+    return
+  }
+
+  expect weights.all(weight => kept.join(" ").contains(weight))
+}
