@@ -23,6 +23,7 @@ The page gives the target and its yearly overfill, draws each head's curve again
 A paste replaces all the sample weights, and has a column or a row for each head. A refusal shows in place of the preview, and the sheet stays as it was until the text or the layout is put right.
 
 - **Only tabs divide cells.** With a column for each head, a paste is refused if a cell holds more than one weight, or a weight that begins after a comma or a semicolon, as in `,433.5`. With a row for each head, a cell may hold several. A cell with a tab in it, which takes quotes or ditto marks, is refused in both.
+- **A heading needs a cell to itself,** so a line such as `Head 1,435.0,438.5` is refused. A number that directly follows a word is taken as part of the heading, as in "Nozzle 3" or "Lane 1.2".
 
 ## The rules, and what's proved
 

@@ -1,5 +1,6 @@
 // Turns a block of a spreadsheet's cells into the weights of each head.
-import ./samples { read_head }
+import unicode
+import ./samples { read_head, read_weight }
 
 pub table Layout | title: Str {
   columns        | "A column for each head"
@@ -16,6 +17,7 @@ pub fn weights_by_head(cells: [List<Text>], layout: Layout) -> List<Text> {
 
   skipped = if has_headings(heads) { 1 } else { 0 }
   for head in heads {
+    if skipped > 0 and hides_weights(head[0]) { fail Refusal.undivided(head[0]) }
     for cell in head[skipped..] {
       if is_undivided(cell, layout) { fail Refusal.undivided(cell) }
     }
@@ -50,9 +52,29 @@ fn transposed(cells: [List<Text>]) -> List<List<Text>> {
 fn has_headings(heads: [List<Text>]) -> Bool {
   for index, head in heads {
     first = (head.first() else return false).trim()
-    is_word = first.bytes.first() is some(start) and not start.is_digit()
-    if not is_word and first != "{index + 1}" { return false }
+    if not is_word(first) and first != "{index + 1}" { return false }
   }
 
   true
+}
+
+// A weight can also begin with a point or a sign, as ".95" does.
+fn is_word(cell: Str) -> Bool {
+  start = unicode.trim(cell).trim_start_chars(ascii_set("+.")).bytes.first() else return false
+  not start.is_digit()
+}
+
+// A number that follows a word belongs to the heading, as in "Line 2 nozzle 3". Any other would be
+// lost with it, as in "Head 1,435.0" or "Head 1 435.0".
+fn hides_weights(heading: Str) -> Bool {
+  if not is_word(heading) { return false }
+  for part in heading.split_in(ascii_set(",;")) {
+    var follows_word = false
+    for word in unicode.words(part) {
+      if not follows_word and read_weight(word) is not none { return true }
+      follows_word = not word.bytes.any(byte => byte.is_digit())
+    }
+  }
+
+  false
 }

@@ -37,6 +37,21 @@ test "one weight that's badly written is left for the sheet to point out" {
   expect weights_by_head(cells(["430", cell]), :columns) == ["430 {cell}"]
 }
 
+test "a heading is refused if it has weights in it, and not for numbers of its own" {
+  layout = each(Layout.columns, :rows)
+  for heading in ["Head 1,435.0", "Head 1;435", "Head 1 435 438", "Head1: 435.0", "A,435"] {
+    expect weights_by_head(cells([heading]), layout) fails Refusal.undivided(_)
+  }
+
+  for heading in ["Nozzle 3", "Line 2, nozzle 3", "Lane 1.2", "Left (425 g)"] {
+    expect weights_by_head(cells([heading]), layout) == [""]
+  }
+}
+
+test "first weights that don't begin with a digit aren't taken for headings" {
+  expect weights_by_head(cells([".95|+1.05", ".96|1.06"]), :columns) == [".95 .96", "+1.05 1.06"]
+}
+
 test "ditto marks don't join two heads" {
   block = clipboard_text.read("431\t\"\n441\t\"\n")
   expect weights_by_head(block, each(Layout.columns, :rows)) fails Refusal.undivided(_)
