@@ -90,3 +90,91 @@ test "a row whose weights are in its heading's cell is refused" {
   tab = paste(example_heads(headings: named).map(head => head.join(",")).join("\n"), layout: :rows)
   expect refusal_in(tab).starts_with("The rows weren't found, since “Head 1,435.0,438.5,")
 }
+
+fn in_layout(heads: [List<Text>], layout: Layout) -> Text {
+  if layout == :columns { in_columns(heads) } else { heads.map(head => head.join("\t")).join("\n") }
+}
+
+fn paste_heads(heads: [List<Text>], layout: Layout = :columns) -> BrowserTab {
+  paste(in_layout(heads, layout), layout: layout)
+}
+
+fn expect_the_example(tab: BrowserTab) {
+  expect tab.texts(css(".head label")) == named.map(name => Text(name))
+  expect Sheet.example().heads.all(head => tab.value("Head {head.number}") == head.weights)
+  expect tab.texts(css(".answer h2 b, .giveaway .figure")) == ["434.0 g", "$121,181 a year"]
+  expect tab.texts(css(".giveaway dt, .giveaway dd")).reversed()[..2]
+    == ["saves $55,527 a year", "Then adjusting head 4"]
+}
+
+test "a column of can numbers beside named heads is refused, until it's left out" {
+  heads = example_heads(headings: named)
+  cans: List<Text> = ["Can", "1", "2", "3", "4", "5", "6", "7", "8"]
+  tab = paste_heads([cans] + heads)
+  expect refusal_in(tab).starts_with("Column 1 begins with “Can”, which doesn't name a head.")
+  tab.type("Cells", in_columns(heads))
+  tab.click("Use these weights")
+  expect_the_example(tab)
+}
+
+test "with one head missing, the others keep their numbers all over the page" {
+  var heads = example_heads(headings: named)
+  heads.remove(1)
+  tab = paste_heads(heads, layout: each(Layout.columns, :rows))
+  numbers: List<Text> = ["1", "3", "4", "5", "6"]
+  expect tab.texts(css(".preview li")) == numbers.map(number => "Head {number}: 8 cans")
+  tab.click("Use these weights")
+  expect tab.texts(css(".head label")) == numbers.map(number => "Head {number}")
+  expect tab.texts(css(".ridge b")) == numbers.map(number => "Head {number}")
+  expect tab.texts(css("tbody td:nth-child(1)")) == numbers
+  expect tab.texts(css("tbody td:nth-child(3)"))
+    == ["437.60 g", "438.60 g", "431.90 g", "436.99 g", "439.20 g"]
+  expect tab.texts(css(".answer h2 b, .giveaway .figure")) == ["434.5 g", "$129,134 a year"]
+  expect tab.texts(css(".giveaway dt, .giveaway dd")).reversed()[..2]
+    == ["saves $65,697 a year", "Then adjusting head 4"]
+  expect tab.is_visible("What adjusting head 4 would save")
+  expect tab.texts(css(".comparison option:checked")) == ["Head 4 (worst)"]
+  tab.click("Add a head")
+  expect tab.is_focused("Head 2") and tab.value("Head 2") == ""
+}
+
+test "heads are listed by number, whatever the order and the case of their headings" {
+  heads = example_heads(headings: ["Head 1", "Head 2", "Head 3", "Head4", "head 5", "HEAD 6"])
+  tab = paste_heads(heads.reversed())
+  expect tab.texts(css(".preview li")) == named.map(name => "{name}: 8 cans")
+  tab.click("Use these weights")
+  expect_the_example(tab)
+}
+
+test "a heading that's mistyped, repeated or missing is pointed out" {
+  var heads = example_heads(headings: named)
+  layout = each(Layout.columns, :rows)
+  line = if layout == :columns { "Column" } else { "Row" }
+  tab = paste("", layout: layout)
+  for (heading, reason) in [
+    ("Haed 4", "begins with “Haed 4”, which doesn't name a head."),
+    ("Head 3", "begins with “Head 3”, but that head already has a "),
+    ("", "has no heading."),
+  ] {
+    heads[3][0] = heading
+    tab.type("Cells", in_layout(heads, layout))
+    expect refusal_in(tab).starts_with("{line} 4 {reason}")
+  }
+}
+
+test "a named head with no weights is kept, and is unknown" {
+  spare: List<Text> = ["Head 9"]
+  tab = paste_heads(example_heads(headings: named) + [spare])
+  tab.click("Use these weights")
+  expect tab.texts(css(".head label")) == (named + ["Head 9"]).map(name => Text(name))
+  expect tab.texts(css(".head.unknown label")) == ["Head 9"]
+  expect tab.texts(css(".answer h2, .aside b")) == ["No final setting yet", "434.0 g"]
+  expect tab.has_text(css(".answer"), "Head 9 is unknown")
+}
+
+test "if no heading names a head, the heads are numbered in order" {
+  letters: List<Str> = ["A", "B", "C", "D", "E", "F"]
+  tab = paste_heads(example_heads(headings: letters[..each(0, 6)]))
+  tab.click("Use these weights")
+  expect_the_example(tab)
+}
