@@ -1,5 +1,6 @@
 import extra/data_table/clipboard_text
 import ./samples { read_head }
+import ./sheet { HeadEntry, numbered_heads }
 
 fn cells(rows: [Str]) -> List<List<Text>> {
   rows.map(row => row.split('|').list().map(cell => Text(cell)))
@@ -133,4 +134,60 @@ test "no weight of a paste that's accepted vanishes" (heads: Heads, layout: Layo
   }
 
   expect weights.all(weight => kept.join(" ").contains(weight))
+}
+
+table Spelling | text: Str {
+  plain        | "Head "
+  capitals     | "HEAD"
+  small        | " head  "
+  fixed_space  | "hEAd\u{a0}0"
+}
+
+// With so few numbers, two headings often have the same one.
+type Number = Int where 8 <= it <= 12
+type Top = name(Spelling, Number) | mistyped | blank
+data Drawn { top: Top, cans: Int } where 0 <= cans <= 2
+type DrawnTable = List<Drawn> where it.size <= 4
+
+// What was copied along with the table, before its headings.
+type Margin = nothing | empty_cells | title
+
+test "weights under a head's name are that head's, or else the paste is refused" (
+  drawn: DrawnTable,
+  margin: Margin,
+  layout: Layout,
+  is_wrong_layout: Bool,
+) {
+  var lines = List<List<Text>>(), wanted = List<HeadEntry>(), has_stranger = false
+  for index, line in drawn {
+    weights = List.filled_by(line.cans, can => "4{index}{can}.5")
+    heading: Text = match line.top {
+      :name(spelling, number) => "{spelling.text}{number}"
+      :mistyped => "Haed 9"
+      :blank => ""
+    }
+
+    if line.top is :name(_, number) {
+      wanted.push(HeadEntry { number, weights: weights.join(" ") })
+    } else if line.top == :mistyped or line.cans > 0 {
+      has_stranger = true
+    }
+
+    lines.push([heading] + weights)
+    if margin != :nothing {
+      lines[index].insert(0, if margin == :title { "Peas" } else { "" })
+    }
+  }
+
+  // Headings with nothing under them also make a fair table in the other layout.
+  if wanted.is_empty() or (is_wrong_layout and drawn.all(line => line.cans == 0)) { return }
+  has_repeat = Set.of(wanted.map(head => head.number)).size < wanted.size
+  block = if (layout == :rows) == is_wrong_layout { transposed(lines) } else { lines }
+  found = (numbered_heads(weights_by_head(block, layout))) catch _ {
+    expect has_stranger or has_repeat or margin == :title or is_wrong_layout
+    return
+  }
+
+  expect not has_stranger and not has_repeat
+  expect found == wanted.sorted_by(head => head.number)
 }
