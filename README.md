@@ -24,10 +24,14 @@ A paste replaces all the sample weights, and has a column or a row for each head
 
 - **Only tabs divide cells.** With a column for each head, a paste is refused if a cell holds more than one weight, or a weight that begins after a comma or a semicolon, as in `,433.5`. With a row for each head, a cell may hold several. A cell with a tab in it, which takes quotes or ditto marks, is refused in both.
 - **A heading needs a cell to itself,** so a line such as `Head 1,435.0,438.5` is refused. A number that directly follows a word is taken as part of the heading, as in "Nozzle 3" or "Lane 1.2".
+- **A heading names a head** when it's the word "Head" and a whole number from 1 up, in any case, with or without a space. If any heading does, each head takes the number in its heading, and they're listed in order of number. A named head with no weights is kept, and is unknown.
+- **In such a paste, only a wholly empty column is skipped.** It's refused if any other column doesn't name a head, or if two name the same one, and the refusal says which. The same goes for rows.
+- **A head's name among the weights is refused,** as when a title stands above the headings, or the wrong layout is chosen. So is a heading with two heads' names in it. Empty cells before named headings do no harm.
+- **If no heading names a head,** the heads are numbered in order from 1. The page can't then tell a column of can numbers from a head, so leave it out. Headings such as "4", "Nozzle 4" and "Head 4 (g)" don't name a head.
 
 ## The rules, and what's proved
 
-The rules are in site/src/rules/, which has no vars or views. The proofs start from each head's curve, and cover the calls that return.
+The rules are in site/src/rules/, which has no vars or views. Apart from the one about pasting, the proofs start from each head's curve. They cover the calls that return.
 
 | Rule | Proved | Only tested |
 |-|-|-|
@@ -36,6 +40,8 @@ The rules are in site/src/rules/, which has no vars or views. The proofs start f
 | A head with too few samples is unknown, and blocks a final recommendation. | The advice is to weigh more just when there are no heads, or one has too few weights or an unreadable one. Otherwise it rests on every head. | Splitting the text into weights, and marking the head on the page. |
 | The worst head is the one whose adjustment saves the most. | Adjusting a head leaves the others alone, and an adjusted machine's setting meets every limit. Of the results given to it, the choice picks the lightest average can, and only one that beats leaving the machine alone. | What an adjustment does to its own head, and gathering those results. |
 | The cost is the overfill, times the cans, times the price. | It's that product, to the nearest whole unit of money. | The overfill that it's given, the units, and the savings. |
+| Weights that were pasted under "Head 4" are head 4's, or else the paste is refused. | Given each column's heading and weights, the numbering refuses just when a column that isn't empty names no head, or two name the same one. Otherwise each such column becomes the head that it names, with its own weights alone. There are no other heads, and they're in order of number. | Finding the headings and the weights in the cells, reading a heading's number, and showing that number on the page. |
+| Weights from different columns, or rows, are never counted as one head. | Nothing beyond the row above. | Refusing cells that weren't divided, and losing no weight with a heading, on generated tables. |
 
 The split of the variance, and all that the page shows, are only tested. The page tests read back its figures and drawings, and compare them with answers that were worked out separately.
 

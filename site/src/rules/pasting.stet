@@ -1,34 +1,159 @@
 // Turns a block of a spreadsheet's cells into the weights of each head.
 import unicode
 import ./samples { read_head, read_weight }
+import ./sheet { HeadEntry, numbered_heads }
 
-pub table Layout | title: Str {
-  columns        | "A column for each head"
-  rows           | "A row for each head"
+pub table Layout | title: Str               | line: Str {
+  columns        | "A column for each head" | "Column"
+  rows           | "A row for each head"    | "Row"
 }
 
-// Why a paste can't be used.
-pub type Refusal = undivided(cell: Text)
+// Why a paste can't be used. A `line` is the number of a column or a row, counted from 1.
+pub type Refusal =
+  | undivided(cell: Text)
+  | misplaced_name(line: Int, cell: Text)
+  | no_heading(line: Int)
+  | not_a_head(line: Int, heading: Text)
+  | repeated_head(line: Int, heading: Text)
 
-// An empty head between two others is kept, so that the later ones keep their numbers.
-pub fn weights_by_head(cells: [List<Text>], layout: Layout) -> List<Text> {
-  var heads: List<List<Text>> = if layout == :rows { cells } else { transposed(cells) }
-  while heads.last() is some(last) and last.all(cell => cell.is_blank()) { _ = heads.pop() }
+// One column of the paste, or one row if the heads are in rows.
+data Line { heading: Text, weights: Text }
 
-  skipped = if has_headings(heads) { 1 } else { 0 }
-  for head in heads {
-    if skipped > 0 and hides_weights(head[0]) { fail Refusal.undivided(head[0]) }
-    for cell in head[skipped..] {
-      if is_undivided(cell, layout) { fail Refusal.undivided(cell) }
+pub fn pasted_heads(cells: [List<Text>], layout: Layout) -> List<HeadEntry> {
+  var block: List<List<Text>> = if layout == :rows { cells } else { transposed(cells) }
+
+  // An empty head between two others is kept, so that heads without names keep their places.
+  while block.last() is some(last) and last.all(cell => is_empty(cell)) { _ = block.pop() }
+
+  names_at = position_of_names(block)
+  heading_at = if names_at is none and has_headings(block) { some(0) } else { names_at }
+  var lines = List<Line>()
+  for index, line in block { lines.push(read_line(line, index + 1, heading_at, layout)) }
+
+  if names_at is none { return numbered_heads(lines.map(line => line.weights)) }
+  named_heads(lines)
+}
+
+fn named_heads(lines: [Line]) -> List<HeadEntry> {
+  spec are_named = every line in lines {
+    line == Line { heading: "", weights: "" } or head_number(line.heading) is not none
+  }
+
+  spec are_distinct = every later in 0..lines.size {
+    every earlier in 0..later {
+      head_number(lines[later].heading) is none
+        or head_number(lines[later].heading) != head_number(lines[earlier].heading)
     }
   }
 
-  heads.map(
-    head => head[skipped..]
-      .filter(cell => not cell.is_blank())
-      .map(cell => Text(cell.trim()))
-      .join(" ")
-  )
+  claim succeeds == (are_named and are_distinct)
+  claim if succeeds {
+    every i in 1..result.size { result[i - 1].number < result[i].number }
+  }
+
+  // The harm to avoid is weights that are left out, or counted for a head that they weren't under.
+  claim if succeeds {
+    every line in lines {
+      line == Line { heading: "", weights: "" } or any head in result { is_read_from(head, line) }
+    }
+  }
+
+  claim if succeeds {
+    every head in result {
+      any line in lines { is_read_from(head, line) }
+    }
+  }
+
+  var heads = List<HeadEntry>()
+  for index, line in lines {
+    invariant every head in heads {
+      any earlier in 0..index { is_read_from(head, lines[earlier]) }
+    }
+
+    invariant every earlier in 0..index {
+      lines[earlier] == Line { heading: "", weights: "" }
+        or any head in heads { is_read_from(head, lines[earlier]) }
+    }
+
+    invariant every later in 0..heads.size {
+      every earlier in 0..later { heads[earlier].number != heads[later].number }
+    }
+
+    invariant every later in 0..index {
+      every earlier in 0..later {
+        head_number(lines[later].heading) is none
+          or head_number(lines[later].heading) != head_number(lines[earlier].heading)
+      }
+    }
+
+    if line.heading.is_empty() {
+      if line.weights.is_empty() { continue }
+      fail Refusal.no_heading(index + 1)
+    }
+
+    number = head_number(line.heading) else fail Refusal.not_a_head(index + 1, line.heading)
+    if heads.any(head => head.number == number) {
+      fail Refusal.repeated_head(index + 1, line.heading)
+    }
+
+    heads.push(HeadEntry { number, weights: line.weights })
+  }
+
+  heads.sorted_by(head => head.number)
+}
+
+spec fn is_read_from(head: HeadEntry, line: Line) -> Bool {
+  head_number(line.heading) == head.number and head.weights == line.weights
+}
+
+fn read_line(cells: [Text], number: Int, heading_at: Int?, layout: Layout) -> Line {
+  var heading = "", weights = List<Text>()
+  for position, cell in cells {
+    if position == heading_at {
+      if hides_weights(cell) or names_in(cell) > 1 { fail Refusal.undivided(cell) }
+      heading = unicode.trim(cell)
+    } else {
+      if is_undivided(cell, layout) { fail Refusal.undivided(cell) }
+
+      // The weights that follow a name here would go to some other head.
+      if names_in(cell) > 0 { fail Refusal.misplaced_name(number, cell) }
+      if not is_empty(cell) { weights.push(unicode.trim(cell)) }
+    }
+  }
+
+  Line { heading, weights: weights.join(" ") }
+}
+
+// The head that a heading names, as "Head 4" and "head4" do.
+fn head_number(heading: Str) -> Int? {
+  lower = unicode.trim(heading).lower_ascii()
+  number = try unicode.trim(try lower.strip_prefix("head")).parse_digits(10)
+  if number >= 1 { number } else { none }
+}
+
+// How many heads' names are among a cell's words, as two are in "Can,Head 1,Head2".
+fn names_in(cell: Str) -> Int {
+  var count = 0
+  for words in phrases(cell) {
+    for index, word in words {
+      pair = "{word} {words.get(index + 1) else ""}"
+      if head_number(word) is not none or head_number(pair) is not none { count += 1 }
+    }
+  }
+
+  count
+}
+
+// The words of each part of a cell, between its commas and semicolons.
+fn phrases(cell: Str) -> List<List<Str>> {
+  cell.split_in(ascii_set(",;")).map(part => unicode.words(part))
+}
+
+// Where the headings stand in each line, if any of them names a head. Only empty cells precede
+// them.
+fn position_of_names(block: [List<Text>]) -> Int? {
+  top = try block.filter_map(line => line.find_where(cell => not is_empty(cell))).min()
+  if block.any(line => head_number(line.get(top) else "") is not none) { top } else { none }
 }
 
 // Whether a cell may hold what belongs to several heads.
@@ -40,8 +165,10 @@ fn is_undivided(cell: Str, layout: Layout) -> Bool {
   // "431,5" isn't read, but it's at least one weight. In ",431.5" the weight is in a second column.
   found = read_head(1, cell)
   weights = found.weights.size + found.typos.count(typo => typo.has(','))
-  weights > 1 or (weights == 1 and cell.trim().bytes.first() is some(',' | ';'))
+  weights > 1 or (weights == 1 and unicode.trim(cell).bytes.first() is some(',' | ';'))
 }
+
+fn is_empty(cell: Str) -> Bool { unicode.trim(cell).is_empty() }
 
 fn transposed(cells: [List<Text>]) -> List<List<Text>> {
   width = cells.map(row => row.size).max() else 0
@@ -49,9 +176,9 @@ fn transposed(cells: [List<Text>]) -> List<List<Text>> {
 }
 
 // Every head has to begin with a heading, so a mistyped first weight isn't dropped as one.
-fn has_headings(heads: [List<Text>]) -> Bool {
-  for index, head in heads {
-    first = (head.first() else return false).trim()
+fn has_headings(block: [List<Text>]) -> Bool {
+  for index, line in block {
+    first = unicode.trim(line.first() else return false)
     if not is_word(first) and first != "{index + 1}" { return false }
   }
 
@@ -68,9 +195,9 @@ fn is_word(cell: Str) -> Bool {
 // lost with it, as in "Head 1,435.0" or "Head 1 435.0".
 fn hides_weights(heading: Str) -> Bool {
   if not is_word(heading) { return false }
-  for part in heading.split_in(ascii_set(",;")) {
+  for words in phrases(heading) {
     var follows_word = false
-    for word in unicode.words(part) {
+    for word in words {
       if not follows_word and read_weight(word) is not none { return true }
       follows_word = not word.bytes.any(byte => byte.is_digit())
     }

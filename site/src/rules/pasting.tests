@@ -1,9 +1,11 @@
 import extra/data_table/clipboard_text
-import ./samples { read_head }
-import ./sheet { HeadEntry, numbered_heads }
 
 fn cells(rows: [Str]) -> List<List<Text>> {
   rows.map(row => row.split('|').list().map(cell => Text(cell)))
+}
+
+fn weights_by_head(block: [List<Text>], layout: Layout) -> List<Text> {
+  pasted_heads(block, layout).map(head => head.weights)
 }
 
 test "heads can be in columns or in rows, and needn't be as long as each other" {
@@ -56,6 +58,40 @@ test "first weights that don't begin with a digit aren't taken for headings" {
 test "ditto marks don't join two heads" {
   block = clipboard_text.read("431\t\"\n441\t\"\n")
   expect weights_by_head(block, each(Layout.columns, :rows)) fails Refusal.undivided(_)
+}
+
+test head_number {
+  "Head 4"   => 4
+  "HEAD12"   => 12
+  "head 04"  => 4
+  "Head 0"   => none
+  "Head -4"  => none
+  "Head +4"  => none
+  "Head 4.5" => none
+  "Head 4 g" => none
+  "Heads 4"  => none
+  "Head"     => none
+  "4"        => none
+}
+
+test "a refusal counts the empty columns that were skipped" {
+  expect pasted_heads(cells(["Head 2||4", "431||441"]), :columns) fails Refusal.not_a_head(3, "4")
+  expect pasted_heads(cells(["Head 2||", "431||441"]), :columns) fails Refusal.no_heading(3)
+  expect pasted_heads(cells(["Head 2||head02"]), :columns) fails Refusal.repeated_head(3, "head02")
+}
+
+test "a head's name among the weights is refused" {
+  stacked = cells(["Head 1|Head 2", "431|441", "Head 3|Head 4", "432|442"])
+  expect pasted_heads(stacked, :columns) fails Refusal.misplaced_name(1, "Head 3")
+  expect pasted_heads(cells(["431,432,433", "Head 4,441,442"]), :rows) fails Refusal.misplaced_name(
+    2,
+    "Head 4,441,442",
+  )
+}
+
+// Only the headings show that "431,441" is two weights, and not one with a decimal comma.
+test "two heads' names in one heading are refused" {
+  expect pasted_heads(cells(["Head 1,Head 2", "431,441"]), :columns) fails Refusal.undivided(_)
 }
 
 table Divider  | text: Str | is_visible: Bool {
@@ -129,7 +165,15 @@ test "no weight of a paste that's accepted vanishes" (heads: Heads, layout: Layo
 
   block = if layout == :rows { lines } else { transposed(lines) }
   kept = weights_by_head(block, layout) catch _ {
-    expect heads.any(head => head.dividers.any(divider => divider != :tab))
+    is_partly_named = 0 < heads.count(head => head.heading is :named | :joined) < heads.size
+
+    // Unless every column has a heading, the two numbers in this one are read as weights.
+    is_crowded = layout == :columns
+      and heads.any(head => head.heading == :numbered)
+      and heads.any(head => head.heading == :absent)
+    expect is_partly_named
+      or is_crowded
+      or heads.any(head => head.dividers.any(divider => divider != :tab))
     return
   }
 
@@ -183,7 +227,7 @@ test "weights under a head's name are that head's, or else the paste is refused"
   if wanted.is_empty() or (is_wrong_layout and drawn.all(line => line.cans == 0)) { return }
   has_repeat = Set.of(wanted.map(head => head.number)).size < wanted.size
   block = if (layout == :rows) == is_wrong_layout { transposed(lines) } else { lines }
-  found = (numbered_heads(weights_by_head(block, layout))) catch _ {
+  found = pasted_heads(block, layout) catch _ {
     expect has_stranger or has_repeat or margin == :title or is_wrong_layout
     return
   }

@@ -1,19 +1,15 @@
 // A dialog that takes every head's weights at once, from a spreadsheet.
 import extra/data_table/clipboard_text
 import widgets/dialog
-import ../rules/pasting { Layout, Refusal, weights_by_head }
+import ../rules/pasting { Layout, Refusal, pasted_heads }
 import ../rules/samples { read_head }
-import ../rules/sheet { HeadEntry, numbered_heads }
+import ../rules/sheet { HeadEntry }
 import ../worksheet
 
 type Outcome = found(List<HeadEntry>) | refused(Refusal)
 
 fn outcome_of(pasted: Str, layout: Layout) -> Outcome {
-  weights = weights_by_head(clipboard_text.read(pasted), layout) catch refusal {
-    return :refused(refusal)
-  }
-
-  :found(numbered_heads(weights))
+  :found(pasted_heads(clipboard_text.read(pasted), layout) catch why { return :refused(why) })
 }
 
 pub view PasteDialog(on.close) {
@@ -32,7 +28,8 @@ pub view PasteDialog(on.close) {
     <form class="stack" on.submit={accept()}>
       <h2>"Paste from a spreadsheet"</h2>
       <p class="note">
-        "These replace all the sample weights. The heads are numbered in order, from 1."
+        "These replace all the sample weights. A heading such as “Head 4” gives a head its number. "
+        "If no heading names a head, they're numbered in order from 1, so leave out any can numbers."
       </p>
       <label>
         "Cells" <textarea autofocus wrap="off" spellcheck="false" value={edit @pasted}></textarea>
@@ -69,8 +66,18 @@ view Preview(heads: List<HeadEntry>) {
 }
 
 fn explain(refusal: Refusal, layout: Layout) -> Text {
+  noun = layout.line.lower_ascii()
+  advice = "Head it with “Head” and its number, or leave it out if it isn't a head's weights."
   match refusal {
     :undivided(cell) => "The {layout.name} weren't found, since “{cell}” is all in one cell. "
       + "Copy the cells from a spreadsheet."
+    :misplaced_name(line, cell) =>
+      "{layout.line} {line} has “{cell}” among its weights. Check the layout, and begin each "
+        + "{noun} with its heading, in a cell of its own."
+    :no_heading(line) => "{layout.line} {line} has no heading. {advice}"
+    :not_a_head(line, heading) =>
+      "{layout.line} {line} begins with “{heading}”, which doesn't name a head. {advice}"
+    :repeated_head(line, heading) =>
+      "{layout.line} {line} begins with “{heading}”, but that head already has a {noun}."
   }
 }

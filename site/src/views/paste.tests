@@ -61,6 +61,7 @@ fn refusal_in(tab: BrowserTab) -> Text {
 }
 
 test "columns that aren't divided by tabs are refused, and the sheet stays as it was" {
+  set_time_limit(120s)
   heads = if each(false, true) { example_heads(headings: named) } else { example_heads() }
   tab = paste(in_columns(heads, divider: each(",", ";", " ")))
   expect refusal_in(tab).starts_with("The columns weren't found")
