@@ -79,13 +79,6 @@ fn named_heads(lines: [Line]) -> List<HeadEntry> {
       every earlier in 0..later { heads[earlier].number != heads[later].number }
     }
 
-    invariant every later in 0..index {
-      every earlier in 0..later {
-        head_number(lines[later].heading) is none
-          or head_number(lines[later].heading) != head_number(lines[earlier].heading)
-      }
-    }
-
     if line.heading.is_empty() {
       if line.weights.is_empty() { continue }
       fail Refusal.no_heading(index + 1)
