@@ -67,17 +67,23 @@ view Preview(heads: List<HeadEntry>) {
 
 fn explain(refusal: Refusal, layout: Layout) -> Text {
   noun = layout.line.lower_ascii()
-  advice = "Head it with “Head” and its number, or leave it out if it isn't a head's weights."
+  advice = "Give it the word “Head” and its number, or leave it out if it isn't a head's weights."
   match refusal {
-    :undivided(cell) => "The {layout.name} weren't found, since “{cell}” is all in one cell. "
+    :undivided(cell) => "The {layout.name} weren't found, since {quoted(cell)} is all in one cell. "
       + "Copy the cells from a spreadsheet."
     :misplaced_name(line, cell) =>
-      "{layout.line} {line} has “{cell}” among its weights. Check the layout, and begin each "
+      "{layout.line} {line} has {quoted(cell)} among its weights. Check the layout, and begin each "
         + "{noun} with its heading, in a cell of its own."
     :no_heading(line) => "{layout.line} {line} has no heading. {advice}"
     :not_a_head(line, heading) =>
-      "{layout.line} {line} begins with “{heading}”, which doesn't name a head. {advice}"
+      "{layout.line} {line} begins with {quoted(heading)}, which doesn't name a head. {advice}"
     :repeated_head(line, heading) =>
-      "{layout.line} {line} begins with “{heading}”, but that head already has a {noun}."
+      "{layout.line} {line} begins with {quoted(heading)}, but that head already has a {noun}."
   }
+}
+
+// A cell may be a whole line of a scale's export, which would push the buttons out of sight.
+fn quoted(cell: Str) -> Text {
+  start = cell.first_chars(60)
+  "“{start}{if start == cell { "" } else { "…" }}”"
 }

@@ -50,7 +50,7 @@ fn paste(text: Str, layout: Layout = :columns) -> BrowserTab {
   tab = open_tab("/")
   tab.click("Paste cells")
   tab.type("Layout", layout.title)
-  tab.type("Cells", text)
+  tab.paste("Cells", text)
   tab
 }
 
@@ -61,7 +61,6 @@ fn refusal_in(tab: BrowserTab) -> Text {
 }
 
 test "columns that aren't divided by tabs are refused, and the sheet stays as it was" {
-  set_time_limit(120s)
   heads = if each(false, true) { example_heads(headings: named) } else { example_heads() }
   tab = paste(in_columns(heads, divider: each(",", ";", " ")))
   expect refusal_in(tab).starts_with("The columns weren't found")
@@ -92,12 +91,9 @@ test "a row whose weights are in its heading's cell is refused" {
   expect refusal_in(tab).starts_with("The rows weren't found, since “Head 1,435.0,438.5,")
 }
 
-fn in_layout(heads: [List<Text>], layout: Layout) -> Text {
-  if layout == :columns { in_columns(heads) } else { heads.map(head => head.join("\t")).join("\n") }
-}
-
 fn paste_heads(heads: [List<Text>], layout: Layout = :columns) -> BrowserTab {
-  paste(in_layout(heads, layout), layout: layout)
+  if layout == :columns { return paste(in_columns(heads)) }
+  paste(heads.map(head => head.join("\t")).join("\n"), layout: :rows)
 }
 
 fn expect_the_example(tab: BrowserTab) {
@@ -151,15 +147,13 @@ test "a heading that's mistyped, repeated or missing is pointed out" {
   var heads = example_heads(headings: named)
   layout = each(Layout.columns, :rows)
   line = if layout == :columns { "Column" } else { "Row" }
-  tab = paste("", layout: layout)
   for (heading, reason) in [
     ("Haed 4", "begins with “Haed 4”, which doesn't name a head."),
     ("Head 3", "begins with “Head 3”, but that head already has a "),
     ("", "has no heading."),
   ] {
     heads[3][0] = heading
-    tab.type("Cells", in_layout(heads, layout))
-    expect refusal_in(tab).starts_with("{line} 4 {reason}")
+    expect refusal_in(paste_heads(heads, layout: layout)).starts_with("{line} 4 {reason}")
   }
 }
 
@@ -178,4 +172,9 @@ test "if no heading names a head, the heads are numbered in order" {
   tab = paste_heads(example_heads(headings: letters[..each(0, 6)]))
   tab.click("Use these weights")
   expect_the_example(tab)
+}
+
+test "a refusal quotes only the start of a long cell" {
+  expect refusal_in(paste("435.5,".repeat(600)))
+    .contains("“{"435.5,".repeat(10)}…” is all in one cell")
 }
