@@ -34,6 +34,7 @@ pub fn pasted_heads(cells: [List<Text>], layout: Layout) -> List<HeadEntry> {
   named_heads(lines)
 }
 
+// A line that names no head is never just left out, since it may be the light head, mistyped.
 fn named_heads(lines: [Line]) -> List<HeadEntry> {
   spec are_named = every line in lines {
     line == Line { heading: "", weights: "" } or head_number(line.heading) is not none
@@ -142,8 +143,7 @@ fn phrases(cell: Str) -> List<List<Str>> {
   cell.split_in(ascii_set(",;")).map(part => unicode.words(part))
 }
 
-// Where the headings stand in each line, if any of them names a head. Only empty cells precede
-// them.
+// Where each line has its heading, past any empty margin, or none unless one of them names a head.
 fn position_of_names(block: [List<Text>]) -> Int? {
   top = try block.filter_map(line => line.find_where(cell => not is_empty(cell))).min()
   if block.any(line => head_number(line.get(top) else "") is not none) { top } else { none }
