@@ -110,6 +110,34 @@ pub fn blocking_fields(sheet: Sheet) -> List<Field> {
 }
 
 pub fn study(sheet: Sheet) -> Study? {
+  // There's no study just when some field says why.
+  claim (result is none) == not blocking_fields(sheet).is_empty()
+
+  // Every head is passed on, in order, with its own number and its own weights.
+  claim if result is some(found) {
+    found.heads.size == sheet.heads.size and every i, entry in sheet.heads {
+      found.heads[i].number == entry.number
+        and found.heads[i] == read_head(entry.number, entry.weights)
+    }
+  }
+
+  // So is every limit, with the weight and the share that she gave it, and there are no others.
+  claim if result is some(found) { has_every_kind_begun(sheet, found.limits) }
+  claim if result is some(found) {
+    every limit in found.limits { is_as_entered(sheet, limit) }
+  }
+
+  // Each of the other figures comes from its own field.
+  claim if result is some(found) {
+    weight(sheet, :label) == found.label
+      and min_samples(sheet) == found.min_samples
+      and weight(sheet, :sampled_at) == found.sampled_at
+      and weight(sheet, :lowest) == found.dial.lowest
+      and weight(sheet, :step) == found.dial.step
+      and weight(sheet, :highest) is some(highest)
+      and found.dial.highest() <= highest < found.dial.highest() + found.dial.step
+  }
+
   if not blocking_fields(sheet).is_empty() { return none }
   Study {
     label: try weight(sheet, :label),
@@ -125,17 +153,37 @@ pub fn study(sheet: Sheet) -> Study? {
   }
 }
 
+// No limit that she has typed anything for is left out.
+spec fn has_every_kind_begun(sheet: Sheet, found: [Limit]) -> Bool {
+  found.any(limit => limit is :light(_, _))
+    and (is_blank(sheet, :head_share) or found.any(limit => limit is :light_from_one_head(_, _)))
+    and (is_blank(sheet, :floor) and is_blank(sheet, :floor_share)
+      or found.any(limit => limit is :very_light(_, _)))
+    and (is_blank(sheet, :ceiling) and is_blank(sheet, :ceiling_share)
+      or found.any(limit => limit is :heavy(_, _)))
+    and (not sheet.needs_average or found.any(limit => limit is :average(_)))
+}
+
+// Whether the sheet asks for this limit, with just this weight and this share.
+spec fn is_as_entered(sheet: Sheet, limit: Limit) -> Bool {
+  match limit {
+    :average(label) => sheet.needs_average and weight(sheet, :label) == label
+    :light(label, allowed) =>
+      weight(sheet, :label) == label and share(sheet, :light_share) == allowed
+    :light_from_one_head(label, allowed) =>
+      weight(sheet, :label) == label and share(sheet, :head_share) == allowed
+    :very_light(floor, allowed) =>
+      weight(sheet, :floor) == floor and share(sheet, :floor_share) == allowed
+    :heavy(ceiling, allowed) =>
+      weight(sheet, :ceiling) == ceiling and share(sheet, :ceiling_share) == allowed
+  }
+}
+
 // Returns none if any limit was begun and can't be read.
 fn entered_limits(sheet: Sheet) -> List<Limit>? {
-  // No limit that she has typed anything for is left out.
+  claim if result is some(found) { has_every_kind_begun(sheet, found) }
   claim if result is some(found) {
-    found.any(limit => limit is :light(_, _))
-      and (is_blank(sheet, :head_share) or found.any(limit => limit is :light_from_one_head(_, _)))
-      and (is_blank(sheet, :floor) and is_blank(sheet, :floor_share)
-        or found.any(limit => limit is :very_light(_, _)))
-      and (is_blank(sheet, :ceiling) and is_blank(sheet, :ceiling_share)
-        or found.any(limit => limit is :heavy(_, _)))
-      and (not sheet.needs_average or found.any(limit => limit is :average(_)))
+    every limit in found { is_as_entered(sheet, limit) }
   }
 
   label = try weight(sheet, :label)
@@ -157,5 +205,12 @@ fn entered_limits(sheet: Sheet) -> List<Limit>? {
 }
 
 pub fn costing(sheet: Sheet) -> Costing? {
+  claim (result is none) == (cans_a_year(sheet) is none or price(sheet) is none)
+  claim if result is some(found) {
+    cans_a_year(sheet) == found.cans_a_year
+      and price(sheet) == found.price
+      and found.unit == sheet.unit
+  }
+
   Costing { cans_a_year: try cans_a_year(sheet), price: try price(sheet), unit: sheet.unit }
 }

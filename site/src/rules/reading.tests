@@ -72,3 +72,26 @@ test "a comma in a field is a decimal point, except in a count of cans" {
   expect costing(example_with(:price, "1,5"))?.price == 1.5
   expect costing(example_with(:cans_a_year, "1,5")) is none
 }
+
+// The claims take `weight` and `share` on trust, so these write a number out and read it back.
+type Millionths = Int where 1 <= it <= 100_000_000_000
+type Billionths = Int where 1 <= it < 1_000_000_000
+
+test "a weight is read to its last digit" (millionths: Millionths) {
+  text = "{millionths / 1_000_000}{each(".", ",")}{(millionths % 1_000_000).zero_pad(6)}"
+  expect weight(example_with(:floor, text), :floor)?.units == millionths
+}
+
+test "a share is read to its last digit" (billionths: Billionths) {
+  text = "{billionths / 10_000_000}.{(billionths % 10_000_000).zero_pad(7)}{each("", "%", " % ")}"
+  expect share(example_with(:floor_share, text), :floor_share) == billionths
+}
+
+test "a limit whose fields are blank is left out" {
+  var bare = Sheet { ..Sheet.example(), needs_average: false }
+  for field in [Field.head_share, :floor, :floor_share, :ceiling, :ceiling_share] {
+    bare.entries[field] = " "
+  }
+
+  expect study(bare)?.limits == [:light(425.0, 2 * one_percent)]
+}
