@@ -22,6 +22,7 @@ test "the target follows each limit, and the dial's step" {
   ] {
     tab.type(field, text)
     expect tab.texts(css(".answer h2 b")) == [setting]
+    expect tab.texts(css(".verdict")) == ["Target {setting}"]
   }
 
   expect tab.has_text(css(".answer"), "That's 0.5 g up from 437.0 g.")
@@ -40,6 +41,7 @@ test "when no setting will do, the page says why" {
   tab = open_tab("/")
   tab.type("Overfull is over", "440")
   expect tab.texts(css(".answer h2")) == ["No setting meets every limit"]
+  expect tab.texts(css(".verdict")) == ["No target"] and tab.count(css(".giveaway")) == 0
   expect tab.has_text(css(".answer"), "below 434.0 g, and from there up too many are overfull")
   tab.type("Highest mark", "433.9")
   expect tab.has_text(css(".answer"), "even at the dial's highest step, 433.5 g")
@@ -71,6 +73,7 @@ test "a head with too few samples is unknown, and blocks the setting until it ha
   expect tab.texts(css(".answer h2")) == ["No final setting yet"]
   expect tab.has_text(css(".answer"), "Head 4 is unknown")
   expect tab.has_text(css(".aside"), "would need 429.5 g")
+  expect tab.texts(css(".verdict")) == ["No target"]
 
   tab.type("Head 4", "432.9 434.1 435.3 432.7 426.7")
   expect tab.count(css(".head.unknown")) == 0 and tab.count(css(".answer h2 b")) == 1

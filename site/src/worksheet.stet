@@ -23,7 +23,7 @@ pub live advice = @study?.advice()
 // These are none while any head is unknown.
 pub live machine = @study?.whole_machine()
 pub live as_sampled: Run? = Run.at(try @machine, try @study?.sampled_at)
-pub live at_target = run_at_target(try @machine)
+pub live at_target = adjusting.advised_run(try @study)
 
 pub live services: List<Run?>? =
   adjusting.service_each(try @machine, try @study?.limits, try @study?.dial)

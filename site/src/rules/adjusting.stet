@@ -4,7 +4,7 @@ import ./head { Curve }
 import ./limits { Limit, Machine, average_can, meets_all }
 import ./measures { Weight }
 import ./spread { Spread }
-import ./target { lowest_step }
+import ./target { Study, lowest_step }
 
 // A machine as it runs at one setting of the dial.
 pub data Run { machine: Machine, setting: Weight, average: Weight }
@@ -18,7 +18,36 @@ pub fn Run.at_target(machine: Machine, limits: [Limit], dial: Dial) -> Run? {
   // A saving is never got by breaking a limit.
   claim if result is some(run) { meets_all(run.machine, limits, run.setting) }
 
+  claim (result is none)
+    == every steps in 0..=dial.last_step { not meets_all(machine, limits, dial.setting(steps)) }
+
+  // It's this machine, at a whole step of the dial, and no lower step would do.
+  claim if result is some(run) {
+    identical(run.machine, machine)
+      and run.average == average_can(machine, run.setting)
+      and any steps in 0..=dial.last_step {
+        run.setting == dial.setting(steps)
+          and every lower in 0..steps { not meets_all(machine, limits, dial.setting(lower)) }
+      }
+  }
+
   Run.at(machine, dial.setting(try lowest_step(machine, limits, dial)))
+}
+
+// The run that the top bar shows, and that the cost and the savings are counted from.
+pub fn advised_run(study: Study) -> Run? {
+  claim match study.advice() {
+    :set_to(steps) => result is some(run) and run.setting == study.dial.setting(steps)
+    :no_setting | :weigh_more => result is none
+  }
+
+  claim if result is some(run) {
+    study.whole_machine() is some(machine)
+      and identical(run.machine, machine)
+      and run.average == average_can(machine, run.setting)
+  }
+
+  Run.at_target(try study.whole_machine(), study.limits, study.dial)
 }
 
 // Moves one head's average to that of the others.
