@@ -50,12 +50,28 @@ pub fn advised_run(study: Study) -> Run? {
   Run.at_target(try study.whole_machine(), study.limits, study.dial)
 }
 
+// Whether `offset` is the average of all the heads but one, rounded down to a millionth.
+spec fn is_level_with_others(offset: Weight, machine: Machine, index: Size) -> Bool {
+  require index < machine.size
+
+  others = machine.size - 1
+  total = machine.sum(curve => curve.offset.units) - machine[index].offset.units
+  offset.units * others <= total < (offset.units + 1) * others
+}
+
 // Moves one head's average to that of the others.
 pub fn recentered(machine: Machine, index: Size) -> Machine {
   require index < machine.size
 
   claim result.size == machine.size and identical(result[index].scatter, machine[index].scatter)
   claim every i in 0..machine.size { i == index or identical(result[i], machine[i]) }
+
+  claim result[index].number == machine[index].number
+  claim if machine.size == 1 {
+    identical(result, machine)
+  } else {
+    is_level_with_others(result[index].offset, machine, index)
+  }
 
   others = all_but(machine, index) else return machine
   with_head(machine, index, Curve { ..machine[index], offset: average_can(others, 0) })
@@ -68,6 +84,20 @@ pub fn serviced(machine: Machine, index: Size) -> Machine {
   claim result.size == machine.size
   claim every i in 0..machine.size { i == index or identical(result[i], machine[i]) }
 
+  claim result[index].number == machine[index].number
+  claim if machine.size == 1 {
+    identical(result, machine)
+  } else {
+    is_level_with_others(result[index].offset, machine, index)
+  }
+
+  claim if Machine.of(machine.without(index)) is some(others) {
+    identical(result[index].scatter, min(machine[index].scatter, Spread.of(others).within))
+  }
+
+  // The harm to avoid is a good head that's modeled as wider, which would hide its saving.
+  claim not (result[index].scatter > machine[index].scatter)
+
   others = all_but(machine, index) else return machine
   moved = recentered(machine, index)[index]
   with_head(machine, index, Curve {
@@ -78,6 +108,10 @@ pub fn serviced(machine: Machine, index: Size) -> Machine {
 
 // Gives every head the same average, which leaves only the scatter within each.
 pub fn evened(machine: Machine) -> Machine {
+  claim result.size == machine.size and every i, curve in machine {
+    identical(result[i], Curve { ..curve, offset: average_can(machine, 0) })
+  }
+
   offset = average_can(machine, 0)
   machine.map(curve => Curve { ..curve, offset })
 }
@@ -94,6 +128,19 @@ fn with_head(machine: Machine, index: Size, curve: Curve) -> Machine {
 
 // For each head, how the machine would run at its new target if that head alone were serviced.
 pub fn service_each(machine: Machine, limits: [Limit], dial: Dial) -> List<Run?> {
+  claim result.size == machine.size
+  claim every i in 0..machine.size {
+    identical(result[i], Run.at_target(serviced(machine, i), limits, dial))
+  }
+
+  // The page names a head by its place in a run's machine.
+  claim every found in result {
+    if found is some(run) {
+      run.machine.size == machine.size
+        and every i, curve in machine { run.machine[i].number == curve.number }
+    }
+  }
+
   List.filled_by(machine.size, index => Run.at_target(serviced(machine, index), limits, dial))
 }
 
@@ -133,3 +180,20 @@ pub fn worth_adjusting(runs: [Run?], unadjusted: Run?) -> Size? {
 }
 
 fn is_better(run: Run, other: Run?) -> Bool { run.average < (other?.average else return true) }
+
+// Follows the page's steps, from the study to the head that it names as the worst.
+pub proof fn names_the_head_that_saves_most(study: Study, machine: Machine, worst: Size) {
+  require study.whole_machine() is some(whole) and identical(whole, machine)
+  require worth_adjusting(service_each(machine, study.limits, study.dial), advised_run(study))
+    == worst
+
+  claim worst < study.heads.size and machine[worst].number == study.heads[worst].number
+  claim Run.at_target(serviced(machine, worst), study.limits, study.dial) is some(best)
+    and best.machine[worst].number == study.heads[worst].number
+    and (if advised_run(study) is some(before) { best.average < before.average })
+    and every other in 0..machine.size {
+      if Run.at_target(serviced(machine, other), study.limits, study.dial) is some(run) {
+        best.average <= run.average
+      }
+    }
+}

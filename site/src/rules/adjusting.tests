@@ -18,6 +18,17 @@ test "recentering moves a head to the others' average, and a service also narrow
   expect evened(machine_with(-7.0, 3.0)).map(curve => curve.offset) == [-2.0, -2.0, -2.0]
 }
 
+// Scatters of 1 and 7 pool to 5, since it's their squares that are averaged.
+test "a head in the middle keeps its number, and takes the others' pooled scatter" {
+  machine: Machine = [
+    Curve { number: 2, offset: -1.0, scatter: 1.0 },
+    Curve { number: 5, offset: 8.0, scatter: 9.0 },
+    Curve { number: 9, offset: -0.000001, scatter: 7.0 },
+  ]
+  expect serviced(machine, 1)
+    == [machine[0], Curve { number: 5, offset: -0.500001, scatter: 5.0 }, machine[2]]
+}
+
 test "a service never widens a head" {
   expect serviced(machine_with(-6.0, 0.25), 2) == machine_with(0.5, 0.25)
 }
