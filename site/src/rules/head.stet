@@ -39,6 +39,23 @@ pub fn Curve.share_over(self, weight: Weight, setting: Weight) -> Share {
   tail(weight - @mean(setting), @scatter)
 }
 
+// Whether a wider margin never leaves more cans beyond it. That's so of any bell curve, but the
+// prover can't follow `erfc`. So claims that rest on it say so, and head.tests tries it.
+pub spec fn Curve.has_falling_tail(self) -> Bool {
+  every narrow: Weight {
+    every wide: Weight {
+      if narrow <= wide { tail(wide, @scatter) <= tail(narrow, @scatter) }
+    }
+  }
+}
+
+pub proof fn shares_follow_the_dial(curve: Curve, weight: Weight, lower: Weight, higher: Weight) {
+  require curve.has_falling_tail(), lower <= higher
+
+  claim curve.share_under(weight, higher) <= curve.share_under(weight, lower)
+  claim curve.share_over(weight, lower) <= curve.share_over(weight, higher)
+}
+
 // The share of a bell curve that lies more than `margin` to one side of its middle.
 fn tail(margin: Weight, scatter: F64) -> Share {
   if scatter == 0.0 {

@@ -35,3 +35,29 @@ test "turning the dial up never makes more light cans" (setting: u16, turn: u8, 
   (lower, higher) = (Weight(Int(setting) % 500), Weight(Int(setting) % 500 + turn))
   expect curve.share_under(425.0, higher) <= curve.share_under(425.0, lower)
 }
+
+// From a millionth up to 100,000, which is wider than any weights on a sheet can scatter.
+data Scatter { digits: Int, power: Int } where 100 <= digits <= 1000 and -8 <= power <= 2
+
+// This tries `has_falling_tail`. Only rounding could make a tail rise, so it looks a millionth at a
+// time, around the margin where it crosses a share.
+test "a tail never rises as the margin widens" (drawn: Scatter, share: Share) {
+  scatter = F64(drawn.digits) * 10.0.powi(drawn.power)
+  var narrow = -10_000_000_000_000, wide = 10_000_000_000_000
+  while wide - narrow > 1 {
+    middle = (narrow + wide) / 2
+    if tail(Weight.units(middle), scatter) > share { narrow = middle } else { wide = middle }
+  }
+
+  for margin in wide - 50..wide + 50 {
+    expect tail(Weight.units(margin + 1), scatter) <= tail(Weight.units(margin), scatter)
+  }
+}
+
+test "a tail falls all the way from every can to none" {
+  scatter = each(0.0, 0.003, 2.0, 70_711.0)
+  stride = max((scatter * 1000.0).to_int_clamped(0, 100_000_000), 1)
+  shares = List.filled_by(80_001, i => tail(Weight.units((i - 40_000) * stride), scatter))
+  expect shares.first() == all_cans and shares.last() == 0
+  expect shares == shares.sorted().reversed()
+}

@@ -61,10 +61,43 @@ pub fn Limit.is_met(self, machine: Machine, setting: Weight) -> Bool {
   }
 }
 
+pub spec fn has_falling_tails(machine: Machine) -> Bool {
+  every curve in machine { curve.has_falling_tail() }
+}
+
+// As the dial turns up, a limit on overfull cans only gets harder, and any other only gets easier.
+pub proof fn moves_one_way(limit: Limit, machine: Machine, lower: Weight, higher: Weight) {
+  require has_falling_tails(machine), lower <= higher
+
+  claim if limit is :heavy(_, _) and limit.is_met(machine, higher) { limit.is_met(machine, lower) }
+  claim if limit is not :heavy(_, _) and limit.is_met(machine, lower) {
+    limit.is_met(machine, higher)
+  }
+}
+
 pub fn meets_all(machine: Machine, limits: [Limit], setting: Weight) -> Bool {
   claim result == every limit in limits { limit.is_met(machine, setting) }
 
   limits.all(limit => limit.is_met(machine, setting))
+}
+
+// So the settings that meet the limits have no gaps between them.
+pub proof fn met_between(
+  machine: Machine,
+  limits: [Limit],
+  low: Weight,
+  middle: Weight,
+  high: Weight,
+) {
+  require has_falling_tails(machine), low <= middle <= high
+  require meets_all(machine, limits, low), meets_all(machine, limits, high)
+
+  claim meets_all(machine, limits, middle)
+
+  prove every limit in limits { limit.is_met(machine, middle) } by {
+    moves_one_way(limit, machine, low, middle)
+    moves_one_way(limit, machine, middle, high)
+  }
 }
 
 pub fn largest_share_under(machine: Machine, weight: Weight, setting: Weight) -> Share {

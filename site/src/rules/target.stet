@@ -1,7 +1,7 @@
 // Finds where to set the filler.
 import ./dial { Dial }
 import ./head { Head, MinSamples }
-import ./limits { Limit, Machine, meets_all }
+import ./limits { Limit, Machine, has_falling_tails, meets_all, met_between, moves_one_way }
 import ./measures { Weight }
 
 // `sampled_at` is where the dial stood when the samples were filled.
@@ -79,16 +79,99 @@ pub fn Study.advice(self) -> Advice {
   :set_to(lowest_step(machine, @limits, @dial) else return :no_setting)
 }
 
+spec fn is_too_light(machine: Machine, limits: [Limit], setting: Weight) -> Bool {
+  any limit in limits {
+    limit is not :heavy(_, _) and not limit.is_met(machine, setting)
+  }
+}
+
+spec fn is_heavy_enough(machine: Machine, limits: [Limit], setting: Weight) -> Bool {
+  every limit in limits {
+    if limit is not :heavy(_, _) and limit.is_met(machine, setting) returns is_met { is_met }
+  }
+}
+
+proof fn stays_heavy_enough(machine: Machine, limits: [Limit], lower: Weight, higher: Weight) {
+  require lower <= higher
+  require every limit in limits { limit is :heavy(_, _) or limit.is_met(machine, lower) }
+
+  claim if has_falling_tails(machine) { is_heavy_enough(machine, limits, higher) }
+
+  if has_falling_tails(machine) {
+    prove every limit in limits {
+      if limit is not :heavy(_, _) and limit.is_met(machine, higher) returns is_met { is_met }
+    } by {
+      moves_one_way(limit, machine, lower, higher)
+    }
+  }
+}
+
 // Where the target would be with no limit on overfull cans, which explains why there's no setting.
+pub fn heavy_enough_step(machine: Machine, limits: [Limit], dial: Dial) -> Int? {
+  claim if result is some(steps) { 0 <= steps <= dial.last_step }
+
+  // The cans aren't heavy enough at any lower step, or if there's none, at any step at all.
+  claim every lower in 0..(result else (dial.last_step + 1)) {
+    is_too_light(machine, limits, dial.setting(lower))
+  }
+
+  // From that step up they are. So if there's no setting, it's for too many overfull cans.
+  claim if result is some(steps) and has_falling_tails(machine) {
+    every higher in steps..=dial.last_step {
+      if dial.setting(higher) returns setting { is_heavy_enough(machine, limits, setting) }
+    }
+  }
+
+  steps = try lowest_step(machine, limits.filter(limit => limit is not :heavy(_, _)), dial)
+  prove every limit in limits {
+    limit is :heavy(_, _) or limit.is_met(machine, dial.setting(steps))
+  }
+
+  prove every higher in steps..=dial.last_step {
+    if has_falling_tails(machine) and dial.setting(higher) returns setting {
+      is_heavy_enough(machine, limits, setting)
+    }
+  } by {
+    stays_heavy_enough(machine, limits, dial.setting(steps), dial.setting(higher))
+  }
+
+  steps
+}
+
 pub fn Study.heavy_enough_step(self) -> Int? {
-  lowest_step(try @whole_machine(), @limits.filter(limit => limit is not :heavy(_, _)), @dial)
+  heavy_enough_step(try @whole_machine(), @limits, @dial)
 }
 
 // The first and the last step that meet the limits. Each limit only gets easier, or only harder, as
 // the dial turns up, so the steps between them do too.
 pub fn steps_meeting(machine: Machine, limits: [Limit], dial: Dial) -> (Int, Int)? {
+  claim result?.0 == lowest_step(machine, limits, dial)
+  claim if result is some((first, last)) {
+    first <= last <= dial.last_step
+      and meets_all(machine, limits, dial.setting(last))
+      and every higher in last + 1..=dial.last_step {
+        not meets_all(machine, limits, dial.setting(higher))
+      }
+  }
+
+  // The harm to avoid is a step that's drawn as safe, and breaks a limit.
+  claim if result is some((first, last)) and has_falling_tails(machine) {
+    every steps in first..=last {
+      if meets_all(machine, limits, dial.setting(steps)) returns is_met { is_met }
+    }
+  }
+
   first = try lowest_step(machine, limits, dial)
   var last = dial.last_step
   while not meets_all(machine, limits, dial.setting(last)) { last -= 1 }
+  prove every steps in first..=last {
+    if has_falling_tails(machine)
+        and meets_all(machine, limits, dial.setting(steps)) returns is_met {
+      is_met
+    }
+  } by {
+    met_between(machine, limits, dial.setting(first), dial.setting(steps), dial.setting(last))
+  }
+
   (first, last)
 }

@@ -96,3 +96,36 @@ test "the target agrees with a slow model" (first: (i8, u8), others: List<(i8, u
   expect light_at(curves, dial.setting(steps)) <= F64(allowed) / 1000.0 + 1e-5
   expect light_at(curves, dial.setting(steps - 1)) > F64(allowed) / 1000.0 - 1e-5
 }
+
+// The claims about this suppose that the heads' tails fall. Here they're real ones.
+test "the limits are met in one stretch of the dial, too light below it and overfull above" (
+  heads: [(i8, u8); 3],
+  allowed: [u8; 4],
+  room: u8,
+) {
+  machine: Machine = List.filled_by(3, i => Curve {
+    number: i + 1,
+    offset: Weight.units(Int(heads[i].0) * 20_000),
+    scatter: F64(heads[i].1) / 100.0,
+  })
+
+  shares = allowed.map(tenths => (Int(tenths) + 1) * one_percent / 10)
+  (dial, overfull) = (study([]).dial, Limit.heavy(Weight(426 + Int(room) % 20), shares[3]))
+  others: List<Limit> = [
+    :average(425.0),
+    :light(425.0, shares[0]),
+    :light_from_one_head(425.0, shares[1]),
+    :very_light(422.0, shares[2]),
+  ]
+
+  limits = others + [overfull]
+  (band, from) = (steps_meeting(machine, limits, dial), heavy_enough_step(machine, limits, dial))
+  for steps in 0..=dial.last_step {
+    setting = dial.setting(steps)
+    expect meets_all(machine, limits, setting)
+      == (band is some((first, last)) and first <= steps <= last)
+    is_from_there_up = from is some(lowest) and steps >= lowest
+    expect meets_all(machine, others, setting) == is_from_there_up
+    if band is none and is_from_there_up { expect not overfull.is_met(machine, setting) }
+  }
+}
