@@ -47,6 +47,15 @@ test "when no setting will do, the page says why" {
   expect tab.has_text(css(".answer"), "even at the dial's highest step, 433.5 g")
 }
 
+// The cans are heavy enough from 434.0, so the trouble is that the dial doesn't go low enough.
+test "a dial that's too high all the way down isn't said to make light cans" {
+  tab = open_tab("/")
+  tab.type("Lowest mark", "440")
+  expect tab.texts(css(".answer h2")) == ["No setting meets every limit"]
+  expect tab.texts(css(".answer h2 + p"))
+    == ["Too many cans are overfull even at the dial's lowest mark, 440.0 g."]
+}
+
 test "a half-entered limit takes the answer away, and leads to the field" {
   tab = open_tab("/")
   tab.type("Very light cans allowed", "")

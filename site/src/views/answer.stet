@@ -88,7 +88,11 @@ view NoSetting(study: Study) {
   <p>
     if study.heavy_enough_step() is some(steps) {
       setting = worksheet.on_dial(study.dial.setting(steps))
-      "The cans aren't heavy enough below {setting}, and from there up too many are overfull."
+      if steps == 0 {
+        "Too many cans are overfull even at the dial's lowest mark, {setting}."
+      } else {
+        "The cans aren't heavy enough below {setting}, and from there up too many are overfull."
+      }
     } else {
       highest = worksheet.on_dial(study.dial.highest())
       "The cans aren't heavy enough even at the dial's highest step, {highest}."
