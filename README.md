@@ -22,7 +22,8 @@ The page gives the target and its yearly overfill, draws each head's curve again
 
 A paste replaces all the sample weights, and has a column or a row for each head. A refused paste leaves the sheet as it was. The reason shows in place of the preview, until the text or the layout is put right.
 
-- **Only tabs divide cells.** With a column for each head, a paste is refused if a cell holds more than one weight, or a weight that begins after a comma or a semicolon, as in `,433.5`. With a row for each head, a cell may hold several. In both layouts, quotes or ditto marks that enclose a tab are refused, since they would join cells.
+- **Only tabs divide cells.** With a column for each head, a paste is refused if a cell holds more than one weight, or a weight that begins after a comma or a semicolon, as in `,433.5`. With a row for each head, a cell may hold several.
+- **Quotes or ditto marks that would join cells are refused,** in both layouts. That's when they enclose a tab, or enclose a line break and open on a blank, a comma or a semicolon. Any other quoted text is one cell, as a spreadsheet writes a cell of several lines.
 - **A heading needs a cell to itself,** so a line such as `Head 1,435.0,438.5` is refused. A number that directly follows a word is taken as part of the heading, as in "Nozzle 3" or "Lane 1.2".
 - **A heading names a head** when it's the word "Head" and a whole number from 1 up, in any case, with or without a space. If any heading does, each head takes the number in its heading, and they're listed in order of number. A named head with no weights is kept, and is unknown.
 - **In such a paste, only a wholly empty column is skipped.** It's refused if any other column doesn't name a head, or if two name the same one, and the refusal says which. The same goes for rows.

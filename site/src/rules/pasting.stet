@@ -10,6 +10,7 @@ pub table Layout | title: Str               | line: Str {
 
 // Why a paste can't be used. A `line` is the number of a column or a row, counted from 1.
 pub type Refusal =
+  | joined_cells(row: Int)
   | undivided(cell: Text)
   | misplaced_name(line: Int, cell: Text)
   | no_heading(line: Int)
@@ -20,6 +21,10 @@ pub type Refusal =
 data Line { heading: Text, weights: Text }
 
 pub fn pasted_heads(cells: [List<Text>], layout: Layout) -> List<HeadEntry> {
+  for index, row in cells {
+    if row.any(cell => joins_cells(cell)) { fail Refusal.joined_cells(index + 1) }
+  }
+
   var block: List<List<Text>> = if layout == :rows { cells } else { transposed(cells) }
 
   // An empty head between two others is kept, so that heads without names keep their places.
@@ -149,10 +154,15 @@ fn position_of_names(block: [List<Text>]) -> Int? {
   if block.any(line => head_number(line.get(top) else "") is not none) { top } else { none }
 }
 
+// Two ditto marks are read as quotes, which make one cell of all between them. A spreadsheet's own
+// cell may have a line break in it too, but only a ditto mark is followed at once by a divider.
+fn joins_cells(cell: Str) -> Bool {
+  start = cell.first_chars(1)
+  cell.has('\t') or (cell.has('\n') and (is_empty(start) or start is "," | ";"))
+}
+
 // Whether a cell may hold what belongs to several heads.
 fn is_undivided(cell: Str, layout: Layout) -> Bool {
-  // A tab only gets into a cell between quotes, as when two ditto marks swallow all between them.
-  if cell.has('\t') { return true }
   if layout == :rows { return false }
 
   // "431,5" isn't read, but it's at least one weight. In ",431.5" the weight is in a second column.
@@ -178,9 +188,9 @@ fn has_headings(block: [List<Text>]) -> Bool {
   true
 }
 
-// A weight can also begin with a point or a sign, as ".95" does.
+// A weight can also begin with a point or a sign, as ".95" does, or come after a gap, as in ",431".
 fn is_word(cell: Str) -> Bool {
-  start = unicode.trim(cell).trim_start_chars(ascii_set("+.")).bytes.first() else return false
+  start = unicode.trim(cell).trim_start_chars(ascii_set("+.,; ")).bytes.first() else return false
   not start.is_digit()
 }
 

@@ -1,4 +1,5 @@
 import extra/data_table/clipboard_text
+import ./measures { Weight }
 
 fn cells(rows: [Str]) -> List<List<Text>> {
   rows.map(row => row.split('|').list().map(cell => Text(cell)))
@@ -55,9 +56,27 @@ test "first weights that don't begin with a digit aren't taken for headings" {
   expect weights_by_head(cells([".95|+1.05", ".96|1.06"]), :columns) == [".95 .96", "+1.05 1.06"]
 }
 
+test "rows that all begin with a gap aren't taken for headings" {
+  expect weights_by_head(cells([",431.5", "; 441.5"]), :rows) == [",431.5", "; 441.5"]
+}
+
 test "ditto marks don't join two heads" {
-  block = clipboard_text.read("431\t\"\n441\t\"\n")
-  expect weights_by_head(block, each(Layout.columns, :rows)) fails Refusal.undivided(_)
+  text = each(
+    "431\t\"\n441\t\"\n",
+    "431\t\"\r\n\"\t441\r\n",
+    "\"\n441 \"\n",
+    "\",431\n441,\"\n",
+    "\"A\tB\"\n431\n",
+  )
+  expect weights_by_head(
+    clipboard_text.read(text),
+    each(Layout.columns, :rows),
+  ) fails Refusal.joined_cells(1)
+}
+
+test "a spreadsheet's cell with a line break in it is still one cell" {
+  expect pasted_heads(clipboard_text.read("\"Head\n4\"\t\"431\n432\"\n"), :rows)
+    == [HeadEntry { number: 4, weights: "431\n432" }]
 }
 
 test head_number {
@@ -131,6 +150,60 @@ test "weights from different columns are never counted as one head" (columns: Co
   for weights in heads {
     counted = read_head(1, weights).weights
     expect counted.all(weight => (weight - counted[0]).abs() < 50)
+  }
+}
+
+// A ditto mark is a quote to the clipboard's reader, so two of them can join all between them.
+type Cell = weight | gap | ditto
+
+fn cell_text(cell: Cell, head: Int, can: Int) -> Text {
+  match cell {
+    :weight => "{head}0{can}.5"  // The hundreds say which head it came from.
+    :gap => ""
+    :ditto => "\""
+  }
+}
+
+data Row { divider: Divider, cans: List<Cell> } where cans.size <= 3
+type Rows = List<Row> where 2 <= it.size <= 4
+
+test "weights from different rows are never counted as one head" (rows: Rows, is_named: Bool) {
+  var text = ""
+  for index, row in rows {
+    if is_named { text.add("Head {index + 1}\t") }
+    cans = List.filled_by(row.cans.size, can => cell_text(row.cans[can], index + 1, can))
+    text.add(cans.join(row.divider.text) + if index == 0 { "\r\n" } else { "\n" })
+  }
+
+  has_dittos = rows.any(row => row.cans.has(:ditto))
+  heads = pasted_heads(clipboard_text.read(text), :rows) catch _ {
+    expect has_dittos
+    return
+  }
+
+  for head in heads {
+    counted = read_head(head.number, head.weights).weights
+    expect counted.all(weight => (weight - Weight(100 * head.number)).abs() < 50)
+    if not has_dittos {
+      expect counted.size == rows[head.number - 1].cans.count(can => can == :weight)
+    }
+  }
+}
+
+test "ditto marks never move a weight to another column's head" (cans: [[Cell; 3]; 3]) {
+  var text = "Head 1\tHead 2\tHead 3\tHead 4\tHead 5\n"
+  for can, row in cans {
+    text.add(List.filled_by(3, index => cell_text(row[index], index + 1, can)).join("\t") + "\n")
+  }
+
+  heads = pasted_heads(clipboard_text.read(text), :columns) catch _ {
+    expect cans.sum(row => row.count(cell => cell == :ditto)) >= 2
+    return
+  }
+
+  for head in heads {
+    counted = read_head(head.number, head.weights).weights
+    expect counted.all(weight => (weight - Weight(100 * head.number)).abs() < 50)
   }
 }
 

@@ -69,6 +69,7 @@ fn explain(refusal: Refusal, layout: Layout) -> Text {
   noun = layout.line.lower_ascii()
   advice = "Give it the word “Head” and its number, or leave it out if it isn't a head's weights."
   match refusal {
+    :joined_cells(row) => "Row {row} has quotes or ditto marks that join cells. Take them out, and write each weight in full."
     :undivided(cell) => "The {layout.name} weren't found, since {quoted(cell)} is all in one cell. "
       + "Copy the cells from a spreadsheet."
     :misplaced_name(line, cell) =>

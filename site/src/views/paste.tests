@@ -174,6 +174,20 @@ test "if no heading names a head, the heads are numbered in order" {
   expect_the_example(tab)
 }
 
+test "ditto marks that end one row and begin the next are refused" {
+  var heads = example_heads()
+  heads[2][7] = "\""
+  heads[3][0] = "\""
+  expect refusal_in(paste_heads(heads, layout: :rows))
+    .starts_with("Row 3 has quotes or ditto marks that join cells.")
+}
+
+test "rows that end in a carriage return alone are kept apart" {
+  tab = paste(example_heads().map(head => head.join("\t")).join("\r"), layout: :rows)
+  tab.click("Use these weights")
+  expect_the_example(tab)
+}
+
 test "a refusal quotes only the start of a long cell" {
   expect refusal_in(paste("435.5,".repeat(600)))
     .contains("“{"435.5,".repeat(10)}…” is all in one cell")
