@@ -21,22 +21,184 @@ pub type Refusal =
 data Line { heading: Text, weights: Text }
 
 pub fn pasted_heads(cells: [List<Text>], layout: Layout) -> List<HeadEntry> {
+  spec pasted = lines_of(cells, layout)
+  spec top = heading_position(pasted)
+  spec has_names = any line in pasted {
+    any cell in line { head_number(cell) is not none }
+  }
+
+  spec are_divided = (every row in cells {
+    every cell in row { not joins_cells(cell) }
+  }) and every line in pasted { is_readable(line, top, layout) }
+
+  // Each head is made of the cells of one column, or one row, and of no others.
+  claim if succeeds {
+    every head in result {
+      any line in pasted { is_made_of(head, line, top) }
+    }
+  }
+
+  // Nor does a cell bring in another's, by quotes or by holding two columns' weights.
+  claim if succeeds { are_divided }
+
+  // Wherever a cell says "Head 4", there's a head 4 with the rest of that line, and only one.
+  claim if succeeds {
+    every line in pasted {
+      every position, cell in line {
+        if head_number(cell) is some(number) {
+          any head in result { head.number == number and is_made_of(head, line, position) }
+        }
+      }
+    }
+  }
+
+  claim if succeeds {
+    every i in 1..result.size { result[i - 1].number < result[i].number }
+  }
+
+  // If any cell names a head, so does every line that isn't empty, and there are no other heads.
+  claim if succeeds and has_names {
+    every line in pasted { is_blank(line) or name_at(line, top) is not none }
+  }
+
+  claim if succeeds and has_names {
+    every head in result {
+      any line in pasted { name_at(line, top) == head.number }
+    }
+  }
+
+  // If none does, every line is a head, and they're numbered in order.
+  claim if succeeds and not has_names {
+    result.size == pasted.size and every i, line in pasted {
+      result[i].number == i + 1 and is_made_of(result[i], line, top)
+    }
+  }
+
+  // A paste isn't refused for nothing.
+  claim if are_divided and (not has_names or are_named_apart(pasted, top)) { succeeds }
+
   for index, row in cells {
     if row.any(cell => joins_cells(cell)) { fail Refusal.joined_cells(index + 1) }
+  }
+
+  block = lines_of(cells, layout)
+  heading_at = heading_position(block)
+  var lines = List<Line>()
+  for index, line in block {
+    invariant lines.size == index
+    invariant every earlier in 0..index {
+      is_readable(block[earlier], heading_at, layout)
+        and is_line_of(lines[earlier], block[earlier], heading_at)
+    }
+
+    lines.push(read_line(line, index + 1, heading_at, layout))
+  }
+
+  if position_of_names(block) is none { return numbered_heads(lines.map(line => line.weights)) }
+  prove every i, line in block { head_number(lines[i].heading) == name_at(line, heading_at) }
+  prove every i, line in block {
+    is_blank(line) == (lines[i] == Line { heading: "", weights: "" })
+  }
+
+  prove every found in lines {
+    any line in block { head_number(found.heading) == name_at(line, heading_at) }
+  }
+
+  named_heads(lines)
+}
+
+spec fn is_made_of(head: HeadEntry, line: [Text], heading_at: Int?) -> Bool {
+  head.weights == filled_cells(line, heading_at).join(" ")
+}
+
+// A line's cells, apart from its heading and the empty ones.
+spec fn filled_cells(line: [Text], heading_at: Int?) -> [[u8]] {
+  claim result.is_empty()
+    == every position, cell in line { position == heading_at or is_empty(cell) }
+  claim result.is_empty() == result.join(" ").is_empty()
+
+  last = line.last() else return []
+  before = filled_cells(line[..line.size - 1], heading_at)
+  if line.size - 1 == heading_at or is_empty(last) { before } else { before + [unicode.trim(last)] }
+}
+
+spec fn is_blank(line: [Text]) -> Bool {
+  every cell in line { is_empty(cell) }
+}
+
+spec fn name_at(line: [Text], heading_at: Int?) -> Int? {
+  head_number(try line.get(try heading_at))
+}
+
+// Whether each line that isn't empty names a head, and no two name the same one.
+spec fn are_named_apart(block: [List<Text>], heading_at: Int?) -> Bool {
+  every later, line in block {
+    is_blank(line)
+      or name_at(line, heading_at) is not none and every earlier in 0..later {
+        name_at(block[earlier], heading_at) != name_at(line, heading_at)
+      }
+  }
+}
+
+// Whether the heading hides no weights, and each other cell can only be this line's weights.
+spec fn is_readable(line: [Text], heading_at: Int?, layout: Layout) -> Bool {
+  every position, cell in line {
+    if position == heading_at {
+      not hides_weights(cell) and names_in(cell) <= 1
+    } else {
+      not is_undivided(cell, layout) and not mentions_head(cell)
+    }
+  }
+}
+
+spec fn is_line_of(found: Line, line: [Text], heading_at: Int?) -> Bool {
+  found.weights == filled_cells(line, heading_at).join(" ")
+    and if heading_at is some(at) and 0 <= at < line.size {
+      found.heading == unicode.trim(line[at])
+    } else {
+      found.heading == ""
+    }
+}
+
+// The paste's columns, or its rows if the heads are in rows, without any empty ones at the end.
+fn lines_of(cells: [List<Text>], layout: Layout) -> List<List<Text>> {
+  // Every cell keeps its place, unless it's an empty one past the last line, and none is made up.
+  claim every row in 0..cells.size {
+    every column, cell in cells[row] {
+      if layout == :rows {
+        is_kept_at(result, row, column, cell)
+      } else {
+        is_kept_at(result, column, row, cell)
+      }
+    }
+  }
+
+  claim every line in 0..result.size {
+    every position, cell in result[line] {
+      cell == ""
+        or cell
+          == if layout == :rows {
+            cells.get(line)?.get(position)
+          } else {
+            cells.get(position)?.get(line)
+          }
+    }
   }
 
   var block: List<List<Text>> = if layout == :rows { cells } else { transposed(cells) }
 
   // An empty head between two others is kept, so that heads without names keep their places.
   while block.last() is some(last) and last.all(cell => is_empty(cell)) { _ = block.pop() }
+  block
+}
 
-  names_at = position_of_names(block)
-  heading_at = if names_at is none and has_headings(block) { some(0) } else { names_at }
-  var lines = List<Line>()
-  for index, line in block { lines.push(read_line(line, index + 1, heading_at, layout)) }
+spec fn is_kept_at(block: [List<Text>], line: Int, position: Int, cell: Text) -> Bool {
+  if line < block.size { block.get(line)?.get(position) == cell } else { is_empty(cell) }
+}
 
-  if names_at is none { return numbered_heads(lines.map(line => line.weights)) }
-  named_heads(lines)
+// Where each line has its heading, or none if they have no headings.
+fn heading_position(block: [List<Text>]) -> Int? {
+  position_of_names(block) else if has_headings(block) { some(0) } else { none }
 }
 
 // A line that names no head is never just left out, since it may be the light head, mistyped.
@@ -106,8 +268,13 @@ spec fn is_read_from(head: HeadEntry, line: Line) -> Bool {
 }
 
 fn read_line(cells: [Text], number: Int, heading_at: Int?, layout: Layout) -> Line {
+  claim succeeds == is_readable(cells, heading_at, layout)
+  claim if succeeds { is_line_of(result, cells, heading_at) }
+
   var heading = "", weights = List<Text>()
   for position, cell in cells {
+    invariant weights == filled_cells(cells[..position], heading_at)
+
     if position == heading_at {
       if hides_weights(cell) or names_in(cell) > 1 { fail Refusal.undivided(cell) }
       heading = unicode.trim(cell)
@@ -115,7 +282,7 @@ fn read_line(cells: [Text], number: Int, heading_at: Int?, layout: Layout) -> Li
       if is_undivided(cell, layout) { fail Refusal.undivided(cell) }
 
       // The weights that follow a name here would go to some other head.
-      if names_in(cell) > 0 { fail Refusal.misplaced_name(number, cell) }
+      if mentions_head(cell) { fail Refusal.misplaced_name(number, cell) }
       if not is_empty(cell) { weights.push(unicode.trim(cell)) }
     }
   }
@@ -129,6 +296,9 @@ fn head_number(heading: Str) -> Int? {
   number = try unicode.trim(try lower.strip_prefix("head")).parse_digits(10)
   if number >= 1 { number } else { none }
 }
+
+// Whether a cell is a head's name, or has one among its words.
+fn mentions_head(cell: Str) -> Bool { head_number(cell) is not none or names_in(cell) > 0 }
 
 // How many heads' names are among a cell's words, as two are in "Can,Head 1,Head2".
 fn names_in(cell: Str) -> Int {
@@ -150,6 +320,14 @@ fn phrases(cell: Str) -> List<List<Str>> {
 
 // Where each line has its heading, past any empty margin, or none unless one of them names a head.
 fn position_of_names(block: [List<Text>]) -> Int? {
+  claim if result is not none {
+    any line in block { name_at(line, result) is not none }
+  }
+
+  claim if result is none {
+    every line in block { name_at(line, 0) is none }
+  }
+
   top = try block.filter_map(line => line.find_where(cell => not is_empty(cell))).min()
   if block.any(line => head_number(line.get(top) else "") is not none) { top } else { none }
 }
@@ -163,6 +341,8 @@ fn joins_cells(cell: Str) -> Bool {
 
 // Whether a cell may hold what belongs to several heads.
 fn is_undivided(cell: Str, layout: Layout) -> Bool {
+  claim if layout == :columns and read_head(1, cell).weights.size > 1 { result }
+
   if layout == :rows { return false }
 
   // "431,5" isn't read, but it's at least one weight. In ",431.5" the weight is in a second column.
