@@ -167,8 +167,9 @@ fn worst_head(runs: [Run?]) -> Size? {
 // The worst head, unless servicing even that one would be no better than leaving the machine alone.
 pub fn worth_adjusting(runs: [Run?], unadjusted: Run?) -> Size? {
   claim if result is not none { result == worst_head(runs) }
-  claim (result is not none)
-    == any run in runs { run is some(after) and is_better(after, unadjusted) }
+  claim (result is not none) == any run in runs {
+    run is some(after) and if unadjusted is some(before) { after.average < before.average }
+  }
 
   // The harm to avoid is sending a mechanic to a head when that would raise the overfill.
   claim if result is some(worst) and unadjusted is some(before) {

@@ -28,6 +28,10 @@ pub fn Costing.yearly_cost(self, overfill: Weight) -> Int {
 
 // To the nearest kilogram or pound.
 pub fn Costing.yearly_bulk(self, overfill: Weight) -> Int {
+  spec exact = overfill.units * @cans_a_year
+  spec scale = 1_000_000 * @unit.per_bulk
+  claim 2 * exact - scale <= 2 * result * scale <= 2 * exact + scale
+
   divide_rounding(i128(overfill.units) * @cans_a_year, weight_scale * @unit.per_bulk)
 }
 

@@ -20,6 +20,9 @@ pub fn Head.is_known(self, min_samples: MinSamples) -> Bool {
 pub fn Head.curve(self, setting: Weight) -> Curve {
   require @weights.size >= 2
 
+  // At the setting where it was sampled, the curve is centered on the samples' average.
+  claim result.number == @number and result.mean(setting) == average(@weights)
+
   mean = average(@weights)
   squares = @weights.sum(weight => F64(weight - mean).powi(2))
   Curve {

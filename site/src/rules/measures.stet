@@ -18,6 +18,9 @@ pub fn share_of(fraction: F64) -> Share {
 pub fn average(weights: [Weight]) -> Weight {
   require not weights.is_empty()
 
+  spec total = weights.sum(weight => weight.units)
+  claim (result.units - 1) * weights.size < total <= result.units * weights.size
+
   Weight.units(weights.sum(weight => weight.units).ceil_div(weights.size))
 }
 

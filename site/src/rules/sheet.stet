@@ -42,6 +42,8 @@ pub fn Sheet.entry(self, field: Field) -> Text { @entries.get(field) else "" }
 
 // Heads keep the numbers that are on the machine, so a new one fills the first gap.
 pub fn Sheet.free_number(self) -> Int {
+  claim result >= 1 and every head in @heads { head.number != result }
+
   var number = 1
   while @heads.any(head => head.number == number) { number += 1 }
   number
@@ -53,6 +55,11 @@ pub fn Sheet.add_head(edit self) {
 }
 
 pub fn Sheet.set_weights(edit self, number: Int, weights: Str) {
+  // What's typed for one head never reaches another.
+  claim @heads.size == (old @heads).size and every i, head in old @heads {
+    @heads[i] == if head.number == number { HeadEntry { number, weights } } else { head }
+  }
+
   for edit head in @heads {
     if head.number == number { head.weights = weights }
   }

@@ -37,6 +37,10 @@ pub fn lowest_step(machine: Machine, limits: [Limit], dial: Dial) -> Int? {
 pub fn Study.known_heads(self) -> List<Head> { @heads.filter(head => head.is_known(@min_samples)) }
 
 pub fn Study.unknown_heads(self) -> List<Head> {
+  // The page says that these are what block the advice.
+  claim result
+    == @heads.filter(head => head.weights.size < @min_samples or not head.typos.is_empty())
+
   @heads.filter(head => not head.is_known(@min_samples))
 }
 
