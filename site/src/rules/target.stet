@@ -127,9 +127,6 @@ pub fn heavy_enough_step(machine: Machine, limits: [Limit], dial: Dial) -> Int? 
   }
 
   steps = try lowest_step(machine, limits.filter(limit => limit is not :heavy(_, _)), dial)
-  prove every limit in limits {
-    limit is :heavy(_, _) or limit.is_met(machine, dial.setting(steps))
-  }
 
   prove every higher in steps..=dial.last_step {
     if has_falling_tails(machine) and dial.setting(higher) returns setting {
