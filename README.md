@@ -4,7 +4,7 @@ A calculator for a cannery's quality lead. It finds the lowest setting of a fill
 
     stet run --watch    # serves it at http://127.0.0.1:8080
     stet test           # checks the code and runs its tests, some of them in Chromium
-    stet prove          # proves the claims
+    stet prove          # proves the claims; commit what it saves in proofs/
     stet release        # writes the site to site/dist
 
 ## Using it
@@ -32,19 +32,26 @@ A paste replaces all the sample weights, and has a column or a row for each head
 
 ## The rules, and what's proved
 
-The rules are in site/src/rules/, which has no vars or views. Apart from the one about pasting, the proofs start from each head's curve. They cover the calls that return.
+The rules are in site/src/rules/, which has no vars or views. The proofs cover the calls that return, so they say nothing of a sum that overflows. The sheet's bounds on weights, cans and prices guard against that, and are only tested.
 
 | Rule | Proved | Only tested |
 |-|-|-|
-| The target is the lowest whole step of the dial that meets every entered limit. | The advised step is on the dial and meets every limit, and no lower step does. "No setting" is only advised if no step does. When the limits are read from the sheet, none that was begun is left out. | Reading the numbers from the fields, and passing them on. |
-| The share of light cans is worked out head by head before combining. | The machine's share is the average of the heads' own shares, rounded up to a part in a billion. A limit on it is met just when that average is within the limit. | Each head's average, scatter and tail, against printed tables and a slow numerical model. |
-| A head with too few samples is unknown, and blocks a final recommendation. | The advice is to weigh more just when there are no heads, or one has too few weights or an unreadable one. Otherwise it rests on every head. | Splitting the text into weights, and marking the head on the page. |
-| The worst head is the one whose adjustment saves the most. | Adjusting a head leaves the others alone, and an adjusted machine's setting meets every limit. Of the results given to it, the choice picks the lightest average can, and only one that beats leaving the machine alone. | What an adjustment does to its own head, and gathering those results. |
-| The cost is the overfill, times the cans, times the price. | It's that product, to the nearest whole unit of money. | The overfill that it's given, the units, and the savings. |
-| Weights that were pasted under "Head 4" are head 4's, or else the paste is refused. | Given each column's heading and weights, the numbering refuses just when a column that isn't empty names no head, or two name the same one. Otherwise each such column becomes the head that it names, with its own weights alone. There are no other heads, and they're in order of number. | Finding the headings and the weights in the cells, reading a heading's number, and showing that number on the page. |
-| Weights from different columns, or rows, are never counted as one head. | Nothing beyond the row above. | Refusing cells that weren't divided, and losing no weight with a heading, on generated tables. |
+| What's entered is what's used. | Every head is passed on, in order, with its own number and what was read from its own text. So is every limit that was begun, with the weight and the share from its own fields, and no other limit. The dial and the other figures come from their own fields too. They're all passed on unless the page lists a field to put right. | Turning a field's text into a number, splitting a head's text into weights, and which entries are refused. |
+| The target is the lowest whole step of the dial that meets every entered limit. | The advised step is on the dial and meets every limit, and no lower step does. "No setting" is only advised if no step does. The setting for the top bar, the cost and the savings is that same step, and there's none unless one is advised. | |
+| The share of light cans is worked out head by head before combining. | Each head's curve has its number, and is centered on its samples' average. The machine's share is the average of the heads' own shares, rounded up to a part in a billion. A limit on it is met just when that average is within the limit. | Each head's scatter and tail, against printed tables and a slow numerical model. |
+| A head with too few samples is unknown, and blocks a final recommendation. | The advice is to weigh more just when there are no heads, or one has too few weights or an unreadable one, and those are the heads that are listed as unknown. Otherwise it rests on every head. | The provisional figure, and the mark beside a head's weights. |
+| A band on the dial covers just the steps that meet its limits. | Both of its ends meet them, and no step outside it does. **If the tails fall,** so does every step inside it. | That the tails fall. |
+| "No setting" gives the true reason. | Below the step that it names, or at every step if it names none, the cans aren't heavy enough for some limit. **If the tails fall,** they are from that step up, which leaves only the overfull limit to break. | That the tails fall, and choosing the sentence. |
+| The worst head is the one whose adjustment saves the most. | An adjusted head keeps its number, takes the others' average, and is never made wider. The others are left alone. Each adjusted machine is priced at its own lowest step that meets every limit. The head that's named is the one that was adjusted, and no other head's adjustment leaves a lighter average can. One is named just when that beats leaving the machine alone. | Pooling the other heads' scatters. |
+| The cost is the overfill, times the cans, times the price. | It's that product, to the nearest whole unit of money, with the cans, the price and the unit from the sheet. | Taking the label from the average can, the size of each unit, and the savings. |
+| Weights that were pasted under "Head 4" are head 4's, or else the paste is refused. | If a paste is accepted, and any cell of it names head 4, there's just one head 4, and it has the rest of that column or row. Every column or row that isn't empty then names a head, there are no other heads, and they're in order of number. If no cell names a head, they're numbered in order from 1. | Dividing the text into cells, and reading a heading's number. If no heading names a head, telling a heading from a first weight. |
+| Weights from different columns, or rows, are never counted as one head. | Each head is made of the cells of one column or row, and of no others. With columns, a paste is refused if a cell other than a heading reads as two weights. A paste is only refused if a check on some cell fails, or if its headings don't name different heads. | Those checks on a cell: for ditto marks, for other dividers than tabs, and for weights or names in the wrong cell. They're tried on generated tables in both layouts. |
 
-The split of the variance, and all that the page shows, are only tested. The page tests read back its figures and drawings, and compare them with answers that were worked out separately.
+**The tails fall** if a head never has more cans beyond a wide margin than beyond a narrow one. Given that, it's proved that the overfull limit only gets harder as the dial turns up, and each other limit only easier. It's true of a bell curve, but the prover can't follow the `erfc` that computes one, so tests look for a rise a millionth at a time. The target doesn't rest on it, since every step is tried.
+
+The split of the variance, the page's calls of these rules, and all that it shows are only tested. The page tests read back its figures and drawings, and compare them with answers that were worked out separately. `Dial.setting` gives each step's weight to both the code and the claims, and is only tested too.
+
+At run time, the types check that a machine has a head, that a dial has a step above zero and no more than 2,000 of them, and that a share is from none to all of the cans. No rule in the table is left to such a check.
 
 ## Where the brief was silent
 
