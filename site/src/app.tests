@@ -103,6 +103,14 @@ test "a typo is named and blocks the setting, however many good weights there ar
   expect tab.texts(css(".answer h2")) == ["No final setting yet"]
 }
 
+// The E key is just below the 3.
+test "an e in place of a digit is a typo, and not a power of ten" {
+  tab = open_tab("/")
+  tab.type("Head 4", "432.9 434.1 435.3 4e2 426.7")
+  expect tab.texts(css(".doubts p")) == ["Can't read “4e2”."]
+  expect tab.texts(css(".answer h2")) == ["No final setting yet"]
+}
+
 test "weights that look doubtful are pointed out" {
   tab = open_tab("/")
   tab.type("Head 1", "433 434 43.5 436 437")
