@@ -95,3 +95,15 @@ test "a limit whose fields are blank is left out" {
 
   expect study(bare)?.limits == [:light(425.0, 2 * one_percent)]
 }
+
+test "a number with a letter in place of any character is never read, anywhere on the sheet" {
+  for number in ["432", "4321", "430.2", "1.01", "0.01"] {
+    for at in 0..number.size {
+      for letter in "abcdefghijklmnopqrstuvwxyzABCDEFGHIJKLMNOPQRSTUVWXYZ".chars {
+        slip = "{number.first_bytes(at)}{letter}{number[at + 1..]}"
+        expect read_head(1, slip).typos == [slip]
+        expect Field.all.all(field => misreading(example_with(field, slip), field) is not none)
+      }
+    }
+  }
+}
