@@ -4,7 +4,7 @@ import ./dial { Dial, max_steps }
 import ./head { MinSamples }
 import ./limits { Limit }
 import ./measures { Share, Weight, all_cans }
-import ./samples { max_weight, read_head, read_weight }
+import ./samples { max_weight, read_head, read_number, read_weight }
 import ./sheet { Field, Sheet }
 import ./target { Study }
 
@@ -30,7 +30,7 @@ fn weight(sheet: Sheet, field: Field) -> Weight? { read_weight(decimal_text(shee
 // A bell curve never quite reaches zero, so a share of 0 could never be met.
 fn share(sheet: Sheet, field: Field) -> Share? {
   text = sheet.entry(field)
-  parts = try Percent.read(decimal_text(text.trim().strip_suffix("%") else text))
+  parts = try read_number<Percent>(decimal_text(text.trim().strip_suffix("%") else text))
   if 0 < parts.units < all_cans { parts.units } else { none }
 }
 
@@ -47,7 +47,7 @@ fn cans_a_year(sheet: Sheet) -> Int? {
 }
 
 fn price(sheet: Sheet) -> Price? {
-  amount = try Price.read(decimal_text(sheet.entry(:price)))
+  amount = try read_number<Price>(decimal_text(sheet.entry(:price)))
   if 0 < amount <= max_price { amount } else { none }
 }
 

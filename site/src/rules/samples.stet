@@ -5,8 +5,14 @@ import ./measures { Weight }
 // A hundred kilograms is past any can, and keeps every sum far from overflowing.
 pub const max_weight = 100_000
 
+// A scale or a spreadsheet gives an exponent a sign, as in "4.32E+02". "4e2" is a slip for 432.
+pub fn read_number<D: Decimal>(text: Str) -> D? {
+  if text.lower_ascii().cut('e').1?.bytes.first() is some('0'..='9') { return none }
+  D.read(text)
+}
+
 pub fn read_weight(text: Str) -> Weight? {
-  weight = try Weight.read(text)
+  weight = try read_number<Weight>(text)
   if 0 < weight <= max_weight { weight } else { none }
 }
 

@@ -12,6 +12,10 @@ test "what isn't a weight is kept as a typo" {
   expect head.typos == ["43l", "-5", "0", "1e9", "4.3.2"]
 }
 
+test "an exponent is read if it has a sign, as a scale writes it" {
+  expect read_head(1, "4.32E+02 4315e-1").weights == [432.0, 431.5]
+}
+
 test "a comma that may be part of a number isn't guessed at" {
   expect read_head(1, "431,5 1,234.5 431,5,").typos == ["431,5", "1,234.5", "431,5,"]
 }
