@@ -111,6 +111,13 @@ test "an e in place of a digit is a typo, and not a power of ten" {
   expect tab.texts(css(".answer h2")) == ["No final setting yet"]
 }
 
+test "three weights with commas in them don't count as six cans" {
+  tab = open_tab("/")
+  tab.type("Head 4", each("432,9,434,1,435,3", "2.950,5 2.948,5 2.951,5", "2,950,2,948,2,951"))
+  expect tab.texts(css(".head.unknown .count")) == ["Unknown 0 of 5 cans"]
+  expect tab.texts(css(".answer h2")) == ["No final setting yet"]
+}
+
 test "weights that look doubtful are pointed out" {
   tab = open_tab("/")
   tab.type("Head 1", "433 434 43.5 436 437")
