@@ -31,3 +31,31 @@ test "a slipped point or swapped digits stand out" {
   expect strays([432.0, 43.2, 431.0, 342.0, 440.0, 4330.0]) == [43.2, 342.0, 4330.0]
   expect strays([432.0, 43.2]).is_empty()
 }
+
+table Style | thousands: Str | point: Str {
+  plain     | ""             | "."
+  english   | ","            | "."
+  french    | ""             | ","
+  german    | "."            | ","
+}
+
+// From a small can in grams to a catering one.
+type Grams = Int where 150 <= it <= 5000
+type Cans = List<(u8, u8)> where 1 <= it.size <= 5
+
+test "however weights are written, no piece of one is counted as a can" (
+  lightest: Grams,
+  cans: Cans,
+  style: Style,
+) {
+  var written = List<Text>(), weighed = List<Weight>()
+  for (extra, fraction) in cans {
+    (whole, tenths) = (lightest + Int(extra) % 10, Int(fraction) % 10)
+    written.push("{whole.with_commas().replace(",", style.thousands)}{style.point}{tenths}")
+    weighed.push(Weight.units((whole * 10 + tenths) * 100_000))
+  }
+
+  head = read_head(1, written.join(each(" ", ",", ", ", ";")))
+  expect head.weights.all(weight => weighed.has(weight))
+  expect head.weights == weighed or (style != :plain and not head.typos.is_empty())
+}
