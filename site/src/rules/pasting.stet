@@ -1,6 +1,6 @@
 // Turns a block of a spreadsheet's cells into the weights of each head.
 import unicode
-import ./samples { read_head, read_weight }
+import ./samples { between_commas, read_head, read_weight }
 import ./sheet { HeadEntry, numbered_heads }
 
 pub table Layout | title: Str               | line: Str {
@@ -347,6 +347,7 @@ fn is_undivided(cell: Str, layout: Layout) -> Bool {
 
   // "431,5" isn't read, but it's at least one weight. In ",431.5" the weight is in a second column.
   found = read_head(1, cell)
+  if found.typos.any(typo => between_commas(typo).size > 2) { return true }
   weights = found.weights.size + found.typos.count(typo => typo.has(','))
   weights > 1 or (weights == 1 and unicode.trim(cell).bytes.first() is some(',' | ';'))
 }

@@ -31,7 +31,8 @@ test "an empty head is kept in the middle, and dropped at the end" {
 }
 
 test "a cell can hold several weights in a row, but not in a column" {
-  cell = each("431.5,432", "431;432", "431 432", "431\n432", "431,5;432,5", ",,431")
+  cell =
+    each("431.5,432", "431;432", "431 432", "431\n432", "431,5;432,5", ",,431", "1,431.5,441.5")
   expect weights_by_head(cells(["430|{cell}"]), :columns) fails Refusal.undivided(_)
   expect weights_by_head(cells(["430|{cell}"]), :rows) == ["430 {cell}"]
 }

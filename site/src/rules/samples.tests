@@ -18,6 +18,12 @@ test "an exponent is read if it has a sign, as a scale writes it" {
 
 test "a comma that may be part of a number isn't guessed at" {
   expect read_head(1, "431,5 1,234.5 431,5,").typos == ["431,5", "1,234.5", "431,5,"]
+  expect read_head(1, "1.000,0 3.600,4 5,005,5,005").typos == ["1.000,0", "3.600,4", "5,005,5,005"]
+}
+
+test "commas still divide weights that are alike, or that have their own points" {
+  expect read_head(1, "998,1002,999").weights == [998.0, 1002.0, 999.0]
+  expect read_head(1, "15.125,15.0 431.5,43.2").weights == [15.125, 15.0, 431.5, 43.2]
 }
 
 test "every word is either a weight or a typo" (words: List<(u16, Bool)>) {
