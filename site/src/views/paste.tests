@@ -174,6 +174,19 @@ test "if no heading names a head, the heads are numbered in order" {
   expect_the_example(tab)
 }
 
+test "weights under “Head 4 (g)” are refused if they wouldn't be head 4's" {
+  var heads = example_heads(headings: named)
+  for edit head in heads { head[0].add(" (g)") }
+  layout = each(Layout.columns, :rows)
+  tab = paste_heads(heads, layout: layout)
+  tab.click("Use these weights")
+  expect_the_example(tab)
+
+  heads.remove(1)
+  expect refusal_in(paste_heads(heads, layout: layout))
+    .starts_with("{layout.line} 2 begins with “Head 3 (g)”, but would be head 2.")
+}
+
 test "ditto marks that end one row and begin the next are refused" {
   var heads = example_heads()
   heads[2][7] = "\""
