@@ -309,3 +309,32 @@ test "weights under a head's name are that head's, or else the paste is refused"
   expect not has_stranger and not has_repeat
   expect found == wanted.sorted_by(head => head.number)
 }
+
+table Wording | text: Str {
+  with_unit   | "Head % (g)"
+  with_colon  | "head%:"
+  with_sign   | "HEAD #%"
+  with_no     | "Head No. %"
+  hyphenated  | "Head-0% net"
+  prefixed    | "Line 2, head\u{a0}%"
+}
+
+type Place = Int where 1 <= it <= 4
+type Worded = List<(Wording, Place)> where 1 <= it.size <= 3
+
+test "a heading that mentions a head never gives its weights to another" (
+  worded: Worded,
+  layout: Layout,
+) {
+  var lines = List<List<Text>>()
+  for (wording, number) in worded {
+    lines.push([wording.text.replace("%", "{number}"), "43{number}"])
+  }
+
+  found = pasted_heads(if layout == :rows { lines } else { transposed(lines) }, layout) catch _ {
+    expect worded.map(heading => heading.1) != [1, 2, 3][..worded.size]
+    return
+  }
+
+  expect found == worded.map(((_, number)) => HeadEntry { number, weights: "43{number}" })
+}
