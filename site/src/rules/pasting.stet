@@ -3,6 +3,8 @@ import unicode
 import ./samples { between_commas, read_head, read_weight }
 import ./sheet { HeadEntry, numbered_heads }
 
+const digits = ascii_set("0123456789")
+
 pub table Layout | title: Str               | line: Str {
   columns        | "A column for each head" | "Column"
   rows           | "A row for each head"    | "Row"
@@ -16,6 +18,7 @@ pub type Refusal =
   | no_heading(line: Int)
   | not_a_head(line: Int, heading: Text)
   | repeated_head(line: Int, heading: Text)
+  | out_of_place(line: Int, heading: Text)
 
 // One column of the paste, or one row if the heads are in rows.
 data Line { heading: Text, weights: Text }
@@ -74,8 +77,16 @@ pub fn pasted_heads(cells: [List<Text>], layout: Layout) -> List<HeadEntry> {
     }
   }
 
+  // That never makes head 3 of the weights under "Head 4 (g)".
+  claim if succeeds and not has_names {
+    every i, line in pasted {
+      if mention_at(line, top) is some(number) { result[i].number == number }
+    }
+  }
+
   // A paste isn't refused for nothing.
-  claim if are_divided and (not has_names or are_named_apart(pasted, top)) { succeeds }
+  claim if are_divided and has_names and are_named_apart(pasted, top) { succeeds }
+  claim if are_divided and not has_names and doubt_about(pasted, top) is none { succeeds }
 
   for index, row in cells {
     if row.any(cell => joins_cells(cell)) { fail Refusal.joined_cells(index + 1) }
@@ -94,7 +105,11 @@ pub fn pasted_heads(cells: [List<Text>], layout: Layout) -> List<HeadEntry> {
     lines.push(read_line(line, index + 1, heading_at, layout))
   }
 
-  if position_of_names(block) is none { return numbered_heads(lines.map(line => line.weights)) }
+  if position_of_names(block) is none {
+    if doubt_about(block, heading_at) is some(doubt) { fail doubt }
+    return numbered_heads(lines.map(line => line.weights))
+  }
+
   prove every i, line in block { head_number(lines[i].heading) == name_at(line, heading_at) }
   prove every i, line in block {
     is_blank(line) == (lines[i] == Line { heading: "", weights: "" })
@@ -199,6 +214,30 @@ spec fn is_kept_at(block: [List<Text>], line: Int, position: Int, cell: Text) ->
 // Where each line has its heading, or none if they have no headings.
 fn heading_position(block: [List<Text>]) -> Int? {
   position_of_names(block) else if has_headings(block) { some(0) } else { none }
+}
+
+// What's against numbering the lines in order, when none of them names a head.
+fn doubt_about(block: [List<Text>], heading_at: Int?) -> Refusal? {
+  claim (result is none) == every i, line in block {
+    if mention_at(line, heading_at) is some(number) { number == i + 1 }
+  }
+
+  at = try heading_at
+  for index, line in block {
+    if mention_at(line, at) is some(number) and number != index + 1 {
+      return :out_of_place(index + 1, line[at])
+    }
+  }
+
+  none
+}
+
+// The head that a heading mentions, as "Head 4 (g)" and "Filler head no. 4" do.
+fn mention_at(line: [Text], heading_at: Int?) -> Int? {
+  heading = unicode.words(try line.get(try heading_at)).join("").lower_ascii()
+  after = try heading.cut_text("head").1
+  rest = (after.strip_prefix("no") else after).trim_start_chars(ascii_set("#-_.:"))
+  rest.first_bytes(rest.bytes.skip(0, digits)).parse_digits(10)
 }
 
 // A line that names no head is never just left out, since it may be the light head, mistyped.

@@ -80,6 +80,9 @@ fn explain(refusal: Refusal, layout: Layout) -> Text {
       "{layout.line} {line} begins with {quoted(heading)}, which doesn't name a head. {advice}"
     :repeated_head(line, heading) =>
       "{layout.line} {line} begins with {quoted(heading)}, but that head already has a {noun}."
+    :out_of_place(line, heading) =>
+      "{layout.line} {line} begins with {quoted(heading)}, but would be head {line}. To keep the "
+        + "heads' numbers, make each heading just the word “Head” and its number."
   }
 }
 
