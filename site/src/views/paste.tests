@@ -187,6 +187,12 @@ test "weights under “Head 4 (g)” are refused if they wouldn't be head 4's" {
     .starts_with("{layout.line} 2 begins with “Head 3 (g)”, but would be head 2.")
 }
 
+test "a light can in its heading's cell is refused, and doesn't vanish" {
+  heads = example_heads(headings: ["A", "B", "C", "D 415.0", "E", "F"])
+  expect refusal_in(paste_heads(heads, layout: :rows))
+    .starts_with("Row 4 begins with “D 415.0”, which seems to end in a weight.")
+}
+
 test "ditto marks that end one row and begin the next are refused" {
   var heads = example_heads()
   heads[2][7] = "\""
