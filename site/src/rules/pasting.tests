@@ -53,6 +53,14 @@ test "a heading is refused if it has weights in it, and not for numbers of its o
   }
 }
 
+test "a row of weights that are each in quotes isn't dropped as a heading" {
+  text = "\"431\",\"432\"\n\"441\",\"442\"\n"
+  expect weights_by_head(
+    clipboard_text.read(text),
+    each(Layout.columns, :rows),
+  ) fails Refusal.undivided(_)
+}
+
 test "first weights that don't begin with a digit aren't taken for headings" {
   expect weights_by_head(cells([".95|+1.05", ".96|1.06"]), :columns) == [".95 .96", "+1.05 1.06"]
 }
@@ -252,6 +260,21 @@ test "no weight of a paste that's accepted vanishes" (heads: Heads, layout: Layo
   }
 
   expect weights.all(weight => kept.join(" ").contains(weight))
+}
+
+type Lightness = Int where 0 <= it <= 200
+
+test "a first weight never vanishes, whatever is written before it" (
+  short_by: Lightness,
+  layout: Layout,
+) {
+  weight = "{435 - short_by}{each("", ".5")}"
+  for start in ["Left ", "A\u{a0}", "A=", "Head 1:", "Line 2 left ", "*", "-", "x"] {
+    lines = cells(["{start}{weight}|435|436"])
+    block = if layout == :rows { lines } else { transposed(lines) }
+    kept = weights_by_head(block, layout) catch _ { continue }
+    expect kept[0].contains(weight)
+  }
 }
 
 table Spelling | text: Str {
