@@ -2,6 +2,7 @@
 import unicode
 import ./samples { between_commas, read_head, read_weight }
 import ./sheet { HeadEntry, numbered_heads }
+import ./measures { Weight }
 
 const digits = ascii_set("0123456789")
 
@@ -19,6 +20,7 @@ pub type Refusal =
   | not_a_head(line: Int, heading: Text)
   | repeated_head(line: Int, heading: Text)
   | out_of_place(line: Int, heading: Text)
+  | weight_in_heading(line: Int, heading: Text)
 
 // One column of the paste, or one row if the heads are in rows.
 data Line { heading: Text, weights: Text }
@@ -219,7 +221,8 @@ fn heading_position(block: [List<Text>]) -> Int? {
 // What's against numbering the lines in order, when none of them names a head.
 fn doubt_about(block: [List<Text>], heading_at: Int?) -> Refusal? {
   claim (result is none) == every i, line in block {
-    if mention_at(line, heading_at) is some(number) { number == i + 1 }
+    not ends_in_weight(line, heading_at, i + 1)
+      and if mention_at(line, heading_at) is some(number) { number == i + 1 }
   }
 
   at = try heading_at
@@ -227,6 +230,8 @@ fn doubt_about(block: [List<Text>], heading_at: Int?) -> Refusal? {
     if mention_at(line, at) is some(number) and number != index + 1 {
       return :out_of_place(index + 1, line[at])
     }
+
+    if ends_in_weight(line, at, index + 1) { return :weight_in_heading(index + 1, line[at]) }
   }
 
   none
@@ -239,6 +244,19 @@ fn mention_at(line: [Text], heading_at: Int?) -> Int? {
   rest = (after.strip_prefix("no") else after).trim_start_chars(ascii_set("#-_.:"))
   rest.first_bytes(rest.bytes.skip(0, digits)).parse_digits(10)
 }
+
+// Only the line's weights tell "Left 435.0" from "Lane 1.2". "Nozzle 15" may be over 15 oz cans, so
+// a heading can always end in its line's own number.
+fn ends_in_weight(line: [Text], heading_at: Int?, number: Int) -> Bool {
+  at = heading_at else return false
+  heading = unicode.trim(line.get(at) else return false)
+  words = heading.trim_end_chars(ascii_set("0123456789."))
+  ending = read_weight(heading[words.size..]) else return false
+  if F64(ending) == F64(number) { return false }
+  weights_in(line[at + 1..]).any(weight => weight <= ending * 2 and ending <= weight * 2)
+}
+
+fn weights_in(cells: [Text]) -> List<Weight> { read_head(1, cells.join(" ")).weights }
 
 // A line that names no head is never just left out, since it may be the light head, mistyped.
 fn named_heads(lines: [Line]) -> List<HeadEntry> {
@@ -421,7 +439,7 @@ fn hides_weights(heading: Str) -> Bool {
   for words in phrases(heading) {
     var follows_word = false
     for word in words {
-      if not follows_word and read_weight(word) is not none { return true }
+      if not follows_word and read_weight(word.replace("\"", "")) is not none { return true }
       follows_word = not word.bytes.any(byte => byte.is_digit())
     }
   }

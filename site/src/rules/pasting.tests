@@ -53,6 +53,11 @@ test "a heading is refused if it has weights in it, and not for numbers of its o
   }
 }
 
+test "a heading may end in a number that's unlike its weights, or that's its own" {
+  expect weights_by_head(cells(["Lane 1.2|Left (425 g)", "431|441"]), :columns) == ["431", "441"]
+  expect weights_by_head(cells(["Nozzle 1|Nozzle 2", "1.9|2.1"]), :columns) == ["1.9", "2.1"]
+}
+
 test "a row of weights that are each in quotes isn't dropped as a heading" {
   text = "\"431\",\"432\"\n\"441\",\"442\"\n"
   expect weights_by_head(
@@ -272,7 +277,11 @@ test "a first weight never vanishes, whatever is written before it" (
   for start in ["Left ", "A\u{a0}", "A=", "Head 1:", "Line 2 left ", "*", "-", "x"] {
     lines = cells(["{start}{weight}|435|436"])
     block = if layout == :rows { lines } else { transposed(lines) }
-    kept = weights_by_head(block, layout) catch _ { continue }
+    kept = weights_by_head(block, layout) catch why {
+      expect why is :undivided(cell) | :weight_in_heading(1, cell) and cell.ends_with(weight)
+      continue
+    }
+
     expect kept[0].contains(weight)
   }
 }

@@ -83,6 +83,9 @@ fn explain(refusal: Refusal, layout: Layout) -> Text {
     :out_of_place(line, heading) =>
       "{layout.line} {line} begins with {quoted(heading)}, but would be head {line}. To keep the "
         + "heads' numbers, make each heading just the word “Head” and its number."
+    :weight_in_heading(line, heading) =>
+      "{layout.line} {line} begins with {quoted(heading)}, which seems to end in a weight. Give "
+        + "that a cell of its own, or take it out if it isn't a can's."
   }
 }
 
