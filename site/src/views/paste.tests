@@ -193,6 +193,14 @@ test "a light can in its heading's cell is refused, and doesn't vanish" {
     .starts_with("Row 4 begins with “D 415.0”, which seems to end in a weight.")
 }
 
+test "heads' numbers with one missing are refused, and aren't counted as cans" {
+  var heads = example_heads(headings: ["1", "2", "3", "4", "5", "6"])
+  heads.remove(1)
+  layout = each(Layout.columns, :rows)
+  expect refusal_in(paste_heads(heads, layout: layout))
+    .starts_with("{layout.line} 1 begins with “1”, which would be counted as a can.")
+}
+
 test "ditto marks that end one row and begin the next are refused" {
   var heads = example_heads()
   heads[2][7] = "\""
