@@ -274,7 +274,7 @@ test "a first weight never vanishes, whatever is written before it" (
   layout: Layout,
 ) {
   weight = "{435 - short_by}{each("", ".5")}"
-  for start in ["Left ", "A\u{a0}", "A=", "Head 1:", "Line 2 left ", "*", "-", "x"] {
+  for start in ["Left ", "A\u{a0}", "A=", "Head 1:", "Line 2 left ", "*", "-", "+", "x"] {
     lines = cells(["{start}{weight}|435|436"])
     block = if layout == :rows { lines } else { transposed(lines) }
     kept = weights_by_head(block, layout) catch why {
@@ -369,4 +369,28 @@ test "a heading that mentions a head never gives its weights to another" (
   }
 
   expect found == worded.map(((_, number)) => HeadEntry { number, weights: "43{number}" })
+}
+
+// A line that's none is left empty.
+type Numbered = List<Place?> where it.size <= 4
+
+test "a head's bare number is never counted as a can" (
+  numbered: Numbered,
+  has_margin: Bool,
+  layout: Layout,
+) {
+  weight = each("15", "15.25", "431")
+  var lines = List<List<Text>>()
+  for place in numbered {
+    var line: List<Text> = if place is some(number) { ["{number}", weight] } else { ["", ""] }
+    if has_margin { line.insert(0, "") }
+    lines.push(line)
+  }
+
+  kept = weights_by_head(if layout == :rows { lines } else { transposed(lines) }, layout) catch _ {
+    expect has_margin or numbered.map(place => place else 0) != [1, 2, 3, 4][..numbered.size]
+    return
+  }
+
+  expect kept.all(weights => weights == weight or weights == "")
 }
