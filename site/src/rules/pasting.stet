@@ -21,6 +21,7 @@ pub type Refusal =
   | repeated_head(line: Int, heading: Text)
   | out_of_place(line: Int, heading: Text)
   | weight_in_heading(line: Int, heading: Text)
+  | bare_number(line: Int, cell: Text)
 
 // One column of the paste, or one row if the heads are in rows.
 data Line { heading: Text, weights: Text }
@@ -220,12 +221,13 @@ fn heading_position(block: [List<Text>]) -> Int? {
 
 // What's against numbering the lines in order, when none of them names a head.
 fn doubt_about(block: [List<Text>], heading_at: Int?) -> Refusal? {
-  claim (result is none) == every i, line in block {
-    not ends_in_weight(line, heading_at, i + 1)
-      and if mention_at(line, heading_at) is some(number) { number == i + 1 }
+  claim if result is none {
+    every i, line in block {
+      if mention_at(line, heading_at) is some(number) { number == i + 1 }
+    }
   }
 
-  at = try heading_at
+  at = heading_at else return bare_numbers(block)
   for index, line in block {
     if mention_at(line, at) is some(number) and number != index + 1 {
       return :out_of_place(index + 1, line[at])
@@ -235,6 +237,23 @@ fn doubt_about(block: [List<Text>], heading_at: Int?) -> Refusal? {
   }
 
   none
+}
+
+// A small whole number at the top of one line among several may be a slip, as 43 is for 433. At the
+// top of more, they're the heads' numbers.
+fn bare_numbers(block: [List<Text>]) -> Refusal? {
+  var found = List<Refusal>(), weighed_lines = 0
+  for index, line in block {
+    top = line.find_where(cell => not is_empty(cell)) else continue
+    heaviest = weights_in(line[top + 1..]).max() else continue
+    weighed_lines += 1
+    first = unicode.trim(line[top])
+    if not first.has('.') and read_weight(first) is some(weight) and weight * 2 < heaviest {
+      found.push(:bare_number(index + 1, first))
+    }
+  }
+
+  if found.size >= min(weighed_lines, 2) { found.first() } else { none }
 }
 
 // The head that a heading mentions, as "Head 4 (g)" and "Filler head no. 4" do.
@@ -247,9 +266,8 @@ fn mention_at(line: [Text], heading_at: Int?) -> Int? {
 
 // Only the line's weights tell "Left 435.0" from "Lane 1.2". "Nozzle 15" may be over 15 oz cans, so
 // a heading can always end in its line's own number.
-fn ends_in_weight(line: [Text], heading_at: Int?, number: Int) -> Bool {
-  at = heading_at else return false
-  heading = unicode.trim(line.get(at) else return false)
+fn ends_in_weight(line: [Text], at: Int, number: Int) -> Bool {
+  heading = unicode.trim(line[at])
   words = heading.trim_end_chars(ascii_set("0123456789."))
   ending = read_weight(heading[words.size..]) else return false
   if F64(ending) == F64(number) { return false }

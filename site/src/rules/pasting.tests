@@ -25,6 +25,11 @@ test "a typo in the first row isn't taken for a heading" {
   expect weights_by_head(cells(["43l", "432"]), :columns) == ["43l 432"]
 }
 
+test "one first weight that's far from the rest isn't taken for a head's number" {
+  expect weights_by_head(cells(["43|441", "432|442"]), :columns) == ["43 432", "441 442"]
+  expect weights_by_head(cells(["391|380", "435|442"]), :columns) == ["391 435", "380 442"]
+}
+
 test "an empty head is kept in the middle, and dropped at the end" {
   expect weights_by_head(cells(["431||451|"]), :columns) == ["431", "", "451"]
   expect weights_by_head(cells([""]), each(Layout.columns, :rows)).is_empty()

@@ -86,6 +86,9 @@ fn explain(refusal: Refusal, layout: Layout) -> Text {
     :weight_in_heading(line, heading) =>
       "{layout.line} {line} begins with {quoted(heading)}, which seems to end in a weight. Give "
         + "that a cell of its own, or take it out if it isn't a can's."
+    :bare_number(line, cell) =>
+      "{layout.line} {line} begins with {quoted(cell)}, which would be counted as a can. Put the "
+        + "word “Head” before each head's number, and leave out any can numbers."
   }
 }
 
