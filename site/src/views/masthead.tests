@@ -70,3 +70,12 @@ test "two tabs share the sheet, and Undo in one can't erase the other's work" {
   expect second.texts(css(".verdict")) == ["Target 436 g"]
   expect first.is_disabled("Undo") and not second.is_disabled("Undo")
 }
+
+test "weights that were typed and then overwritten can be brought back" {
+  tab = open_tab("/")
+  tab.click("Add a head")
+  tab.type("Head 7", "431 432 433 434 435")
+  tab.type("Head 7", "4")
+  tab.click("Undo")
+  expect tab.value("Head 7") == "431 432 433 434 435"
+}
