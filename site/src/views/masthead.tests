@@ -79,3 +79,35 @@ test "weights that were typed and then overwritten can be brought back" {
   tab.click("Undo")
   expect tab.value("Head 7") == "431 432 433 434 435"
 }
+
+table Stroke | keys: Str {
+  add        | "7"
+  backspace  | "backspace"
+  overwrite  | "ctrl+a 8"
+}
+
+test "whatever was typed in a field and then erased, Undo comes back to it" {
+  set_time_limit(120s)
+  field = each("Head 1", "Label weight", "Product")
+  tab = open_tab("/")
+  var erased: List<Text> = [tab.value(field)]
+  for first in Stroke.all {
+    for second in Stroke.all {
+      tab.press_in(field, "end")
+      var was_typing = false
+      for stroke in [Stroke.add, first, second] {
+        if was_typing and stroke != :add { erased.push(tab.value(field)) }
+        for key in stroke.keys.words() { tab.press(key) }
+        was_typing = stroke != :backspace
+      }
+    }
+  }
+
+  var seen: List<Text> = [tab.value(field)]
+  while tab.is_enabled("Undo") {
+    tab.click("Undo")
+    seen.push(tab.value(field))
+  }
+
+  expect erased.has("8") and erased.filter(text => not seen.has(text)).is_empty()
+}
