@@ -7,13 +7,14 @@ import ./rules/limits { Machine }
 import ./rules/measures { Weight }
 import ./rules/reading
 import ./rules/sheet { Currency, Field, HeadEntry, Sheet }
+import ./rules/typing { Typing }
 import ./tally { Tally }
 import ./wording
 
 live store = storage.slot("sheet", Sheet.example(), on.outside_change: forget_history())
 
 var history = undo.History<Sheet>.new()
-var typing_in: Text? = none
+var last_typed: Typing? = none
 
 pub live current = @store.value
 pub live unit = @current.unit
@@ -56,8 +57,8 @@ pub fn on_dial(setting: Weight) -> Text {
 pub live can_undo = @history.can_undo()
 pub live can_redo = @history.can_redo()
 
-// Changes in a row that name the same `field` are undone together, so a word is one step.
-fn change(make_change: pure fn(edit Sheet), field: Str? = none) {
+// Each change is a step for Undo, unless it continues the typing before it.
+fn change(make_change: pure fn(edit Sheet), typed: Typing? = none) {
   before = @store.change(it => {
     was = copy it
     make_change(edit it)
@@ -65,8 +66,9 @@ fn change(make_change: pure fn(edit Sheet), field: Str? = none) {
   })
 
   if before == @store.value { return }
-  if field is none or field != @typing_in { @history.record(before) }
-  @typing_in = field.map(name => Text(name))
+  is_same_step = typed is some(next) and @last_typed is some(last) and next.continues(last)
+  if not is_same_step { @history.record(before) }
+  @last_typed = typed
 }
 
 pub fn undo_change() {
@@ -81,22 +83,22 @@ pub fn redo_change() {
 
 fn restore(restored: Sheet) {
   @store.set(restored)
-  @typing_in = none
+  @last_typed = none
 }
 
 // Otherwise Undo would erase what another tab has saved.
 fn forget_history() {
   @history.clear()
-  @typing_in = none
+  @last_typed = none
 }
 
 pub fn start_over(fresh: Sheet) { change(it => it = fresh) }
 
 pub fn set_entry(field: Field, text: Str) {
-  change(it => it.entries[field] = text, field: field.name)
+  change(it => it.entries[field] = text, typed: Typing(field.name, @current.entry(field), text))
 }
 
-pub fn set_product(name: Str) { change(it => it.product = name, field: "product") }
+pub fn set_product(name: Str) { change(it => it.product = name, typed: Typing("product", @current.product, name)) }
 
 pub fn set_unit(chosen: Unit) { change(it => it.unit = chosen) }
 
@@ -105,7 +107,8 @@ pub fn set_currency(chosen: Currency) { change(it => it.currency = chosen) }
 pub fn set_needs_average(is_needed: Bool) { change(it => it.needs_average = is_needed) }
 
 pub fn set_weights(number: Int, text: Str) {
-  change(it => it.set_weights(number, text), field: "head {number}")
+  entry = @current.heads.first_where(head => head.number == number) else return
+  change(it => it.set_weights(number, text), typed: Typing("head {number}", entry.weights, text))
 }
 
 pub fn set_heads(heads: List<HeadEntry>) { change(it => it.heads = heads) }
