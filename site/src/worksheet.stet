@@ -98,7 +98,9 @@ pub fn set_entry(field: Field, text: Str) {
   change(it => it.entries[field] = text, typed: Typing(field.name, @current.entry(field), text))
 }
 
-pub fn set_product(name: Str) { change(it => it.product = name, typed: Typing("product", @current.product, name)) }
+pub fn set_product(name: Str) {
+  change(it => it.product = name, typed: Typing("product", @current.product, name))
+}
 
 pub fn set_unit(chosen: Unit) { change(it => it.unit = chosen) }
 

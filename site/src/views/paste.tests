@@ -31,6 +31,16 @@ test "the wrong layout shows in the preview, and leaving changes nothing" {
   expect tab.value("Cells") == ""
 }
 
+test "a stray click outside the dialog doesn't lose what was typed in it" {
+  tab = open_tab("/")
+  tab.click("Paste cells")
+  tab.type("Cells", "431 432")
+  tab.point_at(css("dialog"), -30.0, -30.0)
+  tab.pointer_down()
+  tab.pointer_up()
+  expect tab.count(css("dialog")) == 1 and tab.value("Cells") == "431 432"
+}
+
 // The example's weights, a list for each head, after that head's heading if there are any.
 fn example_heads(headings: [Str] = []) -> List<List<Text>> {
   var heads = Sheet.example().heads.map(head => head.weights.words().list().map(word => Text(word)))
