@@ -24,7 +24,7 @@ pub view PasteDialog(on.close) {
     on.close()
   }
 
-  <dialog.Dialog aria-label="Paste from a spreadsheet" on.close={on.close()}>
+  <dialog.AlertDialog aria-label="Paste from a spreadsheet" on.close={on.close()}>
     <form class="stack" on.submit={accept()}>
       <h2>"Paste from a spreadsheet"</h2>
       <p class="note">
@@ -50,7 +50,7 @@ pub view PasteDialog(on.close) {
         <button class="primary" disabled={@heads.is_empty()}>"Use these weights"</button>
       </footer>
     </form>
-  </dialog.Dialog>
+  </dialog.AlertDialog>
 }
 
 view Preview(heads: List<HeadEntry>) {
