@@ -64,3 +64,13 @@ test "random clicking and typing breaks nothing" {
   tab.run_random_steps(50)
   expect not shows_nonsense(tab)
 }
+
+// A column from a spreadsheet, pasted into one head's field, has a line for each weight.
+test "a printout has room for all of a head's weights" {
+  var saved = Sheet.example()
+  saved.set_weights(1, List.filled_by(30, i => "43{i % 10}").join("\n"))
+  tab = open_with(saved)
+  tab.set_printing(true)
+  font_size = 14.0
+  expect tab.bounding_box(css("#weights-1")).height >= 30.0 * font_size
+}
