@@ -66,11 +66,17 @@ test "random clicking and typing breaks nothing" {
 }
 
 // A column from a spreadsheet, pasted into one head's field, has a line for each weight.
-test "a printout has room for all of a head's weights" {
+test "a printout has room for all of every head's weights" {
+  counts = [1, 8, 30, 100]
   var saved = Sheet.example()
-  saved.set_weights(1, List.filled_by(30, i => "43{i % 10}").join("\n"))
+  saved.heads = numbered_heads(counts.map(count => "435\n".repeat(count)))
   tab = open_with(saved)
   tab.set_printing(true)
-  font_size = 14.0
-  expect tab.bounding_box(css("#weights-1")).height >= 30.0 * font_size
+  font_size = 14
+  for paper_width in [500, 720, 1100] {
+    tab.resize(paper_width, 1000)
+    for index, count in counts {
+      expect tab.bounding_box(css("#weights-{index + 1}")).height >= F64(count * font_size)
+    }
+  }
 }
