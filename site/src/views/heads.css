@@ -12,11 +12,15 @@ textarea, .doubts { grid-column: 1 / -1; }
 
 textarea {
   min-height: 0;
-  max-height: 9rem;
   font-size: 0.875rem;
   font-variant-numeric: tabular-nums;
   word-spacing: 0.2em;
   resize: none;
+}
+
+/* Paper can't be scrolled. */
+@media screen {
+  textarea { max-height: 9rem; }
 }
 
 .unknown textarea { border-style: dashed; }
