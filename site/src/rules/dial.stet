@@ -18,6 +18,13 @@ pub fn Dial.between(lowest: Weight, highest: Weight, step: Weight) -> Dial? {
       and lowest + step * dial.last_step <= highest < lowest + step * (dial.last_step + 1)
   }
 
+  // The harm to avoid is a setting that the dial can't be turned to.
+  claim if result is some(dial) {
+    dial.setting(0) == lowest and every steps in 1..=dial.last_step {
+      dial.setting(steps) - dial.setting(steps - 1) == step and dial.setting(steps) <= highest
+    }
+  }
+
   last_step = (highest - lowest).units / step.units
   if last_step > max_steps { return none }
   Dial { lowest, step, last_step }

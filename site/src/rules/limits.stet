@@ -101,5 +101,8 @@ pub proof fn met_between(
 }
 
 pub fn largest_share_under(machine: Machine, weight: Weight, setting: Weight) -> Share {
+  claim every curve in machine { curve.share_under(weight, setting) <= result }
+  claim any curve in machine { curve.share_under(weight, setting) == result }
+
   machine.map(curve => curve.share_under(weight, setting)).max() else panic("a machine has a head")
 }
