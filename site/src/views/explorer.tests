@@ -132,3 +132,12 @@ test "the scale, the overfill and the limits' pointers agree with the curves" {
   tab.type("Try another setting", "10")
   expect tab.attribute(css(".checks li:first-child .pointer"), "style") == "left: 20%;"
 }
+
+// 0.1244% of the cans are light at the target.
+test "a limit that's met isn't shown with a figure that breaks it" {
+  tab = open_tab("/")
+  tab.type("Light cans allowed", "0.125")
+  tab.type("Highest mark", "440")
+  tab.type("One step", "0.01")
+  expect tab.texts(css(".checks li")).first() == "At most 0.125% under 425 g 0.125% met"
+}
