@@ -31,9 +31,12 @@ pub fn measured(amount: F64, unit: Unit) -> Text {
   "{if is_negative { "−" } else { "" }}{rounded} {unit.symbol}"
 }
 
-// So that an average that's just short of the label never looks as if it reached it.
-pub fn rounded_down(weight: Weight, unit: Unit) -> Text {
-  measured(F64(weight.round(places_for(unit), :floor) else panic("a weight is small")), unit)
+// So that an average that's just short of the label never looks as if it reached it. One that does
+// reach it is rounded no further than the label.
+pub fn rounded_down(weight: Weight, unit: Unit, label: Weight) -> Text {
+  rounded = weight.round(places_for(unit), :floor) else panic("a weight is small")
+  if rounded < label <= weight { return "{exact(label)} {unit.symbol}" }
+  measured(F64(rounded), unit)
 }
 
 pub fn signed(amount: F64, unit: Unit) -> Text {
@@ -45,8 +48,9 @@ pub fn exact_percent(share: Share) -> Text {
   "{trimmed("{share / one_percent}.{(share % one_percent).zero_pad(7)}", 0)}%"
 }
 
-// Rounds up, so that a share that's just over its limit never looks as if it were on it.
-pub fn percent(share: Share) -> Text {
+// Rounds up, so that a share that's just over its limit never looks as if it were on it. One that's
+// within it is rounded no further than the limit.
+pub fn percent(share: Share, limit: Share = all_cans) -> Text {
   if share < one_percent / 10_000 { return "<0.0001%" }
   var places = 2, last_digit = one_percent / 100
   while share < 10 * last_digit {
@@ -55,6 +59,7 @@ pub fn percent(share: Share) -> Text {
   }
 
   rounded = share.ceil_div(last_digit) * last_digit
+  if share <= limit < rounded { return exact_percent(limit) }
   "{(F64(rounded) / F64(one_percent)).to_fixed(places)}%"
 }
 
@@ -73,7 +78,7 @@ expect setting(434.0, Dial { lowest: 420.0, step: 0.25, last_step: 9 }) == "434.
 expect setting(434.5, Dial { lowest: 420.5, step: 1.0, last_step: 9 }) == "434.5"
 expect measured(-0.001, :grams) == "0.00 g" and measured(-1.5, :ounces) == "−1.500 oz"
 expect [-1.0, 0.001, 1.0].map(amount => signed(amount, :grams)) == ["−1.00 g", "0.00 g", "+1.00 g"]
-expect rounded_down(424.999, :grams) == "424.99 g"
+expect rounded_down(424.999, :grams, 425.0) == "424.99 g"
 expect exact_percent(one_percent / 100) == "0.01%" and exact_percent(20 * one_percent) == "20%"
 expect percent(2 * one_percent + 1) == "2.01%" and percent(all_cans) == "100.00%"
 expect percent(36_742) == "0.0037%" and percent(999) == "<0.0001%"

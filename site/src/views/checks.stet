@@ -73,11 +73,12 @@ fn describe_band(band: (Int, Int)?, marks: Dial) -> Text {
 // The figure that a limit is about.
 fn measure(limit: Limit, machine: Machine, setting: Weight, unit: Unit) -> Text {
   match limit {
-    :average(_) => wording.rounded_down(limits.average_can(machine, setting), unit)
-    :light(weight, _) | :very_light(weight, _) =>
-      wording.percent(limits.share_under(machine, weight, setting))
-    :light_from_one_head(label, _) =>
-      wording.percent(limits.largest_share_under(machine, label, setting))
-    :heavy(ceiling, _) => wording.percent(limits.share_over(machine, ceiling, setting))
+    :average(label) => wording.rounded_down(limits.average_can(machine, setting), unit, label)
+    :light(weight, allowed) | :very_light(weight, allowed) =>
+      wording.percent(limits.share_under(machine, weight, setting), limit: allowed)
+    :light_from_one_head(label, allowed) =>
+      wording.percent(limits.largest_share_under(machine, label, setting), limit: allowed)
+    :heavy(ceiling, allowed) =>
+      wording.percent(limits.share_over(machine, ceiling, setting), limit: allowed)
   }
 }
