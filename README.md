@@ -7,6 +7,17 @@ A calculator for a cannery's quality lead. It finds the lowest setting of a fill
     stet prove          # proves the claims; commit what it saves in proofs/
     stet release        # writes the site to site/dist
 
+## Questions for the owner
+
+The spec doesn't settle these, and every claim permits them. The first three can lead to light cans or to work on a good head, so settle them before a release. The figures start from the example.
+
+1. **Should a sampled setting that's off the dial be refused?** It's accepted, so that the marks can be narrowed to part of a long dial. But with no overfull limit, typing 347 for 437 gives 420.0 g, where 98% of the cans are light.
+2. **Should a head whose weights are all the same be unknown?** It's warned of, and then taken to have no scatter. Five readings of 432 for head 4 give 430.0 g, where its eight real weights would make 9% of the cans light.
+3. **Should "Nozzle 4" name head 4?** Such headings are numbered in order, so with nozzle 2 missing it's head 3.
+4. **Should the worst head be judged apart from the dial's steps?** It's the one that saves the most at a whole step, even $1 a year. A step of 7 g names head 6, and not the light head 4. With two heads, rounding can pick either.
+5. **Should a saving stop at the label?** It counts the whole change in weight. If the average can may be short, the page can show $0 given away, and still a saving.
+6. **Should New sheet ask first?** Undo brings the old sheet back, but not after a reload or a change in another tab.
+
 ## Using it
 
 The page opens with an example. Change any figure, or choose **New sheet**, then **Start blank**.
@@ -16,7 +27,7 @@ The page opens with an example. Change any figure, or choose **New sheet**, then
 3. Describe the dial: where it stood for the samples, its step, and its two ends.
 4. If you like, add more limits, and the cans a year and the cost of the vegetables.
 
-The page gives the target and its yearly overfill, draws each head's curve against the limits, and has a slider to try other settings. Below that are what adjusting the worst head would save, and how much of the variation is between heads or within them. The sheet is saved in the browser, and Undo goes back through the changes made since the page was opened.
+The page gives the target and its yearly overfill, draws each head's curve against the limits, and has a slider to try other settings. Below that are what adjusting the worst head would save, and how much of the variation is between heads or within them. The sheet is saved in the browser, and Undo goes back through the changes made since the page was opened. Typing in one field is one step, until it turns to erasing. A browser that crashes can lose the last minute, and a saved sheet that can't be read gives way to the example.
 
 ## Pasting
 
@@ -24,11 +35,12 @@ A paste replaces all the sample weights, and has a column or a row for each head
 
 - **Only tabs divide cells.** With a column for each head, a paste is refused if a cell holds more than one weight, or a weight that begins after a comma or a semicolon, as in `,433.5`. With a row for each head, a cell may hold several.
 - **Quotes or ditto marks that would join cells are refused,** in both layouts. That's when they enclose a tab, or enclose a line break and open on a blank, a comma or a semicolon. Any other quoted text is one cell, as a spreadsheet writes a cell of several lines.
-- **A heading needs a cell to itself,** so a line such as `Head 1,435.0,438.5` is refused. A number that directly follows a word is taken as part of the heading, as in "Nozzle 3" or "Lane 1.2".
+- **A heading needs a cell to itself,** so a line such as `Head 1,435.0,438.5` is refused. A number that directly follows a word is taken as part of the heading, as in "Nozzle 3" or "Lane 1.2". But a heading that names no head is refused if it ends in a number from half to twice one of its weights, as `Left 435.0` does, unless that's the head's own number.
 - **A heading names a head** when it's the word "Head" and a whole number from 1 up, in any case, with or without a space. If any heading does, each head takes the number in its heading, and they're listed in order of number. A named head with no weights is kept, and is unknown.
 - **In such a paste, only a wholly empty column is skipped.** It's refused if any other column doesn't name a head, or if two name the same one, and the refusal says which. The same goes for rows.
 - **A head's name among the weights is refused,** as when a title stands above the headings, or the wrong layout is chosen. So is a heading with two heads' names in it. Empty cells before named headings do no harm.
 - **If no heading names a head,** the heads are numbered in order from 1. The page can't then tell a column of can numbers from a head, so leave it out. Headings such as "4", "Nozzle 4" and "Head 4 (g)" don't name a head.
+- **Such a paste is refused if it seems to number the heads otherwise.** That's when "Head 4 (g)" wouldn't be head 4. It's also when bare numbers would be counted as cans: they're headings only if they run 1, 2, 3 from the first cell, and are otherwise refused if two heads, or the only one, begin with a whole number under half of their heaviest weight.
 
 ## The rules, and what's proved
 
@@ -37,19 +49,19 @@ The rules are in site/src/rules/, which has no vars or views. The proofs cover t
 | Rule | Proved | Only tested |
 |-|-|-|
 | What's entered is what's used. | Every head is passed on, in order, with its own number and what was read from its own text. So is every limit that was begun, with the weight and the share from its own fields, and no other limit. The dial and the other figures come from their own fields too. They're all passed on unless the page lists a field to put right. | Turning a field's text into a number, splitting a head's text into weights, and which entries are refused. |
-| The target is the lowest whole step of the dial that meets every entered limit. | The advised step is on the dial and meets every limit, and no lower step does. "No setting" is only advised if no step does. The setting for the top bar, the cost and the savings is that same step, and there's none unless one is advised. | |
+| The target is the lowest whole step of the dial that meets every entered limit. | The dial's settings run from its lowest mark, a step apart, and none is past its highest. The advised step is on the dial and meets every limit, and no lower step does. "No setting" is only advised if no step does. The setting for the top bar, the cost and the savings is that same step, and there's none unless one is advised. | |
 | The share of light cans is worked out head by head before combining. | Each head's curve has its number, and is centered on its samples' average. The machine's share is the average of the heads' own shares, rounded up to a part in a billion. A limit on it is met just when that average is within the limit. | Each head's scatter and tail, against printed tables and a slow numerical model. |
 | A head with too few samples is unknown, and blocks a final recommendation. | The advice is to weigh more just when there are no heads, or one has too few weights or an unreadable one, and those are the heads that are listed as unknown. Otherwise it rests on every head. | The provisional figure, and the mark beside a head's weights. |
 | A band on the dial covers just the steps that meet its limits. | Both of its ends meet them, and no step outside it does. **If the tails fall,** so does every step inside it. | That the tails fall. |
 | "No setting" gives the true reason. | Below the step that it names, or at every step if it names none, the cans aren't heavy enough for some limit. **If the tails fall,** they are from that step up, which leaves only the overfull limit to break. | That the tails fall, and choosing the sentence. |
 | The worst head is the one whose adjustment saves the most. | An adjusted head keeps its number, takes the others' average, and is never made wider. The others are left alone. Each adjusted machine is priced at its own lowest step that meets every limit. The head that's named is the one that was adjusted, and no other head's adjustment leaves a lighter average can. One is named just when that beats leaving the machine alone. | Pooling the other heads' scatters. |
 | The cost is the overfill, times the cans, times the price. | It's that product, to the nearest whole unit of money, with the cans, the price and the unit from the sheet. | Taking the label from the average can, the size of each unit, and the savings. |
-| Weights that were pasted under "Head 4" are head 4's, or else the paste is refused. | If a paste is accepted, and any cell of it names head 4, there's just one head 4, and it has the rest of that column or row. Every column or row that isn't empty then names a head, there are no other heads, and they're in order of number. If no cell names a head, they're numbered in order from 1. | Dividing the text into cells, and reading a heading's number. If no heading names a head, telling a heading from a first weight. |
-| Weights from different columns, or rows, are never counted as one head. | Each head is made of the cells of one column or row, and of no others. With columns, a paste is refused if a cell other than a heading reads as two weights. A paste is only refused if a check on some cell fails, or if its headings don't name different heads. | Those checks on a cell: for ditto marks, for other dividers than tabs, and for weights or names in the wrong cell. They're tried on generated tables in both layouts. |
+| Weights that were pasted under "Head 4" are head 4's, or else the paste is refused. | If a paste is accepted, and any cell of it names head 4, there's just one head 4, and it has the rest of that column or row. Every column or row that isn't empty then names a head, there are no other heads, and they're in order of number. If no cell names a head, they're numbered in order from 1, and a heading that's found to mention head 4 is head 4's. | Dividing the text into cells, and finding the head that a heading names or mentions. If no heading names a head, telling a heading from a first weight. |
+| Weights from different columns, or rows, are never counted as one head. | Each head is made of the cells of one column or row, and of no others. With columns, a paste is refused if a cell other than a heading reads as two weights. A paste is only refused if a check on some cell fails, if its headings don't name different heads, or if they name none and a check on numbering them in order fails. | Those checks: for ditto marks, for other dividers than tabs, for weights or names in the wrong cell, and for bare numbers. They're tried on generated tables in both layouts. |
 
 **The tails fall** if a head never has more cans beyond a wide margin than beyond a narrow one. Given that, it's proved that the overfull limit only gets harder as the dial turns up, and each other limit only easier. It's true of a bell curve, but the prover can't follow the `erfc` that computes one, so tests look for a rise a millionth at a time. The target doesn't rest on it, since every step is tried.
 
-The split of the variance, the page's calls of these rules, and all that it shows are only tested. The page tests read back its figures and drawings, and compare them with answers that were worked out separately. `Dial.setting` gives each step's weight to both the code and the claims, and is only tested too.
+The split of the variance, Undo, the page's calls of these rules, and all that it shows are only tested. The page tests read back its figures and drawings, and compare them with answers that were worked out separately.
 
 At run time, the types check that a machine has a head, that a dial has a step above zero and no more than 2,000 of them, and that a share is from none to all of the cans. No rule in the table is left to such a check.
 
@@ -62,6 +74,7 @@ At run time, the types check that a machine has a head, that a dial has a step a
 - **Adjusting** a head moves its average to that of the others, and brings its scatter down to theirs. So a head that runs heavy can be the worst, too.
 - **Overfill** is the average can's weight above the label. If the average is short, nothing is given away, though a saving or an extra cost still counts the whole change in weight.
 - **Doubtful weights** are pointed out and still counted: one that's over a tenth from its head's middle weight, or a head whose weights are all the same.
+- **Unreadable weights** include "4e2", since an exponent needs a sign, and any with a comma that may be inside one weight, as in "431,5" or "2.950,5". So commas alone divide whole numbers only if there are three or more, each within a tenth of the next. A space always divides weights, even in "2 950".
 - **Averages** are kept to a millionth, and each head's is rounded up, so an exact tie with the label passes.
 - **Changing the unit or the currency** converts no numbers.
 
