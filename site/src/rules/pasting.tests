@@ -352,6 +352,7 @@ table Wording | text: Str {
   with_colon  | "head%:"
   with_sign   | "HEAD #%"
   with_no     | "Head No. %"
+  with_time   | "Head % 08:00"
   hyphenated  | "Head-0% net"
   prefixed    | "Line 2, head\u{a0}%"
 }
