@@ -1,8 +1,8 @@
 // Turns a block of a spreadsheet's cells into the weights of each head.
 import unicode
+import ./measures { Weight }
 import ./samples { between_commas, read_head, read_weight }
 import ./sheet { HeadEntry, numbered_heads }
-import ./measures { Weight }
 
 const digits = ascii_set("0123456789")
 
@@ -258,9 +258,9 @@ fn bare_numbers(block: [List<Text>]) -> Refusal? {
 
 // The head that a heading mentions, as "Head 4 (g)" and "Filler head no. 4" do.
 fn mention_at(line: [Text], heading_at: Int?) -> Int? {
-  heading = unicode.words(try line.get(try heading_at)).join("").lower_ascii()
-  after = try heading.cut_text("head").1
-  rest = (after.strip_prefix("no") else after).trim_start_chars(ascii_set("#-_.:"))
+  heading = unicode.words(try line.get(try heading_at)).join(" ").lower_ascii()
+  after = (try heading.cut_text("head").1).trim()
+  rest = (after.strip_prefix("no") else after).trim_start_chars(ascii_set(" #-_.:"))
   rest.first_bytes(rest.bytes.skip(0, digits)).parse_digits(10)
 }
 
@@ -270,7 +270,7 @@ fn ends_in_weight(line: [Text], at: Int, number: Int) -> Bool {
   heading = unicode.trim(line[at])
   words = heading.trim_end_chars(ascii_set("0123456789."))
   ending = read_weight(heading[words.size..]) else return false
-  if F64(ending) == F64(number) { return false }
+  if ending == Weight(number) { return false }
   weights_in(line[at + 1..]).any(weight => weight <= ending * 2 and ending <= weight * 2)
 }
 
