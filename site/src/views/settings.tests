@@ -1,0 +1,62 @@
+import test_tabs { BrowserTab, css, open_tab }
+
+with test_tabs
+
+fn expect_only_listed(tab: BrowserTab, title: Str) {
+  expect tab.texts(css(".answer h2, .to-do li")) == ["Finish the sheet", Text(title)]
+  expect tab.texts(css(".verdict")) == ["No target"]
+  expect tab.count(css(".aside, .giveaway, .comparison, .explorer, .variation")) == 0
+}
+
+test "a sampled setting that's off the dial is refused, until it's put right" {
+  tab = open_tab("/")
+  tab.type("Overfull is over", "")
+  tab.type("Overfull cans allowed", "")
+  for slip in ["347", "419.9", "445.1"] {
+    tab.type("Setting when sampled", slip)
+    expect_only_listed(tab, "Setting when sampled")
+    expect tab.attribute("Setting when sampled", "aria-invalid") == "true"
+    expect tab.texts(css(".entry .danger")) == ["This has to be on the dial, from 420 to 445."]
+  }
+
+  tab.type("Setting when sampled", "437")
+  expect tab.texts(css(".verdict")) == ["Target 434.0 g"] and tab.count(css(".entry .danger")) == 0
+}
+
+test "a sampled setting may be on either mark, between steps, or past the last step" {
+  tab = open_tab("/")
+  for (highest, sampled_at, target, cost) in [
+    ("445", "420", "420.0 g", "$162,581"),
+    ("445", "445", "442.0 g", "$121,181"),
+    ("445", "437.2", "434.0 g", "$118,421"),
+    ("445.3", "445.2", "442.0 g", "$118,421"),
+  ] {
+    tab.type("Highest mark", highest)
+    tab.type("Setting when sampled", sampled_at)
+    expect tab.texts(css(".answer h2 b, .giveaway .figure b")) == [target, cost]
+  }
+
+  tab.type("Setting when sampled", "445.4")
+  expect tab.texts(css(".entry .danger")) == ["This has to be on the dial, from 420 to 445.3."]
+}
+
+test "a saved sheet whose setting is off the dial keeps its entries, and is refused" {
+  tab = open_tab("/")
+  tab.type("Lowest mark", "440")
+  expect_only_listed(tab, "Setting when sampled")
+  tab.reload()
+  expect tab.value("Setting when sampled") == "437" and tab.value("Lowest mark") == "440"
+  expect_only_listed(tab, "Setting when sampled")
+}
+
+test "while a mark is missing or wrong, the sampled setting isn't faulted" {
+  tab = open_tab("/")
+  for (lowest, listed) in [("450", "Highest mark"), ("", "Lowest mark"), ("44o", "Lowest mark")] {
+    tab.type("Lowest mark", lowest)
+    expect_only_listed(tab, listed)
+  }
+
+  tab.type("Lowest mark", "440")
+  tab.type("Highest mark", "")
+  expect_only_listed(tab, "Highest mark")
+}
