@@ -64,6 +64,18 @@ fn is_needed(sheet: Sheet, field: Field) -> Bool {
 }
 
 pub fn problem(sheet: Sheet, field: Field) -> Problem? {
+  // A sampled setting that reads well is wrong just when the marks are right, and it's outside
+  // them.
+  claim if field == :sampled_at
+      and not is_blank(sheet, field)
+      and weight(sheet, field) is some(setting) {
+    (result is not none)
+      == (weight(sheet, :lowest) is some(lowest)
+        and weight(sheet, :highest) is some(highest)
+        and lowest <= highest
+        and not (lowest <= setting <= highest))
+  }
+
   if is_blank(sheet, field) {
     return if is_needed(sheet, field) { :missing } else { none }
   }
@@ -136,6 +148,11 @@ pub fn study(sheet: Sheet) -> Study? {
       and weight(sheet, :step) == found.dial.step
       and weight(sheet, :highest) is some(highest)
       and found.dial.highest() <= highest < found.dial.highest() + found.dial.step
+  }
+
+  // The harm to avoid is a setting from samples that are said to be taken off the dial.
+  claim if result is some(found) {
+    weight(sheet, :highest) is some(highest) and found.dial.lowest <= found.sampled_at <= highest
   }
 
   if not blocking_fields(sheet).is_empty() { return none }
