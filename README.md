@@ -11,7 +11,6 @@ A calculator for a cannery's quality lead. It finds the lowest setting of a fill
 
 The spec doesn't settle these, and every claim permits them. The first three can lead to light cans or to work on a good head, so settle them before a release. The figures start from the example.
 
-1. **Should a sampled setting that's off the dial be refused?** It's accepted, so that the marks can be narrowed to part of a long dial. But with no overfull limit, typing 347 for 437 gives 420.0 g, where 98% of the cans are light.
 2. **Should a head whose weights are all the same be unknown?** It's warned of, and then taken to have no scatter. Five readings of 432 for head 4 give 430.0 g, where its eight real weights would make 9% of the cans light.
 3. **Should "Nozzle 4" name head 4?** Such headings are numbered in order, so with nozzle 2 missing it's head 3.
 4. **Should the worst head be judged apart from the dial's steps?** It's the one that saves the most at a whole step, even $1 a year. A step of 7 g names head 6, and not the light head 4. With two heads, rounding can pick either.
@@ -48,7 +47,8 @@ The rules are in site/src/rules/, which has no vars or views. The proofs cover t
 
 | Rule | Proved | Only tested |
 |-|-|-|
-| What's entered is what's used. | Every head is passed on, in order, with its own number and what was read from its own text. So is every limit that was begun, with the weight and the share from its own fields, and no other limit. The dial and the other figures come from their own fields too. They're all passed on unless the page lists a field to put right. | Turning a field's text into a number, splitting a head's text into weights, and which entries are refused. |
+| What's entered is what's used. | Every head is passed on, in order, with its own number and what was read from its own text. So is every limit that was begun, with the weight and the share from its own fields, and no other limit. The dial and the other figures come from their own fields too. They're all passed on unless the page lists a field to put right. | Turning a field's text into a number, splitting a head's text into weights, and which entries are refused, apart from the next rule. |
+| No setting comes from samples that are said to be taken off the dial. | Nothing is passed on unless the sampled setting is from the lowest mark to the highest, as they were entered. A setting that can be read is faulted just when it's outside those marks, and they can both be read and are in order. | The sentence beside the field. |
 | The target is the lowest whole step of the dial that meets every entered limit. | The dial's settings run from its lowest mark, a step apart, and none is past its highest. The advised step is on the dial and meets every limit, and no lower step does. "No setting" is only advised if no step does. The setting for the top bar, the cost and the savings is that same step, and there's none unless one is advised. | |
 | The share of light cans is worked out head by head before combining. | Each head's curve has its number, and is centered on its samples' average. The machine's share is the average of the heads' own shares, rounded up to a part in a billion. A limit on it is met just when that average is within the limit. | Each head's scatter and tail, against printed tables and a slow numerical model. |
 | A head with too few samples is unknown, and blocks a final recommendation. | The advice is to weigh more just when there are no heads, or one has too few weights or an unreadable one, and those are the heads that are listed as unknown. Otherwise it rests on every head. | The provisional figure, and the mark beside a head's weights. |
@@ -69,6 +69,7 @@ At run time, the types check that a machine has a head, that a dial has a step a
 
 - **The model.** Each head's weights follow a bell curve, all heads fill the same number of cans, and turning the dial moves every head by that much. No margin is added for the smallness of a sample, which the page says.
 - **The dial** is marked in weight. Its steps count from its lowest mark, and there can be 2,000 of them.
+- **The setting when sampled** has to be from the lowest mark to the highest, as they were entered, and needn't be on a step. Otherwise its field is marked wrong and nothing is worked out, even on a sheet that was saved that way. While a mark is missing or wrong, only the mark is faulted. **A slip that lands on the dial, such as 427 for 437, can't be caught,** and moves the target by as much.
 - **Too few** is under five weights, which can be changed to as few as three. While a head is unknown, the page gives a provisional figure for the others, and no cost or comparison.
 - **A light can** is one under the label weight. A share of 0% is refused, since a bell curve never reaches it. A half-entered limit blocks the target, and a missing price doesn't.
 - **Adjusting** a head moves its average to that of the others, and brings its scatter down to theirs. So a head that runs heavy can be the worst, too.

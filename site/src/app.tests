@@ -43,17 +43,19 @@ test "when no setting will do, the page says why" {
   expect tab.texts(css(".answer h2")) == ["No setting meets every limit"]
   expect tab.texts(css(".verdict")) == ["No target"] and tab.count(css(".giveaway")) == 0
   expect tab.has_text(css(".answer"), "below 434.0 g, and from there up too many are overfull")
-  tab.type("Highest mark", "433.9")
-  expect tab.has_text(css(".answer"), "even at the dial's highest step, 433.5 g")
+  tab.type("Light cans allowed", "0.1")  // That takes 438.0 g.
+  tab.type("Highest mark", "437.9")
+  expect tab.has_text(css(".answer"), "even at the dial's highest step, 437.5 g")
 }
 
 // The cans are heavy enough from 434.0, so the trouble is that the dial doesn't go low enough.
 test "a dial that's too high all the way down isn't said to make light cans" {
   tab = open_tab("/")
-  tab.type("Lowest mark", "440")
+  tab.type("Overfull is over", "440")
+  tab.type("Lowest mark", "436")
   expect tab.texts(css(".answer h2")) == ["No setting meets every limit"]
   expect tab.texts(css(".answer h2 + p"))
-    == ["Too many cans are overfull even at the dial's lowest mark, 440.0 g."]
+    == ["Too many cans are overfull even at the dial's lowest mark, 436.0 g."]
 }
 
 test "a half-entered limit takes the answer away, and leads to the field" {

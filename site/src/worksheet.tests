@@ -27,13 +27,22 @@ test "extreme weights break no part of the page" {
     expect tab.count(css(".answer h2")) == 1 and not shows_nonsense(tab)
     tab.type(field.title, before)
   }
+
+  // Only the widest dial has room for every sampled setting.
+  tab.type("One step", "100")
+  tab.type("Lowest mark", "0.000001")
+  tab.type("Highest mark", "100000")
+  for field in [Field.sampled_at, :highest] {
+    tab.type(field.title, odd)
+    expect tab.count(css(".ridge .hill")) == 6 and not shows_nonsense(tab)
+  }
 }
 
 test "a dial with a single mark can still be the target" {
   tab = open_tab("/")
-  tab.type("Lowest mark", "436")
-  tab.type("Highest mark", "436")
-  expect tab.texts(css(".answer h2 b")) == ["436.0 g"]
+  tab.type("Lowest mark", "437")
+  tab.type("Highest mark", "437")
+  expect tab.texts(css(".answer h2 b")) == ["437.0 g"]
   expect tab.has_text(css(".answer"), "It's the dial's lowest mark")
 }
 

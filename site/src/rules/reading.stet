@@ -64,8 +64,7 @@ fn is_needed(sheet: Sheet, field: Field) -> Bool {
 }
 
 pub fn problem(sheet: Sheet, field: Field) -> Problem? {
-  // A sampled setting that reads well is wrong just when the marks are right, and it's outside
-  // them.
+  // A sampled setting that reads well is wrong just when it's outside marks that are right.
   claim if field == :sampled_at
       and not is_blank(sheet, field)
       and weight(sheet, field) is some(setting) {
@@ -105,6 +104,11 @@ fn conflict(sheet: Sheet, field: Field) -> Text? {
     :floor if value >= (try weight(sheet, :label)) => "This has to be below the label weight."
     :ceiling if value <= (try weight(sheet, :label)) => "This has to be above the label weight."
     :highest if value < (try weight(sheet, :lowest)) => "This can't be below the lowest mark."
+    :sampled_at => {
+      (lowest, highest) = (try weight(sheet, :lowest), try weight(sheet, :highest))
+      if lowest > highest or lowest <= value <= highest { return none }
+      "This has to be on the dial, from {sheet.entry(:lowest).trim()} to {sheet.entry(:highest).trim()}."
+    }
     :step => {
       (lowest, highest) = (try weight(sheet, :lowest), try weight(sheet, :highest))
       if lowest > highest or Dial.between(lowest, highest, value) is not none { return none }
@@ -156,6 +160,7 @@ pub fn study(sheet: Sheet) -> Study? {
   }
 
   if not blocking_fields(sheet).is_empty() { return none }
+  prove problem(sheet, :sampled_at) is none
   Study {
     label: try weight(sheet, :label),
     heads: sheet.heads.map(entry => read_head(entry.number, entry.weights)),

@@ -107,3 +107,14 @@ test "a number with a letter in place of any character is never read, anywhere o
     }
   }
 }
+
+test "the marks count to their last digit, whether or not the step is right" {
+  step = each("7", "", "0.01")
+  for (setting, is_on_dial) in [
+    ("419.999999", false), ("420", true), ("445,0", true), ("445.000001", false),
+  ] {
+    var changed = example_with(:sampled_at, setting)
+    changed.entries[:step] = step
+    expect blocking_fields(changed).has(:sampled_at) == not is_on_dial
+  }
+}
