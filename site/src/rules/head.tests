@@ -61,3 +61,17 @@ test "a tail falls all the way from every can to none" {
   expect shares.first() == all_cans and shares.last() == 0
   expect shares == shares.sorted().reversed()
 }
+
+// Weights from a millionth to 100,000, of which some are a millionth heavier than the rest.
+type Millionths = Int where 1 <= it < 100_000_000_000
+type AreHeavier = List<Bool> where 3 <= it.size <= 8
+
+// The claims stop at the weights, since the prover can't follow a square root.
+test "a head with enough weights is known just when its curve has some scatter" (
+  least: Millionths,
+  are_heavier: AreHeavier,
+) {
+  weights = are_heavier.map(is_heavier => Weight.units(if is_heavier { least + 1 } else { least }))
+  head = Head { number: 1, weights }
+  expect head.is_known(3) == (head.curve(430.0).scatter > 0.0)
+}

@@ -34,12 +34,22 @@ pub fn lowest_step(machine: Machine, limits: [Limit], dial: Dial) -> Int? {
   none
 }
 
-pub fn Study.known_heads(self) -> List<Head> { @heads.filter(head => head.is_known(@min_samples)) }
+spec fn is_unknown(head: Head, min_samples: MinSamples) -> Bool {
+  head.weights.size < min_samples
+    or not head.typos.is_empty()
+    or every weight in head.weights { weight == head.weights[0] }
+}
+
+pub fn Study.known_heads(self) -> List<Head> {
+  // The curves and the provisional figure rest on these.
+  claim result == @heads.filter(head => not is_unknown(head, @min_samples))
+
+  @heads.filter(head => head.is_known(@min_samples))
+}
 
 pub fn Study.unknown_heads(self) -> List<Head> {
   // The page says that these are what block the advice.
-  claim result
-    == @heads.filter(head => head.weights.size < @min_samples or not head.typos.is_empty())
+  claim result == @heads.filter(head => is_unknown(head, @min_samples))
 
   @heads.filter(head => not head.is_known(@min_samples))
 }
@@ -52,9 +62,7 @@ pub fn Study.known_machine(self) -> Machine? {
 // The curves of all the heads, or none unless every one is known.
 pub fn Study.whole_machine(self) -> Machine? {
   claim (result is none)
-    == (@heads.is_empty() or any head in @heads {
-      head.weights.size < @min_samples or not head.typos.is_empty()
-    })
+    == (@heads.is_empty() or any head in @heads { is_unknown(head, @min_samples) })
 
   claim if result is some(machine) {
     machine.size == @heads.size
@@ -77,6 +85,13 @@ pub fn Study.advice(self) -> Advice {
   // The harm to avoid is a setting that rests on a head which has hardly been weighed.
   claim if result is :set_to(_) {
     every head in @heads { head.weights.size >= @min_samples }
+  }
+
+  // Another is one that takes a head to have no scatter, and so puts its average on the label.
+  claim if result is :set_to(_) {
+    every head in @heads {
+      any lighter in head.weights { any heavier in head.weights { lighter < heavier } }
+    }
   }
 
   machine = @whole_machine() else return :weigh_more
