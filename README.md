@@ -11,7 +11,6 @@ A calculator for a cannery's quality lead. It finds the lowest setting of a fill
 
 The spec doesn't settle these, and every claim permits them. The first three can lead to light cans or to work on a good head, so settle them before a release. The figures start from the example.
 
-2. **Should a head whose weights are all the same be unknown?** It's warned of, and then taken to have no scatter. Five readings of 432 for head 4 give 430.0 g, where its eight real weights would make 9% of the cans light.
 3. **Should "Nozzle 4" name head 4?** Such headings are numbered in order, so with nozzle 2 missing it's head 3.
 4. **Should the worst head be judged apart from the dial's steps?** It's the one that saves the most at a whole step, even $1 a year. A step of 7 g names head 6, and not the light head 4. With two heads, rounding can pick either.
 5. **Should a saving stop at the label?** It counts the whole change in weight. If the average can may be short, the page can show $0 given away, and still a saving.
@@ -51,7 +50,7 @@ The rules are in site/src/rules/, which has no vars or views. The proofs cover t
 | No setting comes from samples that are said to be taken off the dial. | Nothing is passed on unless the sampled setting is from the lowest mark to the highest, as they were entered. A setting that can be read is faulted just when it's outside those marks, and they can both be read and are in order. | The sentence beside the field. |
 | The target is the lowest whole step of the dial that meets every entered limit. | The dial's settings run from its lowest mark, a step apart, and none is past its highest. The advised step is on the dial and meets every limit, and no lower step does. "No setting" is only advised if no step does. The setting for the top bar, the cost and the savings is that same step, and there's none unless one is advised. | |
 | The share of light cans is worked out head by head before combining. | Each head's curve has its number, and is centered on its samples' average. The machine's share is the average of the heads' own shares, rounded up to a part in a billion. A limit on it is met just when that average is within the limit. | Each head's scatter and tail, against printed tables and a slow numerical model. |
-| A head with too few samples is unknown, and blocks a final recommendation. | The advice is to weigh more just when there are no heads, or one has too few weights or an unreadable one, and those are the heads that are listed as unknown. Otherwise it rests on every head. | The provisional figure, and the mark beside a head's weights. |
+| A head with too few samples, or with no scatter in them, is unknown, and blocks a final recommendation. | The advice is to weigh more just when there are no heads, or one has too few weights, an unreadable one, or weights that are all the same. Those are the heads that are listed as unknown, and the rest are the known ones. Otherwise it rests on every head, and each has two weights that differ. | That two such weights give a scatter above zero. The provisional figure, the reason that's given, and the mark beside a head's weights. |
 | A band on the dial covers just the steps that meet its limits. | Both of its ends meet them, and no step outside it does. **If the tails fall,** so does every step inside it. | That the tails fall. |
 | "No setting" gives the true reason. | Below the step that it names, or at every step if it names none, the cans aren't heavy enough for some limit. **If the tails fall,** they are from that step up, which leaves only the overfull limit to break. | That the tails fall, and choosing the sentence. |
 | The worst head is the one whose adjustment saves the most. | An adjusted head keeps its number, takes the others' average, and is never made wider. The others are left alone. Each adjusted machine is priced at its own lowest step that meets every limit. The head that's named is the one that was adjusted, and no other head's adjustment leaves a lighter average can. One is named just when that beats leaving the machine alone. | Pooling the other heads' scatters. |
@@ -71,10 +70,11 @@ At run time, the types check that a machine has a head, that a dial has a step a
 - **The dial** is marked in weight. Its steps count from its lowest mark, and there can be 2,000 of them.
 - **The setting when sampled** has to be from the lowest mark to the highest, as they were entered, and needn't be on a step. Otherwise its field is marked wrong and nothing is worked out, even on a sheet that was saved that way. While a mark is missing or wrong, only the mark is faulted. **A slip that lands on the dial, such as 427 for 437, can't be caught,** and moves the target by as much.
 - **Too few** is under five weights, which can be changed to as few as three. While a head is unknown, the page gives a provisional figure for the others, and no cost or comparison.
+- **A head whose weights are all the same** is unknown too, and the page asks for more cans or a finer scale. Weights are compared as numbers, so 432 equals 432.0. One different weight makes the head known, however small the difference. If it also has too few weights or an unreadable one, that's the reason given.
 - **A light can** is one under the label weight. A share of 0% is refused, since a bell curve never reaches it. A half-entered limit blocks the target, and a missing price doesn't.
 - **Adjusting** a head moves its average to that of the others, and brings its scatter down to theirs. So a head that runs heavy can be the worst, too.
 - **Overfill** is the average can's weight above the label. If the average is short, nothing is given away, though a saving or an extra cost still counts the whole change in weight.
-- **Doubtful weights** are pointed out and still counted: one that's over a tenth from its head's middle weight, or a head whose weights are all the same.
+- **A doubtful weight,** over a tenth from its head's middle weight, is pointed out and still counted.
 - **Unreadable weights** include "4e2", since an exponent needs a sign, and any with a comma that may be inside one weight, as in "431,5" or "2.950,5". So commas alone divide whole numbers only if there are three or more, each within a tenth of the next. A space always divides weights, even in "2 950".
 - **Averages** are kept to a millionth, and each head's is rounded up, so an exact tie with the label passes.
 - **Changing the unit or the currency** converts no numbers.

@@ -126,7 +126,7 @@ test "weights that look doubtful are pointed out" {
   tab.type("Head 2", "435 435 435 435 435")
   expect tab.texts(css(".doubts p")) == [
     "Far from the rest, but still counted: 43.5.",
-    "These are all the same. A finer scale would show their scatter.",
+    "Its weights are all the same. Weigh more cans, or use a finer scale.",
   ]
 }
 

@@ -42,7 +42,7 @@ pub fn tallest_scatter(machine: Machine) -> F64 {
 
 pub data Bell { axis: Axis, mean: F64, scatter: F64, height: F64 }
 
-// A head with no scatter is drawn as a thin spike.
+// A head with next to no scatter is drawn as a thin spike.
 pub fn Bell.of(curve: Curve, setting: Weight, axis: Axis, tallest: F64) -> Bell {
   scatter = max(curve.scatter, (axis.high - axis.low) / 600.0)
   height = if curve.scatter <= tallest { 1.0 } else { tallest / curve.scatter }

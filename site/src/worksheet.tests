@@ -15,12 +15,15 @@ fn shows_nonsense(tab: BrowserTab) -> Bool {
 }
 
 const extremes: List<Text> = ["0.000001", "425", "425.000001", "100000"]
+const neighbors: List<Text> = ["0.000002", "424.999999", "425.000002", "99999.999999"]
 
 test "extreme weights break no part of the page" {
   set_time_limit(5m)
-  (most, odd) = (extremes[each(0..4)], extremes[each(0..4)])
+  index = each(0..4)
+  (most, odd) = (extremes[index], extremes[each(0..4)])
   tab = open_tab("/")
-  tab.type("Head 1", "{most} {most} {most} {most} {odd}")
+  last = if odd == most { neighbors[index] } else { odd }  // A head needs some scatter to be drawn.
+  tab.type("Head 1", "{most} {most} {most} {most} {last}")
   for field in [Field.ceiling, :floor, :sampled_at, :highest, :step, :lowest, :label] {
     before = tab.value(field.title)
     tab.type(field.title, odd)

@@ -11,10 +11,21 @@ pub data Head { key number: Int, weights: List<Weight>, typos: List<Text> = [] }
 // deviation of its cans. Turning the dial is taken to change neither.
 pub data Curve { key number: Int, offset: Weight, scatter: F64 }
 
-// A typo makes a head unknown too, since the can that it stands for may be the light one.
-pub fn Head.is_known(self, min_samples: MinSamples) -> Bool {
-  @weights.size >= min_samples and @typos.is_empty()
+// Why a head is unknown.
+pub type Lack = weights | scatter
+
+pub fn Head.lack(self, min_samples: MinSamples) -> Lack? {
+  // A typo counts too, since the can that it stands for may be the light one.
+  if @weights.size < min_samples or not @typos.is_empty() { return :weights }
+
+  // Every head scatters, so these only show that the scale or the sample missed it.
+  if @weighs_all_the_same() { return :scatter }
+  none
 }
+
+pub fn Head.is_known(self, min_samples: MinSamples) -> Bool { @lack(min_samples) is none }
+
+pub fn Head.weighs_all_the_same(self) -> Bool { @weights.all(weight => weight == @weights[0]) }
 
 // `setting` is where the dial stood when the samples were filled.
 pub fn Head.curve(self, setting: Weight) -> Curve {

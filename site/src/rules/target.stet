@@ -90,7 +90,9 @@ pub fn Study.advice(self) -> Advice {
   // Another is one that takes a head to have no scatter, and so puts its average on the label.
   claim if result is :set_to(_) {
     every head in @heads {
-      any lighter in head.weights { any heavier in head.weights { lighter < heavier } }
+      any lighter in head.weights {
+        any heavier in head.weights { lighter < heavier }
+      }
     }
   }
 

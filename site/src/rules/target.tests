@@ -61,6 +61,11 @@ test "averages in thirds that add up to exactly the label meet it" {
   expect Study { ..study([:average(425.0)]), heads }.advice() == :set_to(10)
 }
 
+test "with no scatter at all, a can that weighs just the label isn't light" {
+  steady: Machine = [Curve { number: 1, offset: 0.0, scatter: 0.0 }]
+  expect lowest_step(steady, [one_in_100, :average(425.0)], study([]).dial) == 10
+}
+
 // The area under a bell curve below `weight`, added up in thin strips, with no error function.
 fn area_under(mean: F64, scatter: F64, weight: F64) -> F64 {
   start = mean - 8.0 * scatter

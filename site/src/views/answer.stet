@@ -104,7 +104,10 @@ view NoSetting(study: Study) {
 }
 
 view WeighMore(study: Study) {
-  numbers = study.unknown_heads().map(head => "{head.number}")
+  unknown = study.unknown_heads()
+  numbers = unknown.map(head => "{head.number}")
+  without_scatter =
+    unknown.filter(head => head.lack(study.min_samples) == :scatter).map(head => "{head.number}")
 
   <h2>"No final setting yet"</h2>
   <p>
@@ -113,7 +116,15 @@ view WeighMore(study: Study) {
       1 => "Head {numbers[0]} is unknown, and it could be the light one. "
       else => "Heads {wording.series(numbers)} are unknown. "
     }
-    "Each head needs at least {study.min_samples} weights, with none that can't be read."
+    if unknown.is_empty() or unknown.any(head => head.lack(study.min_samples) == :weights) {
+      "Each head needs at least {study.min_samples} weights, with none that can't be read. "
+    }
+    match without_scatter.size {
+      0 => {}
+      1 => "Head {without_scatter[0]}'s weights are all the same. "
+      else => "In each of heads {wording.series(without_scatter)}, the weights are all the same. "
+    }
+    if not without_scatter.is_empty() { "Weigh more cans, or use a finer scale." }
   </p>
   if study.known_machine() is some(machine) and worksheet.run_at_target(machine) is some(run) {
     <p class="aside">

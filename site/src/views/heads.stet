@@ -1,6 +1,6 @@
 // The sample weights from each filling head.
 import icons { Icon }
-import ../rules/head { Head }
+import ../rules/head { Head, Lack }
 import ../rules/reading
 import ../rules/samples { read_head, strays }
 import ../rules/sheet { HeadEntry }
@@ -30,7 +30,8 @@ pub view HeadFields() {
 view HeadField(entry: HeadEntry) {
   live sampled = read_head(entry.number, entry.weights)
   live needed = reading.min_samples(worksheet.current)
-  live is_unknown = @needed is some(least) and not @sampled.is_known(least)
+  live lack = @sampled.lack(try @needed)
+  live is_unknown = @lack is not none
 
   <div class="head" class.unknown={@is_unknown}>
     <label for="weights-{entry.number}">"Head {entry.number}"</label>
@@ -58,11 +59,11 @@ view HeadField(entry: HeadEntry) {
       value={entry.weights}
       on.input={worksheet.set_weights(entry.number, value)}
     ></textarea>
-    <div class="doubts" id="doubts-{entry.number}"><Doubts sampled={@sampled}/></div>
+    <div class="doubts" id="doubts-{entry.number}"><Doubts sampled={@sampled} lack={@lack}/></div>
   </div>
 }
 
-view Doubts(sampled: Head) {
+view Doubts(sampled: Head, lack: Lack?) {
   odd = strays(sampled.weights).map(weight => wording.exact(weight))
 
   if not sampled.typos.is_empty() {
@@ -76,7 +77,9 @@ view Doubts(sampled: Head) {
   if not odd.is_empty() {
     <p class="warning">"Far from the rest, but still counted: {wording.series(odd)}."</p>
   }
-  if sampled.weights.size >= 3 and sampled.weights.min() == sampled.weights.max() {
+  if lack == :scatter {
+    <p class="warning">"Its weights are all the same. Weigh more cans, or use a finer scale."</p>
+  } else if sampled.weights.size >= 3 and sampled.weighs_all_the_same() {
     <p class="warning">"These are all the same. A finer scale would show their scatter."</p>
   }
 }

@@ -41,8 +41,6 @@ pub view Variation(study: Study, machine: Machine) {
         </div>
       </div>
       if machine.size > 1 { <PriceOfUnevenness machine={machine}/> }
-    } else {
-      <p>"Every sampled can weighs the same, so there's no variation to split."</p>
     }
     <HeadTable study={study} machine={machine}/>
   </section>

@@ -36,9 +36,10 @@ test "an unknown head has no figures, and is left out of the split" {
   expect tab.count(css(".unevenness")) == 0
 }
 
-test "cans that all weigh the same have nothing to split" {
+test "cans that all weigh the same have nothing to split, until one differs" {
   tab = open_tab("/")
   for number in 1..=6 { tab.type("Head {number}", "437 437 437 437 437") }
-  expect tab.is_visible("Every sampled can weighs the same, so there's no variation to split.")
-  expect tab.texts(css(".answer h2 b")) == ["425.0 g"]
+  expect tab.count(css(".variation")) == 0
+  tab.type("Head 1", "437 437 437 437 437.000001")
+  expect tab.texts(css(".sources h3 b")) == ["0%", "100%"]
 }
