@@ -1,4 +1,6 @@
-import test_tabs { css, open_tab }
+import json
+import test_tabs { BrowserTab, css, open_tab }
+import ../rules/sheet { Sheet, numbered_heads }
 
 with test_tabs
 
@@ -42,4 +44,32 @@ test "cans that all weigh the same have nothing to split, until one differs" {
   expect tab.count(css(".variation")) == 0
   tab.type("Head 1", "437 437 437 437 437.000001")
   expect tab.texts(css(".sources h3 b")) == ["0%", "100%"]
+}
+
+// The example's heads, over and over.
+fn open_with_heads(count: Size) -> BrowserTab {
+  var saved = Sheet.example()
+  saved.heads = numbered_heads(List.filled_by(count, index => saved.heads[index % 6].weights))
+  tab = open_tab("/")
+  tab.store(:local, "sheet", json.encode(saved))
+  tab
+}
+
+fn printed(tab: BrowserTab, selector: Str) -> List<Text> {
+  tab.set_printing(true)
+  texts = tab.texts(css(selector))
+  tab.set_printing(false)
+  texts
+}
+
+test "a printout has all 36 heads, whichever page of the table is on screen" {
+  tab = open_with_heads(36)
+  expect tab.texts(css(".verdict")) == ["Target 434.0 g"] and tab.texts(css("tbody tr")).size == 25
+  expect printed(tab, "tbody td:first-child") == List.filled_by(36, index => "{index + 1}")
+  rows = printed(tab, "tbody tr")
+  expect rows.last() == "36 8 439.20 g +2.42 g 1.99 g"
+
+  tab.click("Next page")
+  expect tab.texts(css("tbody tr")) == rows[25..]
+  expect printed(tab, "tbody tr") == rows
 }
