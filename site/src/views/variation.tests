@@ -73,3 +73,30 @@ test "a printout has all 36 heads, whichever page of the table is on screen" {
   expect tab.texts(css("tbody tr")) == rows[25..]
   expect printed(tab, "tbody tr") == rows
 }
+
+test "every list of heads on a printout has each head once, however the table was left" {
+  set_time_limit(120s)
+  count = each(2, 25, 26, 101)
+  numbers = List.filled_by(count, index => "{index + 1}")
+  tab = open_with_heads(count)
+  tab.type("Head 2", "436 437")
+  for list in [".ridge b", ".head label"] {
+    expect printed(tab, list) == numbers.map(number => "Head {number}")
+  }
+
+  expect printed(tab, "tbody td:first-child") == numbers
+  if count > 25 {
+    tab.type("Rows per page", "10")
+    tab.click("Next page")
+    expect tab.texts(css("tbody td:first-child")) == numbers[10..20]
+    expect printed(tab, "tbody td:first-child") == numbers
+  }
+
+  // The first click sorts upward, and the second downward.
+  for _ in 0..2 { tab.click(css("th button", text: "Head")) }
+  for paper_width in [500, 1100] {
+    tab.resize(paper_width, 1000)
+    expect printed(tab, "tbody td:first-child") == numbers.reversed()
+    expect printed(tab, "thead").size == 1 and printed(tab, ".table-footer").is_empty()
+  }
+}
