@@ -27,6 +27,8 @@ The page opens with an example. Change any figure, or choose **New sheet**, then
 
 The page gives the target and its yearly overfill, draws each head's curve against the limits, and has a slider to try other settings. Below that are what adjusting the worst head would save, and how much of the variation is between heads or within them. The sheet is saved in the browser, and Undo goes back through the changes made since the page was opened. Typing in one field is one step, until it turns to erasing. A browser that crashes can lose the last minute, and a saved sheet that can't be read gives way to the example.
 
+A printout has every head. Its table of heads is whole, whichever page of it is on screen, and is in the order that it was sorted in. While no head is known there's no table, and the heads are listed only on the sheet.
+
 ## Pasting
 
 A paste replaces all the sample weights, and has a column or a row for each head. A refused paste leaves the sheet as it was. The reason shows in place of the preview, until the text or the layout is put right.
@@ -60,7 +62,7 @@ The rules are in site/src/rules/, which has no vars or views. The proofs cover t
 
 **The tails fall** if a head never has more cans beyond a wide margin than beyond a narrow one. Given that, it's proved that the overfull limit only gets harder as the dial turns up, and each other limit only easier. It's true of a bell curve, but the prover can't follow the `erfc` that computes one, so tests look for a rise a millionth at a time. The target doesn't rest on it, since every step is tried.
 
-The split of the variance, Undo, the page's calls of these rules, and all that it shows are only tested. The page tests read back its figures and drawings, and compare them with answers that were worked out separately.
+The split of the variance, Undo, the printout, the page's calls of these rules, and all that it shows are only tested. The page tests read back its figures and drawings, and compare them with answers that were worked out separately.
 
 At run time, the types check that a machine has a head, that a dial has a step above zero and no more than 2,000 of them, and that a share is from none to all of the cans. No rule in the table is left to such a check.
 

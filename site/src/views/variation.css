@@ -15,7 +15,16 @@ h3 b { color: var(--source); font: 700 1.9rem var(--font-heading); }
   background: color-mix(in srgb, var(--given-away) 18%, transparent);
 }
 
+.head-table { display: grid; grid-template-columns: minmax(0, 1fr); gap: inherit; }
 .variation :global(:is(th, td):first-child) { width: 4rem; font-weight: 700; }
+
+@media screen {
+  .printed { display: none; }
+}
+
+@media print {
+  .paged { display: none; }
+}
 
 @media (max-width: 44rem) {
   .variation :global(:is(th, td)) { padding-inline: 0.2rem; font-size: 0.75rem; }

@@ -1,6 +1,6 @@
 // How much of the variation lies between the heads and how much within them, head by head.
 import fields
-import extra/data_table
+import extra/data_table { Query }
 import ../rules/adjusting
 import ../rules/head { Head }
 import ../rules/limits { Machine, average_can }
@@ -94,11 +94,26 @@ view HeadTable(study: Study, machine: Machine) {
   live table = data_table.table(@rows, row => "{row.number}", columns)
 
   <h3>"The heads as you sampled them"</h3>
-  <data_table.Table table={@table} label="Heads" cards={false}>
-    view cell(row, field) { {cell_text(row, field) else "Unknown"} }
-  </data_table.Table>
-  if @table.page_count > 1 { <data_table.Footer table={@table}/> }
+  <div class="head-table" class.paged={@table.page_count > 1}>
+    <data_table.Table table={@table} label="Heads" cards={false} cell={Cell}/>
+    if @table.page_count > 1 { <data_table.Footer table={@table}/> }
+  </div>
+  if @table.page_count > 1 {
+    <PrintedTable rows={@rows} sort={@table.shown_query.sort}/>
+  }
 }
+
+// Paper has no button for the next page, so this stands in for a table that has several.
+view PrintedTable(rows: List<HeadRow>, sort: Text) {
+  live table =
+    data_table.table(rows, row => "{row.number}", columns, Query { sort, page_size: rows.size })
+
+  <div class="printed">
+    <data_table.Table table={@table} label="Heads" cards={false} cell={Cell}/>
+  </div>
+}
+
+view Cell(row: HeadRow, field: Text) { {cell_text(row, field) else "Unknown"} }
 
 fn cell_text(row: HeadRow, field: Str) -> Text? {
   match field {
