@@ -291,6 +291,36 @@ test "a first weight never vanishes, whatever is written before it" (
   }
 }
 
+// Half of any of these is more than the head's own number.
+type Grams = Int where 3 <= it <= 10_000
+
+test "a heading is refused just when it ends in half to twice one of its weights" (
+  grams: Grams,
+  layout: Layout,
+) {
+  (half, twice, hair) = (Weight.units(grams * 500_000), Weight(grams * 2), Weight.units(1))
+  for (ending, is_like_it) in [
+    (Weight(1), false),
+    (half - hair, false),
+    (half, true),
+    (Weight(grams), true),
+    (twice, true),
+    (twice + hair, false),
+    (twice * 2, false),
+  ] {
+    lines = cells(["Valve {ending}|100000|{grams}"])
+    kept = weights_by_head(
+      if layout == :rows { lines } else { transposed(lines) },
+      layout,
+    ) catch why {
+      expect is_like_it and why is :weight_in_heading(1, _)
+      continue
+    }
+
+    expect not is_like_it and kept == ["100000 {grams}"]
+  }
+}
+
 table Spelling | text: Str {
   plain        | "Head "
   capitals     | "HEAD"

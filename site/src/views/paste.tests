@@ -197,6 +197,15 @@ test "weights under “Head 4 (g)” are refused if they wouldn't be head 4's" {
     .starts_with("{layout.line} 2 begins with “Head 3 (g)”, but would be head 2.")
 }
 
+test "headings that end in numbers far above their weights are accepted" {
+  valves: List<Str> = [
+    "Valve 1201", "Valve 1202", "Valve 1203", "Valve 1204", "Valve 1205", "Valve 1206",
+  ]
+  tab = paste_heads(example_heads(headings: valves))
+  tab.click("Use these weights")
+  expect_the_example(tab)
+}
+
 test "a light can in its heading's cell is refused, and doesn't vanish" {
   heads = example_heads(headings: ["A", "B", "C", "D 415.0", "E", "F"])
   expect refusal_in(paste_heads(heads, layout: :rows))
