@@ -58,7 +58,8 @@ The rules are in site/src/rules/, which has no vars or views. The proofs cover t
 | The worst head is the one whose adjustment saves the most. | An adjusted head keeps its number, takes the others' average, and is never made wider. The others are left alone. Each adjusted machine is priced at its own lowest step that meets every limit. The head that's named is the one that was adjusted, and no other head's adjustment leaves a lighter average can. One is named just when that beats leaving the machine alone. | Pooling the other heads' scatters. |
 | The cost is the overfill, times the cans, times the price. | It's that product, to the nearest whole unit of money, with the cans, the price and the unit from the sheet. | Taking the label from the average can, the size of each unit, and the savings. |
 | Weights that were pasted under "Head 4" are head 4's, or else the paste is refused. | If a paste is accepted, and any cell of it names head 4, there's just one head 4, and it has the rest of that column or row. Every column or row that isn't empty then names a head, there are no other heads, and they're in order of number. If no cell names a head, they're numbered in order from 1, and a heading that's found to mention head 4 is head 4's. | Dividing the text into cells, and finding the head that a heading names or mentions. If no heading names a head, telling a heading from a first weight. |
-| Weights from different columns, or rows, are never counted as one head. | Each head is made of the cells of one column or row, and of no others. With columns, a paste is refused if a cell other than a heading reads as two weights. A paste is only refused if a check on some cell fails, if its headings don't name different heads, or if they name none and a check on numbering them in order fails. | Those checks: for ditto marks, for other dividers than tabs, for weights or names in the wrong cell, and for bare numbers. They're tried on generated tables in both layouts. |
+| Weights from different columns, or rows, are never counted as one head. | Each head is made of the cells of one column or row, and of no others. With columns, a paste is refused if a cell other than a heading reads as two weights. | The checks on each cell: for ditto marks, for other dividers than tabs, and for weights or names in the wrong cell. They're tried on generated tables in both layouts. |
+| A paste isn't refused for nothing. | If each cell passes those checks, a paste whose headings all name different heads is accepted. One that names no head is then refused just when a heading mentions another head than it would be, a heading ends in a number from half to twice one of its weights that isn't its own, or there are bare numbers, as "Pasting" says. | The checks on each cell, telling whether there are headings, and reading the numbers in a cell. |
 
 **The tails fall** if a head never has more cans beyond a wide margin than beyond a narrow one. Given that, it's proved that the overfull limit only gets harder as the dial turns up, and each other limit only easier. It's true of a bell curve, but the prover can't follow the `erfc` that computes one, so tests look for a rise a millionth at a time. The target doesn't rest on it, since every step is tried.
 

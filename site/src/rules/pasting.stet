@@ -89,7 +89,7 @@ pub fn pasted_heads(cells: [List<Text>], layout: Layout) -> List<HeadEntry> {
 
   // A paste isn't refused for nothing.
   claim if are_divided and has_names and are_named_apart(pasted, top) { succeeds }
-  claim if are_divided and not has_names and doubt_about(pasted, top) is none { succeeds }
+  claim if are_divided and not has_names { succeeds == can_go_in_order(pasted, top) }
 
   for index, row in cells {
     if row.any(cell => joins_cells(cell)) { fail Refusal.joined_cells(index + 1) }
@@ -158,6 +158,42 @@ spec fn are_named_apart(block: [List<Text>], heading_at: Int?) -> Bool {
   }
 }
 
+// Whether lines that name no head can be numbered from 1, with no can lost and none made up.
+spec fn can_go_in_order(block: [List<Text>], heading_at: Int?) -> Bool {
+  at = heading_at else return not has_bare_numbers(block)
+  every i, line in block {
+    (if mention_at(line, at) is some(number) { number == i + 1 })
+      and not has_can_in_heading(line, at, i + 1)
+  }
+}
+
+// Whether the heading ends in a number from half to twice one of the weights, that isn't its own.
+spec fn has_can_in_heading(line: [Text], at: Int, number: Int) -> Bool {
+  line.get(at) is some(heading)
+    and final_number(heading) is some(ending)
+    and ending.units != number * 1_000_000
+    and any weight in weights_in(line[at + 1..]) {
+      weight.units <= 2 * ending.units <= 4 * weight.units
+    }
+}
+
+// Whether two lines begin with a small number, or the only one that has weights does.
+spec fn has_bare_numbers(block: [List<Text>]) -> Bool {
+  small = block.count(line => begins_with_small_number(line))
+  small >= 2 or (small == 1 and block.count(line => has_later_weights(line)) == 1)
+}
+
+// That's a whole number under half of a weight that follows it.
+spec fn begins_with_small_number(line: [Text]) -> Bool {
+  first_filled(line) is some(top)
+    and whole_number(line[top]) is some(first)
+    and any weight in weights_in(line[top + 1..]) { 2 * first.units < weight.units }
+}
+
+spec fn has_later_weights(line: [Text]) -> Bool {
+  first_filled(line) is some(top) and not weights_in(line[top + 1..]).is_empty()
+}
+
 // Whether the heading hides no weights, and each other cell can only be this line's weights.
 spec fn is_readable(line: [Text], heading_at: Int?, layout: Layout) -> Bool {
   every position, cell in line {
@@ -221,11 +257,7 @@ fn heading_position(block: [List<Text>]) -> Int? {
 
 // What's against numbering the lines in order, when none of them names a head.
 fn doubt_about(block: [List<Text>], heading_at: Int?) -> Refusal? {
-  claim if result is none {
-    every i, line in block {
-      if mention_at(line, heading_at) is some(number) { number == i + 1 }
-    }
-  }
+  claim (result is none) == can_go_in_order(block, heading_at)
 
   at = heading_at else return bare_numbers(block)
   for index, line in block {
@@ -242,14 +274,19 @@ fn doubt_about(block: [List<Text>], heading_at: Int?) -> Refusal? {
 // A small whole number at the top of one line among several may be a slip, as 43 is for 433. At the
 // top of more, they're the heads' numbers.
 fn bare_numbers(block: [List<Text>]) -> Refusal? {
+  claim (result is not none) == has_bare_numbers(block)
+
   var found = List<Refusal>(), weighed_lines = 0
   for index, line in block {
-    top = line.find_where(cell => not is_empty(cell)) else continue
+    invariant found.size == block[..index].count(earlier => begins_with_small_number(earlier))
+    invariant weighed_lines == block[..index].count(earlier => has_later_weights(earlier))
+    invariant found.size <= weighed_lines
+
+    top = first_filled(line) else continue
     heaviest = weights_in(line[top + 1..]).max() else continue
     weighed_lines += 1
-    first = unicode.trim(line[top])
-    if not first.has('.') and read_weight(first) is some(weight) and weight * 2 < heaviest {
-      found.push(:bare_number(index + 1, first))
+    if whole_number(line[top]) is some(first) and first * 2 < heaviest {
+      found.push(:bare_number(index + 1, unicode.trim(line[top])))
     }
   }
 
@@ -267,12 +304,24 @@ fn mention_at(line: [Text], heading_at: Int?) -> Int? {
 // Only the line's weights tell "Left 435.0" from "Lane 1.2". "Nozzle 15" may be over 15 oz cans, so
 // a heading can always end in its line's own number.
 fn ends_in_weight(line: [Text], at: Int, number: Int) -> Bool {
-  heading = unicode.trim(line[at])
-  words = heading.trim_end_chars(ascii_set("0123456789."))
-  ending = read_weight(heading[words.size..]) else return false
+  claim result == has_can_in_heading(line, at, number)
+
+  ending = final_number(line[at]) else return false
   if ending == Weight(number) { return false }
   weights_in(line[at + 1..]).any(weight => weight <= ending * 2 and ending <= weight * 2)
 }
+
+fn final_number(cell: Str) -> Weight? {
+  heading = unicode.trim(cell)
+  words = heading.trim_end_chars(ascii_set("0123456789."))
+  read_weight(heading[words.size..])
+}
+
+fn whole_number(cell: Str) -> Weight? {
+  if cell.has('.') { none } else { read_weight(unicode.trim(cell)) }
+}
+
+fn first_filled(line: [Text]) -> Size? { line.find_where(cell => not is_empty(cell)) }
 
 fn weights_in(cells: [Text]) -> List<Weight> { read_head(1, cells.join(" ")).weights }
 
@@ -403,7 +452,7 @@ fn position_of_names(block: [List<Text>]) -> Int? {
     every line in block { name_at(line, 0) is none }
   }
 
-  top = try block.filter_map(line => line.find_where(cell => not is_empty(cell))).min()
+  top = try block.filter_map(line => first_filled(line)).min()
   if block.any(line => head_number(line.get(top) else "") is not none) { top } else { none }
 }
 
