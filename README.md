@@ -7,18 +7,9 @@ A calculator for a cannery's quality lead. It finds the lowest setting of a fill
     stet prove          # proves the claims; commit what it saves in proofs/
     stet release        # writes the site to site/dist
 
-## Questions for the owner
-
-The spec doesn't settle these, and every claim permits them. The first three can lead to light cans or to work on a good head, so settle them before a release. The figures start from the example.
-
-3. **Should "Nozzle 4" name head 4?** Such headings are numbered in order, so with nozzle 2 missing it's head 3.
-4. **Should the worst head be judged apart from the dial's steps?** It's the one that saves the most at a whole step, even $1 a year. A step of 7 g names head 6, and not the light head 4. With two heads, rounding can pick either.
-5. **Should a saving stop at the label?** It counts the whole change in weight. If the average can may be short, the page can show $0 given away, and still a saving.
-6. **Should New sheet ask first?** Undo brings the old sheet back, but not after a reload or a change in another tab.
-
 ## Using it
 
-The page opens with an example. Change any figure, or choose **New sheet**, then **Start blank**.
+The page opens with an example. Change any figure, or choose **New sheet**, then **Start blank**. New sheet doesn't ask first. Undo brings the old sheet back, but not after a reload or a change in another tab.
 
 1. Enter the label weight and the share of light cans that you allow.
 2. Type a few net weights for each head, or paste them all from a spreadsheet.
@@ -39,7 +30,7 @@ A paste replaces all the sample weights, and has a column or a row for each head
 - **A heading names a head** when it's the word "Head" and a whole number from 1 up, in any case, with or without a space. If any heading does, each head takes the number in its heading, and they're listed in order of number. A named head with no weights is kept, and is unknown.
 - **In such a paste, only a wholly empty column is skipped.** It's refused if any other column doesn't name a head, or if two name the same one, and the refusal says which. The same goes for rows.
 - **A head's name among the weights is refused,** as when a title stands above the headings, or the wrong layout is chosen. So is a heading with two heads' names in it. Empty cells before named headings do no harm.
-- **If no heading names a head,** the heads are numbered in order from 1. The page can't then tell a column of can numbers from a head, so leave it out. Headings such as "4", "Nozzle 4" and "Head 4 (g)" don't name a head.
+- **If no heading names a head,** the heads are numbered in order from 1. The page can't then tell a column of can numbers from a head, so leave it out. Headings such as "4", "Nozzle 4" and "Head 4 (g)" don't name a head, so with nozzle 2 missing, "Nozzle 4" is head 3.
 - **Such a paste is refused if it seems to number the heads otherwise.** That's when "Head 4 (g)" wouldn't be head 4. It's also when bare numbers would be counted as cans: they're headings only if they run 1, 2, 3 from the first cell, and are otherwise refused if two heads, or the only one, begin with a whole number under half of their heaviest weight.
 
 ## The rules, and what's proved
@@ -76,7 +67,9 @@ At run time, the types check that a machine has a head, that a dial has a step a
 - **A head whose weights are all the same** is unknown too, and the page asks for more cans or a finer scale. Weights are compared as numbers, so 432 equals 432.0. One different weight makes the head known, however small the difference. If it also has too few weights or an unreadable one, that's the reason given.
 - **A light can** is one under the label weight. A share of 0% is refused, since a bell curve never reaches it. A half-entered limit blocks the target, and a missing price doesn't.
 - **Adjusting** a head moves its average to that of the others, and brings its scatter down to theirs. So a head that runs heavy can be the worst, too.
-- **Overfill** is the average can's weight above the label. If the average is short, nothing is given away, though a saving or an extra cost still counts the whole change in weight.
+- **The worst head** is judged at whole steps of the dial. It's the one that saves the most there, even $1 a year. So a coarse step can change which is named: in the example, a step of 7 g names head 6, and not the light head 4. With two heads, rounding can pick either.
+- **Overfill** is the average can's weight above the label. If the average is short, nothing is given away.
+- **A saving,** or an extra cost, counts the whole change in weight, even below the label. So if the average can may be short, the page can show $0 given away, and still a saving.
 - **A doubtful weight,** over a tenth from its head's middle weight, is pointed out and still counted.
 - **Unreadable weights** include "4e2", since an exponent needs a sign, and any with a comma that may be inside one weight, as in "431,5" or "2.950,5". So commas alone divide whole numbers only if there are three or more, each within a tenth of the next. A space always divides weights, even in "2 950".
 - **Averages** are kept to a millionth, and each head's is rounded up, so an exact tie with the label passes.

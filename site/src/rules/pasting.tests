@@ -63,6 +63,11 @@ test "a heading may end in a number that's unlike its weights, or that's its own
   expect weights_by_head(cells(["Nozzle 1|Nozzle 2", "1.9|2.1"]), :columns) == ["1.9", "2.1"]
 }
 
+test "“Nozzle 4” names no head, so it's numbered in order" {
+  heads = pasted_heads(cells(["Nozzle 1|Nozzle 3|Nozzle 4", "431|433|434"]), :columns)
+  expect heads.last() == HeadEntry { number: 3, weights: "434" }
+}
+
 test "a row of weights that are each in quotes isn't dropped as a heading" {
   text = "\"431\",\"432\"\n\"441\",\"442\"\n"
   expect weights_by_head(

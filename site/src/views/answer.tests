@@ -23,6 +23,16 @@ test "a target above the sampled setting costs more, and one at it changes nothi
   expect tab.texts(css(".giveaway dt")) == ["Given away at this setting", "Then adjusting head 4"]
 }
 
+// The dial goes down 12.5 g, and the last 0.72 g of that is below the label.
+test "a saving counts the whole change in weight, even below the label" {
+  tab = open_tab("/")
+  tab.type("Very light is under", "400")
+  tab.type("Light cans allowed", "60")
+  tab.click("The average can must reach the label weight")
+  expect tab.texts(css(".giveaway :is(.figure, .saving)"))[..2]
+    == ["$0 a year", "saves $172,500 a year"]
+}
+
 test "ounces are priced by the pound, in the chosen currency" {
   tab = open_tab("/")
   tab.type("Weigh in", "ounces")

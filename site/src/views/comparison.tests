@@ -49,6 +49,12 @@ test "the worst head is named by its number, not its place" {
     and tab.is_visible("Then adjusting head 4")
 }
 
+test "the worst head is judged at whole steps of the dial" {
+  tab = open_tab("/")
+  tab.type("One step", "7")
+  expect tab.texts(css(".comparison option:checked")) == ["Head 6 (worst)"]
+}
+
 test "when no setting will do, the comparison shows the adjustment that would" {
   tab = open_tab("/")
   tab.type("Overfull is over", "440")
