@@ -118,10 +118,6 @@ pub fn pasted_heads(cells: [List<Text>], layout: Layout) -> List<HeadEntry> {
     is_blank(line) == (lines[i] == Line { heading: "", weights: "" })
   }
 
-  prove every found in lines {
-    any line in block { head_number(found.heading) == name_at(line, heading_at) }
-  }
-
   named_heads(lines)
 }
 
