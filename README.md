@@ -11,7 +11,7 @@ A calculator for a cannery's quality lead. It finds the lowest setting of a fill
 
 The page opens with an example. Change any figure, or choose **New sheet**, then **Start blank**. New sheet doesn't ask first. Undo brings the old sheet back, but not after a reload or a change in another tab.
 
-1. Enter the label weight and the share of light cans that you allow.
+1. Enter the label weight and the share of light cans that you allow, and choose how sure you need to be.
 2. Type a few net weights for each head, or paste them all from a spreadsheet.
 3. Describe the dial: where it stood for the samples, its step, and its two ends.
 4. If you like, add more limits, and the cans a year and the cost of the vegetables.
@@ -19,6 +19,20 @@ The page opens with an example. Change any figure, or choose **New sheet**, then
 The page gives the target and its yearly overfill, draws each head's curve against the limits, and has a slider to try other settings. Below that are what adjusting the worst head would save, and how much of the variation is between heads or within them. The sheet is saved in the browser, and Undo goes back through the changes made since the page was opened. Typing in one field is one step, until it turns to erasing. A browser that crashes can lose the last minute, and a saved sheet that can't be read gives way to the example.
 
 A printout has every head. Its table of heads is whole, whichever page of it is on screen, and is in the order that it was sorted in. While no head is known there's no table, and the heads are listed only on the sheet.
+
+## How sure
+
+A few cans may flatter a head, so a best guess can break a limit about half of the time. **How sure** is Best guess, 90% or 95%, and the last two add a margin for that luck. It's saved, printed and undone like any entry. The example, a blank sheet and a sheet that was saved before there was a choice have Best guess.
+
+**The percentage is approximate. It's for each limit alone, and not for all of them at once. It assumes bell curves, and a machine that doesn't drift.**
+
+- **The margin.** Each head is judged as if its samples had been lucky, and the more so the fewer they are. Say it has n cans, and its average is z scatters on the good side of a limit's weight, or below zero on the bad side. Its *cautious share* is the bell curve's tail beyond z − k·√(1/n + z²/(2n − 2)), where k is 1.282 for 90% and 1.645 for 95%. That judges "Light cans from one head".
+- **Heads are seldom all unlucky together.** So for the light, very light and overfull limits, a head's *rise* is its cautious share less its best guess, and the machine's share goes up by √(sum of rises²) ÷ heads. The average can is lowered by k·√(sum of scatter²/n) ÷ heads.
+- **The cautious figures decide** the target, the bands on the dial, the provisional figure and every setting in the comparisons. An adjusted head keeps its count of cans. Each limit's check shows both figures. The curves, the shares beside them and the cost of a given setting stay best guesses.
+- **Its price.** The page also gives the best-guess setting, which has no margin, and what the margin costs. If only the best guess has a setting, the samples are too few to be that sure, and there's no target or cost. If it has none either, the reason is the best guess's. Either way, the slider starts where it would at Best guess.
+- **Where to weigh more.** Each head in turn is tried with 20 more cans of the same average and scatter, and the one that gives the lowest setting is named, or the lowest-numbered on a tie. So are 20 more from every head. Each of the two is shown only if it lowers the target or makes one possible. They're forecasts, and never move the target. Without a price, savings and the margin's cost are a weight a can.
+- **While a head is unknown,** there's no best-guess setting, price or forecast.
+- **A worst head may be luck,** since even identical heads nearly always get one. So at any choice, advice to adjust a head says to weigh again first, unless the head clearly differs. With n its cans, m the other heads' cans and w their pooled scatter, that's when its average is more than 3·w·√(1/n + 1/m) from theirs, or its scatter is more than w·(1 + 3/√(2n − 2)). A head that you pick in the comparison gets the same warning, if adjusting it would save something or make a setting possible.
 
 ## Pasting
 
@@ -60,7 +74,7 @@ At run time, the types check that a machine has a head, that a dial has a step a
 
 ## Where the brief was silent
 
-- **The model.** Each head's weights follow a bell curve, all heads fill the same number of cans, and turning the dial moves every head by that much. No margin is added for the smallness of a sample, which the page says.
+- **The model.** Each head's weights follow a bell curve, all heads fill the same number of cans, and turning the dial moves every head by that much. At Best guess, no margin is added for the smallness of a sample, which the page says.
 - **The dial** is marked in weight. Its steps count from its lowest mark, and there can be 2,000 of them.
 - **The setting when sampled** has to be from the lowest mark to the highest, as they were entered, and needn't be on a step. Otherwise its field is marked wrong and nothing is worked out, even on a sheet that was saved that way. While a mark is missing or wrong, only the mark is faulted. **A slip that lands on the dial, such as 427 for 437, can't be caught,** and moves the target by as much.
 - **Too few** is under five weights, which can be changed to as few as three. While a head is unknown, the page gives a provisional figure for the others, and no cost or comparison.
