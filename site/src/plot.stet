@@ -73,7 +73,7 @@ expect Axis { low: 14.95, high: 15.65 }.ticks() == [15.0, 15.1, 15.2, 15.3, 15.4
 expect Axis.around([5.0]).x(5.0) == 50.0
 
 test "a curve peaks at its mean, and twice the scatter makes it half as high" {
-  curve = Curve { number: 1, offset: -5.0, scatter: 4.0 }
+  curve = Curve { number: 1, offset: -5.0, scatter: 4.0, cans: 8 }
   bell = Bell.of(curve, 435.0, Axis { low: 400.0, high: 500.0 }, 2.0)
   expect bell.area().split(' ').list()[segments / 2 + 1] == "{30.0},{60.0}"
   expect bell.area(to: 425.0).starts_with("{16.0},100")

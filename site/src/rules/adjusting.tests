@@ -6,9 +6,9 @@ const one_in_100 = [Limit.light(425.0, one_percent)]
 // Two good heads, and a third as given.
 fn machine_with(offset: Weight, scatter: F64) -> Machine {
   [
-    Curve { number: 1, offset: 0.0, scatter: 1.0 },
-    Curve { number: 2, offset: 1.0, scatter: 1.0 },
-    Curve { number: 3, offset, scatter },
+    Curve { number: 1, offset: 0.0, scatter: 1.0, cans: 8 },
+    Curve { number: 2, offset: 1.0, scatter: 1.0, cans: 8 },
+    Curve { number: 3, offset, scatter, cans: 8 },
   ]
 }
 
@@ -21,12 +21,12 @@ test "recentering moves a head to the others' average, and a service also narrow
 // Scatters of 1 and 7 pool to 5, since it's their squares that are averaged.
 test "a head in the middle keeps its number, and takes the others' pooled scatter" {
   machine: Machine = [
-    Curve { number: 2, offset: -1.0, scatter: 1.0 },
-    Curve { number: 5, offset: 8.0, scatter: 9.0 },
-    Curve { number: 9, offset: -0.000001, scatter: 7.0 },
+    Curve { number: 2, offset: -1.0, scatter: 1.0, cans: 8 },
+    Curve { number: 5, offset: 8.0, scatter: 9.0, cans: 8 },
+    Curve { number: 9, offset: -0.000001, scatter: 7.0, cans: 8 },
   ]
   expect serviced(machine, 1)
-    == [machine[0], Curve { number: 5, offset: -0.500001, scatter: 5.0 }, machine[2]]
+    == [machine[0], Curve { number: 5, offset: -0.500001, scatter: 5.0, cans: 8 }, machine[2]]
 }
 
 test "a service never widens a head" {
@@ -34,7 +34,7 @@ test "a service never widens a head" {
 }
 
 test "a single head has no others to be matched to" {
-  alone: Machine = [Curve { number: 1, offset: 2.0, scatter: 1.0 }]
+  alone: Machine = [Curve { number: 1, offset: 2.0, scatter: 1.0, cans: 8 }]
   expect serviced(alone, 0) == alone and recentered(alone, 0) == alone
 }
 

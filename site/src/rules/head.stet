@@ -1,5 +1,6 @@
 // One filling head: the cans that were weighed from it, and the bell curve that they suggest.
 import ./measures { Share, Weight, all_cans, average, share_of }
+import ./sureness { Estimate, Sureness }
 
 // Two weights give a scatter, but one that means next to nothing.
 pub type MinSamples = Int where 3 <= it <= 1000
@@ -7,9 +8,12 @@ pub type MinSamples = Int where 3 <= it <= 1000
 // `typos` are the entries that couldn't be read as weights.
 pub data Head { key number: Int, weights: List<Weight>, typos: List<Text> = [] }
 
+// How many cans a curve rests on. With only two, its cautious tail could rise with the margin.
+pub type Cans = Int where it >= 3
+
 // `offset` is how far the head's average can is above the dial's setting. `scatter` is the standard
 // deviation of its cans. Turning the dial is taken to change neither.
-pub data Curve { key number: Int, offset: Weight, scatter: F64 }
+pub data Curve { key number: Int, offset: Weight, scatter: F64, cans: Cans }
 
 // Why a head is unknown.
 pub type Lack = weights | scatter
@@ -29,10 +33,11 @@ pub fn Head.weighs_all_the_same(self) -> Bool { @weights.all(weight => weight ==
 
 // `setting` is where the dial stood when the samples were filled.
 pub fn Head.curve(self, setting: Weight) -> Curve {
-  require @weights.size >= 2
+  require @weights.size >= 3
 
   // At the setting where it was sampled, the curve is centered on the samples' average.
   claim result.number == @number and result.mean(setting) == average(@weights)
+  claim result.cans == @weights.size
 
   mean = average(@weights)
   squares = @weights.sum(weight => F64(weight - mean).powi(2))
@@ -40,6 +45,7 @@ pub fn Head.curve(self, setting: Weight) -> Curve {
     number: @number,
     offset: mean - setting,
     scatter: (squares / F64(@weights.size - 1)).sqrt(),
+    cans: @weights.size,
   }
 }
 
@@ -51,6 +57,24 @@ pub fn Curve.share_under(self, weight: Weight, setting: Weight) -> Share {
 
 pub fn Curve.share_over(self, weight: Weight, setting: Weight) -> Share {
   tail(weight - @mean(setting), @scatter)
+}
+
+pub fn Curve.estimate_under(self, weight: Weight, setting: Weight, sureness: Sureness) -> Estimate {
+  @estimate(@mean(setting) - weight, sureness)
+}
+
+pub fn Curve.estimate_over(self, weight: Weight, setting: Weight, sureness: Sureness) -> Estimate {
+  @estimate(weight - @mean(setting), sureness)
+}
+
+// The average and the scatter both come from a few cans, so the margin is uncertain on both counts.
+fn Curve.estimate(self, margin: Weight, sureness: Sureness) -> Estimate {
+  best = tail(margin, @scatter)
+  if sureness == :best_guess or @scatter == 0.0 { return Estimate { best, cautious: best } }
+
+  (z, n) = (F64(margin) / @scatter, F64(@cans))
+  standard_error = (1.0 / n + z * z / (2.0 * n - 2.0)).sqrt()
+  Estimate { best, cautious: share_beyond(z - F64(sureness.k) / 1000.0 * standard_error) }
 }
 
 // Whether a wider margin never leaves more cans beyond it. That's so of any bell curve, but the
@@ -76,5 +100,7 @@ fn tail(margin: Weight, scatter: F64) -> Share {
     return if margin < 0 { all_cans } else { 0 }
   }
 
-  share_of((F64(margin) / scatter / 2.0.sqrt()).erfc() / 2.0)
+  share_beyond(F64(margin) / scatter)
 }
+
+fn share_beyond(scatters: F64) -> Share { share_of((scatters / 2.0.sqrt()).erfc() / 2.0) }

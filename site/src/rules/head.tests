@@ -2,12 +2,12 @@ import ./measures { one_percent }
 
 test "a curve has its samples' average and their standard deviation, with n - 1" {
   curve = Head { number: 3, weights: [428.0, 430.0, 432.0] }.curve(431.0)
-  expect curve == Curve { number: 3, offset: -1.0, scatter: 2.0 }
+  expect curve == Curve { number: 3, offset: -1.0, scatter: 2.0, cans: 3 }
   expect curve.mean(440.0) == 439.0
 }
 
 test "the tails match a printed table of the normal distribution" {
-  curve = Curve { number: 1, offset: 0.0, scatter: 2.0 }
+  curve = Curve { number: 1, offset: 0.0, scatter: 2.0, cans: 8 }
   expect curve.share_under(430.0, 430.0) == 50 * one_percent
   expect curve.share_under(428.0, 430.0) == 158_655_254
   expect curve.share_under(426.0, 430.0) == 22_750_132
@@ -31,7 +31,7 @@ test "a head is known once it has enough weights and no typos" {
 }
 
 test "turning the dial up never makes more light cans" (setting: u16, turn: u8, scatter: u8) {
-  curve = Curve { number: 1, offset: -2.5, scatter: F64(scatter) / 7.0 }
+  curve = Curve { number: 1, offset: -2.5, scatter: F64(scatter) / 7.0, cans: 8 }
   (lower, higher) = (Weight(Int(setting) % 500), Weight(Int(setting) % 500 + turn))
   expect curve.share_under(425.0, higher) <= curve.share_under(425.0, lower)
 }
@@ -74,4 +74,21 @@ test "a head with enough weights is known just when its curve has some scatter" 
   weights = are_heavier.map(is_heavier => Weight.units(if is_heavier { least + 1 } else { least }))
   head = Head { number: 1, weights }
   expect head.is_known(3) == (head.curve(430.0).scatter > 0.0)
+}
+
+// These were worked out separately, with Python's erfc.
+test "a head's cautious share is the tail beyond z, less k standard errors" {
+  for (z, cans, shares) in [
+    (2, 8, [22_750_132, 119_317_647, 172_133_226]),
+    (0, 4, [500_000_000, 739_238_659, 794_603_807]),
+    (-1, 5, [841_344_747, 958_260_958, 973_675_838]),
+    (3, 3, [1_349_899, 173_743_901, 360_908_145]),
+  ] {
+    curve = Curve { number: 1, offset: 0.0, scatter: 2.0, cans }
+    for i, sureness in Sureness.all {
+      expected = Estimate { best: shares[0], cautious: shares[i] }
+      expect curve.estimate_under(Weight(430 - 2 * z), 430.0, sureness) == expected
+      expect curve.estimate_over(Weight(430 + 2 * z), 430.0, sureness) == expected
+    }
+  }
 }

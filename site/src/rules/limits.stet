@@ -2,6 +2,7 @@
 // head is taken to fill the same number of cans.
 import ./head { Curve }
 import ./measures { Share, Weight }
+import ./sureness { Sureness, combined }
 
 pub type Machine = List<Curve> where not it.is_empty()
 
@@ -35,6 +36,38 @@ pub fn average_can(machine: Machine, setting: Weight) -> Weight {
   claim offset * machine.size <= total < (offset + 1) * machine.size
 
   setting + Weight.units(machine.sum(curve => curve.offset.units).floor_div(machine.size))
+}
+
+pub fn cautious_under(
+  machine: Machine,
+  weight: Weight,
+  setting: Weight,
+  sureness: Sureness,
+) -> Share {
+  if sureness == :best_guess { return share_under(machine, weight, setting) }
+  combined(machine.map(curve => curve.estimate_under(weight, setting, sureness)))
+}
+
+pub fn cautious_over(
+  machine: Machine,
+  weight: Weight,
+  setting: Weight,
+  sureness: Sureness,
+) -> Share {
+  if sureness == :best_guess { return share_over(machine, weight, setting) }
+  combined(machine.map(curve => curve.estimate_over(weight, setting, sureness)))
+}
+
+pub fn cautious_average(machine: Machine, setting: Weight, sureness: Sureness) -> Weight {
+  if sureness == :best_guess { return average_can(machine, setting) }
+  margin = (standard_error(machine).units * sureness.k).ceil_div(1000)
+  average_can(machine, setting) - Weight.units(margin)
+}
+
+// How far luck in sampling typically moves the average can.
+fn standard_error(machine: Machine) -> Weight {
+  variance = machine.sum(curve => curve.scatter.powi(2) / F64(curve.cans))
+  Weight.from_float(variance.sqrt() / F64(machine.size), :ceiling) else panic("a scatter is small")
 }
 
 pub fn Limit.is_met(self, machine: Machine, setting: Weight) -> Bool {

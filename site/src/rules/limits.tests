@@ -2,7 +2,10 @@ import ./measures { one_percent }
 
 // At 431, the first head is three standard deviations above 425, and the second is just one.
 fn uneven() -> Machine {
-  [Curve { number: 1, offset: 0.0, scatter: 2.0 }, Curve { number: 2, offset: -5.0, scatter: 1.0 }]
+  [
+    Curve { number: 1, offset: 0.0, scatter: 2.0, cans: 8 },
+    Curve { number: 2, offset: -5.0, scatter: 1.0, cans: 8 },
+  ]
 }
 
 test "the machine's share is the average of its heads' shares" {
@@ -32,7 +35,16 @@ test "each kind of limit is met on one side of its line only" {
 }
 
 test "a share that's exactly what's allowed meets the limit" {
-  machine: Machine = [Curve { number: 1, offset: 0.0, scatter: 2.0 }]
+  machine: Machine = [Curve { number: 1, offset: 0.0, scatter: 2.0, cans: 8 }]
   expect Limit.light(425.0, 50 * one_percent).is_met(machine, 425.0)
   expect not Limit.light(425.0, 50 * one_percent - 1).is_met(machine, 425.0)
+}
+
+// The shares are Python's, with each head's rounded up first. The average's standard error is
+// √(4/8 + 1/8) ÷ 2, or 0.395285.
+test "the cautious figures allow for each head's luck" {
+  expect cautious_under(uneven(), 425.0, 431.0, :ninety) == 168_336_904
+  expect cautious_over(uneven(), 435.0, 431.0, :ninety_five) == 86_066_614
+  expect Sureness.all.map(sureness => cautious_average(uneven(), 431.0, sureness))
+    == [428.5, 427.993244, 427.849756]
 }

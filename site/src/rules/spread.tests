@@ -6,6 +6,7 @@ fn machine_of(heads: [(Int, F64)]) -> Machine {
     number: i + 1,
     offset: Weight(heads[i].0),
     scatter: heads[i].1,
+    cans: 8,
   })
 }
 

@@ -62,7 +62,7 @@ test "averages in thirds that add up to exactly the label meet it" {
 }
 
 test "with no scatter at all, a can that weighs just the label isn't light" {
-  steady: Machine = [Curve { number: 1, offset: 0.0, scatter: 0.0 }]
+  steady: Machine = [Curve { number: 1, offset: 0.0, scatter: 0.0, cans: 8 }]
   expect lowest_step(steady, [one_in_100, :average(425.0)], study([]).dial) == 10
 }
 
@@ -91,6 +91,7 @@ test "the target agrees with a slow model" (first: (i8, u8), others: List<(i8, u
       number,
       offset: Weight.units(Int(offset) * 100_000),
       scatter: 0.2 + F64(scatter) / 50.0,
+      cans: 8,
     })
   }
 
@@ -112,6 +113,7 @@ test "the limits are met in one stretch of the dial, too light below it and over
     number: i + 1,
     offset: Weight.units(Int(heads[i].0) * 20_000),
     scatter: F64(heads[i].1) / 100.0,
+    cans: 8,
   })
 
   shares = allowed.map(tenths => (Int(tenths) + 1) * one_percent / 10)

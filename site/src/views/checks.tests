@@ -5,7 +5,7 @@ type Percent = Decimal(7)
 type Millionths = Int where -8_000_000 <= it <= 8_000_000
 
 test "the figure beside a limit is within it just when the limit is met" (offset: Millionths) {
-  machine: Machine = [Curve { number: 1, offset: Weight.units(offset), scatter: 2.0 }]
+  machine: Machine = [Curve { number: 1, offset: Weight.units(offset), scatter: 2.0, cans: 8 }]
   slack = each(-1, 0, 1, 5000)
 
   label = limits.average_can(machine, 425.0) - Weight.units(slack)
