@@ -7,6 +7,7 @@ import ./rules/limits { Machine }
 import ./rules/measures { Weight }
 import ./rules/reading
 import ./rules/sheet { Currency, Field, HeadEntry, Sheet }
+import ./rules/sureness { Sureness }
 import ./rules/typing { Typing }
 import ./tally { Tally }
 import ./wording
@@ -18,6 +19,7 @@ var last_typed: Typing? = none
 
 pub live current = @store.value
 pub live unit = @current.unit
+pub live how_sure = @current.sureness
 pub live study = reading.study(@current)
 pub live advice = @study?.advice()
 
@@ -27,7 +29,7 @@ pub live as_sampled: Run? = Run.at(try @machine, try @study?.sampled_at)
 pub live at_target = adjusting.advised_run(try @study)
 
 pub live services: List<Run?>? =
-  adjusting.service_each(try @machine, try @study?.limits, try @study?.dial)
+  adjusting.service_each(try @machine, try @study?.limits, try @study?.dial, @how_sure)
 
 pub live worst = adjusting.worth_adjusting(try @services, @at_target)
 
@@ -40,7 +42,7 @@ pub live tally: Tally? = Tally {
 
 pub fn run_at_target(adjusted: Machine) -> Run? {
   found = try @study
-  Run.at_target(adjusted, found.limits, found.dial)
+  Run.at_target(adjusted, found.limits, found.dial, found.sureness)
 }
 
 // Writes a setting as the dial shows it, as in "434.0 g".
@@ -105,6 +107,8 @@ pub fn set_product(name: Str) {
 pub fn set_unit(chosen: Unit) { change(it => it.unit = chosen) }
 
 pub fn set_currency(chosen: Currency) { change(it => it.currency = chosen) }
+
+pub fn set_sureness(chosen: Sureness) { change(it => it.sureness = chosen) }
 
 pub fn set_needs_average(is_needed: Bool) { change(it => it.needs_average = is_needed) }
 

@@ -4,6 +4,7 @@ import ./head { Curve }
 import ./limits { Limit, Machine, average_can, meets_all }
 import ./measures { Weight }
 import ./spread { Spread }
+import ./sureness { Sureness }
 import ./target { Study, lowest_step }
 
 // A machine as it runs at one setting of the dial.
@@ -14,31 +15,33 @@ pub fn Run.at(machine: Machine, setting: Weight) -> Run {
 }
 
 // The machine at its own target, or none if no setting meets the limits.
-pub fn Run.at_target(machine: Machine, limits: [Limit], dial: Dial) -> Run? {
+pub fn Run.at_target(machine: Machine, limits: [Limit], dial: Dial, sureness: Sureness) -> Run? {
   // A saving is never got by breaking a limit.
-  claim if result is some(run) { meets_all(run.machine, limits, run.setting) }
+  claim if result is some(run) { meets_all(run.machine, limits, run.setting, sureness) }
 
-  claim (result is none)
-    == every steps in 0..=dial.last_step { not meets_all(machine, limits, dial.setting(steps)) }
+  claim (result is none) == every steps in 0..=dial.last_step {
+    not meets_all(machine, limits, dial.setting(steps), sureness)
+  }
 
   // It's this machine, at a whole step of the dial, and no lower step would do.
   claim if result is some(run) {
     identical(run.machine, machine)
       and run.average == average_can(machine, run.setting)
       and any steps in 0..=dial.last_step {
-        run.setting == dial.setting(steps)
-          and every lower in 0..steps { not meets_all(machine, limits, dial.setting(lower)) }
+        run.setting == dial.setting(steps) and every lower in 0..steps {
+          not meets_all(machine, limits, dial.setting(lower), sureness)
+        }
       }
   }
 
-  Run.at(machine, dial.setting(try lowest_step(machine, limits, dial)))
+  Run.at(machine, dial.setting(try lowest_step(machine, limits, dial, sureness)))
 }
 
 // The run that the top bar shows, and that the cost and the savings are counted from.
 pub fn advised_run(study: Study) -> Run? {
   claim match study.advice() {
     :set_to(steps) => result is some(run) and run.setting == study.dial.setting(steps)
-    :no_setting | :weigh_more => result is none
+    :too_few | :no_setting | :weigh_more => result is none
   }
 
   claim if result is some(run) {
@@ -47,7 +50,7 @@ pub fn advised_run(study: Study) -> Run? {
       and run.average == average_can(machine, run.setting)
   }
 
-  Run.at_target(try study.whole_machine(), study.limits, study.dial)
+  Run.at_target(try study.whole_machine(), study.limits, study.dial, study.sureness)
 }
 
 // Whether `offset` is the average of all the heads but one, rounded down to a millionth.
@@ -127,10 +130,15 @@ fn with_head(machine: Machine, index: Size, curve: Curve) -> Machine {
 }
 
 // For each head, how the machine would run at its new target if that head alone were serviced.
-pub fn service_each(machine: Machine, limits: [Limit], dial: Dial) -> List<Run?> {
+pub fn service_each(
+  machine: Machine,
+  limits: [Limit],
+  dial: Dial,
+  sureness: Sureness,
+) -> List<Run?> {
   claim result.size == machine.size
   claim every i in 0..machine.size {
-    identical(result[i], Run.at_target(serviced(machine, i), limits, dial))
+    identical(result[i], Run.at_target(serviced(machine, i), limits, dial, sureness))
   }
 
   // The page names a head by its place in a run's machine.
@@ -141,7 +149,10 @@ pub fn service_each(machine: Machine, limits: [Limit], dial: Dial) -> List<Run?>
     }
   }
 
-  List.filled_by(machine.size, index => Run.at_target(serviced(machine, index), limits, dial))
+  List.filled_by(
+    machine.size,
+    index => Run.at_target(serviced(machine, index), limits, dial, sureness),
+  )
 }
 
 // The worst head is the one whose service leaves the lightest average can, and so saves the most.
@@ -185,15 +196,19 @@ fn is_better(run: Run, other: Run?) -> Bool { run.average < (other?.average else
 // Follows the page's steps, from the study to the head that it names as the worst.
 pub proof fn names_the_head_that_saves_most(study: Study, machine: Machine, worst: Size) {
   require study.whole_machine() is some(whole) and identical(whole, machine)
-  require worth_adjusting(service_each(machine, study.limits, study.dial), advised_run(study))
-    == worst
+  require worth_adjusting(
+    service_each(machine, study.limits, study.dial, study.sureness),
+    advised_run(study),
+  ) == worst
 
   claim worst < study.heads.size and machine[worst].number == study.heads[worst].number
-  claim Run.at_target(serviced(machine, worst), study.limits, study.dial) is some(best)
+  claim Run.at_target(serviced(machine, worst), study.limits, study.dial, study.sureness)
+      is some(best)
     and best.machine[worst].number == study.heads[worst].number
     and (if advised_run(study) is some(before) { best.average < before.average })
     and every other in 0..machine.size {
-      if Run.at_target(serviced(machine, other), study.limits, study.dial) is some(run) {
+      if Run.at_target(serviced(machine, other), study.limits, study.dial, study.sureness)
+          is some(run) {
         best.average <= run.average
       }
     }

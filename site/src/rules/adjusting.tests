@@ -40,32 +40,32 @@ test "a single head has no others to be matched to" {
 
 // At 427, the serviced machine's heads make 2.28%, 0.13% and 0.62% light cans, or 1.01% together.
 test "an adjusted machine gets its own target" {
-  run = Run.at_target(serviced(machine_with(-6.0, 3.0), 2), one_in_100, wide_dial)
+  run = Run.at_target(serviced(machine_with(-6.0, 3.0), 2), one_in_100, wide_dial, :best_guess)
   expect run?.setting == 427.5 and run?.average == 428.0
 }
 
 test "the worst head may be light, heavy or wide" {
   for machine in [machine_with(-6.0, 1.0), machine_with(9.0, 1.0), machine_with(0.5, 5.0)] {
-    expect worst_head(service_each(machine, one_in_100, wide_dial)) == 2
+    expect worst_head(service_each(machine, one_in_100, wide_dial, :best_guess)) == 2
   }
 }
 
 test "servicing the worst head can meet limits that no setting met" {
   limits = [one_in_100[0], :heavy(433.0, one_percent)]
-  expect Run.at_target(machine_with(-6.0, 1.0), limits, wide_dial) is none
-  runs = service_each(machine_with(-6.0, 1.0), limits, wide_dial)
+  expect Run.at_target(machine_with(-6.0, 1.0), limits, wide_dial, :best_guess) is none
+  runs = service_each(machine_with(-6.0, 1.0), limits, wide_dial, :best_guess)
   expect runs.map(run => run?.setting) == [none, none, 427.5]
   expect worst_head(runs) == 2
 }
 
 test "of two heads that are equally bad, the first is named" {
-  run = Run.at_target(machine_with(0.0, 1.0), one_in_100, wide_dial)
+  run = Run.at_target(machine_with(0.0, 1.0), one_in_100, wide_dial, :best_guess)
   expect worst_head([none, run, run]) == 1
   expect worst_head([none, none]) is none
 }
 
 test "on an even machine, no head is worth adjusting" {
   even = evened(machine_with(0.5, 1.0))
-  unadjusted = Run.at_target(even, one_in_100, wide_dial)
-  expect worth_adjusting(service_each(even, one_in_100, wide_dial), unadjusted) is none
+  unadjusted = Run.at_target(even, one_in_100, wide_dial, :best_guess)
+  expect worth_adjusting(service_each(even, one_in_100, wide_dial, :best_guess), unadjusted) is none
 }

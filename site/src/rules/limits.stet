@@ -70,27 +70,28 @@ fn standard_error(machine: Machine) -> Weight {
   Weight.from_float(variance.sqrt() / F64(machine.size), :ceiling) else panic("a scatter is small")
 }
 
-pub fn Limit.is_met(self, machine: Machine, setting: Weight) -> Bool {
+pub fn Limit.is_met(self, machine: Machine, setting: Weight, sureness: Sureness) -> Bool {
   // This says it in totals over the heads, so no rounding can let a limit slip or refuse a tie.
-  claim result == match self {
-    :average(label) =>
-      machine.sum(curve => curve.offset.units) >= (label.units - setting.units) * machine.size
-    :light(weight, allowed) | :very_light(weight, allowed) =>
-      machine.sum(curve => curve.share_under(weight, setting)) <= allowed * machine.size
-    :light_from_one_head(label, allowed) => every curve in machine {
-      curve.share_under(label, setting) <= allowed
+  claim sureness != :best_guess
+    or result == match self {
+      :average(label) =>
+        machine.sum(curve => curve.offset.units) >= (label.units - setting.units) * machine.size
+      :light(weight, allowed) | :very_light(weight, allowed) =>
+        machine.sum(curve => curve.share_under(weight, setting)) <= allowed * machine.size
+      :light_from_one_head(label, allowed) => every curve in machine {
+        curve.share_under(label, setting) <= allowed
+      }
+      :heavy(ceiling, allowed) =>
+        machine.sum(curve => curve.share_over(ceiling, setting)) <= allowed * machine.size
     }
-    :heavy(ceiling, allowed) =>
-      machine.sum(curve => curve.share_over(ceiling, setting)) <= allowed * machine.size
-  }
 
   match self {
-    :average(label) => average_can(machine, setting) >= label
-    :light(label, allowed) => share_under(machine, label, setting) <= allowed
+    :average(label) => cautious_average(machine, setting, sureness) >= label
+    :light(label, allowed) => cautious_under(machine, label, setting, sureness) <= allowed
     :light_from_one_head(label, allowed) =>
-      machine.all(curve => curve.share_under(label, setting) <= allowed)
-    :very_light(floor, allowed) => share_under(machine, floor, setting) <= allowed
-    :heavy(ceiling, allowed) => share_over(machine, ceiling, setting) <= allowed
+      machine.all(curve => curve.estimate_under(label, setting, sureness).cautious <= allowed)
+    :very_light(floor, allowed) => cautious_under(machine, floor, setting, sureness) <= allowed
+    :heavy(ceiling, allowed) => cautious_over(machine, ceiling, setting, sureness) <= allowed
   }
 }
 
@@ -99,19 +100,28 @@ pub spec fn has_falling_tails(machine: Machine) -> Bool {
 }
 
 // As the dial turns up, a limit on overfull cans only gets harder, and any other only gets easier.
-pub proof fn moves_one_way(limit: Limit, machine: Machine, lower: Weight, higher: Weight) {
+pub proof fn moves_one_way(
+  limit: Limit,
+  machine: Machine,
+  lower: Weight,
+  higher: Weight,
+  sureness: Sureness,
+) {
   require has_falling_tails(machine), lower <= higher
 
-  claim if limit is :heavy(_, _) and limit.is_met(machine, higher) { limit.is_met(machine, lower) }
-  claim if limit is not :heavy(_, _) and limit.is_met(machine, lower) {
-    limit.is_met(machine, higher)
+  claim if limit is :heavy(_, _) and limit.is_met(machine, higher, sureness) {
+    limit.is_met(machine, lower, sureness)
+  }
+
+  claim if limit is not :heavy(_, _) and limit.is_met(machine, lower, sureness) {
+    limit.is_met(machine, higher, sureness)
   }
 }
 
-pub fn meets_all(machine: Machine, limits: [Limit], setting: Weight) -> Bool {
-  claim result == every limit in limits { limit.is_met(machine, setting) }
+pub fn meets_all(machine: Machine, limits: [Limit], setting: Weight, sureness: Sureness) -> Bool {
+  claim result == every limit in limits { limit.is_met(machine, setting, sureness) }
 
-  limits.all(limit => limit.is_met(machine, setting))
+  limits.all(limit => limit.is_met(machine, setting, sureness))
 }
 
 // So the settings that meet the limits have no gaps between them.
@@ -121,15 +131,16 @@ pub proof fn met_between(
   low: Weight,
   middle: Weight,
   high: Weight,
+  sureness: Sureness,
 ) {
   require has_falling_tails(machine), low <= middle <= high
-  require meets_all(machine, limits, low), meets_all(machine, limits, high)
+  require meets_all(machine, limits, low, sureness), meets_all(machine, limits, high, sureness)
 
-  claim meets_all(machine, limits, middle)
+  claim meets_all(machine, limits, middle, sureness)
 
-  prove every limit in limits { limit.is_met(machine, middle) } by {
-    moves_one_way(limit, machine, low, middle)
-    moves_one_way(limit, machine, middle, high)
+  prove every limit in limits { limit.is_met(machine, middle, sureness) } by {
+    moves_one_way(limit, machine, low, middle, sureness)
+    moves_one_way(limit, machine, middle, high, sureness)
   }
 }
 

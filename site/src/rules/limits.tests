@@ -30,14 +30,16 @@ test "each kind of limit is met on one side of its line only" {
     :heavy(435.0, one_percent),
   ]
 
-  expect meets_all(uneven(), is_met, 431.0)
-  for limit in is_broken { expect not meets_all(uneven(), [is_met[0], limit], 431.0) }
+  expect meets_all(uneven(), is_met, 431.0, :best_guess)
+  for limit in is_broken {
+    expect not meets_all(uneven(), [is_met[0], limit], 431.0, :best_guess)
+  }
 }
 
 test "a share that's exactly what's allowed meets the limit" {
   machine: Machine = [Curve { number: 1, offset: 0.0, scatter: 2.0, cans: 8 }]
-  expect Limit.light(425.0, 50 * one_percent).is_met(machine, 425.0)
-  expect not Limit.light(425.0, 50 * one_percent - 1).is_met(machine, 425.0)
+  expect Limit.light(425.0, 50 * one_percent).is_met(machine, 425.0, :best_guess)
+  expect not Limit.light(425.0, 50 * one_percent - 1).is_met(machine, 425.0, :best_guess)
 }
 
 // The shares are Python's, with each head's rounded up first. The average's standard error is

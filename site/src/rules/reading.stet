@@ -146,6 +146,7 @@ pub fn study(sheet: Sheet) -> Study? {
   // Each of the other figures comes from its own field.
   claim if result is some(found) {
     weight(sheet, :label) == found.label
+      and sheet.sureness == found.sureness
       and min_samples(sheet) == found.min_samples
       and weight(sheet, :sampled_at) == found.sampled_at
       and weight(sheet, :lowest) == found.dial.lowest
@@ -172,6 +173,7 @@ pub fn study(sheet: Sheet) -> Study? {
       try weight(sheet, :step),
     ),
     limits: try entered_limits(sheet),
+    sureness: sheet.sureness,
   }
 }
 

@@ -1,6 +1,7 @@
 // All that the quality lead has entered, kept as she typed it, so a half-filled sheet can be saved.
 import json { Json }
 import ./cost { Unit }
+import ./sureness { Sureness }
 
 pub table Field | title: Str {
   label         | "Label weight"
@@ -32,6 +33,7 @@ pub data Sheet {
   unit: Unit = :grams,
   currency: Currency = :dollars,
   needs_average: Bool = true,
+  sureness: Sureness = :best_guess,
   entries: Map<Field, Text> = Map(),
   heads: List<HeadEntry> = [],
 }

@@ -3,6 +3,7 @@ import ./dial { Dial }
 import ./head { Head, MinSamples }
 import ./limits { Limit, Machine, has_falling_tails, meets_all, met_between, moves_one_way }
 import ./measures { Weight }
+import ./sureness { Sureness }
 
 // `sampled_at` is where the dial stood when the samples were filled.
 pub data Study {
@@ -12,23 +13,25 @@ pub data Study {
   sampled_at: Weight,
   dial: Dial,
   limits: List<Limit>,
+  sureness: Sureness,
 }
 
-pub type Advice = set_to(steps: Int) | no_setting | weigh_more
+// The samples are `too_few` if only the best guess has a setting.
+pub type Advice = set_to(steps: Int) | too_few | no_setting | weigh_more
 
 // Returns the number of steps above the dial's lowest mark. It tries them all in order, so it
 // doesn't rest on how the shares rise or fall as the dial turns.
-pub fn lowest_step(machine: Machine, limits: [Limit], dial: Dial) -> Int? {
+pub fn lowest_step(machine: Machine, limits: [Limit], dial: Dial, sureness: Sureness) -> Int? {
   claim if result is some(steps) {
-    0 <= steps <= dial.last_step and meets_all(machine, limits, dial.setting(steps))
+    0 <= steps <= dial.last_step and meets_all(machine, limits, dial.setting(steps), sureness)
   }
 
   claim every lower in 0..(result else (dial.last_step + 1)) {
-    not meets_all(machine, limits, dial.setting(lower))
+    not meets_all(machine, limits, dial.setting(lower), sureness)
   }
 
   for steps in 0..=dial.last_step {
-    if meets_all(machine, limits, dial.setting(steps)) { return steps }
+    if meets_all(machine, limits, dial.setting(steps), sureness) { return steps }
   }
 
   none
@@ -76,9 +79,10 @@ pub fn Study.whole_machine(self) -> Machine? {
 pub fn Study.advice(self) -> Advice {
   claim (result is :weigh_more) == (@whole_machine() is none)
   claim if @whole_machine() is some(machine) {
-    match lowest_step(machine, @limits, @dial) {
+    match lowest_step(machine, @limits, @dial, @sureness) {
       some(steps) => result == :set_to(steps)
-      none => result == :no_setting
+      none if lowest_step(machine, @limits, @dial, :best_guess) is none => result == :no_setting
+      none => result == :too_few
     }
   }
 
@@ -97,37 +101,48 @@ pub fn Study.advice(self) -> Advice {
   }
 
   machine = @whole_machine() else return :weigh_more
-  :set_to(lowest_step(machine, @limits, @dial) else return :no_setting)
+  if lowest_step(machine, @limits, @dial, @sureness) is some(steps) { return :set_to(steps) }
+  if @sureness != :best_guess and lowest_step(machine, @limits, @dial, :best_guess) is not none {
+    return :too_few
+  }
+
+  :no_setting
 }
 
 spec fn is_too_light(machine: Machine, limits: [Limit], setting: Weight) -> Bool {
   any limit in limits {
-    limit is not :heavy(_, _) and not limit.is_met(machine, setting)
+    limit is not :heavy(_, _) and not limit.is_met(machine, setting, :best_guess)
   }
 }
 
 spec fn is_heavy_enough(machine: Machine, limits: [Limit], setting: Weight) -> Bool {
   every limit in limits {
-    if limit is not :heavy(_, _) and limit.is_met(machine, setting) returns is_met { is_met }
+    if limit is not :heavy(_, _) and limit.is_met(machine, setting, :best_guess) returns is_met {
+      is_met
+    }
   }
 }
 
 proof fn stays_heavy_enough(machine: Machine, limits: [Limit], lower: Weight, higher: Weight) {
   require lower <= higher
-  require every limit in limits { limit is :heavy(_, _) or limit.is_met(machine, lower) }
+  require every limit in limits {
+    limit is :heavy(_, _) or limit.is_met(machine, lower, :best_guess)
+  }
 
   claim if has_falling_tails(machine) { is_heavy_enough(machine, limits, higher) }
 
   if has_falling_tails(machine) {
     prove every limit in limits {
-      if limit is not :heavy(_, _) and limit.is_met(machine, higher) returns is_met { is_met }
+      if limit is not :heavy(_, _) and limit.is_met(machine, higher, :best_guess) returns is_met {
+        is_met
+      }
     } by {
-      moves_one_way(limit, machine, lower, higher)
+      moves_one_way(limit, machine, lower, higher, :best_guess)
     }
   }
 }
 
-// Where the target would be with no limit on overfull cans, which explains why there's no setting.
+// Where the best guess would be with no limit on overfull cans, which explains why it has none.
 pub fn heavy_enough_step(machine: Machine, limits: [Limit], dial: Dial) -> Int? {
   claim if result is some(steps) { 0 <= steps <= dial.last_step }
 
@@ -143,7 +158,8 @@ pub fn heavy_enough_step(machine: Machine, limits: [Limit], dial: Dial) -> Int? 
     }
   }
 
-  steps = try lowest_step(machine, limits.filter(limit => limit is not :heavy(_, _)), dial)
+  steps =
+    try lowest_step(machine, limits.filter(limit => limit is not :heavy(_, _)), dial, :best_guess)
 
   prove every higher in steps..=dial.last_step {
     if has_falling_tails(machine) and dial.setting(higher) returns setting {
@@ -162,33 +178,45 @@ pub fn Study.heavy_enough_step(self) -> Int? {
 
 // The first and the last step that meet the limits. Each limit only gets easier, or only harder, as
 // the dial turns up, so the steps between them do too.
-pub fn steps_meeting(machine: Machine, limits: [Limit], dial: Dial) -> (Int, Int)? {
-  claim result?.0 == lowest_step(machine, limits, dial)
+pub fn steps_meeting(
+  machine: Machine,
+  limits: [Limit],
+  dial: Dial,
+  sureness: Sureness,
+) -> (Int, Int)? {
+  claim result?.0 == lowest_step(machine, limits, dial, sureness)
   claim if result is some((first, last)) {
     first <= last <= dial.last_step
-      and meets_all(machine, limits, dial.setting(last))
+      and meets_all(machine, limits, dial.setting(last), sureness)
       and every higher in last + 1..=dial.last_step {
-        not meets_all(machine, limits, dial.setting(higher))
+        not meets_all(machine, limits, dial.setting(higher), sureness)
       }
   }
 
   // The harm to avoid is a step that's drawn as safe, and breaks a limit.
   claim if result is some((first, last)) and has_falling_tails(machine) {
     every steps in first..=last {
-      if meets_all(machine, limits, dial.setting(steps)) returns is_met { is_met }
+      if meets_all(machine, limits, dial.setting(steps), sureness) returns is_met { is_met }
     }
   }
 
-  first = try lowest_step(machine, limits, dial)
+  first = try lowest_step(machine, limits, dial, sureness)
   var last = dial.last_step
-  while not meets_all(machine, limits, dial.setting(last)) { last -= 1 }
+  while not meets_all(machine, limits, dial.setting(last), sureness) { last -= 1 }
   prove every steps in first..=last {
     if has_falling_tails(machine)
-        and meets_all(machine, limits, dial.setting(steps)) returns is_met {
+        and meets_all(machine, limits, dial.setting(steps), sureness) returns is_met {
       is_met
     }
   } by {
-    met_between(machine, limits, dial.setting(first), dial.setting(steps), dial.setting(last))
+    met_between(
+      machine,
+      limits,
+      dial.setting(first),
+      dial.setting(steps),
+      dial.setting(last),
+      sureness,
+    )
   }
 
   (first, last)

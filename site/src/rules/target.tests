@@ -13,6 +13,7 @@ fn study(limits: List<Limit>) -> Study {
     sampled_at: 430.0,
     dial: Dial { lowest: 420.0, step: 0.5, last_step: 40 },
     limits,
+    sureness: :best_guess,
   }
 }
 
@@ -63,7 +64,7 @@ test "averages in thirds that add up to exactly the label meet it" {
 
 test "with no scatter at all, a can that weighs just the label isn't light" {
   steady: Machine = [Curve { number: 1, offset: 0.0, scatter: 0.0, cans: 8 }]
-  expect lowest_step(steady, [one_in_100, :average(425.0)], study([]).dial) == 10
+  expect lowest_step(steady, [one_in_100, :average(425.0)], study([]).dial, :best_guess) == 10
 }
 
 // The area under a bell curve below `weight`, added up in thin strips, with no error function.
@@ -97,7 +98,7 @@ test "the target agrees with a slow model" (first: (i8, u8), others: List<(i8, u
 
   dial = Dial { lowest: 380.0, step: 0.5, last_step: 200 }
   allowed = Int(tenths) + 1
-  steps = lowest_step(curves, [:light(425.0, allowed * one_percent / 10)], dial)
+  steps = lowest_step(curves, [:light(425.0, allowed * one_percent / 10)], dial, :best_guess)
     else panic("the dial is wide enough")
   expect light_at(curves, dial.setting(steps)) <= F64(allowed) / 1000.0 + 1e-5
   expect light_at(curves, dial.setting(steps - 1)) > F64(allowed) / 1000.0 - 1e-5
@@ -126,13 +127,16 @@ test "the limits are met in one stretch of the dial, too light below it and over
   ]
 
   limits = others + [overfull]
-  (band, from) = (steps_meeting(machine, limits, dial), heavy_enough_step(machine, limits, dial))
+  (band, from) =
+    (steps_meeting(machine, limits, dial, :best_guess), heavy_enough_step(machine, limits, dial))
   for steps in 0..=dial.last_step {
     setting = dial.setting(steps)
-    expect meets_all(machine, limits, setting)
+    expect meets_all(machine, limits, setting, :best_guess)
       == (band is some((first, last)) and first <= steps <= last)
     is_from_there_up = from is some(lowest) and steps >= lowest
-    expect meets_all(machine, others, setting) == is_from_there_up
-    if band is none and is_from_there_up { expect not overfull.is_met(machine, setting) }
+    expect meets_all(machine, others, setting, :best_guess) == is_from_there_up
+    if band is none and is_from_there_up {
+      expect not overfull.is_met(machine, setting, :best_guess)
+    }
   }
 }

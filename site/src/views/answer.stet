@@ -14,6 +14,7 @@ pub view Answer() {
       if worksheet.study is some(study) and worksheet.advice is some(advice) {
         match advice {
           :set_to(steps) => <Target study={study} steps={steps}/>
+          :too_few => <TooFew study={study}/>
           :no_setting => <NoSetting study={study}/>
           :weigh_more => <WeighMore study={study}/>
         }
@@ -81,6 +82,19 @@ view Target(study: Study, steps: Int) {
       "It's the lowest step that meets every limit."
     }
   </p>
+  <p class="how-sure">
+    if study.sureness == :best_guess {
+      "It's a best guess, with no margin for the smallness of your samples."
+    } else {
+      "It has a margin, to be about {study.sureness.title} sure of each limit."
+    }
+  </p>
+}
+
+view TooFew(study: Study) {
+  <h2>"The samples are too few to be {study.sureness.title} sure"</h2>
+  <p>"No setting meets every limit with that margin."</p>
+  <Remedy study={study}/>
 }
 
 view NoSetting(study: Study) {
@@ -98,6 +112,10 @@ view NoSetting(study: Study) {
       "The cans aren't heavy enough even at the dial's highest step, {highest}."
     }
   </p>
+  <Remedy study={study}/>
+}
+
+view Remedy(study: Study) {
   if worksheet.worst is some(worst) and study.heads.get(worst) is some(culprit) {
     <p class="aside">"Adjusting head {culprit.number} would make a setting possible."</p>
   }
@@ -129,7 +147,9 @@ view WeighMore(study: Study) {
   if study.known_machine() is some(machine) and worksheet.run_at_target(machine) is some(run) {
     <p class="aside">
       "Provisional: the other heads alone would need "
-      <b>{worksheet.on_dial(run.setting)}</b> ". Don't set the filler by that."
+      <b>{worksheet.on_dial(run.setting)}</b>
+      if study.sureness != :best_guess { ", to be about {study.sureness.title} sure" }
+      ". Don't set the filler by that."
     </p>
   }
 }

@@ -5,6 +5,7 @@ import ../rules/cost { Unit }
 import ../rules/dial { Dial }
 import ../rules/limits { Limit, Machine }
 import ../rules/measures { Weight }
+import ../rules/sureness { Sureness }
 import ../rules/target { Study, steps_meeting }
 import ../wording
 import ../worksheet
@@ -12,7 +13,13 @@ import ../worksheet
 pub view Checks(study: Study, machine: Machine, steps: Int) {
   <ul class="checks" aria-label="Limits">
     for i, limit in study.limits key i {
-      <Check limit={limit} machine={machine} marks={study.dial} steps={steps}/>
+      <Check
+        limit={limit}
+        machine={machine}
+        marks={study.dial}
+        steps={steps}
+        sureness={study.sureness}
+      />
     }
   </ul>
   if worksheet.tally is some(tally) {
@@ -24,9 +31,9 @@ pub view Checks(study: Study, machine: Machine, steps: Int) {
   }
 }
 
-view Check(limit: Limit, machine: Machine, marks: Dial, steps: Int) {
-  live band = steps_meeting(machine, [limit], marks)
-  live is_met = limit.is_met(machine, marks.setting(steps))
+view Check(limit: Limit, machine: Machine, marks: Dial, steps: Int, sureness: Sureness) {
+  live band = steps_meeting(machine, [limit], marks, sureness)
+  live is_met = limit.is_met(machine, marks.setting(steps), sureness)
 
   <li class="gauge-row" class.broken={not @is_met}>
     <span class="rule">{describe(limit, worksheet.unit)}</span>

@@ -21,6 +21,7 @@ test "the figure beside a limit is within it just when the limit is met" (offset
     (Limit.heavy(425.0, over), over),
   ] {
     percent = Percent.read(measure(limit, machine, 425.0, :grams).replace("%", ""))
-    expect percent is some(shown) and (shown.units <= allowed) == limit.is_met(machine, 425.0)
+    expect percent is some(shown)
+      and (shown.units <= allowed) == limit.is_met(machine, 425.0, :best_guess)
   }
 }

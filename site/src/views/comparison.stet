@@ -120,14 +120,16 @@ view Picture(title: Str, run: Run, number: Int, axis: Axis, study: Study) {
 }
 
 view Bar(course: Course, longest: Weight, study: Study, tally: Tally) {
+  with_margin = if study.sureness == :best_guess { "" } else { " with the margin" }
+
   <li>
     <div class="name">
       <b>{course.name}</b>
       if course.run is some(run) {
         <small>
           "Dial at {worksheet.on_dial(run.setting)}"
-          if not meets_all(run.machine, study.limits, run.setting) {
-            <span class="danger">", which breaks a limit"</span>
+          if not meets_all(run.machine, study.limits, run.setting, study.sureness) {
+            <span class="danger">", which breaks a limit{with_margin}"</span>
           }
         </small>
       }
@@ -143,7 +145,7 @@ view Bar(course: Course, longest: Weight, study: Study, tally: Tally) {
         }
       </div>
     } else {
-      <div class="muted">"No setting meets every limit"</div>
+      <div class="muted">"No setting meets every limit{with_margin}"</div>
     }
   </li>
 }

@@ -1,4 +1,5 @@
 import test_tabs { BrowserTab, css, open_tab }
+import ../examples { open_example, open_plain }
 
 with test_tabs
 
@@ -87,4 +88,31 @@ test "the pictures show the chosen head before and after" {
   tab = open_tab("/")
   expect middle_of_chosen(tab, 1, 433.78125) == 428.9
   expect middle_of_chosen(tab, 2, 429.7575) == 429.8
+}
+
+test "every setting in the comparisons has the margin" {
+  tab = open_plain("90%")
+  expect settings(tab)
+    == ["Dial at 437.0 g", "Dial at 436.5 g", "Dial at 431.5 g", "Dial at 430.5 g"]
+  expect amounts(tab)[0] == "$162,581"
+  expect tab.texts(css(".amount small")).last() == "saves $69,327 a year"
+  expect tab.texts(css(".giveaway .saving")).last() == "saves $69,327 a year"
+  expect tab.has_text(css(".unevenness"), "the dial could go to 432.0 g.")
+}
+
+test "an adjusted head keeps its count of cans" {
+  tab = open_plain("90%")
+  tab.type("Head 4", "{tab.value("Head 4")} ".repeat(3))
+  expect settings(tab)[1..] == ["Dial at 435.0 g", "Dial at 431.0 g", "Dial at 430.5 g"]
+}
+
+test "a setting that only the best guess passes is said to fail with the margin" {
+  tab = open_example("90%")
+  expect settings(tab) == [
+    "Dial at 437.0 g, which breaks a limit with the margin",
+    "Dial at 433.0 g",
+    "Dial at 430.5 g",
+  ]
+  expect tab.texts(css(".courses li"))[1]
+    == "At the target No setting meets every limit with the margin"
 }

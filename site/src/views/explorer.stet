@@ -8,7 +8,7 @@ import ./curves { Curves }
 fn home_step(study: Study) -> Int {
   match study.advice() {
     :set_to(steps) => steps
-    :no_setting => study.heavy_enough_step() else study.dial.last_step
+    :too_few | :no_setting => study.heavy_enough_step() else study.dial.last_step
     :weigh_more => study.dial.nearest_step(study.sampled_at)
   }
 }

@@ -26,7 +26,7 @@ fn arc(from: F64, to: F64, radius: F64) -> Text {
 pub view Gauge(study: Study) {
   live marks = study.dial
   live stride = max(@marks.last_step.ceil_div(most_ticks), 1)
-  live band = steps_meeting(try study.whole_machine(), study.limits, @marks)
+  live band = steps_meeting(try study.whole_machine(), study.limits, @marks, study.sureness)
 
   <svg class="gauge" viewBox="-100 -100 200 186" aria-hidden="true">
     <path class="rim" d={arc(-sweep, sweep, 82.0)}/>

@@ -2,6 +2,7 @@
 import ../rules/cost { Unit }
 import ../rules/reading
 import ../rules/sheet { Currency, Field }
+import ../rules/sureness { Sureness }
 import ../worksheet
 
 pub view CanFields() {
@@ -19,6 +20,12 @@ pub view CanFields() {
     </label>
     <Entry field={:label} unit={worksheet.unit.symbol}/>
     <Entry field={:light_share} unit="%"/>
+    <label>
+      "How sure"
+      <select value={worksheet.how_sure} on.change={worksheet.set_sureness(value)}>
+        for choice in Sureness.all { <option value={choice.name}>{choice.title}</option> }
+      </select>
+    </label>
   </fieldset>
 }
 

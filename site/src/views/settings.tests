@@ -1,4 +1,5 @@
 import test_tabs { BrowserTab, css, open_tab }
+import ../examples { open_plain }
 
 with test_tabs
 
@@ -59,4 +60,39 @@ test "while a mark is missing or wrong, the sampled setting isn't faulted" {
   tab.type("Lowest mark", "440")
   tab.type("Highest mark", "")
   expect_only_listed(tab, "Highest mark")
+}
+
+fn choice_and_target(tab: BrowserTab) -> List<Text> {
+  tab.texts(css(".verdict")) + [tab.value("How sure")]
+}
+
+test "how sure is undone, saved and printed like any entry" {
+  tab = open_plain("90%")
+  tab.type("How sure", "95%")
+  expect choice_and_target(tab) == ["Target 437.5 g", "ninety_five"]
+  tab.click("Undo")
+  expect choice_and_target(tab) == ["Target 436.5 g", "ninety"]
+  tab.reload()
+  expect choice_and_target(tab) == ["Target 436.5 g", "ninety"]
+  tab.set_printing(true)
+  expect tab.is_visible("How sure") and choice_and_target(tab) == ["Target 436.5 g", "ninety"]
+  expect tab.is_visible("It has a margin, to be about 90% sure of each limit.")
+}
+
+test "the example and a blank sheet have Best guess" {
+  tab = open_plain("95%")
+  tab.click("New sheet")
+  tab.click(each("Start blank", "Load the example"))
+  expect tab.value("How sure") == "best_guess"
+}
+
+test "a sheet that was saved before there was a choice has Best guess" {
+  tab = open_plain("90%")
+  saved = tab.stored(:local, "sheet") else panic("the sheet is saved")
+  older = saved.replace(`"sureness":"ninety",`, "")
+  expect not older.contains("sureness")
+  tab.store(:local, "sheet", older)
+  tab.reload()
+  expect choice_and_target(tab) == ["Target 434.0 g", "best_guess"]
+  expect tab.value("Overfull is over") == "" and tab.texts(css(".figure b")) == ["$121,181"]
 }
