@@ -62,12 +62,13 @@ main {
 /* A row whose middle column stands for the dial, from its lowest mark to its highest. */
 .gauge-row {
   display: grid;
-  grid-template-columns: min(16rem, 36%) minmax(0, 1fr) 6.5rem;
+  grid-template-columns: min(16rem, 36%) minmax(0, 1fr) var(--figure-width, 6.5rem);
   align-items: center;
   gap: 0.1rem 1rem;
   font-variant-numeric: tabular-nums;
 }
 
+.explorer.cautious { --figure-width: 11rem; }
 .gauge-row > :last-child { justify-self: end; }
 .trial { padding-top: 1rem; border-top: 1px solid var(--border); }
 .trial input { width: 100%; margin: 0; }

@@ -144,9 +144,20 @@ pub proof fn met_between(
   }
 }
 
-pub fn largest_share_under(machine: Machine, weight: Weight, setting: Weight) -> Share {
-  claim every curve in machine { curve.share_under(weight, setting) <= result }
-  claim any curve in machine { curve.share_under(weight, setting) == result }
+pub fn largest_share_under(
+  machine: Machine,
+  weight: Weight,
+  setting: Weight,
+  sureness: Sureness,
+) -> Share {
+  claim every curve in machine {
+    curve.estimate_under(weight, setting, sureness).cautious <= result
+  }
 
-  machine.map(curve => curve.share_under(weight, setting)).max() else panic("a machine has a head")
+  claim any curve in machine {
+    curve.estimate_under(weight, setting, sureness).cautious == result
+  }
+
+  machine.map(curve => curve.estimate_under(weight, setting, sureness).cautious).max()
+    else panic("a machine has a head")
 }

@@ -16,3 +16,6 @@ li { margin: 0; }
 .standing { display: flex; align-items: center; gap: 0.4rem; }
 .standing :global(svg) { color: var(--good); }
 .broken .standing, .broken .standing :global(svg) { color: var(--bad); font-weight: 700; }
+
+.figures { text-align: end; white-space: nowrap; line-height: 1.25; }
+.figures small { display: block; color: var(--muted-foreground); font-weight: 400; }

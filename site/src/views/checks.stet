@@ -33,7 +33,9 @@ pub view Checks(study: Study, machine: Machine, steps: Int) {
 
 view Check(limit: Limit, machine: Machine, marks: Dial, steps: Int, sureness: Sureness) {
   live band = steps_meeting(machine, [limit], marks, sureness)
-  live is_met = limit.is_met(machine, marks.setting(steps), sureness)
+  live setting = marks.setting(steps)
+  live is_met = limit.is_met(machine, @setting, sureness)
+  live figure = measure(limit, machine, @setting, sureness, worksheet.unit)
 
   <li class="gauge-row" class.broken={not @is_met}>
     <span class="rule">{describe(limit, worksheet.unit)}</span>
@@ -48,7 +50,16 @@ view Check(limit: Limit, machine: Machine, marks: Dial, steps: Int, sureness: Su
       <div class="pointer" style.left="{along(marks, steps)}%"></div>
     </div>
     <span class="standing">
-      {measure(limit, machine, marks.setting(steps), worksheet.unit)}
+      if sureness == :best_guess {
+        {@figure}
+      } else {
+        <span class="figures">
+          <small>
+            "best guess {measure(limit, machine, @setting, :best_guess, worksheet.unit)}"
+          </small>
+          " cautious {@figure}"
+        </span>
+      }
       <Icon name={if @is_met { icons.circle_check } else { icons.circle_x }}/>
       <span class="sr-only">
         if @is_met { "met" } else { "broken" }
@@ -78,14 +89,21 @@ fn describe_band(band: (Int, Int)?, marks: Dial) -> Text {
 }
 
 // The figure that a limit is about.
-fn measure(limit: Limit, machine: Machine, setting: Weight, unit: Unit) -> Text {
+fn measure(
+  limit: Limit,
+  machine: Machine,
+  setting: Weight,
+  sureness: Sureness,
+  unit: Unit,
+) -> Text {
   match limit {
-    :average(label) => wording.rounded_down(limits.average_can(machine, setting), unit, label)
+    :average(label) =>
+      wording.rounded_down(limits.cautious_average(machine, setting, sureness), unit, label)
     :light(weight, allowed) | :very_light(weight, allowed) =>
-      wording.percent(limits.share_under(machine, weight, setting), limit: allowed)
+      wording.percent(limits.cautious_under(machine, weight, setting, sureness), limit: allowed)
     :light_from_one_head(label, allowed) =>
-      wording.percent(limits.largest_share_under(machine, label, setting), limit: allowed)
+      wording.percent(limits.largest_share_under(machine, label, setting, sureness), limit: allowed)
     :heavy(ceiling, allowed) =>
-      wording.percent(limits.share_over(machine, ceiling, setting), limit: allowed)
+      wording.percent(limits.cautious_over(machine, ceiling, setting, sureness), limit: allowed)
   }
 }

@@ -28,7 +28,7 @@ pub view Explorer(study: Study) {
   }
 
   if study.known_machine() is some(machine) {
-    <section class="panel explorer">
+    <section class="panel explorer" class.cautious={study.sureness != :best_guess}>
       <header>
         <h2>"Each head at {@shown}"</h2>
         if @steps != @home {

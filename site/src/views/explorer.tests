@@ -1,4 +1,5 @@
 import test_tabs { BrowserTab, css, open_tab }
+import ../examples { open_example, open_plain }
 
 with test_tabs
 
@@ -140,4 +141,45 @@ test "a limit that's met isn't shown with a figure that breaks it" {
   tab.type("Highest mark", "440")
   tab.type("One step", "0.01")
   expect tab.texts(css(".checks li")).first() == "At most 0.125% under 425 g 0.125% met"
+}
+
+test "each check shows both figures, and the cautious one judges it" {
+  tab = open_plain("90%")
+  expect tab.texts(css(".standing"))
+    == ["best guess 0.33% cautious 1.85% met", "best guess 436.28 g cautious 435.86 g met"]
+  tab.type("Try another setting", "32")
+  expect tab.is_visible("Each head at 436.0 g")
+  expect tab.texts(css(".broken .standing")) == ["best guess 0.48% cautious 2.24% broken"]
+  tab.type("How sure", "Best guess")
+  expect tab.texts(css(".standing")) == ["1.74% met", "433.78 g met"]
+}
+
+test "the very light and overfull checks have cautious figures too" {
+  tab = open_example("90%")
+  expect tab.texts(css(".standing"))[1..3]
+    == ["best guess 0.0037% cautious 0.22% broken", "best guess <0.0001% cautious 0.014% met"]
+}
+
+test "the limit on one head is judged by that head's cautious share" {
+  tab = open_plain("90%")
+  tab.type("Light cans from one head", "5")
+  expect tab.texts(css(".verdict")) == ["Target 438.5 g"]
+  expect tab.texts(css(".standing"))[1] == "best guess 0.34% cautious 4.70% met"
+}
+
+// The cautious average is 425.049 g, and an average is shown rounded down.
+test "the limit on the average can is judged by the cautious average" {
+  tab = open_plain("95%")
+  tab.type("Light cans allowed", "70")
+  tab.type("One step", "0.1")
+  expect tab.texts(css(".verdict")) == ["Target 425.8 g"]
+  expect tab.texts(css(".standing"))[1] == "best guess 425.58 g cautious 425.04 g met"
+}
+
+test "the curves, their shares and the cost of a setting stay best guesses" {
+  tab = open_plain("95%")
+  tab.type("Try another setting", "28")
+  expect tab.texts(css(".ridge .share"))
+    == ["<0.0001%", "0.0066%", "<0.0001%", "10.44%", "0.00090%", "<0.0001%"]
+  expect tab.texts(css(".cost b")) == ["$121,181"]
 }
