@@ -27,6 +27,7 @@ pub live advice = @study?.advice()
 pub live machine = @study?.whole_machine()
 pub live as_sampled: Run? = Run.at(try @machine, try @study?.sampled_at)
 pub live at_target = adjusting.advised_run(try @study)
+pub live without_margin = adjusting.without_margin(try @study)
 
 pub live services: List<Run?>? =
   adjusting.service_each(try @machine, try @study?.limits, try @study?.dial, @how_sure)

@@ -53,6 +53,12 @@ pub fn advised_run(study: Study) -> Run? {
   Run.at_target(try study.whole_machine(), study.limits, study.dial, study.sureness)
 }
 
+// The best guess that a margin is priced against, or none if no margin was asked for.
+pub fn without_margin(study: Study) -> Run? {
+  if study.sureness == :best_guess { return none }
+  advised_run(Study { ..study, sureness: :best_guess })
+}
+
 // Whether `offset` is the average of all the heads but one, rounded down to a millionth.
 spec fn is_level_with_others(offset: Weight, machine: Machine, index: Size) -> Bool {
   require index < machine.size

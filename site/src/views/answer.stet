@@ -6,6 +6,7 @@ import ../tally { Tally }
 import ../wording
 import ../worksheet
 import ./gauge { Gauge }
+import ./margin { Margin }
 
 pub view Answer() {
   <section class="answer" aria-label="Recommendation">
@@ -27,6 +28,7 @@ pub view Answer() {
         and worksheet.as_sampled is some(before) {
       <Giveaway tally={tally} run={run} before={before}/>
     }
+    if worksheet.tally is some(tally) { <Margin tally={tally}/> }
   </section>
 }
 

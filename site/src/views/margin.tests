@@ -1,0 +1,50 @@
+import test_tabs { BrowserTab, css }
+import ../examples { open_example, open_plain }
+
+with test_tabs
+
+fn best_guess(tab: BrowserTab) -> List<Text> { tab.texts(css(".best-guess dd")) }
+
+test "the best guess is marked as having no margin, and the margin is priced" {
+  tab = open_plain("90%")
+  expect tab.texts(css(".best-guess dt")) == ["Best guess, with no margin"]
+  expect best_guess(tab) == ["434.0 g", "The margin costs $34,500 a year"]
+  tab.type("How sure", "95%")
+  expect best_guess(tab) == ["434.0 g", "The margin costs $48,300 a year"]
+  tab.type("Cost of vegetables", "")
+  expect best_guess(tab) == ["434.0 g", "The margin costs 3.50 g a can"]
+  tab.type("How sure", "Best guess")
+  expect tab.count(css(".margin")) == 0
+}
+
+test "the best guess keeps to the limit on one head" {
+  tab = open_plain("90%")
+  tab.type("Light cans from one head", "5")
+  expect tab.texts(css(".answer h2 b, .best-guess b")) == ["438.5 g", "435.5 g"]
+}
+
+test "the best guess keeps to the limit on the average can" {
+  tab = open_plain("95%")
+  tab.type("Light cans allowed", "70")
+  tab.type("One step", "0.1")
+  expect tab.texts(css(".answer h2 b, .best-guess b")) == ["425.8 g", "425.3 g"]
+}
+
+test "more cans from the light head make the margin cheaper" {
+  tab = open_plain("90%")
+  tab.type("Head 4", "{tab.value("Head 4")} ".repeat(3))
+  expect best_guess(tab) == ["434.0 g", "The margin costs $13,800 a year"]
+}
+
+test "with no target the margin has no price, and there may be no best guess either" {
+  tab = open_example("90%")
+  expect best_guess(tab) == ["434.0 g"]
+  tab.type("Overfull is over", "440")
+  expect best_guess(tab).is_empty()
+}
+
+test "while a head is unknown, nothing is said of the margin" {
+  tab = open_plain("90%")
+  tab.type("Head 4", "432.9 434.1")
+  expect tab.count(css(".margin")) == 0 and not tab.has_text(css(".answer"), "$")
+}
