@@ -9,6 +9,7 @@ import ./rules/reading
 import ./rules/sheet { Currency, Field, HeadEntry, Sheet }
 import ./rules/sureness { Sureness }
 import ./rules/typing { Typing }
+import ./rules/weighing
 import ./tally { Tally }
 import ./wording
 
@@ -28,6 +29,7 @@ pub live machine = @study?.whole_machine()
 pub live as_sampled: Run? = Run.at(try @machine, try @study?.sampled_at)
 pub live at_target = adjusting.advised_run(try @study)
 pub live without_margin = adjusting.without_margin(try @study)
+pub live forecasts = weighing.forecasts(try @study)
 
 pub live services: List<Run?>? =
   adjusting.service_each(try @machine, try @study?.limits, try @study?.dial, @how_sure)

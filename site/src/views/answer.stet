@@ -28,7 +28,9 @@ pub view Answer() {
         and worksheet.as_sampled is some(before) {
       <Giveaway tally={tally} run={run} before={before}/>
     }
-    if worksheet.tally is some(tally) { <Margin tally={tally}/> }
+    if worksheet.study is some(study) and worksheet.tally is some(tally) {
+      <Margin study={study} tally={tally}/>
+    }
   </section>
 }
 

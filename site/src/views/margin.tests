@@ -48,3 +48,50 @@ test "while a head is unknown, nothing is said of the margin" {
   tab.type("Head 4", "432.9 434.1")
   expect tab.count(css(".margin")) == 0 and not tab.has_text(css(".answer"), "$")
 }
+
+fn forecasts(tab: BrowserTab) -> List<Text> { tab.texts(css(".forecast")) }
+
+test "more cans are forecast from the best head and from every head, and leave the target alone" {
+  tab = open_plain("90%")
+  expect forecasts(tab) == [
+    "Forecast, with 20 more cans from head 4 435.0 g That saves $20,700 a year",
+    "Forecast, with 20 more cans from every head 435.0 g That saves $20,700 a year",
+  ]
+  expect tab.texts(css(".verdict")) == ["Target 436.5 g"]
+  tab.type("Cans a year", "")
+  expect tab.texts(css(".forecast dd:last-child"))
+    == ["That saves 1.50 g a can", "That saves 1.50 g a can"]
+}
+
+test "the head to weigh is named by its number, not its place" {
+  tab = open_plain("90%")
+  tab.click("Remove head 1")
+  expect tab.texts(css(".forecast dt")).first() == "Forecast, with 20 more cans from head 4"
+}
+
+test "a forecast that makes a setting possible has no saving, and one that doesn't is left out" {
+  tab = open_example("90%")
+  expect forecasts(tab) == [
+    "Forecast, with 20 more cans from head 4 435.5 g",
+    "Forecast, with 20 more cans from every head 435.5 g",
+  ]
+  tab.type("How sure", "95%")
+  expect forecasts(tab) == ["Forecast, with 20 more cans from every head 436.5 g"]
+  tab.type("Overfull is over", "440")
+  expect forecasts(tab)
+    == ["Forecast 20 more cans wouldn't help, from one head or from every head."]
+}
+
+test "a forecast is shown only if it lowers the target by a whole step" {
+  tab = open_plain("95%")
+  tab.type("Light cans allowed", "70")
+  tab.type("One step", "0.1")
+  expect forecasts(tab) == [
+    "Forecast, with 20 more cans from head 4 425.7 g That saves $1,380 a year",
+    "Forecast, with 20 more cans from every head 425.6 g That saves $2,760 a year",
+  ]
+  tab.type("One step", "0.5")
+  expect tab.texts(css(".verdict")) == ["Target 426.0 g"]
+  expect forecasts(tab)
+    == ["Forecast 20 more cans wouldn't lower the target, from one head or from every head."]
+}
