@@ -48,6 +48,14 @@ pub fn run_at_target(adjusted: Machine) -> Run? {
   Run.at_target(adjusted, found.limits, found.dial, found.sureness)
 }
 
+// What goes with advice to adjust a head, unless that head clearly differs.
+pub fn luck_warning(index: Size) -> Text? {
+  whole = try @machine
+  curve = try whole.get(index)
+  if adjusting.clearly_differs(whole, index) { return none }
+  "Head {curve.number}'s difference may be luck. Weigh again first."
+}
+
 // Writes a setting as the dial shows it, as in "434.0 g".
 pub fn on_dial(setting: Weight) -> Text {
   number = if @study is some(found) {

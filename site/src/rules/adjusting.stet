@@ -197,7 +197,20 @@ pub fn worth_adjusting(runs: [Run?], unadjusted: Run?) -> Size? {
   if is_better(try runs[worst], unadjusted) { worst } else { none }
 }
 
-fn is_better(run: Run, other: Run?) -> Bool { run.average < (other?.average else return true) }
+pub fn is_better(run: Run, other: Run?) -> Bool { run.average < (other?.average else return true) }
+
+// Even identical heads nearly always have a worst one. This asks whether a head is further from the
+// others, or wider, by more than three standard errors.
+pub fn clearly_differs(machine: Machine, index: Size) -> Bool {
+  require index < machine.size
+
+  others = all_but(machine, index) else return false
+  (curve, usual_scatter) = (machine[index], Spread.of(others).within)
+  (n, m) = (F64(curve.cans), F64(others.sum(other => other.cans)))
+  gap = F64(curve.offset - average_can(others, 0)).abs()
+  gap > 3.0 * usual_scatter * (1.0 / n + 1.0 / m).sqrt()
+    or curve.scatter > usual_scatter * (1.0 + 3.0 / (2.0 * n - 2.0).sqrt())
+}
 
 // Follows the page's steps, from the study to the head that it names as the worst.
 pub proof fn names_the_head_that_saves_most(study: Study, machine: Machine, worst: Size) {

@@ -69,3 +69,23 @@ test "on an even machine, no head is worth adjusting" {
   unadjusted = Run.at_target(even, one_in_100, wide_dial, :best_guess)
   expect worth_adjusting(service_each(even, one_in_100, wide_dial, :best_guess), unadjusted) is none
 }
+
+// The others' 16 cans average 0, and pool to a scatter of 5. So for a head of 9 cans, the lines are
+// at a gap of 3 × 5 × √(1/9 + 1/16), or 6.25, and at a scatter of 5 × (1 + 3/√16), or 8.75.
+fn differs(offset: Weight, scatter: F64) -> Bool {
+  machine: Machine = [
+    Curve { number: 1, offset: -2.0, scatter: 1.0, cans: 4 },
+    Curve { number: 2, offset, scatter, cans: 9 },
+    Curve { number: 3, offset: 2.0, scatter: 7.0, cans: 12 },
+  ]
+  clearly_differs(machine, 1)
+}
+
+test differs {
+  6.249, 5.0  => false
+  6.251, 5.0  => true
+  -6.251, 5.0 => true
+  0.0, 8.75   => false
+  0.0, 8.751  => true
+  6.249, 0.1  => false  // It's the others' scatter that counts, even for a narrow head.
+}

@@ -38,6 +38,7 @@ p { max-width: 38rem; }
 dt { color: var(--pea); font-weight: 400; }
 dd { margin: 0; }
 .figure b { color: var(--corn); font: 700 2.25rem/1.15 var(--font-heading); }
+.giveaway .luck { max-width: 14rem; font-size: 0.875rem; }
 .saving { font-size: 1.05rem; font-weight: 700; }
 
 @container (max-width: 45rem) {
@@ -56,5 +57,5 @@ dd { margin: 0; }
 @container (max-width: 30rem) {
   .words { flex-basis: 100%; text-align: center; }
   .to-do { justify-content: center; }
-  .giveaway { display: flex; text-align: center; }
+  .giveaway { display: flex; align-items: center; text-align: center; }
 }

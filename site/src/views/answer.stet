@@ -60,6 +60,7 @@ view Giveaway(tally: Tally, run: Run, before: Run) {
       <div>
         <dt>"Then adjusting head {after.machine[worst].number}"</dt>
         <dd class="saving">{tally.change(run, after)}</dd>
+        if worksheet.luck_warning(worst) is some(warning) { <dd class="aside luck">{warning}</dd> }
       </div>
     }
   </dl>
@@ -122,6 +123,7 @@ view NoSetting(study: Study) {
 view Remedy(study: Study) {
   if worksheet.worst is some(worst) and study.heads.get(worst) is some(culprit) {
     <p class="aside">"Adjusting head {culprit.number} would make a setting possible."</p>
+    if worksheet.luck_warning(worst) is some(warning) { <p class="aside luck">{warning}</p> }
   }
 }
 

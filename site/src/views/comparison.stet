@@ -24,6 +24,9 @@ pub view Comparison(study: Study, machine: Machine, tally: Tally) {
     Course { name: "Head {@number} recentered", run: @recentered, is_adjusted: true },
     Course { name: "Head {@number} recentered and steadied", run: @serviced, is_adjusted: true },
   ]
+  live would_help = [@recentered, @serviced].any(
+    found => found is some(run) and adjusting.is_better(run, worksheet.at_target)
+  )
   live longest =
     @courses.filter_map(course => course.run.map(run => tally.overfill(run))).max() else 0
 
@@ -49,6 +52,9 @@ pub view Comparison(study: Study, machine: Machine, tally: Tally) {
       if worksheet.worst is none { "No one head is worth adjusting. " }
       <Departure machine={machine} index={@index} tally={tally}/>
     </p>
+    if @would_help and worksheet.luck_warning(@index) is some(warning) {
+      <p class="warning luck">{warning}</p>
+    }
     if worksheet.at_target is some(before) and @serviced is some(after) {
       axis = Axis.around(
         plot.extent(before.machine, before.setting)
