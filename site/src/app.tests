@@ -162,6 +162,7 @@ fn degrees(tab: BrowserTab, selector: Str) -> F64 {
 
 test "the page fits a phone, a tablet and a laptop" {
   tab = open_tab("/")
+  tab.type("How sure", each("Best guess", "90%"))
   for width in [340, 720, 1000, 1400] {
     tab.resize(width, 800)
     expect not tab.overflows_horizontally(css("html"))
