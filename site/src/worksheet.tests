@@ -41,6 +41,22 @@ test "extreme weights break no part of the page" {
   }
 }
 
+test "the narrowest and the widest scatters break no cautious figure" {
+  tab = open_tab("/")
+  tab.type("How sure", "95%")
+  tab.type("Light cans from one head", "5")
+  tab.type("Fewest samples per head", "3")
+  for weights in [
+    "0.000001 0.000001 0.000002",
+    "100000 100000 99999.999999",
+    "0.000001 425 100000",
+  ] {
+    tab.type("Head 1", weights)
+    expect tab.count(css(".standing .figures")) == 5 and tab.count(css(".forecast")) >= 1
+    expect not shows_nonsense(tab)
+  }
+}
+
 test "a dial with a single mark can still be the target" {
   tab = open_tab("/")
   tab.type("Lowest mark", "437")
@@ -61,6 +77,9 @@ test "sixty heads on a dial of two thousand steps" {
   tab = open_with(saved)
   expect tab.texts(css(".answer h2 b")) == ["432.0 g"]
   expect tab.is_visible("What adjusting head 60 would save")
+  tab.type("How sure", "90%")
+  expect tab.texts(css(".answer h2 b, .margin b")) == ["435.5 g", "432.0 g", "433.0 g", "433.0 g"]
+  expect tab.texts(css(".forecast dt")).first() == "Forecast, with 20 more cans from head 60"
 }
 
 test "a saved sheet that can't be read gives way to the example" {

@@ -62,6 +62,40 @@ test "a tail falls all the way from every can to none" {
   expect shares == shares.sorted().reversed()
 }
 
+// The same for the cautious tails, which are flattest when there are few cans.
+test "a cautious tail never rises as the margin widens, or falls as the choice gets surer" (
+  drawn: Scatter,
+  share: Share,
+  more_cans: u16,
+) {
+  scatter = F64(drawn.digits) * 10.0.powi(drawn.power)
+  curve = Curve { number: 1, offset: 0.0, scatter, cans: 3 + each(0, Int(more_cans)) }
+  sureness = each(Sureness.ninety, :ninety_five)
+  var narrow = -10_000_000_000_000, wide = 10_000_000_000_000
+  while wide - narrow > 1 {
+    middle = (narrow + wide) / 2
+    if cautious(curve, middle, sureness) > share { narrow = middle } else { wide = middle }
+  }
+
+  for margin in wide - 50..wide + 50 {
+    expect cautious(curve, margin + 1, sureness) <= cautious(curve, margin, sureness)
+    shares = Sureness.all.map(choice => cautious(curve, margin, choice))
+    expect shares == shares.sorted()
+  }
+}
+
+fn cautious(curve: Curve, millionths: Int, sureness: Sureness) -> Share {
+  curve.estimate(Weight.units(millionths), sureness).cautious
+}
+
+test "a cautious tail falls all the way from every can to none" {
+  curve = Curve { number: 1, offset: 0.0, scatter: 2.0, cans: each(3, 4, 1000) }
+  sureness = each(Sureness.ninety, :ninety_five)
+  shares = List.filled_by(50_001, i => cautious(curve, (i - 25_000) * 20_000, sureness))
+  expect shares.first() == all_cans and shares.last() == 0
+  expect shares == shares.sorted().reversed()
+}
+
 // Weights from a millionth to 100,000, of which some are a millionth heavier than the rest.
 type Millionths = Int where 1 <= it < 100_000_000_000
 type AreHeavier = List<Bool> where 3 <= it.size <= 8

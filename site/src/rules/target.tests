@@ -1,5 +1,5 @@
 import ./head { Curve }
-import ./measures { one_percent }
+import ./measures { Share, one_percent }
 
 // The heads' averages are 430 and 426, and their standard deviations are 2 and 1.
 fn study(limits: List<Limit>) -> Study {
@@ -104,9 +104,72 @@ test "the target agrees with a slow model" (first: (i8, u8), others: List<(i8, u
   expect light_at(curves, dial.setting(steps - 1)) > F64(allowed) / 1000.0 - 1e-5
 }
 
+// The ticket's rule for the machine's cautious share, where `side` is 1 for under and -1 for over.
+fn cautious_at(curves: [Curve], setting: Weight, weight: F64, side: F64, k: F64) -> F64 {
+  var today = 0.0, squares = 0.0
+  for curve in curves {
+    (z, n) = (side * (F64(setting + curve.offset) - weight) / curve.scatter, F64(curve.cans))
+    share = area_under(z, 1.0, 0.0)
+    today += share
+    squares += (
+      area_under(z - k * (1.0 / n + z * z / (2.0 * n - 2.0)).sqrt(), 1.0, 0.0) - share
+    ).powi(2)
+  }
+
+  (today + squares.sqrt()) / F64(curves.size)
+}
+
+// Each head has an offset, a scatter and a count of cans.
+type Drawn = List<(i8, u8, u8)> where 1 <= it.size <= 6
+
+fn machine_of(heads: Drawn) -> Machine {
+  List.filled_by(heads.size, i => Curve {
+    number: i + 1,
+    offset: Weight.units(Int(heads[i].0) * 20_000),
+    scatter: 0.05 + F64(heads[i].1) / 100.0,
+    cans: 3 + Int(heads[i].2) % 30,
+  })
+}
+
+test "a cautious band agrees with a slow model" (heads: Drawn, tenths: u8) {
+  (sureness, k) = each((Sureness.ninety, 1.282), (Sureness.ninety_five, 1.645))
+  (machine, dial) = (machine_of(heads), Dial { lowest: 300.0, step: 1.0, last_step: 250 })
+  (allowed, fraction) = ((Int(tenths) + 1) * one_percent / 10, (F64(tenths) + 1.0) / 1000.0)
+  (first, _) = steps_meeting(machine, [:light(425.0, allowed)], dial, sureness)
+    else panic("the dial is wide enough")
+  expect cautious_at(machine, dial.setting(first), 425.0, 1.0, k) <= fraction + 1e-5
+  expect cautious_at(machine, dial.setting(first - 1), 425.0, 1.0, k) > fraction - 1e-5
+
+  (_, last) = steps_meeting(machine, [:heavy(425.0, allowed)], dial, sureness)
+    else panic("the dial is wide enough")
+  expect cautious_at(machine, dial.setting(last), 425.0, -1.0, k) <= fraction + 1e-5
+  expect cautious_at(machine, dial.setting(last + 1), 425.0, -1.0, k) > fraction - 1e-5
+}
+
+// Any share may be allowed, so this also judges heads whose average is on the bad side.
+test "being surer never passes a setting that a less sure choice fails" (
+  heads: Drawn,
+  allowed: Share,
+) {
+  (machine, dial) = (machine_of(heads), study([]).dial)
+  for limit in [
+    Limit.average(430.0),
+    :light(430.0, allowed),
+    :light_from_one_head(430.0, allowed),
+    :very_light(425.0, allowed),
+    :heavy(430.0, allowed),
+  ] {
+    for steps in 0..=dial.last_step {
+      is_met = Sureness.all.map(sureness => limit.is_met(machine, dial.setting(steps), sureness))
+      expect is_met == is_met.sorted().reversed()
+    }
+  }
+}
+
 // The claims about this suppose that the heads' tails fall. Here they're real ones.
 test "the limits are met in one stretch of the dial, too light below it and overfull above" (
   heads: [(i8, u8); 3],
+  cans: [u8; 3],
   allowed: [u8; 4],
   room: u8,
 ) {
@@ -114,7 +177,7 @@ test "the limits are met in one stretch of the dial, too light below it and over
     number: i + 1,
     offset: Weight.units(Int(heads[i].0) * 20_000),
     scatter: F64(heads[i].1) / 100.0,
-    cans: 8,
+    cans: 3 + Int(cans[i]),
   })
 
   shares = allowed.map(tenths => (Int(tenths) + 1) * one_percent / 10)
@@ -129,12 +192,16 @@ test "the limits are met in one stretch of the dial, too light below it and over
   limits = others + [overfull]
   (band, from) =
     (steps_meeting(machine, limits, dial, :best_guess), heavy_enough_step(machine, limits, dial))
+  sureness = each(Sureness.ninety, :ninety_five)
+  surer_band = steps_meeting(machine, limits, dial, sureness)
   for steps in 0..=dial.last_step {
     setting = dial.setting(steps)
     expect meets_all(machine, limits, setting, :best_guess)
       == (band is some((first, last)) and first <= steps <= last)
     is_from_there_up = from is some(lowest) and steps >= lowest
     expect meets_all(machine, others, setting, :best_guess) == is_from_there_up
+    expect meets_all(machine, limits, setting, sureness)
+      == (surer_band is some((first, last)) and first <= steps <= last)
     if band is none and is_from_there_up {
       expect not overfull.is_met(machine, setting, :best_guess)
     }
