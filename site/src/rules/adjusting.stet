@@ -39,9 +39,11 @@ pub fn Run.at_target(machine: Machine, limits: [Limit], dial: Dial, sureness: Su
 
 // The run that the top bar shows, and that the cost and the savings are counted from.
 pub fn advised_run(study: Study) -> Run? {
-  claim match study.advice() {
-    :set_to(steps) => result is some(run) and run.setting == study.dial.setting(steps)
-    :too_few | :no_setting | :weigh_more => result is none
+  claim if study.advice() returns advice {
+    match advice {
+      :set_to(steps) => result is some(run) and run.setting == study.dial.setting(steps)
+      :too_few | :no_setting | :weigh_more => result is none
+    }
   }
 
   claim if result is some(run) {
@@ -55,6 +57,12 @@ pub fn advised_run(study: Study) -> Run? {
 
 // The best guess that a margin is priced against, or none if no margin was asked for.
 pub fn without_margin(study: Study) -> Run? {
+  claim if study.sureness != :best_guess and study.whole_machine() is some(machine) {
+    identical(result, Run.at_target(machine, study.limits, study.dial, :best_guess))
+  } else {
+    result is none
+  }
+
   if study.sureness == :best_guess { return none }
   advised_run(Study { ..study, sureness: :best_guess })
 }
@@ -75,7 +83,7 @@ pub fn recentered(machine: Machine, index: Size) -> Machine {
   claim result.size == machine.size and identical(result[index].scatter, machine[index].scatter)
   claim every i in 0..machine.size { i == index or identical(result[i], machine[i]) }
 
-  claim result[index].number == machine[index].number
+  claim result[index].number == machine[index].number and result[index].cans == machine[index].cans
   claim if machine.size == 1 {
     identical(result, machine)
   } else {
@@ -93,7 +101,7 @@ pub fn serviced(machine: Machine, index: Size) -> Machine {
   claim result.size == machine.size
   claim every i in 0..machine.size { i == index or identical(result[i], machine[i]) }
 
-  claim result[index].number == machine[index].number
+  claim result[index].number == machine[index].number and result[index].cans == machine[index].cans
   claim if machine.size == 1 {
     identical(result, machine)
   } else {

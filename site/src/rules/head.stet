@@ -69,6 +69,9 @@ pub fn Curve.estimate_over(self, weight: Weight, setting: Weight, sureness: Sure
 
 // The average and the scatter both come from a few cans, so the margin is uncertain on both counts.
 fn Curve.estimate(self, margin: Weight, sureness: Sureness) -> Estimate {
+  claim result.best == tail(margin, @scatter)
+  claim if sureness == :best_guess { result.cautious == result.best }
+
   best = tail(margin, @scatter)
   if sureness == :best_guess or @scatter == 0.0 { return Estimate { best, cautious: best } }
 
@@ -77,21 +80,58 @@ fn Curve.estimate(self, margin: Weight, sureness: Sureness) -> Estimate {
   Estimate { best, cautious: share_beyond(z - F64(sureness.k) / 1000.0 * standard_error) }
 }
 
-// Whether a wider margin never leaves more cans beyond it. That's so of any bell curve, but the
-// prover can't follow `erfc`. So claims that rest on it say so, and head.tests tries it.
-pub spec fn Curve.has_falling_tail(self) -> Bool {
+// Whether a wider margin, or a less sure choice, never leaves more cans beyond it, at any choice up
+// to `sureness`. That's so of any bell curve, but the prover can't follow `erfc`. So claims that
+// rest on it say so, and head.tests tries it.
+pub spec fn Curve.has_falling_tail(self, sureness: Sureness) -> Bool {
   every narrow: Weight {
     every wide: Weight {
-      if narrow <= wide { tail(wide, @scatter) <= tail(narrow, @scatter) }
+      every less: Sureness {
+        every more: Sureness {
+          if narrow <= wide and less.k <= more.k <= sureness.k {
+            @estimate(wide, less).cautious <= @estimate(narrow, more).cautious
+          }
+        }
+      }
     }
   }
 }
 
 pub proof fn shares_follow_the_dial(curve: Curve, weight: Weight, lower: Weight, higher: Weight) {
-  require curve.has_falling_tail(), lower <= higher
+  require curve.has_falling_tail(:best_guess), lower <= higher
 
   claim curve.share_under(weight, higher) <= curve.share_under(weight, lower)
   claim curve.share_over(weight, lower) <= curve.share_over(weight, higher)
+
+  prove every margin: Weight {
+    tail(margin, curve.scatter) == curve.estimate(margin, :best_guess).cautious
+  }
+}
+
+pub proof fn estimates_follow_the_dial(
+  curve: Curve,
+  weight: Weight,
+  from: Weight,
+  more: Sureness,
+  to: Weight,
+  less: Sureness,
+) {
+  require curve.has_falling_tail(more), less.k <= more.k
+
+  claim if from <= to {
+    curve.estimate_under(weight, to, less)
+      .is_no_worse_than(curve.estimate_under(weight, from, more))
+  }
+
+  claim if to <= from {
+    curve.estimate_over(weight, to, less).is_no_worse_than(curve.estimate_over(weight, from, more))
+  }
+
+  // The best figure is the cautious one at Best guess, so it falls too.
+  prove every margin: Weight {
+    curve.estimate(margin, less).best == curve.estimate(margin, :best_guess).cautious
+      and curve.estimate(margin, more).best == curve.estimate(margin, :best_guess).cautious
+  }
 }
 
 // The share of a bell curve that lies more than `margin` to one side of its middle.

@@ -1,8 +1,8 @@
 // The limits that a quality lead can enter, and whether a setting of the dial meets them. Every
 // head is taken to fill the same number of cans.
-import ./head { Curve }
+import ./head { Curve, estimates_follow_the_dial }
 import ./measures { Share, Weight }
-import ./sureness { Sureness, combined }
+import ./sureness { Sureness, combined, is_within, stays_within }
 
 pub type Machine = List<Curve> where not it.is_empty()
 
@@ -44,6 +44,11 @@ pub fn cautious_under(
   setting: Weight,
   sureness: Sureness,
 ) -> Share {
+  claim every allowed: Share {
+    (result <= allowed)
+      == is_within(machine.map(curve => curve.estimate_under(weight, setting, sureness)), allowed)
+  }
+
   if sureness == :best_guess { return share_under(machine, weight, setting) }
   combined(machine.map(curve => curve.estimate_under(weight, setting, sureness)))
 }
@@ -54,6 +59,11 @@ pub fn cautious_over(
   setting: Weight,
   sureness: Sureness,
 ) -> Share {
+  claim every allowed: Share {
+    (result <= allowed)
+      == is_within(machine.map(curve => curve.estimate_over(weight, setting, sureness)), allowed)
+  }
+
   if sureness == :best_guess { return share_over(machine, weight, setting) }
   combined(machine.map(curve => curve.estimate_over(weight, setting, sureness)))
 }
@@ -66,8 +76,27 @@ pub fn cautious_average(machine: Machine, setting: Weight, sureness: Sureness) -
 
 // How far luck in sampling typically moves the average can.
 fn standard_error(machine: Machine) -> Weight {
+  claim result >= 0
+
   variance = machine.sum(curve => curve.scatter.powi(2) / F64(curve.cans))
   Weight.from_float(variance.sqrt() / F64(machine.size), :ceiling) else panic("a scatter is small")
+}
+
+// What it is to meet a limit as surely as was asked.
+spec fn Limit.holds(self, machine: Machine, setting: Weight, sureness: Sureness) -> Bool {
+  opaque
+
+  match self {
+    :average(label) => (average_can(machine, setting).units - label.units) * 1000
+      >= if sureness == :best_guess { 0 } else { sureness.k * standard_error(machine).units }
+    :light(weight, allowed) | :very_light(weight, allowed) =>
+      is_within(machine.map(curve => curve.estimate_under(weight, setting, sureness)), allowed)
+    :light_from_one_head(label, allowed) => every curve in machine {
+      curve.estimate_under(label, setting, sureness).cautious <= allowed
+    }
+    :heavy(ceiling, allowed) =>
+      is_within(machine.map(curve => curve.estimate_over(ceiling, setting, sureness)), allowed)
+  }
 }
 
 pub fn Limit.is_met(self, machine: Machine, setting: Weight, sureness: Sureness) -> Bool {
@@ -85,6 +114,8 @@ pub fn Limit.is_met(self, machine: Machine, setting: Weight, sureness: Sureness)
         machine.sum(curve => curve.share_over(ceiling, setting)) <= allowed * machine.size
     }
 
+  claim result == @holds(machine, setting, sureness)
+
   match self {
     :average(label) => cautious_average(machine, setting, sureness) >= label
     :light(label, allowed) => cautious_under(machine, label, setting, sureness) <= allowed
@@ -95,8 +126,59 @@ pub fn Limit.is_met(self, machine: Machine, setting: Weight, sureness: Sureness)
   }
 }
 
-pub spec fn has_falling_tails(machine: Machine) -> Bool {
-  every curve in machine { curve.has_falling_tail() }
+pub spec fn has_falling_tails(machine: Machine, sureness: Sureness) -> Bool {
+  every curve in machine { curve.has_falling_tail(sureness) }
+}
+
+// Whether `setting` is at least as far as `from` in the direction that helps a limit.
+spec fn is_as_safe(limit: Limit, setting: Weight, from: Weight) -> Bool {
+  if limit is :heavy(_, _) { setting <= from } else { setting >= from }
+}
+
+// A limit that's met is still met at a setting that's as safe, or for a less sure choice.
+proof fn stays_met(
+  limit: Limit,
+  machine: Machine,
+  from: Weight,
+  more: Sureness,
+  to: Weight,
+  less: Sureness,
+) {
+  require has_falling_tails(machine, more), less.k <= more.k
+  require is_as_safe(limit, to, from), limit.is_met(machine, from, more)
+
+  claim if limit.is_met(machine, to, less) returns is_met { is_met }
+
+  if limit.is_met(machine, to, less) returns _ {
+    match limit {
+      :light(weight, allowed) | :very_light(weight, allowed) => {
+        spec better = machine.map(curve => curve.estimate_under(weight, to, less))
+        spec worse = machine.map(curve => curve.estimate_under(weight, from, more))
+        prove every i in 0..machine.size { better[i].is_no_worse_than(worse[i]) } by {
+          estimates_follow_the_dial(machine[i], weight, from, more, to, less)
+        }
+
+        stays_within(better, worse, allowed)
+      }
+      :heavy(ceiling, allowed) => {
+        spec better = machine.map(curve => curve.estimate_over(ceiling, to, less))
+        spec worse = machine.map(curve => curve.estimate_over(ceiling, from, more))
+        prove every i in 0..machine.size { better[i].is_no_worse_than(worse[i]) } by {
+          estimates_follow_the_dial(machine[i], ceiling, from, more, to, less)
+        }
+
+        stays_within(better, worse, allowed)
+      }
+      :light_from_one_head(label, allowed) => {
+        prove every curve in machine {
+          curve.estimate_under(label, to, less).cautious <= allowed
+        } by {
+          estimates_follow_the_dial(curve, label, from, more, to, less)
+        }
+      }
+      :average(_) => {}
+    }
+  }
 }
 
 // As the dial turns up, a limit on overfull cans only gets harder, and any other only gets easier.
@@ -107,14 +189,20 @@ pub proof fn moves_one_way(
   higher: Weight,
   sureness: Sureness,
 ) {
-  require has_falling_tails(machine), lower <= higher
+  require has_falling_tails(machine, sureness), lower <= higher
 
-  claim if limit is :heavy(_, _) and limit.is_met(machine, higher, sureness) {
-    limit.is_met(machine, lower, sureness)
+  claim if limit.is_met(machine, lower, sureness) returns is_met_lower
+      and limit.is_met(machine, higher, sureness) returns is_met_higher {
+    if limit is :heavy(_, _) {
+      is_met_lower or not is_met_higher
+    } else {
+      is_met_higher or not is_met_lower
+    }
   }
 
-  claim if limit is not :heavy(_, _) and limit.is_met(machine, lower, sureness) {
-    limit.is_met(machine, higher, sureness)
+  (from, to) = if limit is :heavy(_, _) { (higher, lower) } else { (lower, higher) }
+  if limit.is_met(machine, from, sureness) returns true {
+    stays_met(limit, machine, from, sureness, to, sureness)
   }
 }
 
@@ -133,14 +221,36 @@ pub proof fn met_between(
   high: Weight,
   sureness: Sureness,
 ) {
-  require has_falling_tails(machine), low <= middle <= high
+  require has_falling_tails(machine, sureness), low <= middle <= high
   require meets_all(machine, limits, low, sureness), meets_all(machine, limits, high, sureness)
 
-  claim meets_all(machine, limits, middle, sureness)
+  claim if meets_all(machine, limits, middle, sureness) returns is_met { is_met }
 
-  prove every limit in limits { limit.is_met(machine, middle, sureness) } by {
+  prove every limit in limits {
+    if limit.is_met(machine, middle, sureness) returns is_met { is_met }
+  } by {
     moves_one_way(limit, machine, low, middle, sureness)
     moves_one_way(limit, machine, middle, high, sureness)
+  }
+}
+
+// Asking to be surer never passes a setting that a less sure choice fails.
+pub proof fn surer_is_stricter(
+  machine: Machine,
+  limits: [Limit],
+  setting: Weight,
+  less: Sureness,
+  more: Sureness,
+) {
+  require has_falling_tails(machine, more), less.k < more.k
+  require meets_all(machine, limits, setting, more)
+
+  claim if meets_all(machine, limits, setting, less) returns is_met { is_met }
+
+  prove every limit in limits {
+    if limit.is_met(machine, setting, less) returns is_met { is_met }
+  } by {
+    stays_met(limit, machine, setting, more, setting, less)
   }
 }
 

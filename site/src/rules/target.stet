@@ -1,7 +1,9 @@
 // Finds where to set the filler.
 import ./dial { Dial }
 import ./head { Head, MinSamples }
-import ./limits { Limit, Machine, has_falling_tails, meets_all, met_between, moves_one_way }
+import ./limits {
+  Limit, Machine, has_falling_tails, meets_all, met_between, moves_one_way, surer_is_stricter,
+}
 import ./measures { Weight }
 import ./sureness { Sureness }
 
@@ -109,6 +111,20 @@ pub fn Study.advice(self) -> Advice {
   :no_setting
 }
 
+// Asking to be surer never lowers the target, or finds one where a less sure choice has none.
+pub proof fn surer_is_never_lower(study: Study, less: Sureness, steps: Int) {
+  require study.whole_machine() is some(machine) and has_falling_tails(machine, study.sureness)
+  require less.k < study.sureness.k, study.advice() == :set_to(steps)
+
+  claim if Study { ..study, sureness: less }.advice() returns advice {
+    advice is :set_to(lower) and lower <= steps
+  }
+
+  if study.whole_machine() is some(machine) {
+    surer_is_stricter(machine, study.limits, study.dial.setting(steps), less, study.sureness)
+  }
+}
+
 spec fn is_too_light(machine: Machine, limits: [Limit], setting: Weight) -> Bool {
   any limit in limits {
     limit is not :heavy(_, _) and not limit.is_met(machine, setting, :best_guess)
@@ -129,9 +145,9 @@ proof fn stays_heavy_enough(machine: Machine, limits: [Limit], lower: Weight, hi
     limit is :heavy(_, _) or limit.is_met(machine, lower, :best_guess)
   }
 
-  claim if has_falling_tails(machine) { is_heavy_enough(machine, limits, higher) }
+  claim if has_falling_tails(machine, :best_guess) { is_heavy_enough(machine, limits, higher) }
 
-  if has_falling_tails(machine) {
+  if has_falling_tails(machine, :best_guess) {
     prove every limit in limits {
       if limit is not :heavy(_, _) and limit.is_met(machine, higher, :best_guess) returns is_met {
         is_met
@@ -152,7 +168,7 @@ pub fn heavy_enough_step(machine: Machine, limits: [Limit], dial: Dial) -> Int? 
   }
 
   // From that step up they are. So if there's no setting, it's for too many overfull cans.
-  claim if result is some(steps) and has_falling_tails(machine) {
+  claim if result is some(steps) and has_falling_tails(machine, :best_guess) {
     every higher in steps..=dial.last_step {
       if dial.setting(higher) returns setting { is_heavy_enough(machine, limits, setting) }
     }
@@ -162,7 +178,7 @@ pub fn heavy_enough_step(machine: Machine, limits: [Limit], dial: Dial) -> Int? 
     try lowest_step(machine, limits.filter(limit => limit is not :heavy(_, _)), dial, :best_guess)
 
   prove every higher in steps..=dial.last_step {
-    if has_falling_tails(machine) and dial.setting(higher) returns setting {
+    if has_falling_tails(machine, :best_guess) and dial.setting(higher) returns setting {
       is_heavy_enough(machine, limits, setting)
     }
   } by {
@@ -194,7 +210,7 @@ pub fn steps_meeting(
   }
 
   // The harm to avoid is a step that's drawn as safe, and breaks a limit.
-  claim if result is some((first, last)) and has_falling_tails(machine) {
+  claim if result is some((first, last)) and has_falling_tails(machine, sureness) {
     every steps in first..=last {
       if meets_all(machine, limits, dial.setting(steps), sureness) returns is_met { is_met }
     }
@@ -204,7 +220,7 @@ pub fn steps_meeting(
   var last = dial.last_step
   while not meets_all(machine, limits, dial.setting(last), sureness) { last -= 1 }
   prove every steps in first..=last {
-    if has_falling_tails(machine)
+    if has_falling_tails(machine, sureness)
         and meets_all(machine, limits, dial.setting(steps), sureness) returns is_met {
       is_met
     }
