@@ -38,6 +38,7 @@ pub fn average_can(machine: Machine, setting: Weight) -> Weight {
   setting + Weight.units(machine.sum(curve => curve.offset.units).floor_div(machine.size))
 }
 
+// The cautious figures are the ones that decide. At Best guess they're the same as those above.
 pub fn cautious_under(
   machine: Machine,
   weight: Weight,
@@ -114,6 +115,7 @@ pub fn Limit.is_met(self, machine: Machine, setting: Weight, sureness: Sureness)
         machine.sum(curve => curve.share_over(ceiling, setting)) <= allowed * machine.size
     }
 
+  // With a margin, it's the same with the heads' luck allowed for.
   claim result == @holds(machine, setting, sureness)
 
   match self {
@@ -230,7 +232,7 @@ pub proof fn met_between(
     if limit.is_met(machine, middle, sureness) returns is_met { is_met }
   } by {
     moves_one_way(limit, machine, low, middle, sureness)
-    moves_one_way(limit, machine, middle, high, sureness)
+    moves_one_way(limit, machine, middle, high, sureness)  // For the limit on overfull cans.
   }
 }
 

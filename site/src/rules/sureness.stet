@@ -41,10 +41,8 @@ pub fn combined(heads: [Estimate]) -> Share {
   root = root_rounded_up(total)
   best = heads.sum(head => head.best)
   share = (best + root).ceil_div(heads.size)
-  prove total == squares(heads)
   prove every allowed: Share { (share <= allowed) == is_within(heads, allowed) } by {
     spec room = allowed * heads.size - best
-    prove (share <= allowed) == (root <= room)
     prove (root <= room) == (room >= 0 and total <= room * room)
   }
 
@@ -82,6 +80,7 @@ pub proof fn stays_within(better: [Estimate], worse: [Estimate], allowed: Int) {
   rises_fit(better, worse, allowed * worse.size - worse.sum(head => head.best))
 }
 
+// By induction over the heads. `room` is what the limit leaves for the worse heads' rises.
 proof fn rises_fit(better: [Estimate], worse: [Estimate], room: Int) {
   require are_no_worse(better, worse), room >= 0, squares(worse) <= room * room
 
@@ -95,7 +94,6 @@ proof fn rises_fit(better: [Estimate], worse: [Estimate], room: Int) {
     spec first_fall = worse[0].best - better[0].best
     prove squares(worse[1..]) >= 0
     prove squares(worse) == worse_rise * worse_rise + squares(worse[1..])
-    prove squares(better) == rise * rise + squares(better[1..])
     one_rise_fits(rise, worse_rise, first_fall, fall - first_fall, room)
   }
 }
@@ -106,7 +104,4 @@ proof fn one_rise_fits(rise: Int, worse_rise: Int, fall: Int, rest: Int, room: I
 
   claim rise * rise + 2 * room * rest + rest * rest
     <= worse_rise * worse_rise + 2 * room * (fall + rest) + (fall + rest) * (fall + rest)
-
-  prove worse_rise <= room
-  prove rise * rise <= (worse_rise + fall) * (worse_rise + fall)
 }

@@ -15,7 +15,7 @@ pub fn forecasts(study: Study) -> Forecasts? {
   claim (result is none) == (study.sureness == :best_guess or study.whole_machine() is none)
 
   claim if result is some(found) and study.whole_machine() is some(machine) {
-    is_best_head(found.one_head, machine, step_for(machine, study), study, machine.size)
+    is_best_head(found.one_head, machine, step_for(machine, study), study)
       and found.every_head == gain(with_more_from_all(machine), step_for(machine, study), study)
   }
 
@@ -49,14 +49,11 @@ fn gain(with_more: Machine, target: Int?, study: Study) -> Int? {
 }
 
 fn best_head(machine: Machine, target: Int?, study: Study) -> HeadForecast? {
-  claim is_best_head(result, machine, target, study, machine.size)
+  claim is_best_head(result, machine, target, study)
   claim if result is some(head) and target is some(today) { head.steps < today }
 
   var best: HeadForecast? = none
   for index, curve in machine {
-    invariant is_best_head(best, machine, target, study, index)
-    invariant if best is some(head) and target is some(today) { head.steps < today }
-
     steps = gain(with_more_from(machine, index), target, study) else continue
     if best is some(found) and (found.steps, found.number) <= (steps, curve.number) { continue }
     best = HeadForecast { number: curve.number, steps }
@@ -65,18 +62,10 @@ fn best_head(machine: Machine, target: Int?, study: Study) -> HeadForecast? {
   best
 }
 
-// Whether, of the first `count` heads, it's the one whose extra cans give the lowest step, or the
-// lowest-numbered on a tie. It's none just when no head's would gain anything.
-spec fn is_best_head(
-  named: HeadForecast?,
-  machine: Machine,
-  target: Int?,
-  study: Study,
-  count: Size,
-) -> Bool {
-  require count <= machine.size
-
-  none_is_better = every i in 0..count {
+// Whether it's the head whose extra cans give the lowest step, or the lowest-numbered on a tie.
+// It's none just when no head's would gain anything.
+spec fn is_best_head(named: HeadForecast?, machine: Machine, target: Int?, study: Study) -> Bool {
+  none_is_better = every i in 0..machine.size {
     if gain(with_more_from(machine, i), target, study) is some(steps) {
       named is some(head)
         and (head.steps < steps or head.steps == steps and head.number <= machine[i].number)
@@ -85,7 +74,7 @@ spec fn is_best_head(
 
   none_is_better
     and if named is some(head) {
-      any i in 0..count {
+      any i in 0..machine.size {
         machine[i].number == head.number
           and gain(with_more_from(machine, i), target, study) == head.steps
       }
