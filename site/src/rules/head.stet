@@ -60,10 +60,16 @@ pub fn Curve.share_over(self, weight: Weight, setting: Weight) -> Share {
 }
 
 pub fn Curve.estimate_under(self, weight: Weight, setting: Weight, sureness: Sureness) -> Estimate {
+  claim result.best == @share_under(weight, setting)
+  claim if sureness == :best_guess { result.cautious == result.best }
+
   @estimate(@mean(setting) - weight, sureness)
 }
 
 pub fn Curve.estimate_over(self, weight: Weight, setting: Weight, sureness: Sureness) -> Estimate {
+  claim result.best == @share_over(weight, setting)
+  claim if sureness == :best_guess { result.cautious == result.best }
+
   @estimate(weight - @mean(setting), sureness)
 }
 
