@@ -16,7 +16,7 @@ The page opens with an example. Change any figure, or choose **New sheet**, then
 3. Describe the dial: where it stood for the samples, its step, and its two ends.
 4. If you like, add more limits, and the cans a year and the cost of the vegetables.
 
-The page gives the target and its yearly overfill, draws each head's curve against the limits, and has a slider to try other settings. Below that are what adjusting the worst head would save, and how much of the variation is between heads or within them. The sheet is saved in the browser, and Undo goes back through the changes made since the page was opened. Typing in one field is one step, until it turns to erasing. A browser that crashes can lose the last minute, and a saved sheet that can't be read gives way to the example.
+The page gives the target, how sure it is, and its yearly overfill, draws each head's curve against the limits, and has a slider to try other settings. Below that are what adjusting the worst head would save, and how much of the variation is between heads or within them. The sheet is saved in the browser, and Undo goes back through the changes made since the page was opened. Typing in one field is one step, until it turns to erasing. A browser that crashes can lose the last minute, and a saved sheet that can't be read gives way to the example.
 
 A printout has every head. Its table of heads is whole, whichever page of it is on screen, and is in the order that it was sorted in. While no head is known there's no table, and the heads are listed only on the sheet.
 
@@ -53,24 +53,29 @@ The rules are in site/src/rules/, which has no vars or views. The proofs cover t
 
 | Rule | Proved | Only tested |
 |-|-|-|
-| What's entered is what's used. | Every head is passed on, in order, with its own number and what was read from its own text. So is every limit that was begun, with the weight and the share from its own fields, and no other limit. The dial and the other figures come from their own fields too. They're all passed on unless the page lists a field to put right. | Turning a field's text into a number, splitting a head's text into weights, and which entries are refused, apart from the next rule. |
+| What's entered is what's used. | Every head is passed on, in order, with its own number and what was read from its own text. So is every limit that was begun, with the weight and the share from its own fields, and no other limit. The dial, how sure, and the other figures come from their own fields too. They're all passed on unless the page lists a field to put right. | Turning a field's text into a number, splitting a head's text into weights, and which entries are refused, apart from the next rule. |
 | No setting comes from samples that are said to be taken off the dial. | Nothing is passed on unless the sampled setting is from the lowest mark to the highest, as they were entered. A setting that can be read is faulted just when it's outside those marks, and they can both be read and are in order. | The sentence beside the field. |
-| The target is the lowest whole step of the dial that meets every entered limit. | The dial's settings run from its lowest mark, a step apart, and none is past its highest. The advised step is on the dial and meets every limit, and no lower step does. "No setting" is only advised if no step does. The setting for the top bar, the cost and the savings is that same step, and there's none unless one is advised. | |
-| The share of light cans is worked out head by head before combining. | Each head's curve has its number, and is centered on its samples' average. The machine's share is the average of the heads' own shares, rounded up to a part in a billion. A limit on it is met just when that average is within the limit. | Each head's scatter and tail, against printed tables and a slow numerical model. |
+| The target is the lowest whole step of the dial that meets every entered limit, as surely as was chosen, on the cans that were weighed. | The dial's settings run from its lowest mark, a step apart, and none is past its highest. Each head's curve counts just its own weights. The advised step is on the dial and meets every limit at the chosen sureness, and no lower step does. If no step does, the samples are "too few" just when the best guess has a setting, and otherwise there's "no setting". The setting for the top bar, the cost and the savings is that same step, and there's none unless one is advised. | |
+| The share of light cans is worked out head by head before combining. | Each head's curve has its number, and is centered on its samples' average. The machine's share is the average of the heads' own shares, rounded up to a part in a billion. At Best guess, a limit on it is met just when that average is within the limit, with no margin. | Each head's scatter and tail, against printed tables and a slow numerical model. |
+| At 90% or 95%, the cautious figures decide. | A limit on the machine's share is met just when the heads' average share, plus √(sum of rises²) ÷ heads, is within it. The limit on one head is met just when every head's cautious share is within it. The limit on the average can is met just when the average, less k standard errors, reaches the label. | Each head's cautious share, the average's standard error, and the values of k. |
+| Asking to be surer never lowers the target, or passes a setting that a less sure choice fails. | **If the tails fall,** a setting that meets the limits at one choice meets them at any less sure one, whose target is then no higher. | That the tails fall. |
+| The margin is priced against the best guess. | The best-guess setting is the same heads' lowest step with no margin. It isn't given at Best guess, or while a head is unknown. | Taking one cost from the other. |
+| The head to weigh is the one whose 20 more cans give the lowest setting. | A forecast is the lowest step for the same curves, with 20 more cans counted for one head or for all. It's given just when it's below the target, or there's no target. No other head gives a lower one, or the same one with a lower number. There's none at Best guess, or while a head is unknown. | Its saving. |
+| Advice to adjust a head says that it may be luck, unless the head clearly differs. | | All of it, on both sides of each line. |
 | A head with too few samples, or with no scatter in them, is unknown, and blocks a final recommendation. | The advice is to weigh more just when there are no heads, or one has too few weights, an unreadable one, or weights that are all the same. Those are the heads that are listed as unknown, and the rest are the known ones. Otherwise it rests on every head, and each has two weights that differ. | That two such weights give a scatter above zero. The provisional figure, the reason that's given, and the mark beside a head's weights. |
 | A band on the dial covers just the steps that meet its limits. | Both of its ends meet them, and no step outside it does. **If the tails fall,** so does every step inside it. | That the tails fall. |
-| "No setting" gives the true reason. | Below the step that it names, or at every step if it names none, the cans aren't heavy enough for some limit. **If the tails fall,** they are from that step up, which leaves only the overfull limit to break. | That the tails fall, and choosing the sentence. |
-| The worst head is the one whose adjustment saves the most. | An adjusted head keeps its number, takes the others' average, and is never made wider. The others are left alone. Each adjusted machine is priced at its own lowest step that meets every limit. The head that's named is the one that was adjusted, and no other head's adjustment leaves a lighter average can. One is named just when that beats leaving the machine alone. | Pooling the other heads' scatters. |
+| "No setting" gives the true reason. | It's the best guess's, at any choice. Below the step that it names, or at every step if it names none, the cans aren't heavy enough for some limit. **If the tails fall,** they are from that step up, which leaves only the overfull limit to break. | That the tails fall, and choosing the sentence. |
+| The worst head is the one whose adjustment saves the most. | An adjusted head keeps its number and its count of cans, takes the others' average, and is never made wider. The others are left alone. Each adjusted machine is priced at its own lowest step that meets every limit, as surely as was chosen. The head that's named is the one that was adjusted, and no other head's adjustment leaves a lighter average can. One is named just when that beats leaving the machine alone. | Pooling the other heads' scatters. |
 | The cost is the overfill, times the cans, times the price. | It's that product, to the nearest whole unit of money, with the cans, the price and the unit from the sheet. | Taking the label from the average can, the size of each unit, and the savings. |
 | Weights that were pasted under "Head 4" are head 4's, or else the paste is refused. | If a paste is accepted, and any cell of it names head 4, there's just one head 4, and it has the rest of that column or row. Every column or row that isn't empty then names a head, there are no other heads, and they're in order of number. If no cell names a head, they're numbered in order from 1, and a heading that's found to mention head 4 is head 4's. | Dividing the text into cells, and finding the head that a heading names or mentions. If no heading names a head, telling a heading from a first weight. |
 | Weights from different columns, or rows, are never counted as one head. | Each head is made of the cells of one column or row, and of no others. With columns, a paste is refused if a cell other than a heading reads as two weights. | The checks on each cell: for ditto marks, for other dividers than tabs, and for weights or names in the wrong cell. They're tried on generated tables in both layouts. |
 | A paste isn't refused for nothing. | If each cell passes those checks, a paste whose headings all name different heads is accepted. One that names no head is then refused just when a heading mentions another head than it would be, a heading ends in a number from half to twice one of its weights that isn't its own, or there are bare numbers, as "Pasting" says. | The checks on each cell, telling whether there are headings, and reading the numbers in a cell. |
 
-**The tails fall** if a head never has more cans beyond a wide margin than beyond a narrow one. Given that, it's proved that the overfull limit only gets harder as the dial turns up, and each other limit only easier. It's true of a bell curve, but the prover can't follow the `erfc` that computes one, so tests look for a rise a millionth at a time. The target doesn't rest on it, since every step is tried.
+**The tails fall** if a head's share beyond a weight, best guess or cautious, never grows as its average moves to the good side, or as the choice gets less sure. Given that, it's proved that the overfull limit only gets harder as the dial turns up, and each other limit only easier. It's true of a bell curve that rests on three cans or more, but the prover can't follow the `erfc` that computes one, so tests look for a rise a millionth at a time. The target doesn't rest on it, since every step is tried.
 
 The split of the variance, Undo, the printout, the page's calls of these rules, and all that it shows are only tested. The page tests read back its figures and drawings, and compare them with answers that were worked out separately.
 
-At run time, the types check that a machine has a head, that a dial has a step above zero and no more than 2,000 of them, and that a share is from none to all of the cans. No rule in the table is left to such a check.
+At run time, the types check that a machine has a head, that a curve rests on three cans or more, that a dial has a step above zero and no more than 2,000 of them, and that a share is from none to all of the cans. No rule in the table is left to such a check.
 
 ## Where the brief was silent
 
@@ -86,7 +91,7 @@ At run time, the types check that a machine has a head, that a dial has a step a
 - **A saving,** or an extra cost, counts the whole change in weight, even below the label. So if the average can may be short, the page can show $0 given away, and still a saving.
 - **A doubtful weight,** over a tenth from its head's middle weight, is pointed out and still counted.
 - **Unreadable weights** include "4e2", since an exponent needs a sign, and any with a comma that may be inside one weight, as in "431,5" or "2.950,5". So commas alone divide whole numbers only if there are three or more, each within a tenth of the next. A space always divides weights, even in "2 950".
-- **Averages** are kept to a millionth, and each head's is rounded up, so an exact tie with the label passes.
+- **Averages** are kept to a millionth, and each head's is rounded up, so an exact tie with the label passes. In a limit's check, an average is shown rounded down and a share rounded up, and so are the cautious ones.
 - **Changing the unit or the currency** converts no numbers.
 
 ## Stet's parts
