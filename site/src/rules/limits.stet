@@ -193,13 +193,12 @@ pub proof fn moves_one_way(
 ) {
   require has_falling_tails(machine, sureness), lower <= higher
 
-  claim if limit.is_met(machine, lower, sureness) returns is_met_lower
-      and limit.is_met(machine, higher, sureness) returns is_met_higher {
-    if limit is :heavy(_, _) {
-      is_met_lower or not is_met_higher
-    } else {
-      is_met_higher or not is_met_lower
-    }
+  claim if limit is :heavy(_, _) and limit.is_met(machine, higher, sureness) returns true {
+    if limit.is_met(machine, lower, sureness) returns is_met { is_met }
+  }
+
+  claim if limit is not :heavy(_, _) and limit.is_met(machine, lower, sureness) returns true {
+    if limit.is_met(machine, higher, sureness) returns is_met { is_met }
   }
 
   (from, to) = if limit is :heavy(_, _) { (higher, lower) } else { (lower, higher) }
