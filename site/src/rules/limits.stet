@@ -157,6 +157,9 @@ proof fn stays_met(
         spec better = machine.map(curve => curve.estimate_under(weight, to, less))
         spec worse = machine.map(curve => curve.estimate_under(weight, from, more))
         prove every i in 0..machine.size { better[i].is_no_worse_than(worse[i]) } by {
+          // These steps, and those like them below, only make the search shorter.
+          prove better[i] == machine[i].estimate_under(weight, to, less)
+          prove worse[i] == machine[i].estimate_under(weight, from, more)
           estimates_follow_the_dial(machine[i], weight, from, more, to, less)
         }
 
@@ -166,6 +169,8 @@ proof fn stays_met(
         spec better = machine.map(curve => curve.estimate_over(ceiling, to, less))
         spec worse = machine.map(curve => curve.estimate_over(ceiling, from, more))
         prove every i in 0..machine.size { better[i].is_no_worse_than(worse[i]) } by {
+          prove better[i] == machine[i].estimate_over(ceiling, to, less)
+          prove worse[i] == machine[i].estimate_over(ceiling, from, more)
           estimates_follow_the_dial(machine[i], ceiling, from, more, to, less)
         }
 
