@@ -20,6 +20,23 @@ The page gives the target, how sure it is, and its yearly overfill, draws each h
 
 A printout has every head. Its table of heads is whole, whichever page of it is on screen, and is in the order that it was sorted in. While no head is known there's no table, and the heads are listed only on the sheet.
 
+## A note for the operator
+
+Move **Try another setting** to where you want to run, and press **Note for the operator**, below the limits' checks. Press **Copy** to put the note on the clipboard, or select its text yourself. The first button also puts it away.
+
+    Example: garden peas, label 425 g
+    Set the dial to 434.0 g.
+    That's 3.0 g down from 437.0 g.
+    Expect an average can of 433.78 g.
+    Head 4 runs lightest, at about 428.90 g.
+
+- **It follows the slider and the sheet,** and shows no cost or price. A change to the weights, the limits, the dial or How sure sends the slider back to where it starts, and the note with it. The note isn't saved, undone or printed.
+- **Its figures** are best guesses at the slider's setting, whatever How sure says. The turn counts from the setting when sampled. The average can is rounded down as in its check, and the head's average is rounded as in the table of heads.
+- **The lightest head** has the lowest average, or the lowest number on a tie. With only one head, that line is left out. With no product name, or one of only spaces, the first line is "Label 425 g".
+- **Copy takes just the lines that show,** and says whether the browser let it. That message goes as soon as the note changes, since the clipboard then has the old one.
+- **While a head is unknown, there's no note.** It would be a final setting, and that head could be the light one.
+- **A setting that breaks a limit still gets a note,** even when there's no target. The page then warns you beside the note, as surely as you chose. The warning isn't part of the note, and isn't copied.
+
 ## How sure
 
 A few cans may flatter a head, so a best guess can break a limit about half of the time. **How sure** is Best guess, 90% or 95%, and the last two add a margin for that luck. It's saved, printed and undone like any entry. The example, a blank sheet and a sheet that was saved before there was a choice have Best guess.
