@@ -37,7 +37,7 @@ pub view Margin(study: Study, tally: Tally) {
 
 view Forecast(source: Str, setting: Weight, tally: Tally) {
   <div class="forecast">
-    <dt>"Forecast, with {more_cans} more cans from {source}"</dt>
+    <dt>"Forecast, with {more_cans} more cans from " <span class="source">{source}</span></dt>
     <dd><b>{worksheet.on_dial(setting)}</b></dd>
     if worksheet.at_target is some(run) {
       <dd>"That {tally.change(run, Run.at(run.machine, setting))}"</dd>

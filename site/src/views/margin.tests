@@ -95,3 +95,14 @@ test "a forecast is shown only if it lowers the target by a whole step" {
   expect forecasts(tab)
     == ["Forecast 20 more cans wouldn't lower the target, from one head or from every head."]
 }
+
+test "a head's number stays with its word, and the settings in that row are level" {
+  tab = open_plain("90%")
+  tab.resize(each(1280, 1200, 1340, 1600, 900), 800)
+  settings = tab.bounding_boxes(css(".margin b"))
+  expect tab.texts(css(".margin b")) == ["434.0 g", "435.0 g", "435.0 g"]
+  expect settings.all(box => box.y == settings[0].y)
+
+  // A second line would make it twice as high as a setting.
+  expect tab.bounding_box(css(".forecast span", text: "head 4")).height < 1.5 * settings[0].height
+}
