@@ -1,0 +1,61 @@
+// What the operator is told about one setting of the dial. Nothing here knows what anything costs.
+import ./head { Curve }
+import ./limits { Machine, average_can }
+import ./measures { Weight }
+import ./target { Study }
+
+pub data LightestHead { number: Int, average: Weight }
+
+// `turn` is how far up the dial goes from where it stood for the samples. Both averages are best
+// guesses at `setting`.
+pub data Handover { setting: Weight, turn: Weight, average: Weight, lightest: LightestHead? }
+
+pub fn Handover.at(study: Study, steps: Int) -> Handover? {
+  claim (result is none) == (study.whole_machine() is none)
+  claim if result is some(told) and study.whole_machine() is some(machine) {
+    told.setting == study.dial.setting(steps)
+      and study.sampled_at + told.turn == told.setting
+      and told.average == average_can(machine, told.setting)
+      and (told.lightest is none) == (study.heads.size == 1)
+      and if told.lightest is some(head) { is_lightest(head, machine, told.setting) }
+  }
+
+  // The harm to avoid is handing over a setting that rests on a head which has hardly been weighed.
+  claim if result is not none {
+    every head in study.heads {
+      head.weights.size >= study.min_samples and head.typos.is_empty()
+    }
+  }
+
+  // Another is an operator who's told that no head runs as light as one does.
+  claim if result is some(told) and told.lightest is some(named) {
+    every head in study.heads { named.average - told.turn <= measures.average(head.weights) }
+  }
+
+  machine = try study.whole_machine()
+  setting = study.dial.setting(steps)
+  Handover {
+    setting,
+    turn: setting - study.sampled_at,
+    average: average_can(machine, setting),
+    lightest: if machine.size == 1 { none } else { lightest_head(machine, setting) },
+  }
+}
+
+// It's one of the heads, with its own average. None is lighter, or as light with a lower number.
+spec fn is_lightest(head: LightestHead, machine: Machine, setting: Weight) -> Bool {
+  (any curve in machine {
+    curve.number == head.number and curve.mean(setting) == head.average
+  })
+    and every curve in machine {
+      head.average < curve.mean(setting)
+        or head.average == curve.mean(setting) and head.number <= curve.number
+    }
+}
+
+fn lightest_head(machine: Machine, setting: Weight) -> LightestHead {
+  claim is_lightest(result, machine, setting)
+
+  found = machine.min_by(curve => (curve.offset, curve.number)) else panic("a machine has a head")
+  LightestHead { number: found.number, average: found.mean(setting) }
+}
