@@ -67,6 +67,13 @@ pub fn on_dial(setting: Weight) -> Text {
   "{number} {@unit.symbol}"
 }
 
+// Says how far to turn the dial and which way, or is none if it stays where it is.
+pub fn turning(turn: Weight, from: Weight) -> Text? {
+  if turn == 0 { return none }
+  direction = if turn < 0 { "down" } else { "up" }
+  "That's {on_dial(turn.abs())} {direction} from {on_dial(from)}."
+}
+
 pub live can_undo = @history.can_undo()
 pub live can_redo = @history.can_redo()
 

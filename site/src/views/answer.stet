@@ -68,19 +68,13 @@ view Giveaway(tally: Tally, run: Run, before: Run) {
 
 view Target(study: Study, steps: Int) {
   setting = study.dial.setting(steps)
-  turn = setting - study.sampled_at
-  sampled_at = worksheet.on_dial(study.sampled_at)
+  turn = worksheet.turning(setting - study.sampled_at, study.sampled_at)
 
   <h2>
     <small>"Set the dial to "</small> <b>{worksheet.on_dial(setting)}</b>
   </h2>
   <p>
-    if turn == 0 {
-      "That's where it stood for your samples. "
-    } else {
-      direction = if turn < 0 { "down" } else { "up" }
-      "That's {worksheet.on_dial(turn.abs())} {direction} from {sampled_at}. "
-    }
+    "{turn else "That's where it stood for your samples."} "
     if steps == 0 {
       "It's the dial's lowest mark, and it meets every limit."
     } else {

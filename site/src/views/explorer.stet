@@ -3,6 +3,7 @@ import ../rules/target { Study }
 import ../worksheet
 import ./checks { Checks }
 import ./curves { Curves }
+import ./note { OperatorNote }
 
 // The step that's shown until another is tried.
 fn home_step(study: Study) -> Int {
@@ -62,6 +63,7 @@ pub view Explorer(study: Study) {
       } else {
         <p class="note">"The limits are checked once every head is known."</p>
       }
+      <OperatorNote study={study} steps={@steps}/>
     </section>
   }
 }

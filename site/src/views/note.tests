@@ -1,0 +1,195 @@
+import test_tabs { BrowserTab, css, open_tab }
+import ../examples { open_example, open_plain }
+
+with test_tabs
+
+const example_note: List<Text> = [
+  "Example: garden peas, label 425 g",
+  "Set the dial to 434.0 g.",
+  "That's 3.0 g down from 437.0 g.",
+  "Expect an average can of 433.78 g.",
+  "Head 4 runs lightest, at about 428.90 g.",
+]
+
+fn open_note() -> BrowserTab {
+  tab = open_tab("/")
+  tab.click("Note for the operator")
+  tab
+}
+
+fn shown(tab: BrowserTab) -> List<Text> { tab.texts(css(".slip div")) }
+
+fn warnings(tab: BrowserTab) -> List<Text> { tab.texts(css(".operator .warning")) }
+
+test "the button shows the example's note, and puts it away" {
+  tab = open_tab("/")
+  expect shown(tab).is_empty()
+  tab.click("Note for the operator")
+  expect shown(tab) == example_note and warnings(tab).is_empty()
+  expect tab.attribute("Note for the operator", "aria-expanded") == "true"
+  tab.click("Note for the operator")
+  expect shown(tab).is_empty()
+}
+
+test "the note follows the slider, and leaves the target alone" {
+  tab = open_note()
+  tab.type("Try another setting", "30")
+  expect shown(tab)[1..] == [
+    "Set the dial to 435.0 g.",
+    "That's 2.0 g down from 437.0 g.",
+    "Expect an average can of 434.78 g.",
+    "Head 4 runs lightest, at about 429.90 g.",
+  ]
+  expect tab.texts(css(".verdict")) == ["Target 434.0 g"]
+  tab.type("Try another setting", "34")
+  expect shown(tab)[1..] == [
+    "Set the dial to 437.0 g.",
+    "That's where it stood for the samples.",
+    "Expect an average can of 436.78 g.",
+    "Head 4 runs lightest, at about 431.90 g.",
+  ]
+}
+
+test "with a margin, the note's averages are still best guesses" {
+  tab = open_plain("90%")
+  tab.click("Note for the operator")
+  expect shown(tab)[1..] == [
+    "Set the dial to 436.5 g.",
+    "That's 0.5 g down from 437.0 g.",
+    "Expect an average can of 436.28 g.",
+    "Head 4 runs lightest, at about 431.40 g.",
+  ]
+  tab.type("Try another setting", "36")
+  expect shown(tab)[1..] == [
+    "Set the dial to 438.0 g.",
+    "That's 1.0 g up from 437.0 g.",
+    "Expect an average can of 437.78 g.",
+    "Head 4 runs lightest, at about 432.90 g.",
+  ]
+}
+
+// Head 3 has the same average, and makes more light cans. The average can is 430.667 g.
+test "a tie goes to the lower number, and the average can is rounded down" {
+  tab = open_plain("Best guess")
+  for number in 4..=6 { tab.click("Remove head {number}") }
+  for index, weights in ["436 437 438 439 440", "434 435 436 437 438", "432 434 436 438 440"] {
+    tab.type("Head {index + 1}", weights)
+  }
+
+  tab.click("Note for the operator")
+  expect shown(tab)[1..] == [
+    "Set the dial to 431.0 g.",
+    "That's 6.0 g down from 437.0 g.",
+    "Expect an average can of 430.66 g.",
+    "Head 2 runs lightest, at about 430.00 g.",
+  ]
+}
+
+// Head 5 averages 436.9875 g.
+test "the head's average is rounded to the nearest, as in the table of heads" {
+  tab = open_note()
+  for number in [2, 4] { tab.click("Remove head {number}") }
+  tab.type("Try another setting", "34")
+  expect shown(tab).last() == "Head 5 runs lightest, at about 436.99 g."
+}
+
+test "one head, in ounces and with no product name, makes four lines" {
+  tab = open_tab("/")
+  tab.click("New sheet")
+  tab.click("Start blank")
+  for number in 2..=4 { tab.click("Remove head {number}") }
+  for (field, text) in [
+    ("Weigh in", "ounces"),
+    ("Label weight", "15"),
+    ("Light cans allowed", "2"),
+    ("Setting when sampled", "15.4"),
+    ("Lowest mark", "14.5"),
+    ("Highest mark", "16"),
+    ("One step", "0.05"),
+    ("Head 1", "15.2 15.3 15.4 15.5 15.6"),
+  ] {
+    tab.type(field, text)
+  }
+
+  tab.click("Note for the operator")
+  expect shown(tab) == [
+    "Label 15 oz",
+    "Set the dial to 15.35 oz.",
+    "That's 0.05 oz down from 15.40 oz.",
+    "Expect an average can of 15.350 oz.",
+  ]
+}
+
+test "the first line follows the product's name, without the spaces round it" {
+  tab = open_note()
+  tab.type("Product", " Sweet corn ")
+  expect shown(tab).first() == "Sweet corn, label 425 g"
+  tab.type("Product", each("", " \u{a0} "))
+  expect shown(tab).first() == "Label 425 g"
+}
+
+test "the note needs no limit on the average can, and no money" {
+  tab = open_note()
+  tab.click("The average can must reach the label weight")
+  tab.type("Cost of vegetables", "")
+  expect shown(tab) == example_note
+}
+
+test "there's no note while a head is unknown or the sheet is unfinished, and then it comes back" {
+  tab = open_note()
+  tab.type("Head 4", each("432.9 434.1", "432 432 432 432 432", "431 432 433 434 435 43x"))
+  expect shown(tab).is_empty() and warnings(tab) == ["There's no note until every head is known."]
+  tab.click("Undo")
+  expect shown(tab) == example_note
+  tab.type("Label weight", "")
+  expect tab.count(css(".operator")) == 0
+  tab.type("Label weight", "425")
+  expect shown(tab) == example_note
+}
+
+const caution = "This setting breaks a limit, and the note doesn't say so."
+
+// Every limit is met from 434.0 to 438.5, which are steps 28 to 37.
+test "a setting that breaks a limit gets its note, with a warning beside it" {
+  tab = open_note()
+  for (steps, setting, is_safe) in [
+    (27, "433.5", false), (37, "438.5", true), (38, "439.0", false),
+  ] {
+    tab.type("Try another setting", "{steps}")
+    expect shown(tab).size == 5 and shown(tab)[1] == "Set the dial to {setting} g."
+    expect warnings(tab) == if is_safe { [] } else { [caution] }
+  }
+}
+
+test "the warning goes by how sure, so it's there when the samples are too few" {
+  tab = open_example("90%")
+  tab.click("Note for the operator")
+  expect tab.texts(css(".verdict")) == ["No target"]
+  expect shown(tab) == example_note and warnings(tab) == [caution]
+}
+
+test "the note isn't saved, and isn't a step for Undo" {
+  tab = open_note()
+  expect tab.is_disabled("Undo") and tab.stored_keys(:local).is_empty()
+  tab.reload()
+  expect shown(tab).is_empty()
+}
+
+test "neither the note nor its button is printed" {
+  tab = open_tab("/")
+  tab.set_printing(true)
+  paper = tab.screen()
+  expect paper.contains("Each head at 434.0 g") and not paper.contains("operator")
+  tab.set_printing(false)
+  tab.click("Note for the operator")
+  expect shown(tab) == example_note
+  tab.set_printing(true)
+  expect tab.screen() == paper
+}
+
+test "the note fits a phone, even with a long name" {
+  tab = open_note()
+  tab.type("Product", "Peas".repeat(20))
+  tab.resize(340, 800)
+  expect not tab.overflows_horizontally(css("html, .operator, .slip"))
+}
