@@ -1,5 +1,6 @@
 // Where to Set the Filler finds the lowest setting that keeps light cans rare.
 import widgets/tooltips
+import ./copying { BrowserCopier, Copier }
 import ./rules/target { Study }
 import ./views/answer { Answer }
 import ./views/comparison { Comparison }
@@ -10,6 +11,8 @@ import ./views/method { Method }
 import ./views/settings { CanFields, DialFields, LimitFields, MoneyFields }
 import ./views/variation { Variation }
 import ./worksheet
+
+with Copier = BrowserCopier {}
 
 view Page() {
   <Masthead/>

@@ -1,6 +1,7 @@
 // A few lines to hand to the operator, for the setting that the slider is at.
 import icons { Icon }
 import unicode
+import ../copying { Copier }
 import ../rules/handover { Handover }
 import ../rules/limits { meets_all }
 import ../rules/target { Study }
@@ -17,8 +18,8 @@ pub view OperatorNote(study: Study, steps: Int) {
     </button>
     if @is_open {
       if Handover.at(study, steps) is some(told) {
-        <Slip lines={lines_for(told, study)}/>
         <Caution study={study} steps={steps}/>
+        <Slip lines={lines_for(told, study)}/>
       } else {
         <p class="warning">"There's no note until every head is known."</p>
       }
@@ -27,8 +28,37 @@ pub view OperatorNote(study: Study, steps: Int) {
 }
 
 view Slip(lines: List<Text>) {
+  text = lines.join("\n")
+
   <div class="slip">
     for i, line in lines key i { <div>{line}</div> }
+  </div>
+
+  // The key starts it over when the note changes, so "Copied" is never said of an earlier note.
+  <CopyButton key={text} text={text}/>
+}
+
+view CopyButton(text: Text) {
+  var is_copied: Bool? = none
+
+  action copy_note() {
+    restart if running
+
+    @is_copied = none
+    @is_copied = await Copier.put(text) is :copied
+  }
+
+  <div class="row">
+    <button class="primary" on.click={copy_note()}>
+      <Icon name={icons.clipboard_copy}/>"Copy"
+    </button>
+    <p role="status" class.danger={@is_copied == false}>
+      match @is_copied {
+        some(true) => "Copied to the clipboard."
+        some(false) => "Couldn't copy, since the browser refused. Select the note instead."
+        none => {}
+      }
+    </p>
   </div>
 }
 

@@ -1,4 +1,5 @@
 import test_tabs { BrowserTab, css, open_tab }
+import ../copying { Copier }
 import ../examples { open_example, open_plain }
 
 with test_tabs
@@ -139,6 +140,7 @@ test "there's no note while a head is unknown or the sheet is unfinished, and th
   tab = open_note()
   tab.type("Head 4", each("432.9 434.1", "432 432 432 432 432", "431 432 433 434 435 43x"))
   expect shown(tab).is_empty() and warnings(tab) == ["There's no note until every head is known."]
+  expect not tab.is_visible("Copy")
   tab.click("Undo")
   expect shown(tab) == example_note
   tab.type("Label weight", "")
@@ -158,6 +160,8 @@ test "a setting that breaks a limit gets its note, with a warning beside it" {
     tab.type("Try another setting", "{steps}")
     expect shown(tab).size == 5 and shown(tab)[1] == "Set the dial to {setting} g."
     expect warnings(tab) == if is_safe { [] } else { [caution] }
+    tab.click("Copy")
+    expect tab.copied() == shown(tab).join("\n")
   }
 }
 
@@ -170,6 +174,7 @@ test "the warning goes by how sure, so it's there when the samples are too few" 
 
 test "the note isn't saved, and isn't a step for Undo" {
   tab = open_note()
+  tab.click("Copy")
   expect tab.is_disabled("Undo") and tab.stored_keys(:local).is_empty()
   tab.reload()
   expect shown(tab).is_empty()
@@ -182,6 +187,7 @@ test "neither the note nor its button is printed" {
   expect paper.contains("Each head at 434.0 g") and not paper.contains("operator")
   tab.set_printing(false)
   tab.click("Note for the operator")
+  tab.click("Copy")
   expect shown(tab) == example_note
   tab.set_printing(true)
   expect tab.screen() == paper
@@ -192,4 +198,86 @@ test "the note fits a phone, even with a long name" {
   tab.type("Product", "Peas".repeat(20))
   tab.resize(340, 800)
   expect not tab.overflows_horizontally(css("html, .operator, .slip"))
+}
+
+fn said(tab: BrowserTab) -> Text { tab.texts(css(".operator [role=status]")).join("") }
+
+const copied = "Copied to the clipboard."
+
+test "Copy puts just the note's lines on the clipboard, and says so" {
+  tab = open_note()
+  expect tab.is_visible("Copy") and tab.copied() is none and said(tab) == ""
+  tab.click("Copy")
+  expect tab.copied() == example_note.join("\n") and said(tab) == copied
+}
+
+test "copying again after a head is removed gives the new note" {
+  tab = open_note()
+  tab.click("Copy")
+  tab.click("Remove head 1")
+  tab.click("Copy")
+  expect tab.copied() == """
+    Example: garden peas, label 425 g
+    Set the dial to 434.5 g.
+    That's 2.5 g down from 437.0 g.
+    Expect an average can of 434.11 g.
+    Head 4 runs lightest, at about 429.40 g.
+    """
+}
+
+test "whatever changes the note, it's no longer said to be copied, and Copy takes the new one" {
+  tab = open_note()
+  for (field, text) in [
+    ("Try another setting", "30"),
+    ("Product", "Sweet corn"),
+    ("Weigh in", "ounces"),
+    ("Label weight", "424"),
+    ("Head 2", "420 421 422 423 424"),
+    ("Setting when sampled", "436"),
+  ] {
+    tab.click("Copy")
+    before = tab.copied()
+    expect said(tab) == copied
+    tab.type(field, text)
+    expect said(tab) == ""
+    tab.click("Copy")
+    expect tab.copied() != before and tab.copied() == shown(tab).join("\n")
+    expect not tab.has_text(css(".slip"), "$")
+  }
+}
+
+test "a change in another tab reaches the note and what's copied" {
+  (tab, other) = (open_note(), open_tab("/"))
+  tab.type("Try another setting", "30")
+  tab.click("Copy")
+  other.click("Remove head 1")
+  expect shown(tab)[1] == "Set the dial to 434.5 g." and said(tab) == ""
+  tab.click("Copy")
+  expect tab.copied() == shown(tab).join("\n")
+}
+
+type RefusingCopier {}
+
+RefusingCopier is Copier {
+  fn put(self, _text: Str) -> Copier.put { :refused }
+}
+
+test "a browser's refusal is reported, and the note can still be selected"
+    with Copier = RefusingCopier {} {
+  tab = open_note()
+  tab.click("Copy")
+  expect said(tab) == "Couldn't copy, since the browser refused. Select the note instead."
+  expect shown(tab) == example_note and tab.copied() is none
+
+  slip = tab.bounding_box(css(".slip"))
+  tab.point_at(css(".slip"), 8.0, 20.0)
+  tab.pointer_down()
+  tab.point_at(css(".slip"), slip.width - 8.0, slip.height - 20.0)
+  tab.pointer_up()
+  tab.press("ctrl+c")
+
+  // `copied` sees only what the page wrote, so the selection is read back by pasting it.
+  tab.click("Paste cells")
+  tab.press("ctrl+v")
+  expect tab.value("Cells") == example_note.join("\n")
 }
