@@ -3,6 +3,7 @@
   grid-template-columns: minmax(0, 1fr);
   justify-items: start;
   gap: 0.75rem;
+  scroll-margin-bottom: 1rem;
   padding-top: 1rem;
   border-top: 1px solid var(--border);
 }

@@ -12,8 +12,13 @@ import ../worksheet
 var is_open = false
 
 pub view OperatorNote(study: Study, steps: Int) {
-  <div class="operator">
-    <button aria-expanded={@is_open} on.click={@is_open = not @is_open}>
+  fn toggle() {
+    @is_open = not @is_open
+    Window.scroll_into_view("operator")
+  }
+
+  <div class="operator" id="operator">
+    <button aria-expanded={@is_open} on.click={toggle()}>
       <Icon name={icons.notepad_text}/>"Note for the operator"
     </button>
     if @is_open {

@@ -200,6 +200,14 @@ test "the note fits a phone, even with a long name" {
   expect not tab.overflows_horizontally(css("html, .operator, .slip"))
 }
 
+test "a note that's opened at the foot of a phone's screen comes into view" {
+  tab = open_tab("/")
+  tab.resize(390, 700)
+  tab.click("Note for the operator")
+  button = tab.bounding_box("Copy")
+  expect button.y + button.height <= 700.0 and tab.bounding_box("Try another setting").y > 0.0
+}
+
 fn said(tab: BrowserTab) -> Text { tab.texts(css(".operator [role=status]")).join("") }
 
 const copied = "Copied to the clipboard."
