@@ -22,6 +22,7 @@ test "extreme weights break no part of the page" {
   index = each(0..4)
   (most, odd) = (extremes[index], extremes[each(0..4)])
   tab = open_tab("/")
+  tab.click("Note for the operator")
   last = if odd == most { neighbors[index] } else { odd }  // A head needs some scatter to be drawn.
   tab.type("Head 1", "{most} {most} {most} {most} {last}")
   for field in [Field.ceiling, :floor, :sampled_at, :highest, :step, :lowest, :label] {
@@ -38,6 +39,7 @@ test "extreme weights break no part of the page" {
   for field in [Field.sampled_at, :highest] {
     tab.type(field.title, odd)
     expect tab.count(css(".ridge .hill")) == 6 and not shows_nonsense(tab)
+    expect tab.count(css(".slip div")) == 5
   }
 }
 
@@ -80,6 +82,9 @@ test "sixty heads on a dial of two thousand steps" {
   tab.type("How sure", "90%")
   expect tab.texts(css(".answer h2 b, .margin b")) == ["435.5 g", "432.0 g", "433.0 g", "433.0 g"]
   expect tab.texts(css(".forecast dt")).first() == "Forecast, with 20 more cans from head 60"
+  tab.click("Note for the operator")
+  expect tab.texts(css(".slip div"))[3..]
+    == ["Expect an average can of 435.33 g.", "Head 60 runs lightest, at about 425.50 g."]
 }
 
 test "a saved sheet that can't be read gives way to the example" {
