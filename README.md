@@ -84,6 +84,7 @@ The rules are in site/src/rules/, which has no vars or views. The proofs cover t
 | "No setting" gives the true reason. | It's the best guess's, at any choice. Below the step that it names, or at every step if it names none, the cans aren't heavy enough for some limit. **If the tails fall,** they are from that step up, which leaves only the overfull limit to break. | That the tails fall, and choosing the sentence. |
 | The worst head is the one whose adjustment saves the most. | An adjusted head keeps its number and its count of cans, takes the others' average, and is never made wider. The others are left alone. Each adjusted machine is priced at its own lowest step that meets every limit, as surely as was chosen. The head that's named is the one that was adjusted, and no other head's adjustment leaves a lighter average can. One is named just when that beats leaving the machine alone. | Pooling the other heads' scatters. |
 | The cost is the overfill, times the cans, times the price. | It's that product, to the nearest whole unit of money, with the cans, the price and the unit from the sheet. | Taking the label from the average can, the size of each unit, and the savings. |
+| The operator's note is for the slider's setting, and names the lightest head. | For any step, the note's setting is that step's, its turn leads there from the setting when sampled, and its average can is the best guess there. The head that it names has its own average at that setting, and no head has a lower one, or the same one with a lower number. No head is named just when there's only one. There are no such figures just when there are no heads, or one is unknown. | That the step is the slider's. The note's words and rounding, that it has no cost, and the warning beside it. That Copy takes what's shown, and reports a refusal, which a stand-in for the browser gives. |
 | Weights that were pasted under "Head 4" are head 4's, or else the paste is refused. | If a paste is accepted, and any cell of it names head 4, there's just one head 4, and it has the rest of that column or row. Every column or row that isn't empty then names a head, there are no other heads, and they're in order of number. If no cell names a head, they're numbered in order from 1, and a heading that's found to mention head 4 is head 4's. | Dividing the text into cells, and finding the head that a heading names or mentions. If no heading names a head, telling a heading from a first weight. |
 | Weights from different columns, or rows, are never counted as one head. | Each head is made of the cells of one column or row, and of no others. With columns, a paste is refused if a cell other than a heading reads as two weights. | The checks on each cell: for ditto marks, for other dividers than tabs, and for weights or names in the wrong cell. They're tried on generated tables in both layouts. |
 | A paste isn't refused for nothing. | If each cell passes those checks, a paste whose headings all name different heads is accepted. One that names no head is then refused just when a heading mentions another head than it would be, a heading ends in a number from half to twice one of its weights that isn't its own, or there are bare numbers, as "Pasting" says. | The checks on each cell, telling whether there are headings, and reading the numbers in a cell. |
@@ -116,5 +117,7 @@ At run time, the types check that a machine has a head, that a curve rests on th
 The page uses the look, extra/data_table, extra/undo, icons, dialog, menus and tooltips. Stet has no part for charts, so they're SVG. These were left:
 
 - data_table's grid, since heads have different numbers of weights, and its columns are a record's fields. Its clipboard reader is used for pasting.
-- toasts, since the Undo button already covers every change.
+- toasts, since the Undo button already covers every change, and a toast that said "Copied" would outlast the note that it was about.
+- dialog, for the operator's note, since it would block the slider and be printed in place of the page.
+- code_view, for that note, since it's made for source code, and its guide gives no way to hear that a copy was refused.
 - range_slider, since trying a setting needs one thumb.
