@@ -66,34 +66,39 @@ A paste replaces all the sample weights, and has a column or a row for each head
 
 ## The rules, and what's proved
 
-The rules are in site/src/rules/, which has no vars or views. The proofs cover the calls that return, so they say nothing of a sum that overflows. The sheet's bounds on weights, cans and prices guard against that, and are only tested.
+The proofs are about the rules in site/src/rules/. They all stop at the same places, so **these are only tested, for every rule below:**
 
-| Rule | Proved | Only tested |
+- **Reading what you type or paste.** That's turning text into numbers, dividing a paste into cells, and recognizing a heading and the head that it means.
+- **Each head's bell curve.** That's its scatter, how it moves with the dial, and its share of cans beyond a weight, with or without a margin. They're tested against printed tables and a slow model. So "meets a limit" below means by those figures, and isn't a promise about real cans.
+- **The page.** That's which figures it hands to the rules, and all that it shows or prints, with its words and rounding. Its tests compare it with answers that were worked out separately.
+- **That no sum overflows.** The sheet's bounds on weights, cans and prices guard against that.
+
+The split of the variance, saving the sheet and Undo are only tested too.
+
+| Rule | Proved | Also only tested |
 |-|-|-|
-| What's entered is what's used. | Every head is passed on, in order, with its own number and what was read from its own text. So is every limit that was begun, with the weight and the share from its own fields, and no other limit. The dial, how sure, and the other figures come from their own fields too. They're all passed on unless the page lists a field to put right. | Turning a field's text into a number, splitting a head's text into weights, and which entries are refused, apart from the next rule. |
-| No setting comes from samples that are said to be taken off the dial. | Nothing is passed on unless the sampled setting is from the lowest mark to the highest, as they were entered. A setting that can be read is faulted just when it's outside those marks, and they can both be read and are in order. | The sentence beside the field. |
-| The target is the lowest whole step of the dial that meets every entered limit, as surely as was chosen, on the cans that were weighed. | The dial's settings run from its lowest mark, a step apart, and none is past its highest. Each head's curve counts just its own weights. The advised step is on the dial and meets every limit at the chosen sureness, and no lower step does. If no step does, the samples are "too few" just when the best guess has a setting, and otherwise there's "no setting". The setting for the top bar, the cost and the savings is that same step, and there's none unless one is advised. | |
-| The share of light cans is worked out head by head before combining. | Each head's curve has its number, and is centered on its samples' average. The machine's share is the average of the heads' own shares, rounded up to a part in a billion. At Best guess, a limit on it is met just when that average is within the limit, with no margin. | Each head's scatter and tail, against printed tables and a slow numerical model. |
-| At 90% or 95%, the cautious figures decide. | A limit on the machine's share is met just when the heads' average share, plus √(sum of rises²) ÷ heads, is within it. The limit on one head is met just when every head's cautious share is within it. The limit on the average can is met just when the average, less k standard errors, reaches the label. | Each head's cautious share, the average's standard error, and the values of k. |
-| Asking to be surer never lowers the target, or passes a setting that a less sure choice fails. | **If the tails fall,** a setting that meets the limits at one choice meets them at any less sure one, whose target is then no higher. | That the tails fall. |
-| The margin is priced against the best guess. | The best-guess setting is the same heads' lowest step with no margin. It isn't given at Best guess, or while a head is unknown. | Taking one cost from the other. |
-| The head to weigh is the one whose 20 more cans give the lowest setting. | A forecast is the lowest step for the same curves, with 20 more cans counted for one head or for all. It's given just when it's below the target, or there's no target. No other head gives a lower one, or the same one with a lower number. There's none at Best guess, or while a head is unknown. | Its saving. |
-| Advice to adjust a head says that it may be luck, unless the head clearly differs. | | All of it, on both sides of each line. |
-| A head with too few samples, or with no scatter in them, is unknown, and blocks a final recommendation. | The advice is to weigh more just when there are no heads, or one has too few weights, an unreadable one, or weights that are all the same. Those are the heads that are listed as unknown, and the rest are the known ones. Otherwise it rests on every head, and each has two weights that differ. | That two such weights give a scatter above zero. The provisional figure, the reason that's given, and the mark beside a head's weights. |
-| A band on the dial covers just the steps that meet its limits. | Both of its ends meet them, and no step outside it does. **If the tails fall,** so does every step inside it. | That the tails fall. |
-| "No setting" gives the true reason. | It's the best guess's, at any choice. Below the step that it names, or at every step if it names none, the cans aren't heavy enough for some limit. **If the tails fall,** they are from that step up, which leaves only the overfull limit to break. | That the tails fall, and choosing the sentence. |
-| The worst head is the one whose adjustment saves the most. | An adjusted head keeps its number and its count of cans, takes the others' average, and is never made wider. The others are left alone. Each adjusted machine is priced at its own lowest step that meets every limit, as surely as was chosen. The head that's named is the one that was adjusted, and no other head's adjustment leaves a lighter average can. One is named just when that beats leaving the machine alone. | Pooling the other heads' scatters. |
-| The cost is the overfill, times the cans, times the price. | It's that product, to the nearest whole unit of money, with the cans, the price and the unit from the sheet. | Taking the label from the average can, the size of each unit, and the savings. |
-| The operator's note is for the slider's setting, and names the lightest head. | For any step, the note's setting is that step's, its turn leads there from the setting when sampled, and its average can is the best guess there. The head that it names has its own average at that setting, and no head has a lower one, or the same one with a lower number. No head is named just when there's only one. There are no such figures just when there are no heads, or one is unknown. | That the step is the slider's. The note's words and rounding, that it has no cost, and the warning beside it. That Copy takes what's shown, and reports a refusal, which a stand-in for the browser gives. |
-| Weights that were pasted under "Head 4" are head 4's, or else the paste is refused. | If a paste is accepted, and any cell of it names head 4, there's just one head 4, and it has the rest of that column or row. Every column or row that isn't empty then names a head, there are no other heads, and they're in order of number. If no cell names a head, they're numbered in order from 1, and a heading that's found to mention head 4 is head 4's. | Dividing the text into cells, and finding the head that a heading names or mentions. If no heading names a head, telling a heading from a first weight. |
-| Weights from different columns, or rows, are never counted as one head. | Each head is made of the cells of one column or row, and of no others. With columns, a paste is refused if a cell other than a heading reads as two weights. | The checks on each cell: for ditto marks, for other dividers than tabs, and for weights or names in the wrong cell. They're tried on generated tables in both layouts. |
-| A paste isn't refused for nothing. | If each cell passes those checks, a paste whose headings all name different heads is accepted. One that names no head is then refused just when a heading mentions another head than it would be, a heading ends in a number from half to twice one of its weights that isn't its own, or there are bare numbers, as "Pasting" says. | The checks on each cell, telling whether there are headings, and reading the numbers in a cell. |
+| What's entered is what's used. | Every head is used, with its own number and weights. So is every limit that you began, with its own weight and share, and no other. The dial and How sure are as you entered them. They're all used unless the page lists a field to put right. | Which entries are at fault, apart from the next rule. |
+| No setting comes from samples that are said to be taken off the dial. | Nothing is worked out unless the setting when sampled is from the lowest mark to the highest. One that's within those marks isn't faulted for being off the dial. | |
+| The target is the lowest whole step of the dial that meets every limit, as surely as you chose. | It's a step on the dial, it meets every limit, and no lower step does. Each head is judged by the number of cans that were really weighed. If no step will do, the samples are "too few" when the best guess has a setting, and otherwise there's "no setting". The setting that's priced is the target. | |
+| The share of light cans is worked out head by head before combining. | Each head's curve is centered on its samples' average. The machine's share is the average of the heads' shares, rounded up to a part in a billion. At Best guess, that share alone decides whether a limit on it is met. | |
+| At 90% or 95%, the cautious figures decide. | Each limit is met or broken by its cautious figure, with the heads combined as "How sure" says. | The size of the margin for each head and for the average can, and the values of k. |
+| Asking to be surer never lowers the target, or passes a setting that a less sure choice fails. | All of it, **if the tails fall** (see below). | |
+| The margin is priced against the best guess. | The best-guess setting is the lowest step that meets every limit with no margin. There's none while a head is unknown. | Taking one cost from the other. |
+| The head to weigh is the one whose 20 more cans give the lowest setting. | No other head gives a lower setting, and a tie goes to the lower number. A forecast is given when it lowers the target or makes one possible, and only then. There's none at Best guess, or while a head is unknown. | Its saving. |
+| Advice to adjust a head says that it may be luck, unless the head clearly differs. | | All of it. |
+| A head with too few samples, or with no scatter in them, is unknown, and blocks a final recommendation. | A head is unknown if it has too few weights, an unreadable one, or weights that are all the same, and for no other reason. There's no target while any head is unknown, or if there are no heads. | That weights which differ give a scatter above zero. The provisional figure, and the reason that's given. |
+| A band on the dial covers just the steps that meet its limits. | Both of its ends meet them, and no step outside it does. **If the tails fall,** every step inside it does. | |
+| "No setting" gives the true reason. | By the best guess, the cans are too light below the step that it names, or at every step if it names none. **If the tails fall,** they're heavy enough from that step up, so it's the overfull limit that's broken there. | |
+| The worst head is the one whose adjustment saves the most. | An adjusted head takes the others' average and is never made wider, and the others are left alone. Each adjusted machine is judged at its own target. No other head's adjustment leaves a lighter average can. A head is named when that beats leaving the machine alone, and only then. | The others' scatter, which the head is brought down to. |
+| The cost is the overfill, times the cans, times the price. | It's that product, to the nearest whole unit of money, with the sheet's cans, price and unit. | The overfill itself, the grams in a kilogram and ounces in a pound, and the savings. |
+| The operator's note is for the slider's setting, and names the lightest head. | Given a step, the note's setting, turn and averages are those of that step. It names the lightest head, or the lowest-numbered on a tie, unless there's only one. There's a note whenever there are heads and all are known, and only then. | That the step is the slider's, that no cost shows, and the warning about a broken limit. That Copy takes what's shown, and reports a refusal. |
+| Weights that were pasted under "Head 4" are head 4's, or else the paste is refused. | If an accepted paste has a cell that's just "Head 4", the rest of that column or row is head 4, and nothing else is. Every other column or row then names a head too, or is empty. If none names a head, they're numbered in order from 1, and a heading that's recognized as head 4's, such as "Head 4 (g)", is never another head's. | Which longer headings are recognized. **"Head number 4" isn't, and can become head 3** (REVIEWS.md). |
+| Weights from different columns, or rows, are never counted as one head. | Each head is made of the cells of one column or row. With columns, a paste is refused if a cell other than a heading reads as two weights. | Spotting quotes or other dividers that put several heads' weights in one cell. Quotes round whole rows with no tabs do make one head. |
+| A paste isn't refused for nothing. | Suppose that no single cell is at fault. If the headings all name different heads, the paste is accepted. If none names a head, it's refused for just three things: a heading that means another head, a heading that ends in what seems a weight, and bare numbers in place of headings. | Which cells are at fault. Bare numbers are caught only in a first cell of their own, so **one after a heading, or in a cell with weights, is counted as a can** (REVIEWS.md). |
 
-**The tails fall** if a head's share beyond a weight, best guess or cautious, never grows as its average moves to the good side, or as the choice gets less sure. Given that, it's proved that the overfull limit only gets harder as the dial turns up, and each other limit only easier. It's true of a bell curve that rests on three cans or more, but the prover can't follow the `erfc` that computes one, so tests look for a rise a millionth at a time. The target doesn't rest on it, since every step is tried.
+**"If the tails fall"** marks a proof that assumes two things. Moving a head's average further to the good side of a limit never puts more cans beyond it, and asking to be less sure never does either. That's true of a bell curve that rests on three cans or more, but the prover can't follow the `erfc` that computes one, so it's only tested. The target doesn't rest on it, since every step is tried.
 
-The split of the variance, Undo, the printout, the page's calls of these rules, and all that it shows are only tested. The page tests read back its figures and drawings, and compare them with answers that were worked out separately.
-
-At run time, the types check that a machine has a head, that a curve rests on three cans or more, that a dial has a step above zero and no more than 2,000 of them, and that a share is from none to all of the cans. No rule in the table is left to such a check.
+The types also check, as the page runs, that a machine has a head, that a curve rests on three cans or more, that a dial has a step above zero and no more than 2,000 of them, and that a share is from none to all of the cans. No rule in the table is left to such a check.
 
 ## Where the brief was silent
 
