@@ -46,3 +46,49 @@ README.md allows each of these, but they could hurt.
 6. **Should the page say when a saved sheet can't be read?** It shows the example with no notice.
 
 These are as you've already decided, and still hold: 427 typed for 437 advises 424.0 g, where 61% of cans are light. "Nozzle 4" can become head 3, and a column of can numbers shifts every head by one. Either now reaches the operator's note too. A step of 7 g names head 6, a saving can show beside $0 given away, and New sheet followed by a reload loses the old sheet.
+
+## 2027-01-09, second review, at b279a20
+
+There are three more bugs: one in the chart, one in reading numbers, and one in the printout. None of them gives a wrong target. The code hasn't changed since the review above, so its bugs still stand.
+
+**Tried,** on the released page in Chromium, where that review didn't look:
+
+- 1,200 random edits, pastes, removals, Undos and Redos, comparing the page with a fresh load of the saved sheet as they went. Nothing was stale, and nothing panicked.
+- The chart against the samples, large cans in windows from 320 to 1,280 pixels wide, and printing to PDF, also from dark mode. With the print styles, the table had every head, up to 260.
+- Whole tables as people keep them: with a summary column, a blank margin, a row for each can, two blocks, or the wrong layout.
+- Real keystrokes in the middle of a field, an input method, a double click on Remove, a barcode among the weights, and numbers past 2⁵³.
+- Undo through 300 changes, and after another tab wrote while this one was frozen or away. Two tabs that typed at once, every 80 ms or so, ended up alike, but lost one entry of 120. One person can't do that, so it isn't listed as a bug.
+
+I also simulated README.md's formula for the margin, apart from the page, on three machines with 3, 5 and 8 cans a head. The target really met a 2% limit in at least 88% of studies at 90%, and at least 95% at 95%.
+
+### Bugs
+
+Each starts from the example.
+
+**1. The chart leaves out the one can that breaks a limit, and doesn't say so.**
+
+- *Input:* give head 4 head 1's eight weights four times over, and then one short fill of 420. That's 33 cans, about what a head has after she weighs 20 more, as the forecast suggests.
+- *Right:* 33 dots for head 4, or a sign that one is off the chart. At the target of 430.0 g, that can would weigh 413 g, which is under the very light line of 418 g. The key says that a dot is "A sampled can, moved with the dial".
+- *Seen:* 32 dots, all of them above the label. Nothing else points the can out, since it's within a tenth of the rest, and the very light limit shows as met at 0.0067%. So the chart hides the only sign that this head doesn't follow a bell curve.
+
+**2. A number with many decimals is refused, for a reason that's untrue or isn't given.**
+
+- *Input:* a price of 0.52163, which is $1.15/kg converted to $/lb. Or paste weights that a spreadsheet converted to ounces, such as 15.34417345.
+- *Right:* use them, or say how many decimals are allowed. README.md gives no such limit on what's entered.
+- *Seen:* "Enter a price above 0, such as 1.15, up to 10,000.", though it's within that, and there's no yearly cost. All 48 weights get "Can't read “15.34417345”" or the like, with no hint, and there's no target. A step of 0.0333333 gets "Enter a weight above 0, such as 12.5, up to 100,000."
+
+**3. The printout cuts off a long product name.**
+
+- *Input:* name the product "Sweet garden peas in brine, no added salt, 300x407, line 2, lot 27-009", and print on Letter paper.
+- *Right:* the whole name. The printout is her filed record, and nothing else on it says what was weighed.
+- *Seen:* "Sweet garden peas in brine, no added salt, 300x407,…", on page 5. The line and the lot are lost.
+
+### For the owner to decide
+
+README.md allows each of these, but they could hurt. The right answer for all the pastes is 434.0 g, with head 4 the worst.
+
+1. **Should the page warn when a weighed can would be very light at the target?** In bug 1, that's 1 of 73 cans, where 1 in 10,000 is allowed. Drawing its dot wouldn't change the advice.
+2. **Should a column headed "Average" be refused?** Beside "Head 1" to "Head 6" it is. Beside "Head 1 (g)" to "Head 6 (g)" it becomes head 7, and the page advises 433.5 g with no warning. There, 2.28% of cans are light, and 2% are allowed.
+3. **Should headings such as "Can 1" to "Can 8" be refused?** They show that the heads are in rows, but the dialog always opens on columns, and takes them for eight heads. With no very light or overfull limit, the page then advises 433.5 g, and says to adjust head 5.
+4. **Should a log with a row for each can be refused?** Under "Head" and "Weight", it becomes two heads of 48 cans. Remove the one that holds the heads' numbers, and the page advises 432.0 g, where 4.54% are light. That's the answer that your ticket about pasting complained of.
+5. **Should an empty row be questioned, in a paste with no headings?** With columns, heads 1 to 3 above one and heads 4 to 6 below it become three heads of 16 cans, and the page names head 1. With rows, an empty first line becomes an unknown head 1. Remove that, and the page names head 5.
