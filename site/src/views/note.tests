@@ -1,6 +1,6 @@
 import test_tabs { BrowserTab, css, open_tab }
 import ../copying { Copier }
-import ../examples { open_example, open_plain }
+import ../examples { open_plain }
 
 with test_tabs
 
@@ -149,27 +149,59 @@ test "there's no note while a head is unknown or the sheet is unfinished, and th
   expect shown(tab) == example_note
 }
 
-const caution = "This setting breaks a limit, and the note doesn't say so."
+fn expect_no_note(tab: BrowserTab) {
+  expect shown(tab).is_empty() and not tab.is_visible("Copy") and said(tab) == ""
+  expect warnings(tab)
+    == ["There's no note, since this setting breaks a limit that's marked above."]
+}
 
 // Every limit is met from 434.0 to 438.5, which are steps 28 to 37.
-test "a setting that breaks a limit gets its note, with a warning beside it" {
+test "a setting that breaks a limit gets no note, and the note comes back at one that doesn't" {
   tab = open_note()
-  for (steps, setting, is_safe) in [
-    (27, "433.5", false), (37, "438.5", true), (38, "439.0", false),
-  ] {
+  tab.click("Copy")
+  expect said(tab) == copied
+  for steps in [27, 38] {
     tab.type("Try another setting", "{steps}")
-    expect shown(tab).size == 5 and shown(tab)[1] == "Set the dial to {setting} g."
-    expect warnings(tab) == if is_safe { [] } else { [caution] }
-    tab.click("Copy")
-    expect tab.copied() == shown(tab).join("\n")
+    expect_no_note(tab)
+  }
+
+  tab.type("Try another setting", "37")
+  expect shown(tab)[1..] == [
+    "Set the dial to 438.5 g.",
+    "That's 1.5 g up from 437.0 g.",
+    "Expect an average can of 438.28 g.",
+    "Head 4 runs lightest, at about 433.40 g.",
+  ]
+  expect warnings(tab).is_empty() and said(tab) == ""
+  tab.click("Copy")
+  expect tab.copied() == shown(tab).join("\n")
+}
+
+test "when there's no target, no setting gets a note" {
+  (field, text) = each(
+    ("Head 2", "433.5 433.4 437.7 437.2 439.5 438.3 436.0 43.56"),
+    ("Overfull is over", "440"),
+    ("How sure", "90%"),
+  )
+  tab = open_note()
+  tab.type(field, text)
+  expect tab.texts(css(".verdict")) == ["No target"]
+  expect_no_note(tab)
+  for steps in 0..=50 {
+    tab.type("Try another setting", "{steps}")
+    expect_no_note(tab)
   }
 }
 
-test "the warning goes by how sure, so it's there when the samples are too few" {
-  tab = open_example("90%")
+test "whether a setting gets a note goes by how sure" {
+  tab = open_plain("90%")
   tab.click("Note for the operator")
-  expect tab.texts(css(".verdict")) == ["No target"]
-  expect shown(tab) == example_note and warnings(tab) == [caution]
+  expect shown(tab).get(1) == "Set the dial to 436.5 g."
+  tab.type("Try another setting", "32")
+  expect_no_note(tab)
+  tab.type("How sure", "Best guess")
+  tab.type("Try another setting", "32")
+  expect shown(tab).get(1) == "Set the dial to 436.0 g."
 }
 
 test "the note isn't saved, and isn't a step for Undo" {
