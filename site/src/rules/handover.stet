@@ -7,8 +7,13 @@ import ./target { Study }
 pub data LightestHead { number: Int, average: Weight }
 
 // `turn` is how far up the dial goes from where it stood for the samples. Both averages are best
-// guesses at `setting`.
-pub data Handover { setting: Weight, turn: Weight, average: Weight, lightest: LightestHead? }
+// guesses at `setting`. Other files can't make one, so every note comes from `Handover.at`.
+pub type Handover {
+  pub readonly setting: Weight,
+  pub readonly turn: Weight,
+  pub readonly average: Weight,
+  pub readonly lightest: LightestHead?,
+}
 
 pub fn Handover.at(study: Study, steps: Int) -> Handover? {
   claim (result is none) == (study.whole_machine() is none)
@@ -27,7 +32,12 @@ pub fn Handover.at(study: Study, steps: Int) -> Handover? {
     }
   }
 
-  // Another is an operator who's told that no head runs as light as one does.
+  // Another is an order for a setting that breaks one of her limits, as surely as she chose.
+  claim if result is some(told) and study.whole_machine() is some(machine) {
+    every limit in study.limits { limit.is_met(machine, told.setting, study.sureness) }
+  }
+
+  // A third is an operator who's told that no head runs as light as one does.
   claim if result is some(told) and told.lightest is some(named) {
     every head in study.heads { named.average - told.turn <= measures.average(head.weights) }
   }
