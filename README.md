@@ -35,7 +35,7 @@ Move **Try another setting** to where you want to run, and press **Note for the 
 - **The lightest head** has the lowest average, or the lowest number on a tie. With only one head, that line is left out. With no product name, or one of only spaces, the first line is "Label 425 g".
 - **Copy takes just the lines that show,** and says whether the browser let it. That message goes as soon as the note changes, since the clipboard then has the old one.
 - **While a head is unknown, there's no note.** It would be a final setting, and that head could be the light one.
-- **A setting that breaks a limit still gets a note,** even when there's no target. The page then warns you beside the note, as surely as you chose. The warning isn't part of the note, and isn't copied.
+- **While the slider's setting breaks a limit, as surely as you chose, there's no note** and nothing to copy. The page says why in its place, and the note is back as soon as the setting meets every limit. So with no target, no setting has a note.
 
 ## How sure
 
@@ -91,7 +91,8 @@ The split of the variance, saving the sheet and Undo are only tested too.
 | "No setting" gives the true reason. | By the best guess, the cans are too light below the step that it names, or at every step if it names none. **If the tails fall,** they're heavy enough from that step up, so it's the overfull limit that's broken there. | |
 | The worst head is the one whose adjustment saves the most. | An adjusted head takes the others' average and is never made wider, and the others are left alone. Each adjusted machine is judged at its own target. No other head's adjustment leaves a lighter average can. A head is named when that beats leaving the machine alone, and only then. | The others' scatter, which the head is brought down to. |
 | The cost is the overfill, times the cans, times the price. | It's that product, to the nearest whole unit of money, with the sheet's cans, price and unit. | The overfill itself, the grams in a kilogram and ounces in a pound, and the savings. |
-| The operator's note is for the slider's setting, and names the lightest head. | Given a step, the note's setting, turn and averages are those of that step. It names the lightest head, or the lowest-numbered on a tie, unless there's only one. There's a note whenever there are heads and all are known, and only then. | That the step is the slider's, that no cost shows, and the warning about a broken limit. That Copy takes what's shown, and reports a refusal. |
+| No note gives a setting that breaks a limit. | There's a note just when there are heads, all are known, and its setting meets every limit as surely as you chose. | The reason that's given in its place. |
+| The operator's note is for the slider's setting, and names the lightest head. | Given a step, the note's setting, turn and averages are those of that step. It names the lightest head, or the lowest-numbered on a tie, unless there's only one. | That the step is the slider's, and that no cost shows. That Copy takes what's shown, and reports a refusal. |
 | Weights that were pasted under "Head 4" are head 4's, or else the paste is refused. | If an accepted paste has a cell that's just "Head 4", the rest of that column or row is head 4, and nothing else is. Every other column or row then names a head too, or is empty. If none names a head, they're numbered in order from 1, and a heading that's recognized as head 4's, such as "Head 4 (g)", is never another head's. | Which longer headings are recognized. **"Head number 4" isn't, and can become head 3** (REVIEWS.md). |
 | Weights from different columns, or rows, are never counted as one head. | Each head is made of the cells of one column or row. With columns, a paste is refused if a cell other than a heading reads as two weights. | Spotting quotes or other dividers that put several heads' weights in one cell. Quotes round whole rows with no tabs do make one head. |
 | A paste isn't refused for nothing. | Suppose that no single cell is at fault. If the headings all name different heads, the paste is accepted. If none names a head, it's refused for just three things: a heading that means another head, a heading that ends in what seems a weight, and bare numbers in place of headings. | Which cells are at fault. Bare numbers are caught only in a first cell of their own, so **one after a heading, or in a cell with weights, is counted as a can** (REVIEWS.md). |

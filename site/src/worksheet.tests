@@ -39,8 +39,16 @@ test "extreme weights break no part of the page" {
   for field in [Field.sampled_at, :highest] {
     tab.type(field.title, odd)
     expect tab.count(css(".ridge .hill")) == 6 and not shows_nonsense(tab)
-    expect tab.count(css(".slip div")) == 5
+    expect tab.count(css(".slip div")) == if tab.is_visible("No target") { 0 } else { 5 }
   }
+
+  // A setting has to meet every limit to get a note, and these are loose enough for any machine.
+  for field in [Field.floor, :floor_share, :ceiling, :ceiling_share] { tab.type(field.title, "") }
+  tab.click("The average can must reach the label weight")
+  tab.type("Light cans allowed", "99")
+  tab.type("Label weight", "0.000001")
+  tab.type("Lowest mark", odd)
+  expect tab.count(css(".slip div")) == 5 and not shows_nonsense(tab)
 }
 
 test "the narrowest and the widest scatters break no cautious figure" {

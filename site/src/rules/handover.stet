@@ -1,6 +1,6 @@
 // What the operator is told about one setting of the dial. Nothing here knows what anything costs.
 import ./head { Curve }
-import ./limits { Machine, average_can }
+import ./limits { Machine, average_can, meets_all }
 import ./measures { Weight }
 import ./target { Study }
 
@@ -16,7 +16,9 @@ pub type Handover {
 }
 
 pub fn Handover.at(study: Study, steps: Int) -> Handover? {
-  claim (result is none) == (study.whole_machine() is none)
+  claim (result is not none)
+    == (study.whole_machine() is some(machine)
+      and meets_all(machine, study.limits, study.dial.setting(steps), study.sureness))
   claim if result is some(told) and study.whole_machine() is some(machine) {
     told.setting == study.dial.setting(steps)
       and study.sampled_at + told.turn == told.setting
@@ -44,6 +46,7 @@ pub fn Handover.at(study: Study, steps: Int) -> Handover? {
 
   machine = try study.whole_machine()
   setting = study.dial.setting(steps)
+  if not meets_all(machine, study.limits, setting, study.sureness) { return none }
   Handover {
     setting,
     turn: setting - study.sampled_at,

@@ -6,20 +6,24 @@ fn example() -> Study {
   reading.study(Sheet.example()) else panic("the example reads")
 }
 
+fn with_only_light_limit() -> Study {
+  Study { ..example(), limits: example().limits.filter(limit => limit is :light(_, _)) }
+}
+
 test "the figures are those at the step that's asked for, however sure the target has to be" {
-  study = Study { ..example(), sureness: each(:best_guess, :ninety_five) }
-  expect Handover.at(study, 30) == Handover {
-    setting: 435.0,
-    turn: -2.0,
-    average: 434.78125,
-    lightest: LightestHead { number: 4, average: 429.9 },
+  study = Study { ..with_only_light_limit(), sureness: each(:best_guess, :ninety_five) }
+  expect Handover.at(study, 36) == Handover {
+    setting: 438.0,
+    turn: 1.0,
+    average: 437.78125,
+    lightest: LightestHead { number: 4, average: 432.9 },
   }
 }
 
 test "of two heads that run as light, the lower-numbered is named, wherever it's listed" {
   var study = example()
   study.heads[0] = Head { ..study.heads[3], number: each(1, 7) }
-  expect Handover.at(study, 28)?.lightest?.number == min(study.heads[0].number, 4)
+  expect Handover.at(study, 32)?.lightest?.number == min(study.heads[0].number, 4)
 }
 
 test "a head is lighter by any amount, even one too small to show" {

@@ -3,7 +3,6 @@ import icons { Icon }
 import unicode
 import ../copying { Copier }
 import ../rules/handover { Handover }
-import ../rules/limits { meets_all }
 import ../rules/target { Study }
 import ../wording
 import ../worksheet
@@ -23,10 +22,13 @@ pub view OperatorNote(study: Study, steps: Int) {
     </button>
     if @is_open {
       if Handover.at(study, steps) is some(told) {
-        <Caution study={study} steps={steps}/>
         <Slip lines={lines_for(told, study)}/>
-      } else {
+      } else if study.whole_machine() is none {
         <p class="warning">"There's no note until every head is known."</p>
+      } else {
+        <p class="warning">
+          "There's no note, since this setting breaks a limit that's marked above."
+        </p>
       }
     }
   </div>
@@ -65,15 +67,6 @@ view CopyButton(text: Text) {
       }
     </p>
   </div>
-}
-
-// The note doesn't say whether its setting is safe, so this tells whoever hands it over.
-view Caution(study: Study, steps: Int) {
-  machine = worksheet.machine else return
-
-  if not meets_all(machine, study.limits, study.dial.setting(steps), study.sureness) {
-    <p class="warning">"This setting breaks a limit, and the note doesn't say so."</p>
-  }
 }
 
 fn lines_for(told: Handover, study: Study) -> List<Text> {

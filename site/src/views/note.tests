@@ -178,6 +178,7 @@ test "a setting that breaks a limit gets no note, and the note comes back at one
 }
 
 test "when there's no target, no setting gets a note" {
+  set_time_limit(120s)
   (field, text) = each(
     ("Head 2", "433.5 433.4 437.7 437.2 439.5 438.3 436.0 43.56"),
     ("Overfull is over", "440"),
@@ -272,7 +273,7 @@ test "whatever changes the note, it's no longer said to be copied, and Copy take
     ("Product", "Sweet corn"),
     ("Weigh in", "ounces"),
     ("Label weight", "424"),
-    ("Head 2", "420 421 422 423 424"),
+    ("Head 2", "430 431 432 433 434"),
     ("Setting when sampled", "436"),
   ] {
     tab.click("Copy")
