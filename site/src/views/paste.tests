@@ -42,7 +42,7 @@ test "a stray click outside the dialog doesn't lose what was typed in it" {
 }
 
 // The example's weights, a list for each head, after that head's heading if there are any.
-fn example_heads(headings: [Str] = []) -> List<List<Text>> {
+fn example_heads(headings: [Text] = []) -> List<List<Text>> {
   var heads = Sheet.example().heads.map(head => head.weights.words().list().map(word => Text(word)))
   for index, heading in headings { heads[index].insert(0, heading) }
   heads
@@ -54,7 +54,7 @@ fn in_columns(heads: [List<Text>], divider: Str = "\t") -> Text {
     .join("\n")
 }
 
-const named: List<Str> = ["Head 1", "Head 2", "Head 3", "Head 4", "Head 5", "Head 6"]
+const named: List<Text> = ["Head 1", "Head 2", "Head 3", "Head 4", "Head 5", "Head 6"]
 
 fn paste(text: Str, layout: Layout = :columns) -> BrowserTab {
   tab = open_tab("/")
@@ -107,7 +107,7 @@ fn paste_heads(heads: [List<Text>], layout: Layout = :columns) -> BrowserTab {
 }
 
 fn expect_the_example(tab: BrowserTab) {
-  expect tab.texts(css(".head label")) == named.map(name => Text(name))
+  expect tab.texts(css(".head label")) == named
   expect Sheet.example().heads.all(head => tab.value("Head {head.number}") == head.weights)
   expect tab.texts(css(".answer h2 b, .giveaway .figure")) == ["434.0 g", "$121,181 a year"]
   expect tab.texts(css(".giveaway dt, .giveaway dd")).reversed()[..2]
@@ -171,53 +171,84 @@ test "a named head with no weights is kept, and is unknown" {
   spare: List<Text> = ["Head 9"]
   tab = paste_heads(example_heads(headings: named) + [spare])
   tab.click("Use these weights")
-  expect tab.texts(css(".head label")) == (named + ["Head 9"]).map(name => Text(name))
+  expect tab.texts(css(".head label")) == named + spare
   expect tab.texts(css(".head.unknown label")) == ["Head 9"]
   expect tab.texts(css(".answer h2, .aside b")) == ["No final setting yet", "434.0 g"]
   expect tab.has_text(css(".answer"), "Head 9 is unknown")
 }
 
-test "if no heading names a head, the heads are numbered in order" {
-  letters: List<Str> = ["A", "B", "C", "D", "E", "F"]
-  tab = paste_heads(example_heads(headings: letters[..each(0, 6)]))
+// Headings for the example's six heads, with each one's number in place of the %.
+fn numbered(heading: Str) -> List<Text> {
+  List.filled_by(6, index => heading.replace("%", "{index + 1}"))
+}
+
+fn expect_fault(tab: BrowserTab, start: Str) {
+  expect refusal_in(tab).starts_with(start)
+  expect refusal_in(tab)
+    .ends_with("Write “Head” and its number for each head, or copy just the heads' weights.")
+}
+
+test "with no headings, or ones that run 1, 2, 3, the heads are numbered in order" {
+  heading = each("", "Head % (g)", "Nozzle %", "Head number %", "%")
+  heads = if heading == "" { example_heads() } else { example_heads(headings: numbered(heading)) }
+  tab = paste_heads(heads, layout: each(Layout.columns, :rows))
   tab.click("Use these weights")
   expect_the_example(tab)
 }
 
-test "weights under “Head 4 (g)” are refused if they wouldn't be head 4's" {
-  var heads = example_heads(headings: named)
-  for edit head in heads { head[0].add(" (g)") }
-  layout = each(Layout.columns, :rows)
-  tab = paste_heads(heads, layout: layout)
-  tab.click("Use these weights")
-  expect_the_example(tab)
-
-  heads.remove(1)
-  expect refusal_in(paste_heads(heads, layout: layout))
-    .starts_with("{layout.line} 2 begins with “Head 3 (g)”, but would be head 2.")
-}
-
-test "headings that end in numbers far above their weights are accepted" {
-  valves: List<Str> = [
-    "Valve 1201", "Valve 1202", "Valve 1203", "Valve 1204", "Valve 1205", "Valve 1206",
+test "the averages beside “Head 1 (g)” to “Head 6 (g)” aren't a seventh head" {
+  averages: List<Text> = [
+    "Average", "436.2", "437.1", "437.5", "436.8", "436.8", "436.9", "436.6", "436.2",
   ]
-  tab = paste_heads(example_heads(headings: valves))
-  tab.click("Use these weights")
+  layout = each(Layout.columns, :rows)
+  tab = paste_heads(example_heads(headings: numbered("Head % (g)")) + [averages], layout: layout)
+  expect_fault(tab, "{layout.line} 7 begins with “Average”.")
+  tab.click("Cancel")
+  expect tab.is_disabled("Undo")
   expect_the_example(tab)
+}
+
+test "with head 2 missing, headings that name no head are refused at the third head's" {
+  headings = numbered(each("Head number %", "Nozzle %", "Head % (g)", "%"))
+  var heads = example_heads(headings: headings)
+  heads.remove(1)
+  layout = each(Layout.columns, :rows)
+  expect_fault(paste_heads(heads, layout: layout), "{layout.line} 2 begins with “{headings[2]}”.")
+}
+
+test "headings that don't begin at 1 are refused" {
+  headings = each(["A", "B", "C", "D", "E", "F"], numbered("Valve 120%"))
+  layout = each(Layout.columns, :rows)
+  tab = paste_heads(example_heads(headings: headings), layout: layout)
+  expect_fault(tab, "{layout.line} 1 begins with “{headings[0]}”.")
+}
+
+test "a lone column's mistyped first weight isn't dropped as its heading" {
+  expect_fault(paste("x35\n436\n437\n438\n439\n437"), "Column 1 begins with “x35”.")
+}
+
+test "a log with a row for each can isn't two heads" {
+  var log = "Head\tWeight\n"
+  for index, weights in example_heads() {
+    for weight in weights { log.add("{index + 1}\t{weight}\n") }
+  }
+
+  expect_fault(paste(log), "Column 1 begins with “Head”.")
+}
+
+test "a head's number in the cell after “Head” isn't counted as a can" {
+  tab = paste_heads(example_heads(headings: numbered("Head\t%")), layout: :rows)
+  expect_fault(tab, "Row 1 begins with “Head”.")
+}
+
+test "the dialog says to leave out averages and totals" {
+  expect paste("").has_text(css("dialog .note"), "Leave out averages, totals and can numbers.")
 }
 
 test "a light can in its heading's cell is refused, and doesn't vanish" {
   heads = example_heads(headings: ["A", "B", "C", "D 415.0", "E", "F"])
   expect refusal_in(paste_heads(heads, layout: :rows))
     .starts_with("Row 4 begins with “D 415.0”, which seems to end in a weight.")
-}
-
-test "heads' numbers with one missing are refused, and aren't counted as cans" {
-  var heads = example_heads(headings: ["1", "2", "3", "4", "5", "6"])
-  heads.remove(1)
-  layout = each(Layout.columns, :rows)
-  expect refusal_in(paste_heads(heads, layout: layout))
-    .starts_with("{layout.line} 1 begins with “1”, which would be counted as a can.")
 }
 
 test "ditto marks that end one row and begin the next are refused" {
