@@ -1,6 +1,7 @@
 // Turns a block of a spreadsheet's cells into the weights of each head.
 import unicode
 import ./measures { Weight }
+import ./numbering { holds_number }
 import ./samples { between_commas, read_head, read_weight }
 import ./sheet { HeadEntry, numbered_heads }
 
@@ -80,7 +81,14 @@ pub fn pasted_heads(cells: [List<Text>], layout: Layout) -> List<HeadEntry> {
     }
   }
 
-  // That never makes head 3 of the weights under "Head 4 (g)".
+  // The harm to avoid is a head that's made of a line whose heading doesn't have its number.
+  claim if succeeds and not has_names and top is some(at) {
+    every i, line in pasted {
+      line.get(at) is some(heading) and holds_number(heading, result[i].number)
+    }
+  }
+
+  // Nor is head 3 ever made of the weights under "Head 4 (g)".
   claim if succeeds and not has_names {
     every i, line in pasted {
       if mention_at(line, top) is some(number) { result[i].number == number }

@@ -435,3 +435,54 @@ test "a head's bare number is never counted as a can" (
 
   expect kept.all(weights => weights == weight or weights == "")
 }
+
+// Headings that name no head. The % stands for a number, and a series has it in just one place.
+table Title      | text: Str              | is_series: Bool {
+  nozzle         | "Nozzle %"             | true
+  spelled_out    | "Head number %"        | true
+  with_unit      | "Head % (g)"           | true
+  bracketed      | "Head (0%)"            | true
+  between_others | "Line 7 valve % bay 8" | true
+  bare           | "%"                    | true
+  leading        | "% (g)"                | true
+  twice          | "Line % valve %"       | false
+  tenfold        | "Nozzle %0"            | false
+  summary        | "Average"              | false
+  absent         | ""                     | false
+}
+
+fn Title.with_number(self, number: Int) -> Text { @text.replace("%", "{number}") }
+
+// A heading that takes the place of the usual one.
+data Odd { place: Place, title: Title, number: Place }
+type Odds = List<Odd> where it.size <= 2
+
+test "headings that name no head are accepted just when they're one series, from 1" (
+  usual: Title,
+  count: Place,
+  odds: Odds,
+  has_margin: Bool,
+  layout: Layout,
+) {
+  var headings = List.filled_by(count, index => usual.with_number(index + 1))
+  for odd in odds {
+    if odd.place <= count { headings[odd.place - 1] = odd.title.with_number(odd.number) }
+  }
+
+  is_series = headings == ["Line 1 valve 1"]
+    or headings.all(heading => heading == "")
+    or Title.all.any(
+      title => title.is_series
+        and headings == List.filled_by(count, index => title.with_number(index + 1))
+    )
+
+  weights = List.filled_by(count, index => "43{index} 44{index}")
+  margin: List<Text> = if has_margin { [""] } else { [] }
+  lines = List.filled_by(count, index => margin + [headings[index], "43{index}", "44{index}"])
+  found = pasted_heads(if layout == :rows { lines } else { transposed(lines) }, layout) catch _ {
+    expect not is_series
+    return
+  }
+
+  expect is_series and found == numbered_heads(weights)
+}
