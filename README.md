@@ -57,12 +57,18 @@ A paste replaces all the sample weights, and has a column or a row for each head
 
 - **Only tabs divide cells.** With a column for each head, a paste is refused if a cell holds more than one weight, or a weight that begins after a comma or a semicolon, as in `,433.5`. With a row for each head, a cell may hold several.
 - **Quotes or ditto marks that would join cells are refused,** in both layouts. That's when they enclose a tab, or enclose a line break and open on a blank, a comma or a semicolon. Any other quoted text is one cell, as a spreadsheet writes a cell of several lines.
-- **A heading needs a cell to itself,** so a line such as `Head 1,435.0,438.5` is refused. A number that directly follows a word is taken as part of the heading, as in "Nozzle 3" or "Lane 1.2". But a heading that names no head is refused if it ends in a number from half to twice one of its weights, as `Left 435.0` does, unless that's the head's own number.
+- **A heading needs a cell to itself,** so a line such as `Head 1,435.0,438.5` is refused. A number that directly follows a word is taken as part of the heading, as in "Nozzle 3". But a heading that names no head is refused if it ends in a number from half to twice one of its weights, as `Nozzle 1 at 435.0` does, unless that's the head's own number.
 - **A heading names a head** when it's the word "Head" and a whole number from 1 up, in any case, with or without a space. If any heading does, each head takes the number in its heading, and they're listed in order of number. A named head with no weights is kept, and is unknown.
 - **In such a paste, only a wholly empty column is skipped.** It's refused if any other column doesn't name a head, or if two name the same one, and the refusal says which. The same goes for rows.
 - **A head's name among the weights is refused,** as when a title stands above the headings, or the wrong layout is chosen. So is a heading with two heads' names in it. Empty cells before named headings do no harm.
-- **If no heading names a head,** the heads are numbered in order from 1. The page can't then tell a column of can numbers from a head, so leave it out. Headings such as "4", "Nozzle 4" and "Head 4 (g)" don't name a head, so with nozzle 2 missing, "Nozzle 4" is head 3.
-- **Such a paste is refused if it seems to number the heads otherwise.** That's when "Head 4 (g)" wouldn't be head 4. It's also when bare numbers would be counted as cans: they're headings only if they run 1, 2, 3 from the first cell, and are otherwise refused if two heads, or the only one, begin with a whole number under half of their heaviest weight.
+- **If no heading names a head, they have to be all alike but for one number, which runs 1, 2, 3 from the first,** as in "Nozzle 1" and "Nozzle 2", "Head 1 (g)" and "Head 2 (g)", or just 1 and 2. A lone heading needs the number 1. Capitals and spaces don't matter, and "Lane 1.2" has no whole number in it. Any other headings are refused, even "A" to "F", and the refusal names the first that's at fault. So is a column or a row with no heading among them, even an empty one, and a heading such as "Head 4 can 1", which means another head.
+- **With no headings,** the heads are numbered in order from 1. The paste is refused if two of them begin with a whole number under half of their heaviest weight, since those would be counted as cans.
+- **The first cells are headings** if most of those that are filled are words, or small whole numbers as in "4" and "4th". Empty cells before them do no harm. Otherwise they're weights, and a word among them, such as "x35", is unreadable and leaves its head unknown.
+
+**The page can't catch these two, so leave out averages, totals and can numbers, and check the layout:**
+
+- **It can't tell "Can 1" from "Nozzle 1".** With the wrong layout, "Can 1" to "Can 8" become eight heads.
+- **It can't tell an unlabeled row of averages from cans.** They're counted as one more can from each head. In a paste with no headings, a column of averages or of can numbers becomes a head.
 
 ## The rules, and what's proved
 
@@ -93,9 +99,10 @@ The split of the variance, saving the sheet and Undo are only tested too.
 | The cost is the overfill, times the cans, times the price. | It's that product, to the nearest whole unit of money, with the sheet's cans, price and unit. | The overfill itself, the grams in a kilogram and ounces in a pound, and the savings. |
 | No note gives a setting that breaks a limit. | There's a note just when there are heads, all are known, and its setting meets every limit as surely as you chose. | The reason that's given in its place. |
 | The operator's note is for the slider's setting, and names the lightest head. | Given a step, the note's setting, turn and averages are those of that step. It names the lightest head, or the lowest-numbered on a tie, unless there's only one. | That the step is the slider's, and that no cost shows. That Copy takes what's shown, and reports a refusal. |
-| Weights that were pasted under "Head 4" are head 4's, or else the paste is refused. | If an accepted paste has a cell that's just "Head 4", the rest of that column or row is head 4, and nothing else is. Every other column or row then names a head too, or is empty. If none names a head, they're numbered in order from 1, and a heading that's recognized as head 4's, such as "Head 4 (g)", is never another head's. | Which longer headings are recognized. **"Head number 4" isn't, and can become head 3** (REVIEWS.md). |
+| Weights that were pasted under "Head 4" are head 4's, or else the paste is refused. | If an accepted paste has a cell that's just "Head 4", the rest of that column or row is head 4, and nothing else is. Every other column or row then names a head too, or is empty. | Recognizing a cell as "Head 4". |
+| A column or row with a heading becomes a head only if that heading holds the head's number. | If a paste has headings and none names a head, it's accepted only if they're alike but for one number, which runs 1, 2, 3. Each head then has the number that's in its heading. One that's recognized as head 4's, such as "Head 4 can 1", is never another head's. | Telling headings from first weights, and finding the numbers in a heading. That the refusal names the heading at fault. |
 | Weights from different columns, or rows, are never counted as one head. | Each head is made of the cells of one column or row. With columns, a paste is refused if a cell other than a heading reads as two weights. | Spotting quotes or other dividers that put several heads' weights in one cell. Quotes round whole rows with no tabs do make one head. |
-| A paste isn't refused for nothing. | Suppose that no single cell is at fault. If the headings all name different heads, the paste is accepted. If none names a head, it's refused for just three things: a heading that means another head, a heading that ends in what seems a weight, and bare numbers in place of headings. | Which cells are at fault. Bare numbers are caught only in a first cell of their own, so **one after a heading, or in a cell with weights, is counted as a can** (REVIEWS.md). |
+| A paste isn't refused for nothing. | Suppose that no single cell is at fault. If the headings all name different heads, the paste is accepted. If none names a head, it's refused for just four things: headings that don't run 1, 2, 3, a heading that means another head, a heading that ends in what seems a weight, and small numbers among the first weights. | Which cells are at fault. Small numbers are caught only in a first cell of their own, so **one after an accepted heading, or in a cell with weights, is counted as a can,** and is pointed out as far from the rest. |
 
 **"If the tails fall"** marks a proof that assumes two things. Moving a head's average further to the good side of a limit never puts more cans beyond it, and asking to be less sure never does either. That's true of a bell curve that rests on three cans or more, but the prover can't follow the `erfc` that computes one, so it's only tested. The target doesn't rest on it, since every step is tried.
 

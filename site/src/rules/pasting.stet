@@ -1,7 +1,7 @@
 // Turns a block of a spreadsheet's cells into the weights of each head.
 import unicode
 import ./measures { Weight }
-import ./numbering { holds_number }
+import ./numbering { break_in_series, holds_number, is_series }
 import ./samples { between_commas, read_head, read_weight }
 import ./sheet { HeadEntry, numbered_heads }
 
@@ -20,6 +20,7 @@ pub type Refusal =
   | no_heading(line: Int)
   | not_a_head(line: Int, heading: Text)
   | repeated_head(line: Int, heading: Text)
+  | out_of_series(line: Int, heading: Text)
   | out_of_place(line: Int, heading: Text)
   | weight_in_heading(line: Int, heading: Text)
   | bare_number(line: Int, cell: Text)
@@ -83,9 +84,7 @@ pub fn pasted_heads(cells: [List<Text>], layout: Layout) -> List<HeadEntry> {
 
   // The harm to avoid is a head that's made of a line whose heading doesn't have its number.
   claim if succeeds and not has_names and top is some(at) {
-    every i, line in pasted {
-      line.get(at) is some(heading) and holds_number(heading, result[i].number)
-    }
+    every i, heading in cells_at(pasted, at) { holds_number(heading, result[i].number) }
   }
 
   // Nor is head 3 ever made of the weights under "Head 4 (g)".
@@ -116,7 +115,7 @@ pub fn pasted_heads(cells: [List<Text>], layout: Layout) -> List<HeadEntry> {
     lines.push(read_line(line, index + 1, heading_at, layout))
   }
 
-  if position_of_names(block) is none {
+  if not names_a_head(block, heading_at) {
     if doubt_about(block, heading_at) is some(doubt) { fail doubt }
     return numbered_heads(lines.map(line => line.weights))
   }
@@ -126,6 +125,7 @@ pub fn pasted_heads(cells: [List<Text>], layout: Layout) -> List<HeadEntry> {
     is_blank(line) == (lines[i] == Line { heading: "", weights: "" })
   }
 
+  prove if are_named_apart(block, heading_at) { are_named(lines) and are_distinct(lines) }
   named_heads(lines)
 }
 
@@ -165,7 +165,7 @@ spec fn are_named_apart(block: [List<Text>], heading_at: Int?) -> Bool {
 // Whether lines that name no head can be numbered from 1, with no can lost and none made up.
 spec fn can_go_in_order(block: [List<Text>], heading_at: Int?) -> Bool {
   at = heading_at else return not has_bare_numbers(block)
-  every i, line in block {
+  is_series(cells_at(block, at), block.size) and every i, line in block {
     (if mention_at(line, at) is some(number) { number == i + 1 })
       and not has_can_in_heading(line, at, i + 1)
   }
@@ -254,16 +254,28 @@ spec fn is_kept_at(block: [List<Text>], line: Int, position: Int, cell: Text) ->
   if line < block.size { block.get(line)?.get(position) == cell } else { is_empty(cell) }
 }
 
-// Where each line has its heading, or none if they have no headings.
+// Where each line has its heading, past any empty margin, or none if they have no headings.
 fn heading_position(block: [List<Text>]) -> Int? {
-  position_of_names(block) else if has_headings(block) { some(0) } else { none }
+  top = try block.filter_map(line => first_filled(line)).min()
+  if names_a_head(block, top) or has_headings(block, top) { top } else { none }
+}
+
+fn cells_at(block: [List<Text>], at: Int) -> List<Text> {
+  block.map(line => Text(unicode.trim(line.get(at) else "")))
 }
 
 // What's against numbering the lines in order, when none of them names a head.
 fn doubt_about(block: [List<Text>], heading_at: Int?) -> Refusal? {
   claim (result is none) == can_go_in_order(block, heading_at)
+  claim if result is none and heading_at is some(at) {
+    every i, heading in cells_at(block, at) { holds_number(heading, i + 1) }
+  }
 
   at = heading_at else return bare_numbers(block)
+  headings = cells_at(block, at)
+  if break_in_series(headings) is some(index) { return :out_of_series(index + 1, headings[index]) }
+
+  // A series can still count something else, as "Head 4 can 1" does, or have a can in it.
   for index, line in block {
     if mention_at(line, at) is some(number) and number != index + 1 {
       return :out_of_place(index + 1, line[at])
@@ -305,12 +317,13 @@ fn mention_at(line: [Text], heading_at: Int?) -> Int? {
   rest.first_bytes(rest.bytes.skip(0, digits)).parse_digits(10)
 }
 
-// Only the line's weights tell "Left 435.0" from "Lane 1.2". "Nozzle 15" may be over 15 oz cans, so
-// a heading can always end in its line's own number.
+// Only the weights tell "No. 1 at 435.0" from "No. 1 lane 1.2". "Nozzle 15" may be over 15 oz cans,
+// so a heading can always end in its line's own number.
 fn ends_in_weight(line: [Text], at: Int, number: Int) -> Bool {
   claim result == has_can_in_heading(line, at, number)
 
-  ending = final_number(line[at]) else return false
+  heading = line.get(at) else return false
+  ending = final_number(heading) else return false
   if ending == Weight(number) { return false }
   weights_in(line[at + 1..]).any(weight => weight <= ending * 2 and ending <= weight * 2)
 }
@@ -329,20 +342,24 @@ fn first_filled(line: [Text]) -> Size? { line.find_where(cell => not is_empty(ce
 
 fn weights_in(cells: [Text]) -> List<Weight> { read_head(1, cells.join(" ")).weights }
 
-// A line that names no head is never just left out, since it may be the light head, mistyped.
-fn named_heads(lines: [Line]) -> List<HeadEntry> {
-  spec are_named = every line in lines {
+spec fn are_named(lines: [Line]) -> Bool {
+  every line in lines {
     line == Line { heading: "", weights: "" } or head_number(line.heading) is not none
   }
+}
 
-  spec are_distinct = every later in 0..lines.size {
+spec fn are_distinct(lines: [Line]) -> Bool {
+  every later in 0..lines.size {
     every earlier in 0..later {
       head_number(lines[later].heading) is none
         or head_number(lines[later].heading) != head_number(lines[earlier].heading)
     }
   }
+}
 
-  claim succeeds == (are_named and are_distinct)
+// A line that names no head is never just left out, since it may be the light head, mistyped.
+fn named_heads(lines: [Line]) -> List<HeadEntry> {
+  claim succeeds == (are_named(lines) and are_distinct(lines))
   claim if succeeds {
     every i in 1..result.size { result[i - 1].number < result[i].number }
   }
@@ -446,18 +463,11 @@ fn phrases(cell: Str) -> List<List<Str>> {
   cell.split_in(ascii_set(",;")).map(part => unicode.words(part))
 }
 
-// Where each line has its heading, past any empty margin, or none unless one of them names a head.
-fn position_of_names(block: [List<Text>]) -> Int? {
-  claim if result is not none {
-    any line in block { name_at(line, result) is not none }
-  }
+fn names_a_head(block: [List<Text>], heading_at: Int?) -> Bool {
+  claim result == any line in block { name_at(line, heading_at) is not none }
 
-  claim if result is none {
-    every line in block { name_at(line, 0) is none }
-  }
-
-  top = try block.filter_map(line => first_filled(line)).min()
-  if block.any(line => head_number(line.get(top) else "") is not none) { top } else { none }
+  at = heading_at else return false
+  block.any(line => line.get(at) is some(cell) and head_number(cell) is not none)
 }
 
 // Two ditto marks are read as quotes, which make one cell of all between them. A spreadsheet's own
@@ -487,14 +497,31 @@ fn transposed(cells: [List<Text>]) -> List<List<Text>> {
   List.filled_by(width, column => cells.map(row => Text(row.get(column) else "")))
 }
 
-// Every head has to begin with a heading, so a mistyped first weight isn't dropped as one.
-fn has_headings(block: [List<Text>]) -> Bool {
-  for index, line in block {
-    first = unicode.trim(line.first() else return false)
-    if not is_word(first) and first != "{index + 1}" { return false }
+// Among first weights, "x31" and 43 are slips, and mustn't be dropped as headings. So it takes most
+// of the cells that are filled.
+fn has_headings(block: [List<Text>], top: Int) -> Bool {
+  var headings = 0, others = 0
+  for index, cell in cells_at(block, top) {
+    if cell.is_empty() { continue }
+    later = block[index][top + 1..]
+    if is_word(cell) or cell == "{index + 1}" or is_label(cell, later, is_alone: block.size == 1) {
+      headings += 1
+    } else {
+      others += 1
+    }
   }
 
-  true
+  headings > others
+}
+
+// Whether a cell's only number comes first, and is under half of a later weight, as in "4", "4 (g)"
+// and "4th". With no other line to go by, the last is more likely a slip, such as "43l".
+fn is_label(cell: Str, later: [Text], is_alone: Bool) -> Bool {
+  rest = cell.trim_start_chars(digits)
+  number = read_weight(cell.first_bytes(cell.size - rest.size)) else return false
+  if rest.bytes.any(byte => byte.is_digit()) { return false }
+  if is_alone and not is_empty(rest.first_chars(1)) { return false }
+  weights_in(later).any(weight => number * 2 < weight)
 }
 
 // A weight can also begin with a point or a sign, as ".95" does, or come after a gap, as in ",431".

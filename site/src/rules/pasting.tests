@@ -53,19 +53,52 @@ test "a heading is refused if it has weights in it, and not for numbers of its o
     expect weights_by_head(cells([heading]), layout) fails Refusal.undivided(_)
   }
 
-  for heading in ["Nozzle 3", "Line 2, nozzle 3", "Lane 1.2", "Left (425 g)"] {
+  for heading in ["Nozzle 1", "Line 2, nozzle 1", "No. 1 lane 1.2", "Nozzle 1 (425 g)"] {
     expect weights_by_head(cells([heading]), layout) == [""]
   }
 }
 
 test "a heading may end in a number that's unlike its weights, or that's its own" {
-  expect weights_by_head(cells(["Lane 1.2|Left (425 g)", "431|441"]), :columns) == ["431", "441"]
+  for ending in ["lane 1.2", "(425 g)"] {
+    block = cells(["No. 1 {ending}|No. 2 {ending}", "431|441"])
+    expect weights_by_head(block, :columns) == ["431", "441"]
+  }
+
   expect weights_by_head(cells(["Nozzle 1|Nozzle 2", "1.9|2.1"]), :columns) == ["1.9", "2.1"]
 }
 
-test "“Nozzle 4” names no head, so it's numbered in order" {
-  heads = pasted_heads(cells(["Nozzle 1|Nozzle 3|Nozzle 4", "431|433|434"]), :columns)
-  expect heads.last() == HeadEntry { number: 3, weights: "434" }
+test "a refusal names the first heading that's out of the series, or the line that has none" {
+  for (headings, line, heading) in [
+    ("Nozzle 1|Nozzle 3|Nozzle 4", 2, "Nozzle 3"),
+    ("Average|1|2", 1, "Average"),
+    ("1|2|Total", 3, "Total"),
+    ("1st|3rd|4th", 2, "3rd"),
+    ("Nozzle 1|Nozzle 2|8-can average", 3, "8-can average"),
+    ("Nozzle 1|Nozzle 2|", 3, ""),
+    ("Peas||", 1, "Peas"),
+  ] {
+    _ = pasted_heads(cells([headings, "431|433|434"]), :columns) catch why {
+      expect why == :out_of_series(line, heading)
+      continue
+    }
+
+    panic("{headings} was accepted")
+  }
+}
+
+test "a series that counts something else doesn't give a head's weights to another" {
+  block = cells(["Head 4 can 1|Head 4 can 2", "431|433"])
+  expect pasted_heads(block, :columns) fails Refusal.out_of_place(1, "Head 4 can 1")
+}
+
+test "first weights that are alike but for a digit, or have a unit, aren't taken for headings" {
+  expect weights_by_head(cells(["15.1|15.2", "15|16"]), :columns) == ["15.1 15", "15.2 16"]
+  expect weights_by_head(cells(["431 g|432 g", "433|434"]), :columns) == ["431 g 433", "432 g 434"]
+}
+
+test "small numbers that aren't headings are still not counted as cans" {
+  block = cells(["431|441|3|4", "432|442|452|462"])
+  expect pasted_heads(block, :columns) fails Refusal.bare_number(3, "3")
 }
 
 test "a row of weights that are each in quotes isn't dropped as a heading" {
@@ -284,11 +317,23 @@ test "a first weight never vanishes, whatever is written before it" (
   layout: Layout,
 ) {
   weight = "{435 - short_by}{each("", ".5")}"
-  for start in ["Left ", "A\u{a0}", "A=", "Head 1:", "Line 2 left ", "*", "-", "+", "x"] {
+  for start in [
+    "Left ",
+    "No. 1 left ",
+    "A\u{a0}",
+    "A=",
+    "Head 1:",
+    "Line 2 left ",
+    "*",
+    "-",
+    "+",
+    "x",
+  ] {
     lines = cells(["{start}{weight}|435|436"])
     block = if layout == :rows { lines } else { transposed(lines) }
     kept = weights_by_head(block, layout) catch why {
-      expect why is :undivided(cell) | :weight_in_heading(1, cell) and cell.ends_with(weight)
+      expect why is :undivided(cell) | :out_of_series(1, cell) | :weight_in_heading(1, cell)
+        and cell.ends_with(weight)
       continue
     }
 
@@ -313,7 +358,7 @@ test "a heading is refused just when it ends in half to twice one of its weights
     (twice + hair, false),
     (twice * 2, false),
   ] {
-    lines = cells(["Valve {ending}|100000|{grams}"])
+    lines = cells(["No. 1 valve {ending}|100000|{grams}"])
     kept = weights_by_head(
       if layout == :rows { lines } else { transposed(lines) },
       layout,
@@ -406,6 +451,7 @@ test "a heading that mentions a head never gives its weights to another" (
 
   found = pasted_heads(if layout == :rows { lines } else { transposed(lines) }, layout) catch _ {
     expect worded.map(heading => heading.1) != [1, 2, 3][..worded.size]
+      or worded.any(heading => heading.0 != worded[0].0)
     return
   }
 
@@ -429,7 +475,7 @@ test "a head's bare number is never counted as a can" (
   }
 
   kept = weights_by_head(if layout == :rows { lines } else { transposed(lines) }, layout) catch _ {
-    expect has_margin or numbered.map(place => place else 0) != [1, 2, 3, 4][..numbered.size]
+    expect numbered.map(place => place else 0) != [1, 2, 3, 4][..numbered.size]
     return
   }
 

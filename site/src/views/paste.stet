@@ -29,7 +29,8 @@ pub view PasteDialog(on.close) {
       <h2>"Paste from a spreadsheet"</h2>
       <p class="note">
         "These replace all the sample weights. A heading such as “Head 4” gives a head its number. "
-        "If no heading names a head, they're numbered in order from 1, so leave out any can numbers."
+        "With no headings, or ones that run “Nozzle 1”, “Nozzle 2”, heads are numbered in order. "
+        "Leave out averages, totals and can numbers."
       </p>
       <label>
         "Cells" <textarea autofocus wrap="off" spellcheck="false" value={edit @pasted}></textarea>
@@ -68,6 +69,7 @@ view Preview(heads: List<HeadEntry>) {
 fn explain(refusal: Refusal, layout: Layout) -> Text {
   noun = layout.line.lower_ascii()
   advice = "Give it the word “Head” and its number, or leave it out if it isn't a head's weights."
+  remedy = "Write “Head” and its number for each head, or copy just the heads' weights."
   match refusal {
     :joined_cells(row) => "Row {row} has quotes or ditto marks that join cells. Take them out, and write each weight in full."
     :undivided(cell) => "The {layout.name} weren't found, since {quoted(cell)} is all in one cell. "
@@ -80,9 +82,12 @@ fn explain(refusal: Refusal, layout: Layout) -> Text {
       "{layout.line} {line} begins with {quoted(heading)}, which doesn't name a head. {advice}"
     :repeated_head(line, heading) =>
       "{layout.line} {line} begins with {quoted(heading)}, but that head already has a {noun}."
+    :out_of_series(line, heading) if heading.is_empty() =>
+      "{layout.line} {line} has no heading, though another does. {remedy}"
+    :out_of_series(line, heading) => "{layout.line} {line} begins with {quoted(heading)}. The headings have to be alike but for one "
+      + "number, which runs 1, 2, 3 from the first. {remedy}"
     :out_of_place(line, heading) =>
-      "{layout.line} {line} begins with {quoted(heading)}, but would be head {line}. To keep the "
-        + "heads' numbers, make each heading just the word “Head” and its number."
+      "{layout.line} {line} begins with {quoted(heading)}, but would be head {line}. {remedy}"
     :weight_in_heading(line, heading) =>
       "{layout.line} {line} begins with {quoted(heading)}, which seems to end in a weight. Give "
         + "that a cell of its own, or take it out if it isn't a can's."

@@ -3,7 +3,7 @@ import ../rules/sheet { Sheet }
 
 with test_tabs
 
-const block = "Left\tRight\r\n435\t430\r\n436\t431\r\n437\t432\r\n438\t433\r\n439\t434\r\n"
+const block = "Nozzle 1\tNozzle 2\r\n435\t430\r\n436\t431\r\n437\t432\r\n438\t433\r\n439\t434\r\n"
 
 test "pasted cells replace the heads, and Undo brings the old ones back" {
   tab = open_tab("/")
@@ -24,7 +24,7 @@ test "the wrong layout shows in the preview, and leaving changes nothing" {
   tab.click("Paste cells")
   tab.type("Cells", block)
   tab.type("Layout", "A row for each head")
-  expect tab.texts(css(".preview li"))[..2] == ["Head 1: 0 cans, 2 unreadable", "Head 2: 2 cans"]
+  expect tab.texts(css(".preview li"))[..2] == ["Head 1: 2 cans, 2 unreadable", "Head 2: 2 cans"]
   tab.press("escape")
   expect tab.count(css("dialog")) == 0 and tab.is_disabled("Undo")
   tab.click("Paste cells")
@@ -246,9 +246,9 @@ test "the dialog says to leave out averages and totals" {
 }
 
 test "a light can in its heading's cell is refused, and doesn't vanish" {
-  heads = example_heads(headings: ["A", "B", "C", "D 415.0", "E", "F"])
+  heads = example_heads(headings: ["Nozzle 1 at 415.0"])[..1]
   expect refusal_in(paste_heads(heads, layout: :rows))
-    .starts_with("Row 4 begins with “D 415.0”, which seems to end in a weight.")
+    .starts_with("Row 1 begins with “Nozzle 1 at 415.0”, which seems to end in a weight.")
 }
 
 test "ditto marks that end one row and begin the next are refused" {
