@@ -183,3 +183,36 @@ test "the curves, their shares and the cost of a setting stay best guesses" {
     == ["<0.0001%", "0.0066%", "<0.0001%", "10.44%", "0.00090%", "<0.0001%"]
   expect tab.texts(css(".cost b")) == ["$121,181"]
 }
+
+// How many of a head's cans are marked as too light to draw, have dots, and are marked as too
+// heavy.
+fn cans_shown(tab: BrowserTab, head: Int) -> (Int, Int, Int) {
+  row = "[data-head='{head}']"
+  (marked(tab, "{row} .lighter"), tab.count(css("{row} .can")), marked(tab, "{row} .heavier"))
+}
+
+fn marked(tab: BrowserTab, selector: Str) -> Int {
+  tab.texts(css(selector)).join(" ").words().list().filter_map(word => word.to_int()).sum()
+}
+
+const good_cans = "435.0 438.5 439.8 436.5 434.8 437.5 438.7 440.0 ".repeat(4)
+
+test "one short fill among 32 good cans shows, beyond the very light line" {
+  tab = open_tab("/")
+  tab.type("Head 4", "{good_cans}420")
+  expect tab.texts(css(".verdict")) == ["Target 430.0 g"] and cans_shown(tab, 4) == (1, 32, 0)
+  expect tab.texts(css(".beyond")) == ["← 1 can too light to draw"]
+}
+
+test "so does one heavy can" {
+  tab = open_plain("Best guess")
+  tab.type("Head 4", "{good_cans}460")
+  expect tab.texts(css(".verdict")) == ["Target 430.0 g"] and cans_shown(tab, 4) == (0, 32, 1)
+  expect tab.texts(css(".beyond")) == ["1 can too heavy to draw →"]
+}
+
+test "so do an unknown head's cans" {
+  tab = open_tab("/")
+  tab.type("Head 4", "400 432 433")
+  expect tab.texts(css("[data-head='4'] .share")) == ["Unknown"] and cans_shown(tab, 4) == (1, 2, 0)
+}
