@@ -216,3 +216,44 @@ test "so do an unknown head's cans" {
   tab.type("Head 4", "400 432 433")
   expect tab.texts(css("[data-head='4'] .share")) == ["Unknown"] and cans_shown(tab, 4) == (1, 2, 0)
 }
+
+type Grams = Int where 380 <= it <= 490
+type OddCans = List<Grams> where it.size <= 4
+type Step = Int where 0 <= it <= 50
+
+// With no good cans the head is unknown, and with many its curve hardly widens for the odd ones.
+test "every row accounts for all of its cans, each on its own side" (
+  odd: OddCans,
+  has_good_cans: Bool,
+  step: Step,
+) {
+  set_time_limit(120s)
+  tab = open_tab("/")
+  good = if has_good_cans { good_cans } else { "" }
+  tab.type("Head 4", good + odd.map(grams => "{grams}").join(" "))
+  tab.type("Try another setting", "{step}")
+  for head in [1, 2, 3, 5, 6] { expect cans_shown(tab, head) == (0, 8, 0) }
+
+  (lighter, dots, heavier) = cans_shown(tab, 4)
+  expect lighter + dots + heavier == odd.size + good.words().list().size
+  moved = odd.map(grams => F64(grams) + 420.0 + F64(step) / 2.0 - 437.0)
+  (low, high) = (weight_at(tab, 0.0), weight_at(tab, 100.0))
+  if moved.any(weight => weight.is_near(low, 0.1) or weight.is_near(high, 0.1)) { return }
+  expect lighter == moved.count(weight => weight < low)
+  expect heavier == moved.count(weight => weight > high)
+}
+
+test "the marks for cans beyond the edges fit their row, on a phone and on paper" {
+  tab = open_tab("/")
+  tab.type("Head 4", "43.5 400 432 4330")
+  for (width, is_printing) in [(1400, false), (340, false), (720, true)] {
+    tab.resize(width, 800)
+    tab.set_printing(is_printing)
+    expect cans_shown(tab, 4) == (2, 1, 1) and not tab.overflows_horizontally(css("html"))
+    row = tab.bounding_box(css("[data-head='4'] svg"))
+    (left, right) = (tab.bounding_box(css(".lighter")), tab.bounding_box(css(".heavier")))
+    expect left.x.is_near(row.x, 1.0) and (right.x + right.width).is_near(row.x + row.width, 1.0)
+    expect not left.overlaps(right)
+    expect [left, right].all(mark => row.y <= mark.y and mark.y + mark.height < row.y + row.height)
+  }
+}
