@@ -18,6 +18,8 @@ The page opens with an example. Change any figure, or choose **New sheet**, then
 
 The page gives the target, how sure it is, and its yearly overfill, draws each head's curve against the limits, and has a slider to try other settings. Below that are what adjusting the worst head would save, and how much of the variation is between heads or within them. The sheet is saved in the browser, and Undo goes back through the changes made since the page was opened. Typing in one field is one step, until it turns to erasing. A browser that crashes can lose the last minute, and a saved sheet that can't be read gives way to the example.
 
+In the chart, each sampled can is a dot, moved with the dial, whether its head is known or not. Cans of the same weight share a spot. Any that lie beyond the chart are counted at that edge of their head's row, as in "← 1 can", on a phone and on paper too. While no head is known there's no chart.
+
 A printout has every head. Its table of heads is whole, whichever page of it is on screen, and is in the order that it was sorted in. While no head is known there's no table, and the heads are listed only on the sheet.
 
 ## A note for the operator
@@ -72,7 +74,7 @@ A paste replaces all the sample weights, and has a column or a row for each head
 
 ## The rules, and what's proved
 
-The proofs are about the rules in site/src/rules/. They all stop at the same places, so **these are only tested, for every rule below:**
+The proofs are about the rules in site/src/rules/, and the chart's dots in site/src/plot.stet. They all stop at the same places, so **these are only tested, for every rule below:**
 
 - **Reading what you type or paste.** That's turning text into numbers, dividing a paste into cells, and recognizing a heading and the head that it means.
 - **Each head's bell curve.** That's its scatter, how it moves with the dial, and its share of cans beyond a weight, with or without a margin. They're tested against printed tables and a slow model. So "meets a limit" below means by those figures, and isn't a promise about real cans.
@@ -94,6 +96,7 @@ The split of the variance, saving the sheet and Undo are only tested too.
 | Advice to adjust a head says that it may be luck, unless the head clearly differs. | | All of it. |
 | A head with too few samples, or with no scatter in them, is unknown, and blocks a final recommendation. | A head is unknown if it has too few weights, an unreadable one, or weights that are all the same, and for no other reason. There's no target while any head is unknown, or if there are no heads. | That weights which differ give a scatter above zero. The provisional figure, and the reason that's given. |
 | A band on the dial covers just the steps that meet its limits. | Both of its ends meet them, and no step outside it does. **If the tails fall,** every step inside it does. | |
+| Every sampled can shows in the chart. | Each can that the chart is given gets a dot, or is counted at one of the edges. | That it's given all of a head's cans, where each one goes, and drawing them. |
 | "No setting" gives the true reason. | By the best guess, the cans are too light below the step that it names, or at every step if it names none. **If the tails fall,** they're heavy enough from that step up, so it's the overfull limit that's broken there. | |
 | The worst head is the one whose adjustment saves the most. | An adjusted head takes the others' average and is never made wider, and the others are left alone. Each adjusted machine is judged at its own target. No other head's adjustment leaves a lighter average can. A head is named when that beats leaving the machine alone, and only then. | The others' scatter, which the head is brought down to. |
 | The cost is the overfill, times the cans, times the price. | It's that product, to the nearest whole unit of money, with the sheet's cans, price and unit. | The overfill itself, the grams in a kilogram and ounces in a pound, and the savings. |

@@ -20,6 +20,28 @@ pub fn Axis.around(weights: [F64]) -> Axis {
 
 pub fn Axis.x(self, weight: F64) -> F64 { (100.0 * (weight - @low) / (@high - @low)).round_to(2) }
 
+// Where each can's dot goes, and how many cans are beyond each end of the axis.
+pub data Dots { xs: List<F64> = [], lighter: Int = 0, heavier: Int = 0 }
+
+// The axis isn't stretched to reach every can, since one slip such as 43.5 would squash the curves.
+pub fn Axis.dots(self, weights: [F64]) -> Dots {
+  claim result.lighter + result.xs.size + result.heavier == weights.size
+
+  var dots = Dots {}
+  for weight in weights {
+    x = @x(weight)
+    if x < 0.0 {
+      dots.lighter += 1
+    } else if x > 100.0 {
+      dots.heavier += 1
+    } else {
+      dots.xs.push(x)
+    }
+  }
+
+  dots
+}
+
 // Round numbers, from three to eight of them.
 pub fn Axis.ticks(self) -> List<F64> {
   least_gap = (@high - @low) / 8.0

@@ -26,6 +26,25 @@ line, polygon { vector-effect: non-scaling-stroke; }
 .limit.label { stroke: var(--foreground); stroke-dasharray: none; stroke-width: 1.5; }
 .unknown { fill: var(--muted); }
 
+/* These lie over the ends of a head's drawing, just above its dots. */
+.ridge svg, .beyond { grid-area: 1 / 2; }
+.beyond {
+  position: relative;
+  margin-bottom: 0.6rem;
+  padding: 0 0.3rem;
+  border: 1px solid;
+  border-radius: 0.5rem;
+  background: var(--panel);
+  color: var(--bad);
+  font-size: 0.75rem;
+  font-weight: 700;
+  line-height: 1.25;
+  white-space: nowrap;
+}
+
+.lighter { justify-self: start; }
+.heavier { justify-self: end; }
+
 .share { font-variant-numeric: tabular-nums; text-align: end; }
 .share.over { color: var(--bad); font-weight: 700; }
 
@@ -42,12 +61,13 @@ line, polygon { vector-effect: non-scaling-stroke; }
 .key li { display: flex; align-items: center; gap: 0.4rem; margin: 0; }
 .key li::before { width: 0.6rem; height: 0.6rem; content: ""; }
 .key .key-can::before { border-radius: 50%; background: var(--good); }
+.key .key-beyond::before { width: auto; height: auto; color: var(--bad); font-weight: 700; content: "← →" / ""; }
 .key .key-bad::before { background: var(--bad); }
 .key .key-given::before { width: 1rem; height: 3px; background: var(--given-away); }
 
 @media (max-width: 44rem) {
   .lane { grid-template-columns: 2.9rem minmax(0, 1fr) 3.6rem; gap: 0.25rem; font-size: 0.75rem; }
-  .marks, .ticks, .heading { font-size: 0.6875rem; }
+  .marks, .ticks, .heading, .beyond { font-size: 0.6875rem; }
   .heading { align-self: start; }
   .can { stroke-width: 4; }
   svg { height: 2.75rem; }

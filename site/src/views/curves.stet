@@ -47,6 +47,7 @@ pub view Curves(study: Study, machine: Machine, setting: Weight, home: Weight) {
     </div>
     for sampled in study.heads {
       curve = machine.first_where(known => known.number == sampled.number)
+      dots = @axis.dots(sampled.weights.map(weight => F64(weight + setting - study.sampled_at)))
       <div class="lane ridge" data-head={sampled.number}>
         <b>"Head {sampled.number}"</b>
         <svg viewBox="0 0 100 100" preserveAspectRatio="none" aria-hidden="true">
@@ -59,11 +60,18 @@ pub view Curves(study: Study, machine: Machine, setting: Weight, home: Weight) {
             x = @axis.x(F64(mark.weight))
             <line class="limit {mark.kind.name}" x1={x} x2={x} y1="0" y2="100"/>
           }
-          for i, weight in sampled.weights key i {
-            x = @axis.x(F64(weight + setting - study.sampled_at))
-            if 0.0 <= x <= 100.0 { <line class="can" x1={x} x2={x} y1="90" y2="90"/> }
-          }
+          for i, x in dots.xs key i { <line class="can" x1={x} x2={x} y1="90" y2="90"/> }
         </svg>
+        if dots.lighter > 0 {
+          <span class="beyond lighter">
+            "← {dots.lighter.with_noun("can", "cans")}" <span class="sr-only">" too light to draw"</span>
+          </span>
+        }
+        if dots.heavier > 0 {
+          <span class="beyond heavier">
+            {dots.heavier.with_noun("can", "cans")} <span class="sr-only">" too heavy to draw"</span> " →"
+          </span>
+        }
         if curve is some(known) {
           share = known.share_under(study.label, setting)
           <span class="share" class.over={is_over(study, share)}>{wording.percent(share)}</span>
@@ -76,6 +84,7 @@ pub view Curves(study: Study, machine: Machine, setting: Weight, home: Weight) {
   </div>
   <ul class="key">
     <li class="key-can">"A sampled can, moved with the dial"</li>
+    <li class="key-beyond">"Cans beyond the edge"</li>
     <li class="key-bad">"Outside a limit"</li>
     <li class="key-given">"From the label to the head's average"</li>
   </ul>

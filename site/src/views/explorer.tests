@@ -217,30 +217,27 @@ test "so do an unknown head's cans" {
   expect tab.texts(css("[data-head='4'] .share")) == ["Unknown"] and cans_shown(tab, 4) == (1, 2, 0)
 }
 
-type Grams = Int where 380 <= it <= 490
-type OddCans = List<Grams> where it.size <= 4
-type Step = Int where 0 <= it <= 50
-
-// With no good cans the head is unknown, and with many its curve hardly widens for the odd ones.
-test "every row accounts for all of its cans, each on its own side" (
-  odd: OddCans,
-  has_good_cans: Bool,
-  step: Step,
-) {
+// A typo keeps head 4 unknown, and its good cans keep head 5's curve narrow, so neither stretches
+// the axis over its odd cans.
+test "every row accounts for all of its cans, each on its own side" {
   set_time_limit(120s)
   tab = open_tab("/")
-  good = if has_good_cans { good_cans } else { "" }
-  tab.type("Head 4", good + odd.map(grams => "{grams}").join(" "))
-  tab.type("Try another setting", "{step}")
-  for head in [1, 2, 3, 5, 6] { expect cans_shown(tab, head) == (0, 8, 0) }
+  ladder = List.filled_by(111, index => 380 + index)
+  tab.type("Head 4", "x " + ladder.map(grams => "{grams}").join(" "))
+  odd: List<Int> = each([380], [490], [405, 437, 470])
+  tab.type("Head 5", good_cans.repeat(3) + odd.map(grams => "{grams}").join(" "))
+  for step in [0, 17, 34, 50] {
+    tab.type("Try another setting", "{step}")
+    for head in [1, 2, 3, 6] { expect cans_shown(tab, head) == (0, 8, 0) }
 
-  (lighter, dots, heavier) = cans_shown(tab, 4)
-  expect lighter + dots + heavier == odd.size + good.words().list().size
-  moved = odd.map(grams => F64(grams) + 420.0 + F64(step) / 2.0 - 437.0)
-  (low, high) = (weight_at(tab, 0.0), weight_at(tab, 100.0))
-  if moved.any(weight => weight.is_near(low, 0.1) or weight.is_near(high, 0.1)) { return }
-  expect lighter == moved.count(weight => weight < low)
-  expect heavier == moved.count(weight => weight > high)
+    turn = F64(step - 34) / 2.0
+    (low, high) = (weight_at(tab, 0.0) - turn, weight_at(tab, 100.0) - turn)
+    for (head, cans, count) in [(4, ladder, 111), (5, odd, 96 + odd.size)] {
+      lighter = cans.count(grams => F64(grams) < low)
+      heavier = cans.count(grams => F64(grams) > high)
+      expect cans_shown(tab, head) == (lighter, count - lighter - heavier, heavier)
+    }
+  }
 }
 
 test "the marks for cans beyond the edges fit their row, on a phone and on paper" {
