@@ -96,3 +96,45 @@ test "a sheet that was saved before there was a choice has Best guess" {
   expect choice_and_target(tab) == ["Target 434.0 g", "best_guess"]
   expect tab.value("Overfull is over") == "" and tab.texts(css(".figure b")) == ["$121,181"]
 }
+
+test "weights that a spreadsheet converted to ounces are read, typed or pasted" {
+  tab = open_tab("/")
+  tab.click("New sheet")
+  tab.click("Start blank")
+  for (field, text) in [
+    ("Weigh in", "ounces"),
+    ("Label weight", "15"),
+    ("Light cans allowed", "2"),
+    ("Setting when sampled", "15.4"),
+    ("Lowest mark", "14.5"),
+    ("Highest mark", "16"),
+    ("One step", "0.05"),
+  ] {
+    tab.type(field, text)
+  }
+
+  weights = "15.34417345 15.46763231 15.51348847 15.39708439 15.33711866"
+  if each(false, true) {
+    tab.click("Paste cells")
+    tab.paste("Cells", weights.replace(" ", "\n"))
+    tab.click("Use these weights")
+  } else {
+    for number in 2..=4 { tab.click("Remove head {number}") }
+    tab.type("Head 1", weights)
+  }
+
+  expect tab.texts(css(".verdict, .head .count")) == ["Target 15.15 oz", "5 cans"]
+}
+
+test "a field with too many decimals says how many it allows" {
+  tab = open_tab("/")
+  tab.type("Cost of vegetables", "0.52163")
+  expect tab.texts(css(".entry .danger"))
+    == ["That's too many decimals. Only four decimals are allowed."]
+  tab.type("Cost of vegetables", "0.5216")
+  expect tab.texts(css(".giveaway .figure")) == ["$54,964 a year"]
+  tab.type("One step", "0.0333333")
+  expect tab.texts(css(".entry .danger"))
+    == ["That's too many decimals. Only six decimals are allowed."]
+  expect_only_listed(tab, "One step")
+}
