@@ -118,3 +118,29 @@ test "the marks count to their last digit, whether or not the step is right" {
     expect blocking_fields(changed).has(:sampled_at) == not is_on_dial
   }
 }
+
+// How many decimals README.md says that a field allows, in figures and in words.
+table decimals_allowed(field: Field) -> (Int, Str) {
+  :min_samples or :cans_a_year => (0, "no")
+  :price                       => (4, "four")
+  :light_share or :head_share or :floor_share or :ceiling_share => (7, "seven")
+  else                         => (6, "six")
+}
+
+type Decimals = Int where 1 <= it <= 30
+type LastDigit = Int where 1 <= it <= 9
+
+test "a number in a field's range is read, or else is told how many decimals are allowed" (
+  field: Field,
+  decimals: Decimals,
+  last: LastDigit,
+) {
+  (allowed, in_words) = decimals_allowed(field)
+  text = "42.{each("0", "9").repeat(decimals - 1)}{last}"
+  reason = misreading(example_with(field, text), field)
+  if decimals <= allowed {
+    expect reason is none
+  } else {
+    expect reason is some(said) and said.lower_ascii().contains("{in_words} decimals are allowed")
+  }
+}

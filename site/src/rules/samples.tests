@@ -65,3 +65,32 @@ test "however weights are written, no piece of one is counted as a can" (
   expect head.weights.all(weight => weighed.has(weight))
   expect head.weights == weighed or (style != :plain and not head.typos.is_empty())
 }
+
+type Millionths = Int where 0 <= it <= max_weight * 1_000_000
+type Digit = Int where 0 <= it <= 9
+
+// How far left a scale or a spreadsheet has moved the point, before its exponent.
+type Shift = Int where -8 <= it <= 6
+
+test "a weight is read to the nearest millionth, however many decimals it has" (
+  millionths: Millionths,
+  further: List<Digit>,
+  shift: Shift,
+) {
+  figures = millionths.zero_pad(12) + further.map(digit => "{digit}").join("") + "00"
+  point = 6 - shift
+  exponent = if shift == 0 {
+    ""
+  } else {
+    "{each("e", "E")}{if shift > 0 { "+" } else { "" }}{shift}"
+  }
+
+  text = "{figures[..point]}.{figures[point..]}{exponent}"
+  nearest = Weight.units(millionths + if (further.first() else 0) >= 5 { 1 } else { 0 })
+  expect read_head(1, text)
+    == if 0 < nearest <= max_weight {
+      Head { number: 1, weights: [nearest] }
+    } else {
+      Head { number: 1, weights: [], typos: [text] }
+    }
+}
