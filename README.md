@@ -117,13 +117,14 @@ The types also check, as the page runs, that a machine has a head, that a curve 
 - **The dial** is marked in weight. Its steps count from its lowest mark, and there can be 2,000 of them.
 - **The setting when sampled** has to be from the lowest mark to the highest, as they were entered, and needn't be on a step. Otherwise its field is marked wrong and nothing is worked out, even on a sheet that was saved that way. While a mark is missing or wrong, only the mark is faulted. **A slip that lands on the dial, such as 427 for 437, can't be caught,** and moves the target by as much.
 - **Too few** is under five weights, which can be changed to as few as three. While a head is unknown, the page gives a provisional figure for the others, and no cost or comparison.
-- **A head whose weights are all the same** is unknown too, and the page asks for more cans or a finer scale. Weights are compared as numbers, so 432 equals 432.0. One different weight makes the head known, however small the difference. If it also has too few weights or an unreadable one, that's the reason given.
+- **A head whose weights are all the same** is unknown too, and the page asks for more cans or a finer scale. Weights are compared as numbers, once they're rounded to a millionth, so 432 equals 432.0. One different weight makes the head known, however small the difference. If it also has too few weights or an unreadable one, that's the reason given.
 - **A light can** is one under the label weight. A share of 0% is refused, since a bell curve never reaches it. A half-entered limit blocks the target, and a missing price doesn't.
 - **Adjusting** a head moves its average to that of the others, and brings its scatter down to theirs. So a head that runs heavy can be the worst, too.
 - **The worst head** is judged at whole steps of the dial. It's the one that saves the most there, even $1 a year. So a coarse step can change which is named: in the example, a step of 7 g names head 6, and not the light head 4. With two heads, rounding can pick either.
 - **Overfill** is the average can's weight above the label. If the average is short, nothing is given away.
 - **A saving,** or an extra cost, counts the whole change in weight, even below the label. So if the average can may be short, the page can show $0 given away, and still a saving.
 - **A doubtful weight,** over a tenth from its head's middle weight, is pointed out and still counted.
+- **Decimals.** A sample weight, typed or pasted, may have any number. It's read to the nearest millionth, with a half going up, and the sheet keeps it as it was written. The other fields are never rounded. The label, the limits' weights and the dial's four fields allow six decimals, a share allows seven, and the cost of vegetables allows four. Further zeros do no harm there. Cans a year and the fewest samples allow none. A field with too many says so, and how many it allows, unless it's out of range too.
 - **Unreadable weights** include "4e2", since an exponent needs a sign, and any with a comma that may be inside one weight, as in "431,5" or "2.950,5". So commas alone divide whole numbers only if there are three or more, each within a tenth of the next. A space always divides weights, even in "2 950".
 - **Averages** are kept to a millionth, and each head's is rounded up, so an exact tie with the label passes. In a limit's check, an average is shown rounded down and a share rounded up, and so are the cautious ones.
 - **Changing the unit or the currency** converts no numbers.

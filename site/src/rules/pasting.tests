@@ -532,3 +532,8 @@ test "headings that name no head are accepted just when they're one series, from
 
   expect is_series and found == numbered_heads(weights)
 }
+
+test "weights with many decimals are still found in one cell, or in a heading" {
+  cell = each("15.34417345 15.46763231", "15.34417345,15.46763231", "Nozzle 1 15.34417345")
+  expect pasted_heads(cells([cell, "15.5"]), :columns) fails Refusal.undivided(_)
+}

@@ -4,7 +4,7 @@ import ./dial { Dial, max_steps }
 import ./head { MinSamples }
 import ./limits { Limit }
 import ./measures { Share, Weight, all_cans }
-import ./samples { max_weight, read_head, read_number, read_weight }
+import ./samples { max_weight, read_cut_short, read_exact_weight, read_head, read_number }
 import ./sheet { Field, Sheet }
 import ./target { Study }
 
@@ -25,12 +25,16 @@ fn decimal_text(text: Str) -> Text {
   if fraction.size == 3 and whole != "0" { text.trim() } else { "{whole}.{fraction}" }
 }
 
-fn weight(sheet: Sheet, field: Field) -> Weight? { read_weight(decimal_text(sheet.entry(field))) }
+fn percent_text(text: Str) -> Text { decimal_text(text.trim().strip_suffix("%") else text) }
+
+// Unlike a can's weight, a limit or a mark is never rounded.
+fn weight(sheet: Sheet, field: Field) -> Weight? {
+  read_exact_weight(decimal_text(sheet.entry(field)))
+}
 
 // A bell curve never quite reaches zero, so a share of 0 could never be met.
 fn share(sheet: Sheet, field: Field) -> Share? {
-  text = sheet.entry(field)
-  parts = try read_number<Percent>(decimal_text(text.trim().strip_suffix("%") else text))
+  parts = try read_number<Percent>(percent_text(sheet.entry(field)))
   if 0 < parts.units < all_cans { parts.units } else { none }
 }
 
@@ -83,18 +87,51 @@ pub fn problem(sheet: Sheet, field: Field) -> Problem? {
 }
 
 fn misreading(sheet: Sheet, field: Field) -> Text? {
+  // A field gets a reason just when it can't be read.
+  claim (result is not none) == match field {
+    :light_share | :head_share | :floor_share | :ceiling_share => share(sheet, field) is none
+    :min_samples => min_samples(sheet) is none
+    :cans_a_year => cans_a_year(sheet) is none
+    :price => price(sheet) is none
+    else => weight(sheet, field) is none
+  }
+
+  text = sheet.entry(field)
   match field {
     :label | :floor | :ceiling | :sampled_at | :step | :lowest | :highest
-      if weight(sheet, field) is none =>
-        "Enter a weight above 0, such as 12.5, up to {max_weight.with_commas()}."
+      if weight(sheet, field) is none => too_many_decimals(
+        decimal_text(text),
+        Weight(max_weight),
+        "six",
+      ) else "Enter a weight above 0, such as 12.5, up to {max_weight.with_commas()}."
     :light_share | :head_share | :floor_share | :ceiling_share if share(sheet, field) is none =>
-      "Enter a share above 0 and below 100, such as 0.5."
-    :min_samples if min_samples(sheet) is none => "Enter a whole number from 3 to 1000."
-    :cans_a_year if cans_a_year(sheet) is none => "Enter a whole number, from 1 to ten billion."
-    :price if price(sheet) is none =>
-      "Enter a price above 0, such as 1.15, up to {max_price.with_commas()}."
+      too_many_decimals(percent_text(text), Percent(100), "seven")
+        else "Enter a share above 0 and below 100, such as 0.5."
+    :min_samples if min_samples(sheet) is none =>
+      "Enter a whole number from 3 to 1000.{no_decimals(text)}"
+    :cans_a_year if cans_a_year(sheet) is none =>
+      "Enter a whole number, from 1 to ten billion.{no_decimals(text)}"
+    :price if price(sheet) is none => too_many_decimals(
+      decimal_text(text),
+      Price(max_price),
+      "four",
+    ) else "Enter a price above 0, such as 1.15, up to {max_price.with_commas()}."
     else => none
   }
+}
+
+// The reason for a number that's between 0 and `top`, and has more than the decimals `allowed`.
+fn too_many_decimals<D: Decimal>(text: Str, top: D, allowed: Str) -> Text? {
+  shorter = try read_cut_short<D>(text)
+  if read_number<D>(text) is not none or text.starts_with("-") or shorter.units >= top.units {
+    return none
+  }
+
+  "That's too many decimals. Only {allowed} decimals are allowed."
+}
+
+fn no_decimals(text: Str) -> Str {
+  if text.has('.') { " No decimals are allowed." } else { "" }
 }
 
 // What's wrong with a weight that reads well, but doesn't fit with the others.
@@ -120,6 +157,13 @@ fn conflict(sheet: Sheet, field: Field) -> Text? {
 
 // The fields that keep a target from being found. It doesn't need those about money.
 pub fn blocking_fields(sheet: Sheet) -> List<Field> {
+  claim if result.is_empty() {
+    weight(sheet, :lowest) is some(lowest)
+      and weight(sheet, :highest) is some(highest)
+      and weight(sheet, :sampled_at) is some(setting)
+      and lowest <= setting <= highest
+  }
+
   Field.all.filter(
     field => field is not :cans_a_year | :price and problem(sheet, field) is not none
   )
@@ -161,7 +205,6 @@ pub fn study(sheet: Sheet) -> Study? {
   }
 
   if not blocking_fields(sheet).is_empty() { return none }
-  prove problem(sheet, :sampled_at) is none
   Study {
     label: try weight(sheet, :label),
     heads: sheet.heads.map(entry => read_head(entry.number, entry.weights)),

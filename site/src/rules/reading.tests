@@ -144,3 +144,22 @@ test "a number in a field's range is read, or else is told how many decimals are
     expect reason is some(said) and said.lower_ascii().contains("{in_words} decimals are allowed")
   }
 }
+
+test "decimals are blamed only for a number that's in its field's range" {
+  for (field, text, is_blamed) in [
+    (Field.price, "0.00001", true),
+    (Field.price, "0,52163", true),
+    (Field.price, "5.2163E-01", true),
+    (Field.light_share, "99.99999999 %", true),
+    (Field.price, "10000.00001", false),
+    (Field.price, "-0.00001", false),
+    (Field.price, "0.00000", false),
+    (Field.price, "0.52163x", false),
+    (Field.light_share, "100.00000001", false),
+  ] {
+    reason = misreading(example_with(field, text), field) else panic("{text} was read")
+    expect reason.contains("decimals") == is_blamed
+  }
+
+  expect costing(example_with(:price, "1.150000000"))?.price == 1.15
+}

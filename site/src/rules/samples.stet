@@ -11,8 +11,32 @@ pub fn read_number<D: Decimal>(text: Str) -> D? {
   D.read(text)
 }
 
+// Reads a number as if every digit past D's last place were a zero.
+pub fn read_cut_short<D: Decimal>(text: Str) -> D? {
+  (figures, exponent) = text.cut_in(ascii_set("eE"))
+  shift = exponent?.to_int() else 0
+  point = figures.find('.') else figures.size
+  var kept = Text(text).into_bytes()
+  for index, byte in figures.bytes {
+    place = if index < point { index - point + 1 } else { index - point }
+    if byte.is_digit() and place - D.places > shift { kept[index] = '0' }
+  }
+
+  read_number<D>(try kept.utf8())
+}
+
+// With a half going up, only the first digit past a Weight's last place decides its rounding.
+type FinerWeight = Decimal(7)
+
+// A can's weight, to the nearest millionth, since a spreadsheet may give it any number of decimals.
 pub fn read_weight(text: Str) -> Weight? {
-  weight = try read_number<Weight>(text)
+  read_exact_weight(text)
+    else possible_weight(try Weight.from_decimal(try read_cut_short<FinerWeight>(text), :half_up))
+}
+
+pub fn read_exact_weight(text: Str) -> Weight? { possible_weight(try read_number<Weight>(text)) }
+
+fn possible_weight(weight: Weight) -> Weight? {
   if 0 < weight <= max_weight { weight } else { none }
 }
 

@@ -64,12 +64,16 @@ pub view Curves(study: Study, machine: Machine, setting: Weight, home: Weight) {
         </svg>
         if dots.lighter > 0 {
           <span class="beyond lighter">
-            "← {dots.lighter.with_noun("can", "cans")}" <span class="sr-only">" too light to draw"</span>
+            "← {dots.lighter.with_noun("can", "cans")}"
+            <span class="sr-only">" too light to draw"</span>
           </span>
         }
         if dots.heavier > 0 {
           <span class="beyond heavier">
-            {dots.heavier.with_noun("can", "cans")} <span class="sr-only">" too heavy to draw"</span> " →"
+            {dots.heavier.with_noun("can", "cans")} <span class="sr-only">
+              " too heavy to draw"
+            </span>
+            " →"
           </span>
         }
         if curve is some(known) {
