@@ -138,3 +138,19 @@ test "a field with too many decimals says how many it allows" {
     == ["That's too many decimals. Only six decimals are allowed."]
   expect_only_listed(tab, "One step")
 }
+
+const long_name = "Sweet garden peas in brine, no added salt, 300x407, line 2, lot 27-009"
+
+// The page, and whatever shows an entry on it.
+const entries = "html, .sheet :is(input, textarea, select, p)"
+
+// Letter paper has about 720 pixels between its margins.
+test "a printout has the whole of the product's name" {
+  name = List.filled(each(1, 3), long_name).join(" ")
+  tab = open_tab("/")
+  tab.type("Product", name)
+  tab.resize(720, 1000)
+  tab.set_printing(true)
+  expect tab.screen().count(name) == 1
+  expect not tab.overflows_horizontally(css(entries))
+}
