@@ -154,3 +154,29 @@ test "a printout has the whole of the product's name" {
   expect tab.screen().count(name) == 1
   expect not tab.overflows_horizontally(css(entries))
 }
+
+test "nothing that's entered on a good sheet is cut off on paper" {
+  set_time_limit(120s)
+  tab = open_tab("/")
+  for (field, text) in [
+    ("Label weight", "425.000001"),
+    ("Light cans allowed", "12.3456789 %"),
+    ("Overfull is over", "99999.999999"),
+    ("Cans a year", "10,000,000,000"),
+    ("Cost of vegetables", "9999.9999"),
+    ("Head 1", "435.12345678901234 436 ".repeat(20)),
+  ] {
+    tab.type(field, text)
+  }
+
+  for name in ["", "Peas", long_name.repeat(12), "W".repeat(300)] {
+    tab.set_printing(false)
+    tab.type("Product", name)
+    tab.set_printing(true)
+    for paper_width in [500, 720, 1100] {
+      tab.resize(paper_width, 1000)
+      expect not tab.overflows_horizontally(css(entries))
+      expect tab.screen().contains(name)
+    }
+  }
+}
