@@ -20,7 +20,7 @@ The page gives the target, how sure it is, and its yearly overfill, draws each h
 
 In the chart, each sampled can is a dot, moved with the dial, whether its head is known or not. Cans of the same weight share a spot. Any that lie beyond the chart are counted at that edge of their head's row, as in "← 1 can", on a phone and on paper too. While no head is known there's no chart.
 
-A printout has every head. Its table of heads is whole, whichever page of it is on screen, and is in the order that it was sorted in. While no head is known there's no table, and the heads are listed only on the sheet.
+A printout has the product's whole name, on as many lines as it needs, and every head. Its table of heads is whole, whichever page of it is on screen, and is in the order that it was sorted in. While no head is known there's no table, and the heads are listed only on the sheet.
 
 ## A note for the operator
 

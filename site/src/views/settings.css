@@ -9,3 +9,22 @@ fieldset {
 .entry input { min-width: 0; font-variant-numeric: tabular-nums; }
 .entry .input > span { white-space: nowrap; }
 .note, .whole-row { grid-column: 1 / -1; }
+
+/* A field has only one line, so on paper the product's name is text that wraps. */
+.printed span { font-size: 0.875rem; font-weight: 500; }
+
+.printed p {
+  min-height: 2.25rem;
+  padding: 0.4rem 0.625rem;
+  border: 1px solid var(--border);
+  border-radius: var(--radius);
+  overflow-wrap: anywhere;
+}
+
+@media screen {
+  .printed { display: none; }
+}
+
+@media print {
+  .product { display: none; }
+}

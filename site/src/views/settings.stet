@@ -8,10 +8,14 @@ import ../worksheet
 pub view CanFields() {
   <fieldset>
     <legend>"The can"</legend>
-    <label>
+    <label class="product">
       "Product"
       <input value={worksheet.current.product} on.input={worksheet.set_product(value)}/>
     </label>
+    <div class="entry whole-row printed">
+      <span>"Product"</span>
+      <p>{worksheet.current.product}</p>
+    </div>
     <label>
       "Weigh in"
       <select value={worksheet.unit} on.change={worksheet.set_unit(value)}>
