@@ -65,7 +65,7 @@ A paste replaces all the sample weights, and has a column or a row for each head
 - **A head's name among the weights is refused,** as when a title stands above the headings, or the wrong layout is chosen. So is a heading with two heads' names in it. Empty cells before named headings do no harm.
 - **If no heading names a head, they have to be all alike but for one number, which runs 1, 2, 3 from the first,** as in "Nozzle 1" and "Nozzle 2", "Head 1 (g)" and "Head 2 (g)", or just 1 and 2. A lone heading needs the number 1. Capitals and spaces don't matter, and "Lane 1.2" has no whole number in it. Any other headings are refused, even "A" to "F", and the refusal names the first that's at fault. So is a column or a row with no heading among them, even an empty one, and a heading such as "Head 4 can 1", which means another head.
 - **With no headings,** the heads are numbered in order from 1. The paste is refused if two of them begin with a whole number under half of their heaviest weight, since those would be counted as cans.
-- **The first cells are headings** if most of those that are filled are words, or small whole numbers as in "4" and "4th". Empty cells before them do no harm. Otherwise they're weights, and a word among them, such as "x35", is unreadable and leaves its head unknown.
+- **The first cells are headings** if most of those that are filled are words, or small whole numbers as in "4" and "4th". Empty cells before them do no harm. Otherwise they're weights, and a slip among them, such as "x35" or "n/a", is unreadable and leaves its head unknown. But a word of three letters or more that stands before weights, such as "Average", is still a heading, and is refused.
 
 **The page can't catch these two, so leave out averages, totals and can numbers, and check the layout:**
 
@@ -105,7 +105,7 @@ The split of the variance, saving the sheet and Undo are only tested too.
 | Weights that were pasted under "Head 4" are head 4's, or else the paste is refused. | If an accepted paste has a cell that's just "Head 4", the rest of that column or row is head 4, and nothing else is. Every other column or row then names a head too, or is empty. | Recognizing a cell as "Head 4". |
 | A column or row with a heading becomes a head only if that heading holds the head's number. | If a paste has headings and none names a head, it's accepted only if they're alike but for one number, which runs 1, 2, 3. Each head then has the number that's in its heading. One that's recognized as head 4's, such as "Head 4 can 1", is never another head's. | Telling headings from first weights, and finding the numbers in a heading. That the refusal names the heading at fault. |
 | Weights from different columns, or rows, are never counted as one head. | Each head is made of the cells of one column or row. With columns, a paste is refused if a cell other than a heading reads as two weights. | Spotting quotes or other dividers that put several heads' weights in one cell. Quotes round whole rows with no tabs do make one head. |
-| A paste isn't refused for nothing. | Suppose that no single cell is at fault. If the headings all name different heads, the paste is accepted. If none names a head, it's refused for just four things: headings that don't run 1, 2, 3, a heading that means another head, a heading that ends in what seems a weight, and small numbers among the first weights. | Which cells are at fault. Small numbers are caught only in a first cell of their own, so **one after an accepted heading, or in a cell with weights, is counted as a can,** and is pointed out as far from the rest. |
+| A paste isn't refused for nothing. | Suppose that no single cell is at fault. If the headings all name different heads, the paste is accepted. If none names a head, it's refused for just four things: headings that are missing from some lines or don't run 1, 2, 3, a heading that means another head, a heading that ends in what seems a weight, and small numbers among the first weights. | Which cells are at fault. Small numbers are caught only in a first cell of their own, so **one after an accepted heading, or in a cell with weights, is counted as a can,** and is pointed out as far from the rest. |
 
 **"If the tails fall"** marks a proof that assumes two things. Moving a head's average further to the good side of a limit never puts more cans beyond it, and asking to be less sure never does either. That's true of a bell curve that rests on three cans or more, but the prover can't follow the `erfc` that computes one, so it's only tested. The target doesn't rest on it, since every step is tried.
 

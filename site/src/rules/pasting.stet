@@ -6,6 +6,7 @@ import ./samples { between_commas, read_head, read_weight }
 import ./sheet { HeadEntry, numbered_heads }
 
 const digits = ascii_set("0123456789")
+const not_letters = ascii_set_where(byte => byte is not 'a'..='z' | 'A'..='Z')
 
 pub table Layout | title: Str               | line: Str {
   columns        | "A column for each head" | "Column"
@@ -164,7 +165,9 @@ spec fn are_named_apart(block: [List<Text>], heading_at: Int?) -> Bool {
 
 // Whether lines that name no head can be numbered from 1, with no can lost and none made up.
 spec fn can_go_in_order(block: [List<Text>], heading_at: Int?) -> Bool {
-  at = heading_at else return not has_bare_numbers(block)
+  at = heading_at
+    else return not has_bare_numbers(block) and every line in block { own_heading(line) is none }
+
   is_series(cells_at(block, at), block.size) and every i, line in block {
     (if mention_at(line, at) is some(number) { number == i + 1 })
       and not has_can_in_heading(line, at, i + 1)
@@ -271,7 +274,7 @@ fn doubt_about(block: [List<Text>], heading_at: Int?) -> Refusal? {
     every i, heading in cells_at(block, at) { holds_number(heading, i + 1) }
   }
 
-  at = heading_at else return bare_numbers(block)
+  at = heading_at else return (stray_heading(block) else bare_numbers(block))
   headings = cells_at(block, at)
   if break_in_series(headings) is some(index) { return :out_of_series(index + 1, headings[index]) }
 
@@ -285,6 +288,28 @@ fn doubt_about(block: [List<Text>], heading_at: Int?) -> Refusal? {
   }
 
   none
+}
+
+fn stray_heading(block: [List<Text>]) -> Refusal? {
+  claim (result is none) == every line in block { own_heading(line) is none }
+
+  for index, line in block {
+    if own_heading(line) is some(heading) { return :out_of_series(index + 1, heading) }
+  }
+
+  none
+}
+
+// A word such as "Average" is no slip for a weight, even where the other lines have no headings.
+// But one word after another is the wrong layout, which the preview shows.
+fn own_heading(line: [Text]) -> Text? {
+  top = try first_filled(line)
+  has_long_word = line[top].split_in(not_letters).any(word => word.char_count() >= 3)
+  if not is_word(line[top]) or not has_long_word or is_word(line.get(top + 1) else "") {
+    return none
+  }
+
+  unicode.trim(line[top])
 }
 
 // A small whole number at the top of one line among several may be a slip, as 43 is for 433. At the

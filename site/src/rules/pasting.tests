@@ -22,6 +22,7 @@ test "headings are left out, whether they're words or the heads' numbers" {
 
 test "a typo in the first row isn't taken for a heading" {
   expect weights_by_head(cells(["x31|441", "432|442"]), :columns) == ["x31 432", "441 442"]
+  expect weights_by_head(cells(["n/a|441", "432|442"]), :columns) == ["n/a 432", "441 442"]
   expect weights_by_head(cells(["43l", "432"]), :columns) == ["43l 432"]
 }
 
@@ -76,6 +77,8 @@ test "a refusal names the first heading that's out of the series, or the line th
     ("Nozzle 1|Nozzle 2|8-can average", 3, "8-can average"),
     ("Nozzle 1|Nozzle 2|", 3, ""),
     ("Peas||", 1, "Peas"),
+    ("430|432|Average", 3, "Average"),
+    ("430|Nozzle 4|432", 2, "Nozzle 4"),
   ] {
     _ = pasted_heads(cells([headings, "431|433|434"]), :columns) catch why {
       expect why == :out_of_series(line, heading)
