@@ -168,7 +168,11 @@ spec fn can_go_in_order(block: [List<Text>], heading_at: Int?) -> Bool {
   at = heading_at
     else return not has_bare_numbers(block) and every line in block { own_heading(line) is none }
 
-  is_series(cells_at(block, at), block.size) and every i, line in block {
+  is_series(cells_at(block, at), block.size) and are_in_place(block, at)
+}
+
+spec fn are_in_place(block: [List<Text>], at: Int) -> Bool {
+  every i, line in block {
     (if mention_at(line, at) is some(number) { number == i + 1 })
       and not has_can_in_heading(line, at, i + 1)
   }
@@ -277,8 +281,13 @@ fn doubt_about(block: [List<Text>], heading_at: Int?) -> Refusal? {
   at = heading_at else return (stray_heading(block) else bare_numbers(block))
   headings = cells_at(block, at)
   if break_in_series(headings) is some(index) { return :out_of_series(index + 1, headings[index]) }
+  misleading_heading(block, at)
+}
 
-  // A series can still count something else, as "Head 4 can 1" does, or have a can in it.
+// A series can still count something else, as "Head 4 can 1" does, or have a can in it.
+fn misleading_heading(block: [List<Text>], at: Int) -> Refusal? {
+  claim (result is none) == are_in_place(block, at)
+
   for index, line in block {
     if mention_at(line, at) is some(number) and number != index + 1 {
       return :out_of_place(index + 1, line[at])
