@@ -31,12 +31,13 @@ pub spec fn holds_number(heading: Str, number: Int) -> Bool {
 
 // Whether the first `count` headings are all alike but for one number, which runs 1, 2, 3.
 pub spec fn is_series(headings: [Text], count: Int) -> Bool {
-  count == 0 or any pattern in numerals(headings[0]) { follow(headings, count, pattern) }
+  held = headings.map(heading => numerals(heading))
+  count == 0 or any pattern in held[0] { follow(held, count, pattern) }
 }
 
-spec fn follow(headings: [Text], count: Int, pattern: Numeral) -> Bool {
+spec fn follow(held: [List<Numeral>], count: Int, pattern: Numeral) -> Bool {
   every i in 0..count {
-    any numeral in numerals(headings[i]) { numeral.value == i + 1 and is_alike(numeral, pattern) }
+    any numeral in held[i] { numeral.value == i + 1 and is_alike(numeral, pattern) }
   }
 }
 
@@ -57,31 +58,33 @@ pub fn break_in_series(headings: [Text]) -> Size? {
 
   // In "Line 1 nozzle 1", only the later headings show which number counts the heads.
   var longest: Size = 0
-  patterns = numerals(try headings.first())
+  held = headings.map(heading => numerals(heading))
+  patterns = try held.first()
   for index, pattern in patterns {
     invariant longest <= headings.size and is_series(headings, longest)
     invariant every earlier in 0..index {
-      longest == headings.size or not follow(headings, longest + 1, patterns[earlier])
+      longest == headings.size or not follow(held, longest + 1, patterns[earlier])
     }
 
-    longest = max(longest, run_of(pattern, headings))
+    longest = max(longest, run_of(pattern, held))
   }
 
   if longest < headings.size { longest } else { none }
 }
 
-// How many headings, from the first, are like `pattern` with their own numbers in it.
-fn run_of(pattern: Numeral, headings: [Text]) -> Size {
-  claim result <= headings.size and follow(headings, result, pattern)
-  claim every count in result + 1..=headings.size { not follow(headings, count, pattern) }
+// How many headings, from the first, are like `pattern` with their own numbers in it. `held` has
+// the numerals of each.
+fn run_of(pattern: Numeral, held: [List<Numeral>]) -> Size {
+  claim result <= held.size and follow(held, result, pattern)
+  claim every count in result + 1..=held.size { not follow(held, count, pattern) }
 
-  for index, heading in headings {
-    is_next =
-      numerals(heading).any(numeral => numeral.value == index + 1 and is_alike(numeral, pattern))
-    if not is_next { return index }
+  for index, found in held {
+    if not found.any(numeral => numeral.value == index + 1 and is_alike(numeral, pattern)) {
+      return index
+    }
   }
 
-  headings.size
+  held.size
 }
 
 test "a heading holds each whole number in it, and no part of one" {
@@ -105,4 +108,8 @@ test break_in_series {
   ["Nozzle 0", "Nozzle 1"]               => 0
   ["Nozzle 11"]                          => 0
   ["Lane 1.1", "Lane 1.2"]               => 0
+}
+
+test "a heading with a thousand numbers in it is still quick to judge" {
+  expect break_in_series(["a1".repeat(1000), "a1".repeat(1000)]) == 1
 }
