@@ -43,6 +43,26 @@ test "another head can be tried, even if adjusting it would cost more" {
   expect tab.is_visible("What adjusting head 4 would save")
 }
 
+test "a head that runs heavy, and is no wider than the others, saves as much either way" {
+  tab = open_tab("/")
+  tab.type("Head to adjust", "Head 6")
+  expect tab.texts(css(".comparison .summary"))
+    == ["Head 6 runs 2.90 g heavier than the others, and scatters no more than they do."]
+  expect settings(tab)[2..] == ["Dial at 434.0 g", "Dial at 434.0 g"]
+  expect amounts(tab)[2..] == ["$114,506", "$114,506"]
+  expect tab.texts(css(".amount small")) == ["saves $6,675 a year", "saves $6,675 a year"]
+}
+
+test "heads that are alike are said to be, and evening them gains nothing" {
+  tab = open_tab("/")
+  for number in 1..=6 { tab.type("Head {number}", "435 436 437 438 439") }
+  expect tab.texts(css(".verdict, .comparison .summary, .unevenness")) == [
+    "Target 428.5 g",
+    "No one head is worth adjusting. Head 1 has the same average as the others, and scatters no more than they do.",
+    "Giving every head the same average wouldn't lower the target.",
+  ]
+}
+
 test "the worst head is named by its number, not its place" {
   tab = open_tab("/")
   tab.click("Remove head 1")

@@ -51,6 +51,19 @@ test "the note follows the slider, and leaves the target alone" {
   ]
 }
 
+test "a lowest mark that has more decimals than the step keeps them in every setting" {
+  tab = open_note()
+  tab.type("Lowest mark", "420.25")
+  tab.type("Currency", "pounds")
+  expect tab.texts(css(".verdict, .giveaway .figure")) == ["Target 433.75 g", "£117,731 a year"]
+  expect shown(tab)[1..] == [
+    "Set the dial to 433.75 g.",
+    "That's 3.25 g down from 437.0 g.",
+    "Expect an average can of 433.53 g.",
+    "Head 4 runs lightest, at about 428.65 g.",
+  ]
+}
+
 test "with a margin, the note's averages are still best guesses" {
   tab = open_plain("90%")
   tab.click("Note for the operator")

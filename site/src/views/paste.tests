@@ -49,9 +49,8 @@ fn example_heads(headings: [Text] = []) -> List<List<Text>> {
 }
 
 fn in_columns(heads: [List<Text>], divider: Str = "\t") -> Text {
-  List
-    .filled_by(heads[0].size, row => heads.map(head => head.get(row) else "").join(divider))
-    .join("\n")
+  height = heads.map(head => head.size).max() else 0
+  List.filled_by(height, row => heads.map(head => head.get(row) else "").join(divider)).join("\n")
 }
 
 const named: List<Text> = ["Head 1", "Head 2", "Head 3", "Head 4", "Head 5", "Head 6"]
@@ -239,6 +238,59 @@ test "a log with a row for each can isn't two heads" {
 test "a head's number in the cell after “Head” isn't counted as a can" {
   tab = paste_heads(example_heads(headings: numbered("Head\t%")), layout: :rows)
   expect_fault(tab, "Row 1 begins with “Head”.")
+}
+
+test "slips among the first weights leave their heads unknown, until most of them are words" {
+  var heads = example_heads()
+  for index in 0..3 { heads[index][0] = "x" }
+  tab = paste_heads(heads)
+  tab.click("Use these weights")
+  expect tab.texts(css(".head.unknown label")) == named[..3]
+  expect tab.texts(css(".verdict, .aside b")) == ["No target", "435.0 g"]
+
+  heads[3][0] = "x"
+  expect_fault(paste_heads(heads), "Column 1 begins with “x”.")
+}
+
+test "a series of headings that stops short is refused" {
+  tab = paste_heads(example_heads(headings: numbered("Nozzle %")[..5] + [""]))
+  expect_fault(tab, "Column 6 has no heading, though another does.")
+}
+
+test "a series that counts one head's cans is refused" {
+  tab = paste_heads(example_heads(headings: numbered("Head 4 can %")))
+  expect_fault(tab, "Column 1 begins with “Head 4 can 1”, but would be head 1.")
+}
+
+test "a title above the heads' names is refused" {
+  expect refusal_in(paste("Peas\n" + in_columns(example_heads(headings: named))))
+    .starts_with("Column 1 has “Head 1” among its weights.")
+}
+
+test "two heads' numbers among the first weights are refused" {
+  var heads = example_heads()
+  heads[4].insert(0, "5")
+  heads[5].insert(0, "6")
+  expect refusal_in(paste_heads(heads))
+    .starts_with("Column 5 begins with “5”, which would be counted as a can.")
+}
+
+// README.md gives this and the next among the known limits.
+test "a head's number in one cell with its weights is counted as a can, and pointed out" {
+  rows = Sheet.example().heads.map(head => "{head.number} {head.weights}")
+  tab = paste(rows.join("\n"), layout: :rows)
+  tab.click("Use these weights")
+  expect tab.texts(css(".head .count")) == List.filled(6, Text("9 cans"))
+  expect tab.texts(css(".doubts p")) == numbered("Far from the rest, but still counted: %.")
+  expect tab.texts(css(".verdict")) == ["No target"]
+}
+
+test "with no headings, two blocks of columns are joined across an empty row" {
+  heads = example_heads()
+  tab = paste("{in_columns(heads[..3])}\n\n{in_columns(heads[3..])}")
+  tab.click("Use these weights")
+  expect tab.texts(css(".head .count")) == List.filled(3, Text("16 cans"))
+  expect tab.texts(css(".verdict")) == ["Target 434.0 g"]
 }
 
 test "the dialog says to leave out averages and totals" {

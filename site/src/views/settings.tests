@@ -62,6 +62,44 @@ test "while a mark is missing or wrong, the sampled setting isn't faulted" {
   expect_only_listed(tab, "Highest mark")
 }
 
+test "the dial can have 2,000 steps, and no more" {
+  tab = open_tab("/")
+  tab.type("One step", "0.0125")
+  expect tab.texts(css(".verdict, .entry .danger")) == ["Target 433.7500 g"]
+  tab.type("One step", "0.0124")
+  expect tab.texts(css(".entry .danger"))
+    == ["That makes over 2,000 steps. Bring the dial's marks closer together."]
+  expect_only_listed(tab, "One step")
+}
+
+test "an entry that can't be right gets its own message, and leaves no target" {
+  (field, text, message) = each(
+    ("Highest mark", "419", "This can't be below the lowest mark."),
+    ("Very light is under", "425", "This has to be below the label weight."),
+    ("Light cans allowed", "0", "Enter a share above 0 and below 100, such as 0.5."),
+    ("Label weight", "100001", "Enter a weight above 0, such as 12.5, up to 100,000."),
+    ("Fewest samples per head", "1001", "Enter a whole number from 3 to 1000."),
+  )
+  tab = open_tab("/")
+  tab.type(field, text)
+  expect tab.texts(css(".entry .danger")) == [Text(message)]
+  expect_only_listed(tab, field)
+}
+
+test "a mistake about money gets its message, and keeps the target" {
+  (field, text, message) = each(
+    (
+      "Cans a year",
+      "12000000.5",
+      "Enter a whole number, from 1 to ten billion. No decimals are allowed.",
+    ),
+    ("Cost of vegetables", "10001", "Enter a price above 0, such as 1.15, up to 10,000."),
+  )
+  tab = open_tab("/")
+  tab.type(field, text)
+  expect tab.texts(css(".verdict, .entry .danger")) == ["Target 434.0 g", Text(message)]
+}
+
 fn choice_and_target(tab: BrowserTab) -> List<Text> {
   tab.texts(css(".verdict")) + [tab.value("How sure")]
 }
