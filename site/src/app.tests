@@ -2,7 +2,6 @@ import test_tabs { BrowserTab, css, open_tab }
 
 with test_tabs
 
-// The figures in the page tests were worked out separately, with Python's statistics module.
 test "the example opens with its target" {
   tab = open_tab("/")
   expect tab.texts(css(".answer h2")) == ["Set the dial to 434.0 g"]

@@ -1,14 +1,7 @@
-import json
 import test_tabs { BrowserTab, css, open_tab }
-import ./rules/sheet { numbered_heads }
+import ./helpers { open_with_heads }
 
 with test_tabs
-
-fn open_with(saved: Sheet) -> BrowserTab {
-  tab = open_tab("/")
-  tab.store(:local, "sheet", json.encode(saved))
-  tab
-}
 
 fn shows_nonsense(tab: BrowserTab) -> Bool {
   ["NaN", "inf", "Inf"].any(word => tab.screen().contains(word))
@@ -79,12 +72,11 @@ test "a dial with a single mark can still be the target" {
 test "sixty heads on a dial of two thousand steps" {
   set_time_limit(120s)
   var saved = Sheet.example()
-  saved.heads =
-    numbered_heads(List.filled(59, Text("435 436 437 438 439")) + ["425 426 427 428 429"])
   saved.entries[:lowest] = "250"
   saved.entries[:highest] = "450"
   saved.entries[:step] = "0.1"
-  tab = open_with(saved)
+  weights = List.filled(59, Text("435 436 437 438 439")) + ["425 426 427 428 429"]
+  tab = open_with_heads(weights, rest: saved)
   expect tab.texts(css(".answer h2 b")) == ["432.0 g"]
   expect tab.is_visible("What adjusting head 60 would save")
   tab.type("How sure", "90%")
@@ -112,9 +104,7 @@ test "random clicking and typing breaks nothing" {
 // A column from a spreadsheet, pasted into one head's field, has a line for each weight.
 test "a printout has room for all of every head's weights" {
   counts = [1, 8, 30, 100]
-  var saved = Sheet.example()
-  saved.heads = numbered_heads(counts.map(count => "435\n".repeat(count)))
-  tab = open_with(saved)
+  tab = open_with_heads(counts.map(count => "435\n".repeat(count)))
   tab.set_printing(true)
   font_size = 14
   for paper_width in [500, 720, 1100] {

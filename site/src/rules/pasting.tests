@@ -5,6 +5,11 @@ fn cells(rows: [Str]) -> List<List<Text>> {
   rows.map(row => row.split('|').list().map(cell => Text(cell)))
 }
 
+// The cells of a table that has each of `lines` as a column, or as a row.
+fn laid_out(lines: List<List<Text>>, layout: Layout) -> List<List<Text>> {
+  if layout == :rows { lines } else { transposed(lines) }
+}
+
 fn weights_by_head(block: [List<Text>], layout: Layout) -> List<Text> {
   pasted_heads(block, layout).map(head => head.weights)
 }
@@ -296,7 +301,7 @@ test "no weight of a paste that's accepted vanishes" (heads: Heads, layout: Layo
     lines.push(line.split('\t').list().map(cell => Text(cell)))
   }
 
-  block = if layout == :rows { lines } else { transposed(lines) }
+  block = laid_out(lines, layout)
   kept = weights_by_head(block, layout) catch _ {
     is_partly_named = 0 < heads.count(head => head.heading is :named | :joined) < heads.size
 
@@ -333,7 +338,7 @@ test "a first weight never vanishes, whatever is written before it" (
     "x",
   ] {
     lines = cells(["{start}{weight}|435|436"])
-    block = if layout == :rows { lines } else { transposed(lines) }
+    block = laid_out(lines, layout)
     kept = weights_by_head(block, layout) catch why {
       expect why is :undivided(cell) | :out_of_series(1, cell) | :weight_in_heading(1, cell)
         and cell.ends_with(weight)
@@ -362,10 +367,7 @@ test "a heading is refused just when it ends in half to twice one of its weights
     (twice * 2, false),
   ] {
     lines = cells(["No. 1 valve {ending}|100000|{grams}"])
-    kept = weights_by_head(
-      if layout == :rows { lines } else { transposed(lines) },
-      layout,
-    ) catch why {
+    kept = weights_by_head(laid_out(lines, layout), layout) catch why {
       expect is_like_it and why is :weight_in_heading(1, _)
       continue
     }
@@ -420,7 +422,8 @@ test "weights under a head's name are that head's, or else the paste is refused"
   // Headings with nothing under them also make a fair table in the other layout.
   if wanted.is_empty() or (is_wrong_layout and drawn.all(line => line.cans == 0)) { return }
   has_repeat = Set.of(wanted.map(head => head.number)).size < wanted.size
-  block = if (layout == :rows) == is_wrong_layout { transposed(lines) } else { lines }
+  other_layout: Layout = if layout == :rows { :columns } else { :rows }
+  block = laid_out(lines, if is_wrong_layout { other_layout } else { layout })
   found = pasted_heads(block, layout) catch _ {
     expect has_stranger or has_repeat or margin == :title or is_wrong_layout
     return
@@ -452,7 +455,7 @@ test "a heading that mentions a head never gives its weights to another" (
     lines.push([wording.text.replace("%", "{number}"), "43{number}"])
   }
 
-  found = pasted_heads(if layout == :rows { lines } else { transposed(lines) }, layout) catch _ {
+  found = pasted_heads(laid_out(lines, layout), layout) catch _ {
     expect worded.map(heading => heading.1) != [1, 2, 3][..worded.size]
       or worded.any(heading => heading.0 != worded[0].0)
     return
@@ -477,7 +480,7 @@ test "a head's bare number is never counted as a can" (
     lines.push(line)
   }
 
-  kept = weights_by_head(if layout == :rows { lines } else { transposed(lines) }, layout) catch _ {
+  kept = weights_by_head(laid_out(lines, layout), layout) catch _ {
     expect numbered.map(place => place else 0) != [1, 2, 3, 4][..numbered.size]
     return
   }
@@ -528,7 +531,7 @@ test "headings that name no head are accepted just when they're one series, from
   weights = List.filled_by(count, index => "43{index} 44{index}")
   margin: List<Text> = if has_margin { [""] } else { [] }
   lines = List.filled_by(count, index => margin + [headings[index], "43{index}", "44{index}"])
-  found = pasted_heads(if layout == :rows { lines } else { transposed(lines) }, layout) catch _ {
+  found = pasted_heads(laid_out(lines, layout), layout) catch _ {
     expect not is_series
     return
   }

@@ -1,5 +1,5 @@
 import test_tabs { css, open_tab }
-import ../examples { open_example, open_plain }
+import ../helpers { open_example, open_plain }
 
 with test_tabs
 

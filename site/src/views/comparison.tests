@@ -1,5 +1,5 @@
 import test_tabs { BrowserTab, css, open_tab }
-import ../examples { open_example, open_plain }
+import ../helpers { fill_every_head, number_in, open_example, open_plain, polygon_xs }
 
 with test_tabs
 
@@ -28,8 +28,7 @@ test "the bars and the pictures are drawn to scale" {
       == "width: {percent}%;"
   }
 
-  widths =
-    [1, 2].filter_map(n => tab.attribute(css("figure:nth-child({n}) .given"), "width")?.to_float())
+  widths = [1, 2].map(n => number_in(tab, "figure:nth-child({n}) .given", "width"))
   expect (widths[1] / widths[0]).is_near(4.7575 / 8.78125, 0.001)
   expect tab.texts(css("figcaption")) == ["As it is, set to 434.0 g", "Adjusted, set to 429.0 g"]
 }
@@ -55,7 +54,7 @@ test "a head that runs heavy, and is no wider than the others, saves as much eit
 
 test "heads that are alike are said to be, and evening them gains nothing" {
   tab = open_tab("/")
-  for number in 1..=6 { tab.type("Head {number}", "435 436 437 438 439") }
+  fill_every_head(tab, "435 436 437 438 439")
   expect tab.texts(css(".verdict, .comparison .summary, .unevenness")) == [
     "Target 428.5 g",
     "No one head is worth adjusting. Head 1 has the same average as the others, and scatters no more than they do.",
@@ -87,7 +86,7 @@ test "when no setting will do, the comparison shows the adjustment that would" {
 
 test "heads that are alike have no worst, and one head has no comparison" {
   tab = open_tab("/")
-  for number in 1..=6 { tab.type("Head {number}", "435 436 437 438 439") }
+  fill_every_head(tab, "435 436 437 438 439")
   expect tab.has_text(css(".comparison"), "No one head is worth adjusting.")
   expect tab.texts(css(".amount small")) == ["saves nothing", "saves nothing"]
   for number in 2..=6 { tab.click("Remove head {number}") }
@@ -95,12 +94,11 @@ test "heads that are alike have no worst, and one head has no comparison" {
 }
 
 // Reads the middle of the picked-out curve off a picture, whose band runs from 425 g to `average`.
-fn middle_of_chosen(tab: BrowserTab, picture: Int, average: F64) -> F64? {
+fn middle_of_chosen(tab: BrowserTab, picture: Int, average: F64) -> F64 {
   figure = "figure:nth-child({picture})"
-  label = try tab.attribute(css("{figure} .given"), "x")?.to_float()
-  width = try tab.attribute(css("{figure} .given"), "width")?.to_float()
-  points = try tab.attribute(css("{figure} .chosen"), "points")
-  xs = points.split(' ').list().filter_map(point => point.cut(',').0.to_float())
+  label = number_in(tab, "{figure} .given", "x")
+  width = number_in(tab, "{figure} .given", "width")
+  xs = polygon_xs(tab, "{figure} .chosen")
   (425.0 + (xs[xs.size / 2] - label) / width * (average - 425.0)).round_to(1)
 }
 

@@ -1,27 +1,24 @@
 import test_tabs { BrowserTab, css, open_tab }
-import ../examples { open_example, open_plain }
+import ../helpers { number_in, open_example, open_plain, polygon_xs }
 
 with test_tabs
 
-fn number(tab: BrowserTab, selector: Str, name: Str) -> F64 {
-  tab.attribute(css(selector), name)?.to_float() else panic("{selector} has no {name}")
-}
-
 // Reads a weight back off the drawing, by the lines at 425 g and 446 g.
 fn weight_at(tab: BrowserTab, x: F64) -> F64 {
-  (label, ceiling) =
-    (number(tab, "[data-head='1'] .label", "x1"), number(tab, "[data-head='1'] .ceiling", "x1"))
+  (label, ceiling) = (
+    number_in(tab, "[data-head='1'] .label", "x1"),
+    number_in(tab, "[data-head='1'] .ceiling", "x1"),
+  )
   425.0 + 21.0 * (x - label) / (ceiling - label)
 }
 
 fn is_drawn_at(tab: BrowserTab, selector: Str, weight: F64) -> Bool {
-  weight_at(tab, number(tab, selector, "x1")).is_near(weight, 0.02)
+  weight_at(tab, number_in(tab, selector, "x1")).is_near(weight, 0.02)
 }
 
 // The weights at the two ends of a filled area.
 fn ends(tab: BrowserTab, selector: Str) -> (F64, F64) {
-  points = tab.attribute(css(selector), "points") else ""
-  xs = points.split(' ').list().filter_map(point => point.cut(',').0.to_float())
+  xs = polygon_xs(tab, selector)
   (weight_at(tab, xs[0]).round_to(1), weight_at(tab, xs[xs.size - 1]).round_to(1))
 }
 
@@ -128,7 +125,7 @@ test "the scale, the overfill and the limits' pointers agree with the curves" {
   expect weight_at(tab, left).is_near(430.0, 0.02)
 
   expect is_drawn_at(tab, "[data-head='6'] .given", 425.0)
-  expect weight_at(tab, number(tab, "[data-head='6'] .given", "x2")).is_near(436.2, 0.02)
+  expect weight_at(tab, number_in(tab, "[data-head='6'] .given", "x2")).is_near(436.2, 0.02)
 
   tab.type("Try another setting", "10")
   expect tab.attribute(css(".checks li:first-child .pointer"), "style") == "left: 20%;"

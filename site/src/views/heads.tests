@@ -1,4 +1,5 @@
 import test_tabs { BrowserTab, css, open_tab }
+import ../helpers { fill_every_head }
 
 with test_tabs
 
@@ -50,7 +51,7 @@ test "too few weights or an unreadable one is the reason given, even if the rest
 
 test "if no head has any scatter, there's no provisional figure" {
   tab = open_tab("/")
-  for number in 1..=6 { tab.type("Head {number}", "437 437 437 437 437") }
+  fill_every_head(tab, "437 437 437 437 437")
   expect recommendation(tab) == [
     "No final setting yet",
     "Heads 1, 2, 3, 4, 5 and 6 are unknown. In each of heads 1, 2, 3, 4, 5 and 6, the weights are all the same. Weigh more cans, or use a finer scale.",

@@ -1,5 +1,5 @@
 import test_tabs { BrowserTab, css }
-import ../examples { open_example, open_plain }
+import ../helpers { fill_every_head, open_example, open_plain }
 
 with test_tabs
 
@@ -58,7 +58,7 @@ test "a head that's picked in the comparison has the warning only if adjusting i
 
 test "where no head is worth adjusting, there's no warning" {
   tab = open_plain("90%")
-  for number in 1..=6 { tab.type("Head {number}", "435 436 437 438 439") }
+  fill_every_head(tab, "435 436 437 438 439")
   expect tab.has_text(css(".comparison"), "No one head is worth adjusting.")
   expect not speaks_of_luck(tab)
 }

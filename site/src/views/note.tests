@@ -1,6 +1,6 @@
 import test_tabs { BrowserTab, css, open_tab }
 import ../copying { Copier }
-import ../examples { open_plain }
+import ../helpers { fill_in_ounces, open_blank, open_plain }
 
 with test_tabs
 
@@ -108,23 +108,10 @@ test "the head's average is rounded to the nearest, as in the table of heads" {
 }
 
 test "one head, in ounces and with no product name, makes four lines" {
-  tab = open_tab("/")
-  tab.click("New sheet")
-  tab.click("Start blank")
+  tab = open_blank()
   for number in 2..=4 { tab.click("Remove head {number}") }
-  for (field, text) in [
-    ("Weigh in", "ounces"),
-    ("Label weight", "15"),
-    ("Light cans allowed", "2"),
-    ("Setting when sampled", "15.4"),
-    ("Lowest mark", "14.5"),
-    ("Highest mark", "16"),
-    ("One step", "0.05"),
-    ("Head 1", "15.2 15.3 15.4 15.5 15.6"),
-  ] {
-    tab.type(field, text)
-  }
-
+  fill_in_ounces(tab)
+  tab.type("Head 1", "15.2 15.3 15.4 15.5 15.6")
   tab.click("Note for the operator")
   expect shown(tab) == [
     "Label 15 oz",

@@ -1,5 +1,5 @@
 import test_tabs { BrowserTab, css, open_tab }
-import ../examples { open_plain }
+import ../helpers { fill_in, fill_in_ounces, open_blank, open_plain }
 
 with test_tabs
 
@@ -136,21 +136,8 @@ test "a sheet that was saved before there was a choice has Best guess" {
 }
 
 test "weights that a spreadsheet converted to ounces are read, typed or pasted" {
-  tab = open_tab("/")
-  tab.click("New sheet")
-  tab.click("Start blank")
-  for (field, text) in [
-    ("Weigh in", "ounces"),
-    ("Label weight", "15"),
-    ("Light cans allowed", "2"),
-    ("Setting when sampled", "15.4"),
-    ("Lowest mark", "14.5"),
-    ("Highest mark", "16"),
-    ("One step", "0.05"),
-  ] {
-    tab.type(field, text)
-  }
-
+  tab = open_blank()
+  fill_in_ounces(tab)
   weights = "15.34417345 15.46763231 15.51348847 15.39708439 15.33711866"
   if each(false, true) {
     tab.click("Paste cells")
@@ -196,16 +183,14 @@ test "a printout has the whole of the product's name" {
 test "nothing that's entered on a good sheet is cut off on paper" {
   set_time_limit(120s)
   tab = open_tab("/")
-  for (field, text) in [
+  fill_in(tab, [
     ("Label weight", "425.000001"),
     ("Light cans allowed", "12.3456789 %"),
     ("Overfull is over", "99999.999999"),
     ("Cans a year", "10,000,000,000"),
     ("Cost of vegetables", "9999.9999"),
     ("Head 1", "435.12345678901234 436 ".repeat(20)),
-  ] {
-    tab.type(field, text)
-  }
+  ])
 
   for name in ["", "Peas", long_name.repeat(12), "W".repeat(300)] {
     tab.set_printing(false)

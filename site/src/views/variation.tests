@@ -1,6 +1,6 @@
-import json
 import test_tabs { BrowserTab, css, open_tab }
-import ../rules/sheet { Sheet, numbered_heads }
+import ../helpers { fill_every_head, open_with_heads }
+import ../rules/sheet { Sheet }
 
 with test_tabs
 
@@ -40,19 +40,16 @@ test "an unknown head has no figures, and is left out of the split" {
 
 test "cans that all weigh the same have nothing to split, until one differs" {
   tab = open_tab("/")
-  for number in 1..=6 { tab.type("Head {number}", "437 437 437 437 437") }
+  fill_every_head(tab, "437 437 437 437 437")
   expect tab.count(css(".variation")) == 0
   tab.type("Head 1", "437 437 437 437 437.000001")
   expect tab.texts(css(".sources h3 b")) == ["0%", "100%"]
 }
 
-// The example's heads, over and over.
-fn open_with_heads(count: Size) -> BrowserTab {
-  var saved = Sheet.example()
-  saved.heads = numbered_heads(List.filled_by(count, index => saved.heads[index % 6].weights))
-  tab = open_tab("/")
-  tab.store(:local, "sheet", json.encode(saved))
-  tab
+// The weights of the example's heads, over and over.
+fn repeated_heads(count: Size) -> List<Text> {
+  heads = Sheet.example().heads
+  List.filled_by(count, index => heads[index % 6].weights)
 }
 
 fn printed(tab: BrowserTab, selector: Str) -> List<Text> {
@@ -63,7 +60,7 @@ fn printed(tab: BrowserTab, selector: Str) -> List<Text> {
 }
 
 test "a printout has all 36 heads, whichever page of the table is on screen" {
-  tab = open_with_heads(36)
+  tab = open_with_heads(repeated_heads(36))
   expect tab.texts(css(".verdict")) == ["Target 434.0 g"] and tab.texts(css("tbody tr")).size == 25
   expect printed(tab, "tbody td:first-child") == List.filled_by(36, index => "{index + 1}")
   rows = printed(tab, "tbody tr")
@@ -78,7 +75,7 @@ test "every list of heads on a printout has each head once, however the table wa
   set_time_limit(120s)
   count = each(2, 25, 26, 101)
   numbers = List.filled_by(count, index => "{index + 1}")
-  tab = open_with_heads(count)
+  tab = open_with_heads(repeated_heads(count))
   tab.type("Head 2", "436 437")
   for list in [".ridge b", ".head label"] {
     expect printed(tab, list) == numbers.map(number => "Head {number}")
