@@ -1,4 +1,7 @@
+// Tests of the page as a whole. Those of one part of it are beside that part's view.
 import test_tabs { BrowserTab, css, open_tab }
+import ./helpers { open_with_heads }
+import ./rules/sheet { Field, Sheet }
 
 with test_tabs
 
@@ -10,155 +13,6 @@ test "the example opens with its target" {
   )
 }
 
-test "the target follows each limit, and the dial's step" {
-  tab = open_tab("/")
-  for (field, text, setting) in [
-    ("Light cans allowed", "1", "435.0 g"),
-    ("Light cans from one head", "3", "436.0 g"),
-    ("Very light cans allowed", "0.0001", "437.0 g"),
-    ("Very light is under", "417", "436.0 g"),
-    ("One step", "2.5", "437.5 g"),
-  ] {
-    tab.type(field, text)
-    expect tab.texts(css(".answer h2 b")) == [setting]
-    expect tab.texts(css(".verdict")) == ["Target {setting}"]
-  }
-
-  expect tab.has_text(css(".answer"), "That's 0.5 g up from 437.0 g.")
-}
-
-test "the average is a limit only while it's ticked" {
-  tab = open_tab("/")
-  tab.type("Very light is under", "400")
-  tab.type("Light cans allowed", "60")
-  expect tab.texts(css(".answer h2 b")) == ["425.5 g"]
-  tab.click("The average can must reach the label weight")
-  expect tab.texts(css(".answer h2 b")) == ["424.5 g"]
-}
-
-test "when no setting will do, the page says why" {
-  tab = open_tab("/")
-  tab.type("Overfull is over", "440")
-  expect tab.texts(css(".answer h2")) == ["No setting meets every limit"]
-  expect tab.texts(css(".verdict")) == ["No target"] and tab.count(css(".giveaway")) == 0
-  expect tab.has_text(css(".answer"), "below 434.0 g, and from there up too many are overfull")
-  tab.type("Light cans allowed", "0.1")  // That takes 438.0 g.
-  tab.type("Highest mark", "437.9")
-  expect tab.has_text(css(".answer"), "even at the dial's highest step, 437.5 g")
-}
-
-// The cans are heavy enough from 434.0, so the trouble is that the dial doesn't go low enough.
-test "a dial that's too high all the way down isn't said to make light cans" {
-  tab = open_tab("/")
-  tab.type("Overfull is over", "440")
-  tab.type("Lowest mark", "436")
-  expect tab.texts(css(".answer h2")) == ["No setting meets every limit"]
-  expect tab.texts(css(".answer h2 + p"))
-    == ["Too many cans are overfull even at the dial's lowest mark, 436.0 g."]
-}
-
-test "a half-entered limit takes the answer away, and leads to the field" {
-  tab = open_tab("/")
-  tab.type("Very light cans allowed", "")
-  tab.type("Overfull is over", "400")
-  expect tab.texts(css(".answer h2")) == ["Finish the sheet"]
-  expect tab.texts(css(".to-do li")) == ["Very light cans allowed", "Overfull is over"]
-  expect tab.is_visible("This has to be above the label weight.")
-  tab.click("Go to Overfull is over")
-  expect tab.is_focused("Overfull is over")
-}
-
-test "the sheet outlasts a reload, even half typed" {
-  tab = open_tab("/")
-  tab.type("Product", "Sweet corn")
-  tab.type("Label weight", "42x")
-  tab.reload()
-  expect tab.value("Product") == "Sweet corn" and tab.value("Label weight") == "42x"
-}
-
-test "a head with too few samples is unknown, and blocks the setting until it has enough" {
-  tab = open_tab("/")
-  tab.type("Head 4", "432.9 434.1 435.3 432.7")
-  expect tab.texts(css(".head.unknown .count")) == ["Unknown 4 of 5 cans"]
-  expect tab.texts(css(".answer h2")) == ["No final setting yet"]
-  expect tab.has_text(css(".answer"), "Head 4 is unknown")
-  expect tab.has_text(css(".aside"), "would need 429.5 g")
-  expect tab.texts(css(".verdict")) == ["No target"]
-
-  tab.type("Head 4", "432.9 434.1 435.3 432.7 426.7")
-  expect tab.count(css(".head.unknown")) == 0 and tab.count(css(".answer h2 b")) == 1
-}
-
-test "asking for more samples makes every head unknown" {
-  tab = open_tab("/")
-  tab.type("Fewest samples per head", "9")
-  expect tab.has_text(css(".answer"), "Heads 1, 2, 3, 4, 5 and 6 are unknown.")
-  expect tab.count(css(".aside")) == 0
-}
-
-test "a typo is named and blocks the setting, however many good weights there are" {
-  tab = open_tab("/")
-  tab.type("Head 2", "433 434 435 436 437 41l 431,5")
-  expect tab.texts(css(".doubts p"))
-    == ["Can't read “41l” and “431,5”. Use a point for decimals, and a space between weights."]
-  expect tab.texts(css(".answer h2")) == ["No final setting yet"]
-}
-
-// The E key is just below the 3.
-test "an e in place of a digit is a typo, and not a power of ten" {
-  tab = open_tab("/")
-  tab.type("Head 4", "432.9 434.1 435.3 4e2 426.7")
-  expect tab.texts(css(".doubts p")) == ["Can't read “4e2”."]
-  expect tab.texts(css(".answer h2")) == ["No final setting yet"]
-}
-
-test "three weights with commas in them don't count as six cans" {
-  tab = open_tab("/")
-  tab.type("Head 4", each("432,9,434,1,435,3", "2.950,5 2.948,5 2.951,5", "2,950,2,948,2,951"))
-  expect tab.texts(css(".head.unknown .count")) == ["Unknown 0 of 5 cans"]
-  expect tab.texts(css(".answer h2")) == ["No final setting yet"]
-}
-
-test "weights that look doubtful are pointed out" {
-  tab = open_tab("/")
-  tab.type("Head 1", "433 434 43.5 436 437")
-  tab.type("Head 2", "435 435 435 435 435")
-  expect tab.texts(css(".doubts p")) == [
-    "Far from the rest, but still counted: 43.5.",
-    "Its weights are all the same. Weigh more cans, or use a finer scale.",
-  ]
-}
-
-test "heads keep their numbers as others come and go" {
-  tab = open_tab("/")
-  tab.click("Remove head 4")
-  expect tab.texts(css(".head label")) == ["Head 1", "Head 2", "Head 3", "Head 5", "Head 6"]
-  expect tab.texts(css(".answer h2 b")) == ["429.5 g"]
-  tab.click("Add a head")
-  expect tab.is_focused("Head 4") and tab.value("Head 4") == ""
-  expect tab.texts(css(".answer h2")) == ["No final setting yet"]
-}
-
-test "with no heads at all, the page asks for one" {
-  tab = open_tab("/")
-  for number in 1..=6 { tab.click("Remove head {number}") }
-  expect tab.has_text(css(".answer"), "Add a head, and enter some weights from it.")
-}
-
-// The dial's 250 degrees run from 420 to 445, so each gram is ten degrees.
-test "the dial's needle points at the target, and goes when there's none" {
-  tab = open_tab("/")
-  expect degrees(tab, ".needle").is_near(15.0, 0.01) and degrees(tab, ".was").is_near(45.0, 0.01)
-  tab.click("Add a head")
-  expect tab.count(css(".needle")) == 0 and tab.count(css(".safe")) == 0
-}
-
-fn degrees(tab: BrowserTab, selector: Str) -> F64 {
-  style = tab.attribute(css(selector), "style") else ""
-  style.replace("rotate:", "").replace("deg;", "").trim().to_float()
-    else panic("no angle in {style}")
-}
-
 test "the page fits a phone, a tablet and a laptop" {
   tab = open_tab("/")
   tab.type("How sure", each("Best guess", "90%"))
@@ -168,22 +22,85 @@ test "the page fits a phone, a tablet and a laptop" {
   }
 }
 
-// The ends are 15 and 60 degrees round a circle of radius 82.
-test "the dial is green from 434.0 to 438.5, where every limit is met" {
-  arc = open_tab("/").attribute(css(".safe"), "d") else ""
-  expect arc.starts_with("M21.22,-79.21 ") and arc.ends_with(" 71.01,-41.00")
+fn shows_nonsense(tab: BrowserTab) -> Bool {
+  ["NaN", "inf", "Inf"].any(word => tab.screen().contains(word))
 }
 
-// With the overfull line at 450, the dial is green from 439.0 to 439.5, or 65 to 70 degrees.
-test "the dial's band, and each limit's, have the margin" {
+const extremes: List<Text> = ["0.000001", "425", "425.000001", "100000"]
+const neighbors: List<Text> = ["0.000002", "424.999999", "425.000002", "99999.999999"]
+
+test "extreme weights break no part of the page" {
+  set_time_limit(5m)
+  index = each(0..4)
+  (most, odd) = (extremes[index], extremes[each(0..4)])
   tab = open_tab("/")
-  tab.type("How sure", "90%")
-  for row, span in ["436.5 to 445.0", "439.0 to 445.0", "420.0 to 435.5", "426.0 to 445.0"] {
-    expect tab.attribute(css(".checks li:nth-child({row + 1}) .track"), "aria-label")
-      == "Met from {span}"
+  tab.click("Note for the operator")
+  last = if odd == most { neighbors[index] } else { odd }  // A head needs some scatter to be drawn.
+  tab.type("Head 1", "{most} {most} {most} {most} {last}")
+  for field in [Field.ceiling, :floor, :sampled_at, :highest, :step, :lowest, :label] {
+    before = tab.value(field.title)
+    tab.type(field.title, odd)
+    expect tab.count(css(".answer h2")) == 1 and not shows_nonsense(tab)
+    tab.type(field.title, before)
   }
 
-  tab.type("Overfull is over", "450")
-  arc = tab.attribute(css(".safe"), "d") else ""
-  expect arc.starts_with("M74.32,-34.65 ") and arc.ends_with(" 77.05,-28.05")
+  // Only the widest dial has room for every sampled setting.
+  tab.type("One step", "100")
+  tab.type("Lowest mark", "0.000001")
+  tab.type("Highest mark", "100000")
+  for field in [Field.sampled_at, :highest] {
+    tab.type(field.title, odd)
+    expect tab.count(css(".ridge .hill")) == 6 and not shows_nonsense(tab)
+    expect tab.count(css(".slip div")) == if tab.is_visible("No target") { 0 } else { 5 }
+  }
+
+  // A setting has to meet every limit to get a note, and these are loose enough for any machine.
+  for field in [Field.floor, :floor_share, :ceiling, :ceiling_share] { tab.type(field.title, "") }
+  tab.click("The average can must reach the label weight")
+  tab.type("Light cans allowed", "99")
+  tab.type("Label weight", "0.000001")
+  tab.type("Lowest mark", odd)
+  expect tab.count(css(".slip div")) == 5 and not shows_nonsense(tab)
+}
+
+test "the narrowest and the widest scatters break no cautious figure" {
+  tab = open_tab("/")
+  tab.type("How sure", "95%")
+  tab.type("Light cans from one head", "5")
+  tab.type("Fewest samples per head", "3")
+  for weights in [
+    "0.000001 0.000001 0.000002",
+    "100000 100000 99999.999999",
+    "0.000001 425 100000",
+  ] {
+    tab.type("Head 1", weights)
+    expect tab.count(css(".standing .figures")) == 5 and tab.count(css(".forecast")) >= 1
+    expect not shows_nonsense(tab)
+  }
+}
+
+// Heads 1 to 59 average 437 and head 60 averages 427, and all scatter by 1.58.
+test "sixty heads on a dial of two thousand steps" {
+  set_time_limit(120s)
+  var saved = Sheet.example()
+  saved.entries[:lowest] = "250"
+  saved.entries[:highest] = "450"
+  saved.entries[:step] = "0.1"
+  weights = List.filled(59, Text("435 436 437 438 439")) + ["425 426 427 428 429"]
+  tab = open_with_heads(weights, rest: saved)
+  expect tab.texts(css(".answer h2 b")) == ["432.0 g"]
+  expect tab.is_visible("What adjusting head 60 would save")
+  tab.type("How sure", "90%")
+  expect tab.texts(css(".answer h2 b, .margin b")) == ["435.5 g", "432.0 g", "433.0 g", "433.0 g"]
+  expect tab.texts(css(".forecast dt")).first() == "Forecast, with 20 more cans from head 60"
+  tab.click("Note for the operator")
+  expect tab.texts(css(".slip div"))[3..]
+    == ["Expect an average can of 435.33 g.", "Head 60 runs lightest, at about 425.50 g."]
+}
+
+test "random clicking and typing breaks nothing" {
+  set_time_limit(120s)
+  tab = open_tab("/")
+  tab.run_random_steps(50)
+  expect not shows_nonsense(tab)
 }

@@ -70,3 +70,22 @@ pub fn polygon_xs(tab: BrowserTab, selector: Str) -> List<F64> {
   points = tab.attribute(css(selector), "points") else panic("{selector} has no points")
   points.split(' ').list().filter_map(point => point.cut(',').0.to_float())
 }
+
+// Reads a weight back off the chart of the heads' curves, by the lines at 425 g and 446 g.
+pub fn weight_at(tab: BrowserTab, x: F64) -> F64 {
+  (label, ceiling) = (
+    number_in(tab, "[data-head='1'] .label", "x1"),
+    number_in(tab, "[data-head='1'] .ceiling", "x1"),
+  )
+  425.0 + 21.0 * (x - label) / (ceiling - label)
+}
+
+pub fn is_drawn_at(tab: BrowserTab, selector: Str, weight: F64) -> Bool {
+  weight_at(tab, number_in(tab, selector, "x1")).is_near(weight, 0.02)
+}
+
+// The weights at the two ends of a filled area in that chart.
+pub fn ends(tab: BrowserTab, selector: Str) -> (F64, F64) {
+  xs = polygon_xs(tab, selector)
+  (weight_at(tab, xs[0]).round_to(1), weight_at(tab, xs[xs.size - 1]).round_to(1))
+}

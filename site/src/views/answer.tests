@@ -3,6 +3,72 @@ import ../helpers { open_example, open_plain }
 
 with test_tabs
 
+test "the target follows each limit, and the dial's step" {
+  tab = open_tab("/")
+  for (field, text, setting) in [
+    ("Light cans allowed", "1", "435.0 g"),
+    ("Light cans from one head", "3", "436.0 g"),
+    ("Very light cans allowed", "0.0001", "437.0 g"),
+    ("Very light is under", "417", "436.0 g"),
+    ("One step", "2.5", "437.5 g"),
+  ] {
+    tab.type(field, text)
+    expect tab.texts(css(".answer h2 b")) == [setting]
+    expect tab.texts(css(".verdict")) == ["Target {setting}"]
+  }
+
+  expect tab.has_text(css(".answer"), "That's 0.5 g up from 437.0 g.")
+}
+
+test "the average is a limit only while it's ticked" {
+  tab = open_tab("/")
+  tab.type("Very light is under", "400")
+  tab.type("Light cans allowed", "60")
+  expect tab.texts(css(".answer h2 b")) == ["425.5 g"]
+  tab.click("The average can must reach the label weight")
+  expect tab.texts(css(".answer h2 b")) == ["424.5 g"]
+}
+
+test "when no setting will do, the page says why" {
+  tab = open_tab("/")
+  tab.type("Overfull is over", "440")
+  expect tab.texts(css(".answer h2")) == ["No setting meets every limit"]
+  expect tab.texts(css(".verdict")) == ["No target"] and tab.count(css(".giveaway")) == 0
+  expect tab.has_text(css(".answer"), "below 434.0 g, and from there up too many are overfull")
+  tab.type("Light cans allowed", "0.1")  // That takes 438.0 g.
+  tab.type("Highest mark", "437.9")
+  expect tab.has_text(css(".answer"), "even at the dial's highest step, 437.5 g")
+}
+
+// The cans are heavy enough from 434.0, so the trouble is that the dial doesn't go low enough.
+test "a dial that's too high all the way down isn't said to make light cans" {
+  tab = open_tab("/")
+  tab.type("Overfull is over", "440")
+  tab.type("Lowest mark", "436")
+  expect tab.texts(css(".answer h2")) == ["No setting meets every limit"]
+  expect tab.texts(css(".answer h2 + p"))
+    == ["Too many cans are overfull even at the dial's lowest mark, 436.0 g."]
+}
+
+test "a half-entered limit takes the answer away, and leads to the field" {
+  tab = open_tab("/")
+  tab.type("Very light cans allowed", "")
+  tab.type("Overfull is over", "400")
+  expect tab.texts(css(".answer h2")) == ["Finish the sheet"]
+  expect tab.texts(css(".to-do li")) == ["Very light cans allowed", "Overfull is over"]
+  expect tab.is_visible("This has to be above the label weight.")
+  tab.click("Go to Overfull is over")
+  expect tab.is_focused("Overfull is over")
+}
+
+test "a dial with a single mark can still be the target" {
+  tab = open_tab("/")
+  tab.type("Lowest mark", "437")
+  tab.type("Highest mark", "437")
+  expect tab.texts(css(".answer h2 b")) == ["437.0 g"]
+  expect tab.has_text(css(".answer"), "It's the dial's lowest mark")
+}
+
 // The average can is 433.78125 g, and 8.78125 g in each of 12 million cans is 105,375 kg.
 test "the overfill is priced at the target, and against the sampled setting" {
   tab = open_tab("/")

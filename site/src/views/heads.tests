@@ -1,7 +1,76 @@
 import test_tabs { BrowserTab, css, open_tab }
-import ../helpers { fill_every_head }
+import ../helpers { fill_every_head, open_with_heads }
 
 with test_tabs
+
+test "a head with too few samples is unknown, and blocks the setting until it has enough" {
+  tab = open_tab("/")
+  tab.type("Head 4", "432.9 434.1 435.3 432.7")
+  expect tab.texts(css(".head.unknown .count")) == ["Unknown 4 of 5 cans"]
+  expect tab.texts(css(".answer h2")) == ["No final setting yet"]
+  expect tab.has_text(css(".answer"), "Head 4 is unknown")
+  expect tab.has_text(css(".aside"), "would need 429.5 g")
+  expect tab.texts(css(".verdict")) == ["No target"]
+
+  tab.type("Head 4", "432.9 434.1 435.3 432.7 426.7")
+  expect tab.count(css(".head.unknown")) == 0 and tab.count(css(".answer h2 b")) == 1
+}
+
+test "asking for more samples makes every head unknown" {
+  tab = open_tab("/")
+  tab.type("Fewest samples per head", "9")
+  expect tab.has_text(css(".answer"), "Heads 1, 2, 3, 4, 5 and 6 are unknown.")
+  expect tab.count(css(".aside")) == 0
+}
+
+test "a typo is named and blocks the setting, however many good weights there are" {
+  tab = open_tab("/")
+  tab.type("Head 2", "433 434 435 436 437 41l 431,5")
+  expect tab.texts(css(".doubts p"))
+    == ["Can't read “41l” and “431,5”. Use a point for decimals, and a space between weights."]
+  expect tab.texts(css(".answer h2")) == ["No final setting yet"]
+}
+
+// The E key is just below the 3.
+test "an e in place of a digit is a typo, and not a power of ten" {
+  tab = open_tab("/")
+  tab.type("Head 4", "432.9 434.1 435.3 4e2 426.7")
+  expect tab.texts(css(".doubts p")) == ["Can't read “4e2”."]
+  expect tab.texts(css(".answer h2")) == ["No final setting yet"]
+}
+
+test "three weights with commas in them don't count as six cans" {
+  tab = open_tab("/")
+  tab.type("Head 4", each("432,9,434,1,435,3", "2.950,5 2.948,5 2.951,5", "2,950,2,948,2,951"))
+  expect tab.texts(css(".head.unknown .count")) == ["Unknown 0 of 5 cans"]
+  expect tab.texts(css(".answer h2")) == ["No final setting yet"]
+}
+
+test "weights that look doubtful are pointed out" {
+  tab = open_tab("/")
+  tab.type("Head 1", "433 434 43.5 436 437")
+  tab.type("Head 2", "435 435 435 435 435")
+  expect tab.texts(css(".doubts p")) == [
+    "Far from the rest, but still counted: 43.5.",
+    "Its weights are all the same. Weigh more cans, or use a finer scale.",
+  ]
+}
+
+test "heads keep their numbers as others come and go" {
+  tab = open_tab("/")
+  tab.click("Remove head 4")
+  expect tab.texts(css(".head label")) == ["Head 1", "Head 2", "Head 3", "Head 5", "Head 6"]
+  expect tab.texts(css(".answer h2 b")) == ["429.5 g"]
+  tab.click("Add a head")
+  expect tab.is_focused("Head 4") and tab.value("Head 4") == ""
+  expect tab.texts(css(".answer h2")) == ["No final setting yet"]
+}
+
+test "with no heads at all, the page asks for one" {
+  tab = open_tab("/")
+  for number in 1..=6 { tab.click("Remove head {number}") }
+  expect tab.has_text(css(".answer"), "Add a head, and enter some weights from it.")
+}
 
 const all_the_same = "432 432 432 432 432"
 
@@ -58,4 +127,18 @@ test "if no head has any scatter, there's no provisional figure" {
   ]
   expect tab.count(css(".head.unknown")) == 6
   expect tab.count(css(".aside, .explorer, .variation")) == 0
+}
+
+// A column from a spreadsheet, pasted into one head's field, has a line for each weight.
+test "a printout has room for all of every head's weights" {
+  counts = [1, 8, 30, 100]
+  tab = open_with_heads(counts.map(count => "435\n".repeat(count)))
+  tab.set_printing(true)
+  font_size = 14
+  for paper_width in [500, 720, 1100] {
+    tab.resize(paper_width, 1000)
+    for index, count in counts {
+      expect tab.bounding_box(css("#weights-{index + 1}")).height >= F64(count * font_size)
+    }
+  }
 }
