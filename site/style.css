@@ -40,7 +40,7 @@ main {
 .sheet { display: grid; grid-area: sheet; gap: 1.5rem; }
 .sheet fieldset { min-width: 0; margin: 0; padding: 0; border: 0; }
 .sheet legend { margin-bottom: 0.5rem; padding: 0; font: 700 1.2rem var(--font-heading); }
-.note { color: var(--muted-foreground); font-size: 0.875rem; }
+.small-print { color: var(--muted-foreground); font-size: 0.875rem; }
 
 .findings { display: grid; grid-area: findings; grid-template-columns: minmax(0, 1fr); gap: 1.25rem; }
 

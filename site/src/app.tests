@@ -51,7 +51,7 @@ test "extreme weights break no part of the page" {
   for field in [Field.sampled_at, :highest] {
     tab.type(field.title, odd)
     expect tab.count(css(".ridge .hill")) == 6 and not shows_nonsense(tab)
-    expect tab.count(css(".slip div")) == if tab.is_visible("No target") { 0 } else { 5 }
+    expect tab.count(css(".note div")) == if tab.is_visible("No target") { 0 } else { 5 }
   }
 
   // A setting has to meet every limit to get a note, and these are loose enough for any machine.
@@ -60,7 +60,7 @@ test "extreme weights break no part of the page" {
   tab.type("Light cans allowed", "99")
   tab.type("Label weight", "0.000001")
   tab.type("Lowest mark", odd)
-  expect tab.count(css(".slip div")) == 5 and not shows_nonsense(tab)
+  expect tab.count(css(".note div")) == 5 and not shows_nonsense(tab)
 }
 
 test "the narrowest and the widest scatters break no cautious figure" {
@@ -94,7 +94,7 @@ test "sixty heads on a dial of two thousand steps" {
   expect tab.texts(css(".answer h2 b, .margin b")) == ["435.5 g", "432.0 g", "433.0 g", "433.0 g"]
   expect tab.texts(css(".forecast dt")).first() == "Forecast, with 20 more cans from head 60"
   tab.click("Note for the operator")
-  expect tab.texts(css(".slip div"))[3..]
+  expect tab.texts(css(".note div"))[3..]
     == ["Expect an average can of 435.33 g.", "Head 60 runs lightest, at about 425.50 g."]
 }
 

@@ -16,8 +16,8 @@ pub fn trimmed(number: Str, places: Int) -> Text {
 pub fn exact(weight: Weight) -> Text { trimmed("{weight}", 0) }
 
 // A setting has as many places as the dial's step, so 434.0 lines up with 433.5.
-pub fn setting(weight: Weight, marks: Dial) -> Text {
-  trimmed("{weight}", exact(marks.step).cut('.').1?.size else 0)
+pub fn setting(weight: Weight, dial: Dial) -> Text {
+  trimmed("{weight}", exact(dial.step).cut('.').1?.size else 0)
 }
 
 fn places_for(unit: Unit) -> Int {

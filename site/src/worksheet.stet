@@ -31,10 +31,10 @@ pub live at_target = adjusting.advised_run(try @study)
 pub live without_margin = adjusting.without_margin(try @study)
 pub live forecasts = weighing.forecasts(try @study)
 
-pub live services: List<Run?>? =
-  adjusting.service_each(try @machine, try @study?.limits, try @study?.dial, @how_sure)
+pub live adjusted_runs: List<Run?>? =
+  adjusting.adjust_each(try @machine, try @study?.limits, try @study?.dial, @how_sure)
 
-pub live worst = adjusting.worth_adjusting(try @services, @at_target)
+pub live worst = adjusting.worth_adjusting(try @adjusted_runs, @at_target)
 
 pub live tally: Tally? = Tally {
   label: try @study?.label,

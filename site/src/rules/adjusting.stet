@@ -94,8 +94,8 @@ pub fn recentered(machine: Machine, index: Size) -> Machine {
   with_head(machine, index, Curve { ..machine[index], offset: average_can(others, 0) })
 }
 
-// Recenters one head, and also brings its scatter down to that of the others if it's wider.
-pub fn serviced(machine: Machine, index: Size) -> Machine {
+// Steadying a head brings its scatter down to that of the others, if it's wider.
+pub fn recentered_and_steadied(machine: Machine, index: Size) -> Machine {
   require index < machine.size
 
   claim result.size == machine.size
@@ -143,8 +143,9 @@ fn with_head(machine: Machine, index: Size, curve: Curve) -> Machine {
   changed
 }
 
-// For each head, how the machine would run at its new target if that head alone were serviced.
-pub fn service_each(
+// For each head, how the machine would run at its new target if that head alone were adjusted. To
+// adjust a head is to recenter and steady it.
+pub fn adjust_each(
   machine: Machine,
   limits: [Limit],
   dial: Dial,
@@ -152,7 +153,7 @@ pub fn service_each(
 ) -> List<Run?> {
   claim result.size == machine.size
   claim every i in 0..machine.size {
-    identical(result[i], Run.at_target(serviced(machine, i), limits, dial, sureness))
+    identical(result[i], Run.at_target(recentered_and_steadied(machine, i), limits, dial, sureness))
   }
 
   // The page names a head by its place in a run's machine.
@@ -165,12 +166,12 @@ pub fn service_each(
 
   List.filled_by(
     machine.size,
-    index => Run.at_target(serviced(machine, index), limits, dial, sureness),
+    index => Run.at_target(recentered_and_steadied(machine, index), limits, dial, sureness),
   )
 }
 
-// The worst head is the one whose service leaves the lightest average can, and so saves the most.
-// That finds a head that runs heavy, as well as one that runs light or wide.
+// The worst head is the one whose adjustment leaves the lightest average can, and so saves the
+// most. That finds a head that runs heavy, as well as one that runs light or wide.
 fn worst_head(runs: [Run?]) -> Size? {
   claim (result is none) == every run in runs { run is none }
   claim if result is some(worst) {
@@ -189,7 +190,7 @@ fn worst_head(runs: [Run?]) -> Size? {
   worst?.0
 }
 
-// The worst head, unless servicing even that one would be no better than leaving the machine alone.
+// The worst head, unless adjusting even that one would be no better than leaving the machine alone.
 pub fn worth_adjusting(runs: [Run?], unadjusted: Run?) -> Size? {
   claim if result is not none { result == worst_head(runs) }
   claim (result is not none) == any run in runs {
@@ -224,18 +225,26 @@ pub fn clearly_differs(machine: Machine, index: Size) -> Bool {
 pub proof fn names_the_head_that_saves_most(study: Study, machine: Machine, worst: Size) {
   require study.whole_machine() is some(whole) and identical(whole, machine)
   require worth_adjusting(
-    service_each(machine, study.limits, study.dial, study.sureness),
+    adjust_each(machine, study.limits, study.dial, study.sureness),
     advised_run(study),
   ) == worst
 
   claim worst < study.heads.size and machine[worst].number == study.heads[worst].number
-  claim Run.at_target(serviced(machine, worst), study.limits, study.dial, study.sureness)
-      is some(best)
+  claim Run.at_target(
+    recentered_and_steadied(machine, worst),
+    study.limits,
+    study.dial,
+    study.sureness,
+  ) is some(best)
     and best.machine[worst].number == study.heads[worst].number
     and (if advised_run(study) is some(before) { best.average < before.average })
     and every other in 0..machine.size {
-      if Run.at_target(serviced(machine, other), study.limits, study.dial, study.sureness)
-          is some(run) {
+      if Run.at_target(
+        recentered_and_steadied(machine, other),
+        study.limits,
+        study.dial,
+        study.sureness,
+      ) is some(run) {
         best.average <= run.average
       }
     }

@@ -101,7 +101,7 @@ spec fn Limit.holds(self, machine: Machine, setting: Weight, sureness: Sureness)
 }
 
 pub fn Limit.is_met(self, machine: Machine, setting: Weight, sureness: Sureness) -> Bool {
-  // This says it in totals over the heads, so no rounding can let a limit slip or refuse a tie.
+  // This says it in totals over the heads, so no rounding can hide a breach or refuse a tie.
   claim sureness != :best_guess
     or result == match self {
       :average(label) =>

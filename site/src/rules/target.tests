@@ -104,19 +104,20 @@ test "the target agrees with a slow model" (first: (i8, u8), others: List<(i8, u
   expect light_at(curves, dial.setting(steps - 1)) > F64(allowed) / 1000.0 - 1e-5
 }
 
-// The ticket's rule for the machine's cautious share, where `side` is 1 for under and -1 for over.
+// The machine's cautious share, by the formulas in README.md under "How sure". `side` is 1 for the
+// share under `weight`, and -1 for the share over it.
 fn cautious_at(curves: [Curve], setting: Weight, weight: F64, side: F64, k: F64) -> F64 {
-  var today = 0.0, squares = 0.0
+  var best_guess = 0.0, squares = 0.0
   for curve in curves {
     (z, n) = (side * (F64(setting + curve.offset) - weight) / curve.scatter, F64(curve.cans))
     share = area_under(z, 1.0, 0.0)
-    today += share
+    best_guess += share
     squares += (
       area_under(z - k * (1.0 / n + z * z / (2.0 * n - 2.0)).sqrt(), 1.0, 0.0) - share
     ).powi(2)
   }
 
-  (today + squares.sqrt()) / F64(curves.size)
+  (best_guess + squares.sqrt()) / F64(curves.size)
 }
 
 // Each head has an offset, a scatter and a count of cans.

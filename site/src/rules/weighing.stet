@@ -38,19 +38,19 @@ pub fn forecasts(study: Study) -> Forecasts? {
 fn gain(with_more: Machine, target: Int?, study: Study) -> Int? {
   spec found = lowest_step(with_more, study.limits, study.dial, study.sureness)
   claim result
-    == if found is some(steps) and (if target is some(today) { steps < today }) {
+    == if found is some(steps) and (if target is some(target_steps) { steps < target_steps }) {
       found
     } else {
       none
     }
 
   steps = try step_for(with_more, study)
-  if target is some(today) and today <= steps { none } else { steps }
+  if target is some(target_steps) and target_steps <= steps { none } else { steps }
 }
 
 fn best_head(machine: Machine, target: Int?, study: Study) -> HeadForecast? {
   claim is_best_head(result, machine, target, study)
-  claim if result is some(head) and target is some(today) { head.steps < today }
+  claim if result is some(head) and target is some(target_steps) { head.steps < target_steps }
 
   var best: HeadForecast? = none
   for index, curve in machine {

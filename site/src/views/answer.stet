@@ -56,7 +56,7 @@ view Giveaway(tally: Tally, run: Run, before: Run) {
         <dd class="saving">{tally.change(before, run)}</dd>
       </div>
     }
-    if worksheet.worst is some(worst) and worksheet.services?.get(worst) is some(some(after)) {
+    if worksheet.worst is some(worst) and worksheet.adjusted_runs?.get(worst) is some(some(after)) {
       <div>
         <dt>"Then adjusting head {after.machine[worst].number}"</dt>
         <dd class="saving">{tally.change(run, after)}</dd>

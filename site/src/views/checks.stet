@@ -16,7 +16,7 @@ pub view Checks(study: Study, machine: Machine, steps: Int) {
       <Check
         limit={limit}
         machine={machine}
-        marks={study.dial}
+        dial={study.dial}
         steps={steps}
         sureness={study.sureness}
       />
@@ -31,23 +31,23 @@ pub view Checks(study: Study, machine: Machine, steps: Int) {
   }
 }
 
-view Check(limit: Limit, machine: Machine, marks: Dial, steps: Int, sureness: Sureness) {
-  live band = steps_meeting(machine, [limit], marks, sureness)
-  live setting = marks.setting(steps)
+view Check(limit: Limit, machine: Machine, dial: Dial, steps: Int, sureness: Sureness) {
+  live band = steps_meeting(machine, [limit], dial, sureness)
+  live setting = dial.setting(steps)
   live is_met = limit.is_met(machine, @setting, sureness)
   live figure = measure(limit, machine, @setting, sureness, worksheet.unit)
 
   <li class="gauge-row" class.broken={not @is_met}>
     <span class="rule">{describe(limit, worksheet.unit)}</span>
-    <div class="track" role="img" aria-label={describe_band(@band, marks)}>
+    <div class="track" role="img" aria-label={describe_band(@band, dial)}>
       if @band is some((first, last)) {
         <div
           class="band"
-          style.left="{along(marks, first)}%"
-          style.right="{100.0 - along(marks, last)}%"
+          style.left="{along(dial, first)}%"
+          style.right="{100.0 - along(dial, last)}%"
         ></div>
       }
-      <div class="pointer" style.left="{along(marks, steps)}%"></div>
+      <div class="pointer" style.left="{along(dial, steps)}%"></div>
     </div>
     <span class="standing">
       if sureness == :best_guess {
@@ -69,7 +69,7 @@ view Check(limit: Limit, machine: Machine, marks: Dial, steps: Int, sureness: Su
 }
 
 // How far along the dial a step is, as a percentage.
-fn along(marks: Dial, steps: Int) -> F64 { 100.0 * F64(steps) / F64(max(marks.last_step, 1)) }
+fn along(dial: Dial, steps: Int) -> F64 { 100.0 * F64(steps) / F64(max(dial.last_step, 1)) }
 
 fn describe(limit: Limit, unit: Unit) -> Text {
   match limit {
@@ -83,9 +83,9 @@ fn describe(limit: Limit, unit: Unit) -> Text {
   }
 }
 
-fn describe_band(band: (Int, Int)?, marks: Dial) -> Text {
+fn describe_band(band: (Int, Int)?, dial: Dial) -> Text {
   (first, last) = band else return "Met at no setting"
-  "Met from {wording.setting(marks.setting(first), marks)} to {wording.setting(marks.setting(last), marks)}"
+  "Met from {wording.setting(dial.setting(first), dial)} to {wording.setting(dial.setting(last), dial)}"
 }
 
 // The figure that a limit is about.

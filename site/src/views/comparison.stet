@@ -17,14 +17,14 @@ pub view Comparison(study: Study, machine: Machine, tally: Tally) {
   live index = machine.find_where(curve => curve.number == @chosen) else worksheet.worst else 0
   live number = machine[@index].number
   live recentered = worksheet.run_at_target(adjusting.recentered(machine, @index))
-  live serviced = worksheet.run_at_target(adjusting.serviced(machine, @index))
+  live steadied = worksheet.run_at_target(adjusting.recentered_and_steadied(machine, @index))
   live courses = [
     Course { name: "As you sampled it", run: worksheet.as_sampled },
     Course { name: "At the target", run: worksheet.at_target },
     Course { name: "Head {@number} recentered", run: @recentered, is_adjusted: true },
-    Course { name: "Head {@number} recentered and steadied", run: @serviced, is_adjusted: true },
+    Course { name: "Head {@number} recentered and steadied", run: @steadied, is_adjusted: true },
   ]
-  live would_help = [@recentered, @serviced].any(
+  live would_help = [@recentered, @steadied].any(
     found => found is some(run) and adjusting.is_better(run, worksheet.at_target)
   )
   live longest =
@@ -55,7 +55,7 @@ pub view Comparison(study: Study, machine: Machine, tally: Tally) {
     if @would_help and worksheet.luck_warning(@index) is some(warning) {
       <p class="warning luck">{warning}</p>
     }
-    if worksheet.at_target is some(before) and @serviced is some(after) {
+    if worksheet.at_target is some(before) and @steadied is some(after) {
       axis = Axis.around(
         plot.extent(before.machine, before.setting)
           + plot.extent(after.machine, after.setting)
@@ -65,7 +65,7 @@ pub view Comparison(study: Study, machine: Machine, tally: Tally) {
         <Picture title="As it is" run={before} number={@number} axis={axis} study={study}/>
         <Picture title="Adjusted" run={after} number={@number} axis={axis} study={study}/>
       </div>
-      <p class="note">
+      <p class="small-print">
         "Head {@number} is in purple. The shaded band, from the label to the average can, is given away."
       </p>
     }
@@ -74,7 +74,7 @@ pub view Comparison(study: Study, machine: Machine, tally: Tally) {
         <Bar course={course} longest={@longest} study={study} tally={tally}/>
       }
     </ol>
-    <p class="note">
+    <p class="small-print">
       "Each bar is what's given away {if tally.costing is none { "in a can" } else { "in a year" }}. "
       "Recentering moves the head's average to that of the others. Steadying also brings its scatter "
       "down to theirs. Savings are counted from the target."
@@ -85,7 +85,7 @@ pub view Comparison(study: Study, machine: Machine, tally: Tally) {
 // How one head differs from the others.
 view Departure(machine: Machine, index: Size, tally: Tally) {
   curve = machine.get(index) else return
-  adjusted = adjusting.serviced(machine, index)[index]
+  adjusted = adjusting.recentered_and_steadied(machine, index)[index]
   gap = F64(curve.offset - adjusted.offset)
 
   if gap == 0.0 {

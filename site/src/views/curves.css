@@ -5,12 +5,12 @@
   gap: 0.5rem;
 }
 
-.marks, .ticks { position: relative; grid-column: 2; font-size: 0.75rem; }
-.marks { height: 2.3rem; }
+.line-titles, .ticks { position: relative; grid-column: 2; font-size: 0.75rem; }
+.line-titles { height: 2.3rem; }
 .ticks { height: 1.4rem; color: var(--muted-foreground); }
-.marks span, .ticks span { position: absolute; bottom: 0; translate: -50%; white-space: nowrap; }
-.marks .label { top: 0; font-weight: 700; background: linear-gradient(currentcolor 0 0) bottom / 1.5px 1.1rem no-repeat; }
-.marks .floor, .marks .ceiling { color: var(--bad); }
+.line-titles span, .ticks span { position: absolute; bottom: 0; translate: -50%; white-space: nowrap; }
+.line-titles .label { top: 0; font-weight: 700; background: linear-gradient(currentcolor 0 0) bottom / 1.5px 1.1rem no-repeat; }
+.line-titles .floor, .line-titles .ceiling { color: var(--bad); }
 .heading { color: var(--muted-foreground); font-size: 0.75rem; text-align: end; }
 
 svg { display: block; width: 100%; height: 3.4rem; overflow: visible; box-shadow: 0 1px var(--border); }
@@ -67,7 +67,7 @@ line, polygon { vector-effect: non-scaling-stroke; }
 
 @media (max-width: 44rem) {
   .lane { grid-template-columns: 2.9rem minmax(0, 1fr) 3.6rem; gap: 0.25rem; font-size: 0.75rem; }
-  .marks, .ticks, .heading, .beyond { font-size: 0.6875rem; }
+  .line-titles, .ticks, .heading, .beyond { font-size: 0.6875rem; }
   .heading { align-self: start; }
   .can { stroke-width: 4; }
   svg { height: 2.75rem; }

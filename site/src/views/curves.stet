@@ -6,29 +6,29 @@ import ../rules/target { Study }
 import ../wording
 import ../worksheet
 
-table MarkKind | title: Str {
+table LineKind | title: Str {
   label        | "Label"
   floor        | "Very light"
   ceiling      | "Overfull"
 }
 
-// A weight that a limit draws a line at.
-data Mark { key kind: MarkKind, weight: Weight }
+// The line that a limit draws down the chart.
+data LimitLine { key kind: LineKind, weight: Weight }
 
-fn mark_of(limit: Limit) -> Mark? {
+fn line_for(limit: Limit) -> LimitLine? {
   match limit {
-    :light(weight, _) => Mark { kind: :label, weight }
-    :very_light(weight, _) => Mark { kind: :floor, weight }
-    :heavy(weight, _) => Mark { kind: :ceiling, weight }
+    :light(weight, _) => LimitLine { kind: :label, weight }
+    :very_light(weight, _) => LimitLine { kind: :floor, weight }
+    :heavy(weight, _) => LimitLine { kind: :ceiling, weight }
     :average(_) | :light_from_one_head(_, _) => none
   }
 }
 
 // The axis also covers the `home` setting, so it holds still while nearby ones are tried.
 pub view Curves(study: Study, machine: Machine, setting: Weight, home: Weight) {
-  live marks = study.limits.filter_map(limit => mark_of(limit))
+  live lines = study.limits.filter_map(limit => line_for(limit))
   live axis = Axis.around(
-    @marks.map(mark => F64(mark.weight))
+    @lines.map(line => F64(line.weight))
       + plot.extent(machine, home)
       + plot.extent(machine, setting)
   )
@@ -36,10 +36,10 @@ pub view Curves(study: Study, machine: Machine, setting: Weight, home: Weight) {
 
   <div class="curves" class.crowded={study.heads.size > 10}>
     <div class="lane">
-      <div class="marks">
-        for mark in @marks {
-          <span class="mark {mark.kind.name}" style.left="{@axis.x(F64(mark.weight))}%">
-            "{mark.kind.title} {wording.exact(mark.weight)}"
+      <div class="line-titles">
+        for line in @lines {
+          <span class={line.kind.name} style.left="{@axis.x(F64(line.weight))}%">
+            "{line.kind.title} {wording.exact(line.weight)}"
           </span>
         }
       </div>
@@ -52,13 +52,13 @@ pub view Curves(study: Study, machine: Machine, setting: Weight, home: Weight) {
         <b>"Head {sampled.number}"</b>
         <svg viewBox="0 0 100 100" preserveAspectRatio="none" aria-hidden="true">
           if curve is some(known) {
-            <Hill bell={Bell.of(known, setting, @axis, @tallest)} marks={@marks}/>
+            <Hill bell={Bell.of(known, setting, @axis, @tallest)} lines={@lines}/>
           } else {
             <rect class="unknown" x="0" y="30" width="100" height="70"/>
           }
-          for mark in @marks {
-            x = @axis.x(F64(mark.weight))
-            <line class="limit {mark.kind.name}" x1={x} x2={x} y1="0" y2="100"/>
+          for line in @lines {
+            x = @axis.x(F64(line.weight))
+            <line class="limit {line.kind.name}" x1={x} x2={x} y1="0" y2="100"/>
           }
           for i, x in dots.xs key i { <line class="can" x1={x} x2={x} y1="90" y2="90"/> }
         </svg>
@@ -99,11 +99,11 @@ fn is_over(study: Study, share: Share) -> Bool {
   study.limits.any(limit => limit is :light(_, allowed) and share > allowed)
 }
 
-view Hill(bell: Bell, marks: List<Mark>) {
+view Hill(bell: Bell, lines: List<LimitLine>) {
   <polygon class="hill" points={bell.area()}/>
-  for mark in marks {
-    weight = F64(mark.weight)
-    match mark.kind {
+  for line in lines {
+    weight = F64(line.weight)
+    match line.kind {
       :label => {
         <polygon class="tail light" points={bell.area(to: weight)}/>
         if bell.mean > weight {

@@ -9,7 +9,7 @@ test "each head shows its own share of light cans at the target" {
   expect tab.texts(css(".ridge .share"))
     == ["<0.0001%", "0.0066%", "<0.0001%", "10.44%", "0.00090%", "<0.0001%"]
   expect tab.texts(css(".share.over")) == ["10.44%"]
-  expect tab.texts(css(".marks span")) == ["Label 425", "Very light 418", "Overfull 446"]
+  expect tab.texts(css(".line-titles span")) == ["Label 425", "Very light 418", "Overfull 446"]
 }
 
 test "the curves, the cans and the limits are drawn where they belong" {
@@ -54,14 +54,18 @@ test "the curves, their shares and the cost of a setting stay best guesses" {
   expect tab.texts(css(".cost b")) == ["$121,181"]
 }
 
-// How many of a head's cans are marked as too light to draw, have dots, and are marked as too
+// How many of a head's cans are counted as too light to draw, have dots, and are counted as too
 // heavy.
 fn cans_shown(tab: BrowserTab, head: Int) -> (Int, Int, Int) {
   row = "[data-head='{head}']"
-  (marked(tab, "{row} .lighter"), tab.count(css("{row} .can")), marked(tab, "{row} .heavier"))
+  (
+    counted_in(tab, "{row} .lighter"),
+    tab.count(css("{row} .can")),
+    counted_in(tab, "{row} .heavier"),
+  )
 }
 
-fn marked(tab: BrowserTab, selector: Str) -> Int {
+fn counted_in(tab: BrowserTab, selector: Str) -> Int {
   tab.texts(css(selector)).join(" ").words().list().filter_map(word => word.to_int()).sum()
 }
 
@@ -110,7 +114,7 @@ test "every row accounts for all of its cans, each on its own side" {
   }
 }
 
-test "the marks for cans beyond the edges fit their row, on a phone and on paper" {
+test "the counts of cans beyond the edges fit their row, on a phone and on paper" {
   tab = open_tab("/")
   tab.type("Head 4", "43.5 400 432 4330")
   for (width, is_printing) in [(1400, false), (340, false), (720, true)] {
@@ -121,6 +125,6 @@ test "the marks for cans beyond the edges fit their row, on a phone and on paper
     (left, right) = (tab.bounding_box(css(".lighter")), tab.bounding_box(css(".heavier")))
     expect left.x.is_near(row.x, 1.0) and (right.x + right.width).is_near(row.x + row.width, 1.0)
     expect not left.overlaps(right)
-    expect [left, right].all(mark => row.y <= mark.y and mark.y + mark.height < row.y + row.height)
+    expect [left, right].all(box => row.y <= box.y and box.y + box.height < row.y + row.height)
   }
 }

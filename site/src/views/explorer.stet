@@ -61,7 +61,7 @@ pub view Explorer(study: Study) {
       if study.whole_machine() is some(whole) {
         <Checks study={study} machine={whole} steps={@steps}/>
       } else {
-        <p class="note">"The limits are checked once every head is known."</p>
+        <p class="small-print">"The limits are checked once every head is known."</p>
       }
       <OperatorNote study={study} steps={@steps}/>
     </section>

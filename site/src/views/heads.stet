@@ -13,7 +13,7 @@ pub view HeadFields() {
 
   <fieldset id="heads" tabindex="-1">
     <legend>"Sample weights"</legend>
-    <p class="note">"Net weights in {worksheet.unit.name}, with a space between each."</p>
+    <p class="small-print">"Net weights in {worksheet.unit.name}, with a space between each."</p>
     for entry in worksheet.current.heads { <HeadField entry={entry}/> }
     <div class="row">
       <button on.click={Window.focus("weights-{worksheet.add_head()}")}>

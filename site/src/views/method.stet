@@ -36,7 +36,7 @@ pub view Method() {
         "unless its average or its scatter stands out by three times what luck typically gives."
       </li>
     </ol>
-    <p class="note">
+    <p class="small-print">
       "A few cans give only a rough curve, above all in its tails, and Best guess adds no margin for "
       "that. The 90% or 95% is approximate, and is for each limit alone, not for all of them at once. "
       "It assumes bell curves, and no drift in the machine. "

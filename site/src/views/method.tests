@@ -7,6 +7,6 @@ test "the method explains the margin, and what its percentage doesn't promise" {
   expect tab.texts(css(".method b"))[3..]
     == ["A margin for luck.", "Where to weigh more.", "A worst head by luck."]
   for caveat in ["is approximate", "for each limit alone", "assumes bell curves, and no drift"] {
-    expect tab.has_text(css(".method .note"), caveat)
+    expect tab.has_text(css(".method .small-print"), caveat)
   }
 }

@@ -8,7 +8,7 @@
   border-top: 1px solid var(--border);
 }
 
-.slip {
+.note {
   width: min(100%, 28rem);
   padding: 0.75rem;
   border: 1px solid var(--border);
@@ -18,7 +18,7 @@
 }
 
 /* A line that wraps is indented and split evenly, so it doesn't leave its unit standing alone. */
-.slip div {
+.note div {
   padding-inline-start: 1em;
   text-indent: -1em;
   white-space: pre-wrap;

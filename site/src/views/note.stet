@@ -2,7 +2,7 @@
 import icons { Icon }
 import unicode
 import ../copying { Copier }
-import ../rules/handover { Handover }
+import ../rules/note { Note }
 import ../rules/target { Study }
 import ../wording
 import ../worksheet
@@ -21,8 +21,8 @@ pub view OperatorNote(study: Study, steps: Int) {
       <Icon name={icons.notepad_text}/>"Note for the operator"
     </button>
     if @is_open {
-      if Handover.at(study, steps) is some(told) {
-        <Slip lines={lines_for(told, study)}/>
+      if Note.at(study, steps) is some(note) {
+        <NoteLines lines={lines_for(note, study)}/>
       } else if study.whole_machine() is none {
         <p class="warning">"There's no note until every head is known."</p>
       } else {
@@ -34,10 +34,10 @@ pub view OperatorNote(study: Study, steps: Int) {
   </div>
 }
 
-view Slip(lines: List<Text>) {
+view NoteLines(lines: List<Text>) {
   text = lines.join("\n")
 
-  <div class="slip">
+  <div class="note">
     for i, line in lines key i { <div>{line}</div> }
   </div>
 
@@ -69,18 +69,18 @@ view CopyButton(text: Text) {
   </div>
 }
 
-fn lines_for(told: Handover, study: Study) -> List<Text> {
+fn lines_for(note: Note, study: Study) -> List<Text> {
   unit = worksheet.unit
   product = unicode.trim(worksheet.current.product)
   label = "{wording.exact(study.label)} {unit.symbol}"
   var lines: List<Text> = [
     if product.is_empty() { "Label {label}" } else { "{product}, label {label}" },
-    "Set the dial to {worksheet.on_dial(told.setting)}.",
-    worksheet.turning(told.turn, study.sampled_at) else "That's where it stood for the samples.",
-    "Expect an average can of {wording.rounded_down(told.average, unit, study.label)}.",
+    "Set the dial to {worksheet.on_dial(note.setting)}.",
+    worksheet.turning(note.turn, study.sampled_at) else "That's where it stood for the samples.",
+    "Expect an average can of {wording.rounded_down(note.average, unit, study.label)}.",
   ]
 
-  if told.lightest is some(head) {
+  if note.lightest is some(head) {
     average = wording.measured(F64(head.average), unit)
     lines.push("Head {head.number} runs lightest, at about {average}.")
   }

@@ -18,7 +18,7 @@ fn open_note() -> BrowserTab {
   tab
 }
 
-fn shown(tab: BrowserTab) -> List<Text> { tab.texts(css(".slip div")) }
+fn shown(tab: BrowserTab) -> List<Text> { tab.texts(css(".note div")) }
 
 fn warnings(tab: BrowserTab) -> List<Text> { tab.texts(css(".operator .warning")) }
 
@@ -230,7 +230,7 @@ test "the note fits a phone, even with a long name" {
   tab = open_note()
   tab.type("Product", "Peas".repeat(20))
   tab.resize(340, 800)
-  expect not tab.overflows_horizontally(css("html, .operator, .slip"))
+  expect not tab.overflows_horizontally(css("html, .operator, .note"))
 }
 
 test "a note that's opened at the foot of a phone's screen comes into view" {
@@ -283,7 +283,7 @@ test "whatever changes the note, it's no longer said to be copied, and Copy take
     expect said(tab) == ""
     tab.click("Copy")
     expect tab.copied() != before and tab.copied() == shown(tab).join("\n")
-    expect not tab.has_text(css(".slip"), "$")
+    expect not tab.has_text(css(".note"), "$")
   }
 }
 
@@ -310,10 +310,10 @@ test "a browser's refusal is reported, and the note can still be selected"
   expect said(tab) == "Couldn't copy, since the browser refused. Select the note instead."
   expect shown(tab) == example_note and tab.copied() is none
 
-  slip = tab.bounding_box(css(".slip"))
-  tab.point_at(css(".slip"), 8.0, 20.0)
+  box = tab.bounding_box(css(".note"))
+  tab.point_at(css(".note"), 8.0, 20.0)
   tab.pointer_down()
-  tab.point_at(css(".slip"), slip.width - 8.0, slip.height - 20.0)
+  tab.point_at(css(".note"), box.width - 8.0, box.height - 20.0)
   tab.pointer_up()
   tab.press("ctrl+c")
 

@@ -27,7 +27,7 @@ pub view PasteDialog(on.close) {
   <dialog.AlertDialog aria-label="Paste from a spreadsheet" on.close={on.close()}>
     <form class="stack" on.submit={accept()}>
       <h2>"Paste from a spreadsheet"</h2>
-      <p class="note">
+      <p class="small-print">
         "These replace all the sample weights. A heading such as “Head 4” gives a head its number. "
         "With no headings, or ones that run “Nozzle 1”, “Nozzle 2”, heads are numbered in order. "
         "Leave out averages, totals and can numbers."

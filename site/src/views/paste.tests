@@ -294,7 +294,8 @@ test "with no headings, two blocks of columns are joined across an empty row" {
 }
 
 test "the dialog says to leave out averages and totals" {
-  expect paste("").has_text(css("dialog .note"), "Leave out averages, totals and can numbers.")
+  expect paste("")
+    .has_text(css("dialog .small-print"), "Leave out averages, totals and can numbers.")
 }
 
 test "a light can in its heading's cell is refused, and doesn't vanish" {

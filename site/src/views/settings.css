@@ -8,7 +8,7 @@ fieldset {
 .entry { display: grid; gap: 0.3rem; }
 .entry input { min-width: 0; font-variant-numeric: tabular-nums; }
 .entry .input > span { white-space: nowrap; }
-.note, .whole-row { grid-column: 1 / -1; }
+.small-print, .whole-row { grid-column: 1 / -1; }
 
 /* A field has only one line, so on paper the product's name is text that wraps. */
 .printed span { font-size: 0.875rem; font-weight: 500; }

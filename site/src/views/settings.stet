@@ -45,7 +45,7 @@ pub view DialFields() {
 pub view LimitFields() {
   <fieldset>
     <legend>"More limits"</legend>
-    <p class="note">"Leave blank any weight or share that you don't work to."</p>
+    <p class="small-print">"Leave blank any weight or share that you don't work to."</p>
     <Entry field={:floor} unit={worksheet.unit.symbol}/>
     <Entry field={:floor_share} unit="%"/>
     <Entry field={:ceiling} unit={worksheet.unit.symbol}/>

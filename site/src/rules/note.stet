@@ -7,24 +7,24 @@ import ./target { Study }
 pub data LightestHead { number: Int, average: Weight }
 
 // `turn` is how far up the dial goes from where it stood for the samples. Both averages are best
-// guesses at `setting`. Other files can't make one, so every note comes from `Handover.at`.
-pub type Handover {
+// guesses at `setting`. Other files can't make one, so every note comes from `Note.at`.
+pub type Note {
   pub readonly setting: Weight,
   pub readonly turn: Weight,
   pub readonly average: Weight,
   pub readonly lightest: LightestHead?,
 }
 
-pub fn Handover.at(study: Study, steps: Int) -> Handover? {
+pub fn Note.at(study: Study, steps: Int) -> Note? {
   claim (result is not none)
     == (study.whole_machine() is some(machine)
       and meets_all(machine, study.limits, study.dial.setting(steps), study.sureness))
-  claim if result is some(told) and study.whole_machine() is some(machine) {
-    told.setting == study.dial.setting(steps)
-      and study.sampled_at + told.turn == told.setting
-      and told.average == average_can(machine, told.setting)
-      and (told.lightest is none) == (study.heads.size == 1)
-      and if told.lightest is some(head) { is_lightest(head, machine, told.setting) }
+  claim if result is some(note) and study.whole_machine() is some(machine) {
+    note.setting == study.dial.setting(steps)
+      and study.sampled_at + note.turn == note.setting
+      and note.average == average_can(machine, note.setting)
+      and (note.lightest is none) == (study.heads.size == 1)
+      and if note.lightest is some(head) { is_lightest(head, machine, note.setting) }
   }
 
   // The harm to avoid is handing over a setting that rests on a head which has hardly been weighed.
@@ -35,19 +35,19 @@ pub fn Handover.at(study: Study, steps: Int) -> Handover? {
   }
 
   // Another is an order for a setting that breaks one of her limits, as surely as she chose.
-  claim if result is some(told) and study.whole_machine() is some(machine) {
-    every limit in study.limits { limit.is_met(machine, told.setting, study.sureness) }
+  claim if result is some(note) and study.whole_machine() is some(machine) {
+    every limit in study.limits { limit.is_met(machine, note.setting, study.sureness) }
   }
 
   // A third is an operator who's told that no head runs as light as one does.
-  claim if result is some(told) and told.lightest is some(named) {
-    every head in study.heads { named.average - told.turn <= measures.average(head.weights) }
+  claim if result is some(note) and note.lightest is some(named) {
+    every head in study.heads { named.average - note.turn <= measures.average(head.weights) }
   }
 
   machine = try study.whole_machine()
   setting = study.dial.setting(steps)
   if not meets_all(machine, study.limits, setting, study.sureness) { return none }
-  Handover {
+  Note {
     setting,
     turn: setting - study.sampled_at,
     average: average_can(machine, setting),
