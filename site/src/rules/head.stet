@@ -78,6 +78,7 @@ fn Curve.estimate(self, margin: Weight, sureness: Sureness) -> Estimate {
   claim result.best == tail(margin, @scatter)
   claim if sureness == :best_guess { result.cautious == result.best }
 
+  // With no scatter there's no z to work out. `tail` says why that's provided for.
   best = tail(margin, @scatter)
   if sureness == :best_guess or @scatter == 0.0 { return Estimate { best, cautious: best } }
 
@@ -100,17 +101,6 @@ pub spec fn Curve.has_falling_tail(self, sureness: Sureness) -> Bool {
         }
       }
     }
-  }
-}
-
-pub proof fn shares_follow_the_dial(curve: Curve, weight: Weight, lower: Weight, higher: Weight) {
-  require curve.has_falling_tail(:best_guess), lower <= higher
-
-  claim curve.share_under(weight, higher) <= curve.share_under(weight, lower)
-  claim curve.share_over(weight, lower) <= curve.share_over(weight, higher)
-
-  prove every margin: Weight {
-    tail(margin, curve.scatter) == curve.estimate(margin, :best_guess).cautious
   }
 }
 
@@ -142,6 +132,9 @@ pub proof fn estimates_follow_the_dial(
 
 // The share of a bell curve that lies more than `margin` to one side of its middle.
 fn tail(margin: Weight, scatter: F64) -> Share {
+  // A head whose weights are all the same is unknown, so the page should never bring one here. But
+  // that the others' scatter is above zero is only tested, and `has_falling_tail` has to be true of
+  // every Curve. Without this, a margin of zero would give 0 ÷ 0, which is no share at all.
   if scatter == 0.0 {
     return if margin < 0 { all_cans } else { 0 }
   }

@@ -17,10 +17,10 @@ pub fn Spread.of(machine: Machine) -> Spread {
 
 pub fn Spread.total(self) -> F64 { @between.hypot(@within) }
 
-// How much of the variance lies between the heads, or none if every can weighs the same.
-pub fn Spread.percent_between(self) -> Int? {
-  if @total() == 0.0 { return none }
+// How much of the variance lies between the heads.
+pub fn Spread.percent_between(self) -> Int {
   (100.0 * (@between / @total()).powi(2)).round().to_int()
+    else panic("a known head has some scatter")
 }
 
 // Even heads that are set alike give samples whose averages differ. This is the `between` that such

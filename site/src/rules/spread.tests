@@ -18,8 +18,9 @@ test "differences between heads are kept apart from the scatter within them" {
   expect both.total() == 5.0 and both.percent_between() == 36
 }
 
-test "cans that all weigh the same have no split" {
-  expect Spread.of(machine_of([(4, 0.0), (4, 0.0)])).percent_between() is none
+// That's less than a thousand cans have, when one of them is a millionth heavier than the rest.
+test "the least scatter that a known head can have is still split" {
+  expect Spread.of(machine_of([(4, 1e-8), (4, 1e-8)])).percent_between() == 0
 }
 
 test "luck shrinks as more cans are weighed, and one head has none" {

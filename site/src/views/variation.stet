@@ -11,6 +11,7 @@ import ../worksheet
 
 pub view Variation(study: Study, machine: Machine) {
   live split = Spread.of(machine)
+  live between = @split.percent_between()
   live sample_sizes = study.known_heads().map(sampled => sampled.weights.size)
 
   <section class="panel variation">
@@ -18,30 +19,28 @@ pub view Variation(study: Study, machine: Machine) {
     if machine.size < study.heads.size {
       <p class="warning">"This covers only {machine.size} of the {study.heads.size} heads."</p>
     }
-    if @split.percent_between() is some(between) {
-      <div class="split-bar" aria-hidden="true">
-        <div class="between" style.width="{between}%"></div>
-        <div class="within" style.width="{100 - between}%"></div>
+    <div class="split-bar" aria-hidden="true">
+      <div class="between" style.width="{@between}%"></div>
+      <div class="within" style.width="{100 - @between}%"></div>
+    </div>
+    <div class="sources">
+      <div class="between">
+        <h3><b>"{@between}%"</b> " of the variance is between heads"</h3>
+        <p>
+          "Their averages differ by ±{wording.measured(@split.between, worksheet.unit)}. "
+          "Luck in sampling alone would show about "
+          "±{wording.measured(@split.between_by_luck(@sample_sizes), worksheet.unit)}."
+        </p>
       </div>
-      <div class="sources">
-        <div class="between">
-          <h3><b>"{between}%"</b> " of the variance is between heads"</h3>
-          <p>
-            "Their averages differ by ±{wording.measured(@split.between, worksheet.unit)}. "
-            "Luck in sampling alone would show about "
-            "±{wording.measured(@split.between_by_luck(@sample_sizes), worksheet.unit)}."
-          </p>
-        </div>
-        <div class="within">
-          <h3><b>"{100 - between}%"</b> " is within each head"</h3>
-          <p>
-            "One head's cans scatter by ±{wording.measured(@split.within, worksheet.unit)}. "
-            "Recentering can't remove that."
-          </p>
-        </div>
+      <div class="within">
+        <h3><b>"{100 - @between}%"</b> " is within each head"</h3>
+        <p>
+          "One head's cans scatter by ±{wording.measured(@split.within, worksheet.unit)}. "
+          "Recentering can't remove that."
+        </p>
       </div>
-      if machine.size > 1 { <PriceOfUnevenness machine={machine}/> }
-    }
+    </div>
+    if machine.size > 1 { <PriceOfUnevenness machine={machine}/> }
     <HeadTable study={study} machine={machine}/>
   </section>
 }
