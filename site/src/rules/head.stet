@@ -3,7 +3,9 @@ import ./measures { Share, Weight, all_cans, average, share_of }
 import ./sureness { Estimate, Sureness }
 
 // Two weights give a scatter, but one that means next to nothing.
-pub type MinSamples = Int where 3 <= it <= 1000
+pub const lowest_min_samples = 3
+pub const highest_min_samples = 1000
+pub type MinSamples = Int where lowest_min_samples <= it <= highest_min_samples
 
 // `typos` are the entries that couldn't be read as weights.
 pub data Head { key number: Int, weights: List<Weight>, typos: List<Text> = [] }

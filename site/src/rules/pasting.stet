@@ -2,7 +2,8 @@
 import unicode
 import ./measures { Weight }
 import ./numbering { break_in_series, holds_number, is_series }
-import ./samples { between_commas, read_head, read_weight }
+import ./numbers { read_can_weight }
+import ./samples { between_commas, read_head }
 import ./sheet { HeadEntry, numbered_heads }
 
 const digits = ascii_set("0123456789")
@@ -365,11 +366,11 @@ fn ends_in_weight(line: [Text], at: Int, number: Int) -> Bool {
 fn final_number(cell: Str) -> Weight? {
   heading = unicode.trim(cell)
   words = heading.trim_end_chars(ascii_set("0123456789."))
-  read_weight(heading[words.size..])
+  read_can_weight(heading[words.size..])
 }
 
 fn whole_number(cell: Str) -> Weight? {
-  if cell.has('.') { none } else { read_weight(unicode.trim(cell)) }
+  if cell.has('.') { none } else { read_can_weight(unicode.trim(cell)) }
 }
 
 fn first_filled(line: [Text]) -> Size? { line.find_where(cell => not is_empty(cell)) }
@@ -552,7 +553,7 @@ fn has_headings(block: [List<Text>], top: Int) -> Bool {
 // and "4th". With no other line to go by, the last is more likely a slip, such as "43l".
 fn is_label(cell: Str, later: [Text], is_alone: Bool) -> Bool {
   rest = cell.trim_start_chars(digits)
-  number = read_weight(cell.first_bytes(cell.size - rest.size)) else return false
+  number = read_can_weight(cell.first_bytes(cell.size - rest.size)) else return false
   if rest.bytes.any(byte => byte.is_digit()) { return false }
   if is_alone and not is_empty(rest.first_chars(1)) { return false }
   weights_in(later).any(weight => number * 2 < weight)
@@ -571,7 +572,7 @@ fn hides_weights(heading: Str) -> Bool {
   for words in phrases(heading) {
     var follows_word = false
     for word in words {
-      if not follows_word and read_weight(word.replace("\"", "")) is not none { return true }
+      if not follows_word and read_can_weight(word.replace("\"", "")) is not none { return true }
       follows_word = not word.bytes.any(byte => byte.is_digit())
     }
   }

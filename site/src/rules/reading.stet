@@ -1,10 +1,11 @@
 // Turns a sheet's text into numbers, and says what's wrong where it can't.
 import ./cost { Costing, Price }
 import ./dial { Dial, max_steps }
-import ./head { MinSamples }
+import ./head { MinSamples, highest_min_samples, lowest_min_samples }
 import ./limits { Limit }
-import ./measures { Share, Weight, all_cans }
-import ./samples { max_weight, read_cut_short, read_exact_weight, read_head, read_number }
+import ./measures { Share, Weight }
+import ./numbers { Range, weight_range }
+import ./samples { read_head }
 import ./sheet { Field, Sheet }
 import ./target { Study }
 
@@ -13,9 +14,13 @@ pub type Problem = missing | wrong(Text)
 // With seven places, a percentage counts in parts per billion, as a Share does.
 type Percent = Decimal(7)
 
+// A bell curve never quite reaches zero, so a share of 0 could never be met.
+const share_range = Range<Percent> { top: 100, includes_top: false }
+
 // These keep a year's cost within an Int.
-const max_cans = 10_000_000_000
-const max_price = 10_000
+const price_range = Range<Price> { top: 10_000 }
+const max_billions_of_cans = 10
+const max_cans = max_billions_of_cans * 1_000_000_000
 
 fn is_blank(sheet: Sheet, field: Field) -> Bool { sheet.entry(field).is_blank() }
 
@@ -29,13 +34,11 @@ fn percent_text(text: Str) -> Text { decimal_text(text.trim().strip_suffix("%") 
 
 // Unlike a can's weight, a limit or a mark is never rounded.
 fn weight(sheet: Sheet, field: Field) -> Weight? {
-  read_exact_weight(decimal_text(sheet.entry(field)))
+  weight_range.read(decimal_text(sheet.entry(field)))
 }
 
-// A bell curve never quite reaches zero, so a share of 0 could never be met.
 fn share(sheet: Sheet, field: Field) -> Share? {
-  parts = try read_number<Percent>(percent_text(sheet.entry(field)))
-  if 0 < parts.units < all_cans { parts.units } else { none }
+  (try share_range.read(percent_text(sheet.entry(field)))).units
 }
 
 pub fn min_samples(sheet: Sheet) -> MinSamples? {
@@ -50,10 +53,7 @@ fn cans_a_year(sheet: Sheet) -> Int? {
   if 0 < cans <= max_cans { cans } else { none }
 }
 
-fn price(sheet: Sheet) -> Price? {
-  amount = try read_number<Price>(decimal_text(sheet.entry(:price)))
-  if 0 < amount <= max_price { amount } else { none }
-}
+fn price(sheet: Sheet) -> Price? { price_range.read(decimal_text(sheet.entry(:price))) }
 
 // A limit that has two fields needs both once either is filled in.
 fn is_needed(sheet: Sheet, field: Field) -> Bool {
@@ -99,35 +99,34 @@ fn misreading(sheet: Sheet, field: Field) -> Text? {
   text = sheet.entry(field)
   match field {
     :label | :floor | :ceiling | :sampled_at | :step | :lowest | :highest
-      if weight(sheet, field) is none => too_many_decimals(
-        decimal_text(text),
-        Weight(max_weight),
-        "six",
-      ) else "Enter a weight above 0, such as 12.5, up to {max_weight.with_commas()}."
+      if weight(sheet, field) is none =>
+        why_unread(decimal_text(text), weight_range, "weight", "12.5")
     :light_share | :head_share | :floor_share | :ceiling_share if share(sheet, field) is none =>
-      too_many_decimals(percent_text(text), Percent(100), "seven")
-        else "Enter a share above 0 and below 100, such as 0.5."
+      why_unread(percent_text(text), share_range, "share", "0.5")
+    :price if price(sheet) is none => why_unread(decimal_text(text), price_range, "price", "1.15")
     :min_samples if min_samples(sheet) is none =>
-      "Enter a whole number from 3 to 1000.{no_decimals(text)}"
-    :cans_a_year if cans_a_year(sheet) is none =>
-      "Enter a whole number, from 1 to ten billion.{no_decimals(text)}"
-    :price if price(sheet) is none => too_many_decimals(
-      decimal_text(text),
-      Price(max_price),
-      "four",
-    ) else "Enter a price above 0, such as 1.15, up to {max_price.with_commas()}."
+      "Enter a whole number from {lowest_min_samples} to {highest_min_samples}.{no_decimals(text)}"
+    :cans_a_year if cans_a_year(sheet) is none => "Enter a whole number, from 1 to {number_words[max_billions_of_cans]} billion.{no_decimals(text)}"
     else => none
   }
 }
 
-// The reason for a number that's between 0 and `top`, and has more than the decimals `allowed`.
-fn too_many_decimals<D: Decimal>(text: Str, top: D, allowed: Str) -> Text? {
-  shorter = try read_cut_short<D>(text)
-  if read_number<D>(text) is not none or text.starts_with("-") or shorter.units >= top.units {
-    return none
+const number_words: List<Text> = [
+  "zero", "one", "two", "three", "four", "five", "six", "seven", "eight", "nine", "ten",
+]
+
+// The limits in the message come from the same range that refused the text.
+fn why_unread<D: Decimal>(text: Str, range: Range<D>, noun: Str, example: Str) -> Text {
+  if range.has_too_many_decimals(text) {
+    return "That's too many decimals. Only {number_words[D.places]} decimals are allowed."
   }
 
-  "That's too many decimals. Only {allowed} decimals are allowed."
+  top = range.top.to_int(:floor).with_commas()
+  if range.includes_top {
+    "Enter a {noun} above 0, such as {example}, up to {top}."
+  } else {
+    "Enter a {noun} above 0 and below {top}, such as {example}."
+  }
 }
 
 fn no_decimals(text: Str) -> Str {

@@ -1,4 +1,5 @@
 import ./measures { one_percent }
+import ./numbers { max_weight }
 
 fn example_with(field: Field, text: Str) -> Sheet {
   var changed = Sheet.example()
@@ -62,7 +63,7 @@ test "a study is refused just when a field says why" (field: Field, text: Text, 
 }
 
 test "the largest entries don't overflow the cost" {
-  largest = Costing { cans_a_year: max_cans, price: max_price, unit: :ounces }
+  largest = Costing { cans_a_year: max_cans, price: price_range.top, unit: :ounces }
   expect largest.yearly_cost(Weight(2 * max_weight)) == 1_250_000_000_000_000_000
 }
 

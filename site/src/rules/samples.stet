@@ -1,44 +1,7 @@
 // Reads the weights that were typed or pasted for a head.
 import ./head { Head }
 import ./measures { Weight }
-
-// A hundred kilograms is past any can, and keeps every sum far from overflowing.
-pub const max_weight = 100_000
-
-// A scale or a spreadsheet gives an exponent a sign, as in "4.32E+02". "4e2" is a slip for 432.
-pub fn read_number<D: Decimal>(text: Str) -> D? {
-  if text.lower_ascii().cut('e').1?.bytes.first() is some('0'..='9') { return none }
-  D.read(text)
-}
-
-// Reads a number as if every digit past D's last place were a zero.
-pub fn read_cut_short<D: Decimal>(text: Str) -> D? {
-  (figures, exponent) = text.cut_in(ascii_set("eE"))
-  shift = exponent?.to_int() else 0
-  point = figures.find('.') else figures.size
-  var kept = Text(text).into_bytes()
-  for index, byte in figures.bytes {
-    place = if index < point { index - point + 1 } else { index - point }
-    if byte.is_digit() and place - D.places > shift { kept[index] = '0' }
-  }
-
-  read_number<D>(try kept.utf8())
-}
-
-// With a half going up, only the first digit past a Weight's last place decides its rounding.
-type FinerWeight = Decimal(7)
-
-// A can's weight, to the nearest millionth, since a spreadsheet may give it any number of decimals.
-pub fn read_weight(text: Str) -> Weight? {
-  read_exact_weight(text)
-    else possible_weight(try Weight.from_decimal(try read_cut_short<FinerWeight>(text), :half_up))
-}
-
-pub fn read_exact_weight(text: Str) -> Weight? { possible_weight(try read_number<Weight>(text)) }
-
-fn possible_weight(weight: Weight) -> Weight? {
-  if 0 < weight <= max_weight { weight } else { none }
-}
+import ./numbers { read_can_weight }
 
 // Weights are separated by spaces, line breaks, semicolons or commas.
 pub fn read_head(number: Int, text: Str) -> Head {
@@ -50,7 +13,7 @@ pub fn read_head(number: Int, text: Str) -> Head {
     }
 
     for entry in word.split(',') {
-      if read_weight(entry) is some(weight) {
+      if read_can_weight(entry) is some(weight) {
         head.weights.push(weight)
       } else if not entry.is_empty() {
         head.typos.push(entry)
@@ -83,7 +46,9 @@ fn may_be_one_weight(left: Str, right: Str) -> Bool {
   if right.starts_with("0") { return true }  // As in "432,0" and "5,005".
 
   // One head's cans weigh much the same, and the two sides of "432,9" or "2,950" don't.
-  read_weight(left) is some(first) and read_weight(right) is some(second) and is_far(first, second)
+  read_can_weight(left) is some(first)
+    and read_can_weight(right) is some(second)
+    and is_far(first, second)
 }
 
 fn is_far(weight: Weight, usual: Weight) -> Bool { (weight - usual).abs() * 10 > usual }

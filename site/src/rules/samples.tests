@@ -1,3 +1,5 @@
+import ./numbers { max_weight }
+
 test "weights can be separated in any of the usual ways" {
   for text in ["431.5 432 433", " 431.5,432, 433,\n", "431.5;432\t433", "431.5\r\n432\u{a0}433"] {
     expect read_head(2, text) == Head { number: 2, weights: [431.5, 432.0, 433.0] }
@@ -93,18 +95,4 @@ test "a weight is read to the nearest millionth, however many decimals it has" (
     } else {
       Head { number: 1, weights: [], typos: [text] }
     }
-}
-
-test read_weight {
-  "15.34417345"                     => 15.344173
-  "15.3441735"                      => 15.344174
-  "15.34417349999999999999999"      => 15.344173
-  "15.9999995"                      => 16.0
-  "1534417350E-08"                  => 15.344174
-  "0.0000004"                       => none
-  "-15.34417345"                    => none
-  "15.34417345x"                    => none
-  "15.3441734.5"                    => none
-  "15.34417345e1"                   => none
-  "1.0000001e-99999999999999999999" => none
 }
