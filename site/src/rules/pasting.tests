@@ -1,5 +1,7 @@
 import extra/data_table/clipboard_text
 import ./measures { Weight }
+import ./pasting/lines { transposed }
+import ./samples { read_head }
 
 fn cells(rows: [Str]) -> List<List<Text>> {
   rows.map(row => row.split('|').list().map(cell => Text(cell)))
@@ -142,20 +144,6 @@ test "ditto marks don't join two heads" {
 test "a spreadsheet's cell with a line break in it is still one cell" {
   expect pasted_heads(clipboard_text.read("\"Head\n4\"\t\"431\n432\"\n"), :rows)
     == [HeadEntry { number: 4, weights: "431\n432" }]
-}
-
-test head_number {
-  "Head 4"   => 4
-  "HEAD12"   => 12
-  "head 04"  => 4
-  "Head 0"   => none
-  "Head -4"  => none
-  "Head +4"  => none
-  "Head 4.5" => none
-  "Head 4 g" => none
-  "Heads 4"  => none
-  "Head"     => none
-  "4"        => none
 }
 
 test "a refusal counts the empty columns that were skipped" {

@@ -1,7 +1,9 @@
 // A dialog that takes every head's weights at once, from a spreadsheet.
 import extra/data_table/clipboard_text
 import widgets/dialog
-import ../rules/pasting { Layout, Refusal, pasted_heads }
+import ../rules/pasting { pasted_heads }
+import ../rules/pasting/lines { Layout }
+import ../rules/pasting/refusal { Refusal }
 import ../rules/samples { read_head }
 import ../rules/sheet { HeadEntry }
 import ../worksheet
