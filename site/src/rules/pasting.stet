@@ -7,7 +7,7 @@
 //    numbered from 1, unless in_order.stet finds a reason to doubt that.
 import ./pasting/by_name { are_distinct, are_named, are_named_apart, named_heads }
 import ./pasting/cells { Line, is_line_of, is_readable, joins_cells, read_line }
-import ./pasting/head_names { head_number, mention_at, name_at, names_a_head }
+import ./pasting/head_names { head_named_by, hint_at, name_at, any_line_is_named }
 import ./pasting/headings { heading_position }
 import ./pasting/in_order { can_go_in_order, doubt_about }
 import ./pasting/lines { Layout, cells_at, filled_cells, is_blank, lines_of }
@@ -19,7 +19,7 @@ pub fn pasted_heads(cells: [List<Text>], layout: Layout) -> List<HeadEntry> {
   spec pasted = lines_of(cells, layout)
   spec top = heading_position(pasted)
   spec has_names = any line in pasted {
-    any cell in line { head_number(cell) is not none }
+    any cell in line { head_named_by(cell) is not none }
   }
 
   spec are_divided = (every row in cells {
@@ -40,7 +40,7 @@ pub fn pasted_heads(cells: [List<Text>], layout: Layout) -> List<HeadEntry> {
   claim if succeeds {
     every line in pasted {
       every position, cell in line {
-        if head_number(cell) is some(number) {
+        if head_named_by(cell) is some(number) {
           any head in result { head.number == number and is_made_of(head, line, position) }
         }
       }
@@ -77,7 +77,7 @@ pub fn pasted_heads(cells: [List<Text>], layout: Layout) -> List<HeadEntry> {
   // Nor is head 3 ever made of the weights under "Head 4 (g)".
   claim if succeeds and not has_names {
     every i, line in pasted {
-      if mention_at(line, top) is some(number) { result[i].number == number }
+      if hint_at(line, top) is some(number) { result[i].number == number }
     }
   }
 
@@ -102,12 +102,12 @@ pub fn pasted_heads(cells: [List<Text>], layout: Layout) -> List<HeadEntry> {
     lines.push(read_line(line, index + 1, heading_at, layout))
   }
 
-  if not names_a_head(block, heading_at) {
+  if not any_line_is_named(block, heading_at) {
     if doubt_about(block, heading_at) is some(doubt) { fail doubt }
     return numbered_heads(lines.map(line => line.weights))
   }
 
-  prove every i, line in block { head_number(lines[i].heading) == name_at(line, heading_at) }
+  prove every i, line in block { head_named_by(lines[i].heading) == name_at(line, heading_at) }
   prove every i, line in block {
     is_blank(line) == (lines[i] == Line { heading: "", weights: "" })
   }

@@ -434,7 +434,7 @@ table Wording | text: Str {
 type Place = Int where 1 <= it <= 4
 type Worded = List<(Wording, Place)> where 1 <= it.size <= 3
 
-test "a heading that mentions a head never gives its weights to another" (
+test "a heading that hints at a head never gives its weights to another" (
   worded: Worded,
   layout: Layout,
 ) {

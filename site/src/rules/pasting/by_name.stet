@@ -1,7 +1,7 @@
 // Numbers the heads of a paste whose headings name them.
 import ../sheet { HeadEntry }
 import ./cells { Line }
-import ./head_names { head_number, name_at }
+import ./head_names { head_named_by, name_at }
 import ./lines { is_blank }
 import ./refusal { Refusal }
 
@@ -45,7 +45,7 @@ pub fn named_heads(lines: [Line]) -> List<HeadEntry> {
       fail Refusal.no_heading(index + 1)
     }
 
-    number = head_number(line.heading) else fail Refusal.not_a_head(index + 1, line.heading)
+    number = head_named_by(line.heading) else fail Refusal.not_a_head(index + 1, line.heading)
     if heads.any(head => head.number == number) {
       fail Refusal.repeated_head(index + 1, line.heading)
     }
@@ -68,19 +68,19 @@ pub spec fn are_named_apart(block: [List<Text>], heading_at: Int?) -> Bool {
 
 pub spec fn are_named(lines: [Line]) -> Bool {
   every line in lines {
-    line == Line { heading: "", weights: "" } or head_number(line.heading) is not none
+    line == Line { heading: "", weights: "" } or head_named_by(line.heading) is not none
   }
 }
 
 pub spec fn are_distinct(lines: [Line]) -> Bool {
   every later in 0..lines.size {
     every earlier in 0..later {
-      head_number(lines[later].heading) is none
-        or head_number(lines[later].heading) != head_number(lines[earlier].heading)
+      head_named_by(lines[later].heading) is none
+        or head_named_by(lines[later].heading) != head_named_by(lines[earlier].heading)
     }
   }
 }
 
 spec fn is_read_from(head: HeadEntry, line: Line) -> Bool {
-  head_number(line.heading) == head.number and head.weights == line.weights
+  head_named_by(line.heading) == head.number and head.weights == line.weights
 }

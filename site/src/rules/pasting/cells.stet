@@ -2,7 +2,7 @@
 import unicode
 import ../numbers { read_can_weight }
 import ../samples { between_commas, read_head }
-import ./head_names { mentions_head, names_in, phrases }
+import ./head_names { contains_name, count_names, phrases }
 import ./headings { is_word }
 import ./lines { Layout, filled_cells, is_empty }
 import ./refusal { Refusal }
@@ -26,13 +26,13 @@ pub fn read_line(cells: [Text], number: Int, heading_at: Int?, layout: Layout) -
     invariant weights == filled_cells(cells[..position], heading_at)
 
     if position == heading_at {
-      if hides_weights(cell) or names_in(cell) > 1 { fail Refusal.undivided(cell) }
+      if hides_weights(cell) or count_names(cell) > 1 { fail Refusal.undivided(cell) }
       heading = unicode.trim(cell)
     } else {
       if is_undivided(cell, layout) { fail Refusal.undivided(cell) }
 
       // The weights that follow a name here would go to some other head.
-      if mentions_head(cell) { fail Refusal.misplaced_name(number, cell) }
+      if contains_name(cell) { fail Refusal.misplaced_name(number, cell) }
       if not is_empty(cell) { weights.push(unicode.trim(cell)) }
     }
   }
@@ -44,9 +44,9 @@ pub fn read_line(cells: [Text], number: Int, heading_at: Int?, layout: Layout) -
 pub spec fn is_readable(line: [Text], heading_at: Int?, layout: Layout) -> Bool {
   every position, cell in line {
     if position == heading_at {
-      not hides_weights(cell) and names_in(cell) <= 1
+      not hides_weights(cell) and count_names(cell) <= 1
     } else {
-      not is_undivided(cell, layout) and not mentions_head(cell)
+      not is_undivided(cell, layout) and not contains_name(cell)
     }
   }
 }

@@ -2,7 +2,7 @@
 import unicode
 import ../measures { Weight }
 import ../numbers { read_can_weight }
-import ./head_names { names_a_head }
+import ./head_names { any_line_is_named }
 import ./lines { cells_at, first_filled, is_empty, weights_in }
 
 const digits = ascii_set("0123456789")
@@ -11,7 +11,7 @@ const not_letters = ascii_set_where(byte => byte is not 'a'..='z' | 'A'..='Z')
 // Where each line has its heading, past any empty margin, or none if they have no headings.
 pub fn heading_position(block: [List<Text>]) -> Int? {
   top = try block.filter_map(line => first_filled(line)).min()
-  if names_a_head(block, top) or has_headings(block, top) { top } else { none }
+  if any_line_is_named(block, top) or has_headings(block, top) { top } else { none }
 }
 
 // Among first weights, "x31" and 43 are slips, and mustn't be dropped as headings. So it takes most

@@ -2,7 +2,7 @@
 import unicode
 import ../measures { Weight }
 import ../numbers { read_can_weight }
-import ./head_names { mention_at }
+import ./head_names { head_hinted_by, hint_at }
 import ./headings { own_heading, whole_number }
 import ./lines { cells_at, first_filled, weights_in }
 import ./refusal { Refusal }
@@ -34,11 +34,12 @@ fn misleading_heading(block: [List<Text>], at: Int) -> Refusal? {
   claim (result is none) == are_in_place(block, at)
 
   for index, line in block {
-    if mention_at(line, at) is some(number) and number != index + 1 {
-      return :out_of_place(index + 1, line[at])
+    heading = line.get(at) else continue
+    if head_hinted_by(heading) is some(number) and number != index + 1 {
+      return :out_of_place(index + 1, heading)
     }
 
-    if ends_in_weight(line, at, index + 1) { return :weight_in_heading(index + 1, line[at]) }
+    if ends_in_weight(line, at, index + 1) { return :weight_in_heading(index + 1, heading) }
   }
 
   none
@@ -46,7 +47,7 @@ fn misleading_heading(block: [List<Text>], at: Int) -> Refusal? {
 
 spec fn are_in_place(block: [List<Text>], at: Int) -> Bool {
   every i, line in block {
-    (if mention_at(line, at) is some(number) { number == i + 1 })
+    (if hint_at(line, at) is some(number) { number == i + 1 })
       and not has_can_in_heading(line, at, i + 1)
   }
 }
