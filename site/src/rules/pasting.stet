@@ -5,12 +5,12 @@
 // 3. cells.stet refuses a cell that would lose a weight, or give one to another head.
 // 4. by_name.stet numbers the heads if any heading names one, as "Head 4" does. Otherwise they're
 //    numbered from 1, unless in_order.stet finds a reason to doubt that.
-import ./pasting/by_name { are_distinct, are_named, are_named_apart, named_heads }
-import ./pasting/cells { Line, is_line_of, is_readable, joins_cells, read_line }
+import ./pasting/by_name { are_named_apart, named_heads }
+import ./pasting/cells { check_cells, is_readable, joins_cells }
 import ./pasting/head_names { head_named_by, hint_at, name_at, any_line_is_named }
 import ./pasting/headings { heading_position }
 import ./pasting/in_order { can_go_in_order, doubt_about }
-import ./pasting/lines { Layout, cells_at, filled_cells, is_blank, lines_of }
+import ./pasting/lines { Layout, cells_at, is_blank, is_made_of, lines_of, weights_text }
 import ./pasting/refusal { Refusal }
 import ./pasting/series { holds_number }
 import ./sheet { HeadEntry, numbered_heads }
@@ -91,31 +91,8 @@ pub fn pasted_heads(cells: [List<Text>], layout: Layout) -> List<HeadEntry> {
 
   block = lines_of(cells, layout)
   heading_at = heading_position(block)
-  var lines = List<Line>()
-  for index, line in block {
-    invariant lines.size == index
-    invariant every earlier in 0..index {
-      is_readable(block[earlier], heading_at, layout)
-        and is_line_of(lines[earlier], block[earlier], heading_at)
-    }
-
-    lines.push(read_line(line, index + 1, heading_at, layout))
-  }
-
-  if not any_line_is_named(block, heading_at) {
-    if doubt_about(block, heading_at) is some(doubt) { fail doubt }
-    return numbered_heads(lines.map(line => line.weights))
-  }
-
-  prove every i, line in block { head_named_by(lines[i].heading) == name_at(line, heading_at) }
-  prove every i, line in block {
-    is_blank(line) == (lines[i] == Line { heading: "", weights: "" })
-  }
-
-  prove if are_named_apart(block, heading_at) { are_named(lines) and are_distinct(lines) }
-  named_heads(lines)
-}
-
-spec fn is_made_of(head: HeadEntry, line: [Text], heading_at: Int?) -> Bool {
-  head.weights == filled_cells(line, heading_at).join(" ")
+  for index, line in block { check_cells(line, index + 1, heading_at, layout) }
+  if heading_at is some(at) and any_line_is_named(block, at) { return named_heads(block, at) }
+  if doubt_about(block, heading_at) is some(doubt) { fail doubt }
+  numbered_heads(block.map(line => weights_text(line, heading_at)))
 }

@@ -4,11 +4,8 @@ import ../numbers { read_can_weight }
 import ../samples { between_commas, read_head }
 import ./head_names { contains_name, count_names, phrases }
 import ./headings { is_word }
-import ./lines { Layout, filled_cells, is_empty }
+import ./lines { Layout, is_empty }
 import ./refusal { Refusal }
-
-// One column of the paste, or one row if the heads are in rows.
-pub data Line { heading: Text, weights: Text }
 
 // Two ditto marks are read as quotes, which make one cell of all between them. A spreadsheet's own
 // cell may have a line break in it too, but only a ditto mark is followed at once by a divider.
@@ -17,27 +14,20 @@ pub fn joins_cells(cell: Str) -> Bool {
   cell.has('\t') or (cell.has('\n') and (is_empty(start) or start is "," | ";"))
 }
 
-pub fn read_line(cells: [Text], number: Int, heading_at: Int?, layout: Layout) -> Line {
-  claim succeeds == is_readable(cells, heading_at, layout)
-  claim if succeeds { is_line_of(result, cells, heading_at) }
+// `number` says which line it is, for the refusal.
+pub fn check_cells(line: [Text], number: Int, heading_at: Int?, layout: Layout) {
+  claim succeeds == is_readable(line, heading_at, layout)
 
-  var heading = "", weights = List<Text>()
-  for position, cell in cells {
-    invariant weights == filled_cells(cells[..position], heading_at)
-
+  for position, cell in line {
     if position == heading_at {
       if hides_weights(cell) or count_names(cell) > 1 { fail Refusal.undivided(cell) }
-      heading = unicode.trim(cell)
     } else {
       if is_undivided(cell, layout) { fail Refusal.undivided(cell) }
 
       // The weights that follow a name here would go to some other head.
       if contains_name(cell) { fail Refusal.misplaced_name(number, cell) }
-      if not is_empty(cell) { weights.push(unicode.trim(cell)) }
     }
   }
-
-  Line { heading, weights: weights.join(" ") }
 }
 
 // Whether the heading hides no weights, and each other cell can only be this line's weights.
@@ -49,15 +39,6 @@ pub spec fn is_readable(line: [Text], heading_at: Int?, layout: Layout) -> Bool 
       not is_undivided(cell, layout) and not contains_name(cell)
     }
   }
-}
-
-pub spec fn is_line_of(found: Line, line: [Text], heading_at: Int?) -> Bool {
-  found.weights == filled_cells(line, heading_at).join(" ")
-    and if heading_at is some(at) and 0 <= at < line.size {
-      found.heading == unicode.trim(line[at])
-    } else {
-      found.heading == ""
-    }
 }
 
 // Whether a cell may hold what belongs to several heads.

@@ -15,10 +15,9 @@ pub spec fn name_at(line: [Text], heading_at: Int?) -> Int? {
   head_named_by(try line.get(try heading_at))
 }
 
-pub fn any_line_is_named(block: [List<Text>], heading_at: Int?) -> Bool {
-  claim result == any line in block { name_at(line, heading_at) is not none }
+pub fn any_line_is_named(block: [List<Text>], at: Int) -> Bool {
+  claim result == any line in block { name_at(line, at) is not none }
 
-  at = heading_at else return false
   block.any(line => line.get(at) is some(cell) and head_named_by(cell) is not none)
 }
 

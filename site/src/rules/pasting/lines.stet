@@ -2,6 +2,7 @@
 import unicode
 import ../measures { Weight }
 import ../samples { read_head }
+import ../sheet { HeadEntry }
 
 pub table Layout | title: Str               | line: Str {
   columns        | "A column for each head" | "Column"
@@ -63,8 +64,26 @@ pub fn cells_at(block: [List<Text>], at: Int) -> List<Text> {
 
 pub fn weights_in(cells: [Text]) -> List<Weight> { read_head(1, cells.join(" ")).weights }
 
+// What a line puts in its head's field on the sheet.
+pub fn weights_text(line: [Text], heading_at: Int?) -> Text {
+  claim result == filled_cells(line, heading_at).join(" ")
+
+  var weights = List<Text>()
+  for position, cell in line {
+    invariant weights == filled_cells(line[..position], heading_at)
+
+    if position != heading_at and not is_empty(cell) { weights.push(unicode.trim(cell)) }
+  }
+
+  weights.join(" ")
+}
+
+pub spec fn is_made_of(head: HeadEntry, line: [Text], heading_at: Int?) -> Bool {
+  head.weights == filled_cells(line, heading_at).join(" ")
+}
+
 // A line's cells, apart from its heading and the empty ones.
-pub spec fn filled_cells(line: [Text], heading_at: Int?) -> [[u8]] {
+spec fn filled_cells(line: [Text], heading_at: Int?) -> [[u8]] {
   claim result.is_empty()
     == every position, cell in line { position == heading_at or is_empty(cell) }
   claim result.is_empty() == result.join(" ").is_empty()
