@@ -82,7 +82,6 @@ test "a refusal names the first heading that's out of the series, or the line th
     ("1|2|Total", 3, "Total"),
     ("1st|3rd|4th", 2, "3rd"),
     ("Nozzle 1|Nozzle 2|8-can average", 3, "8-can average"),
-    ("Nozzle 1|Nozzle 2|", 3, ""),
     ("Peas||", 1, "Peas"),
     ("430|432|Average", 3, "Average"),
     ("430|Nozzle 4|432", 2, "Nozzle 4"),
@@ -94,6 +93,9 @@ test "a refusal names the first heading that's out of the series, or the line th
 
     panic("{headings} was accepted")
   }
+
+  unfinished = cells(["Nozzle 1|Nozzle 2|", "431|433|434"])
+  expect pasted_heads(unfinished, :columns) fails Refusal.no_heading(3, :series)
 }
 
 test "a series that counts something else doesn't give a head's weights to another" {
@@ -148,7 +150,7 @@ test "a spreadsheet's cell with a line break in it is still one cell" {
 
 test "a refusal counts the empty columns that were skipped" {
   expect pasted_heads(cells(["Head 2||4", "431||441"]), :columns) fails Refusal.not_a_head(3, "4")
-  expect pasted_heads(cells(["Head 2||", "431||441"]), :columns) fails Refusal.no_heading(3)
+  expect pasted_heads(cells(["Head 2||", "431||441"]), :columns) fails Refusal.no_heading(3, :names)
   expect pasted_heads(cells(["Head 2||head02"]), :columns) fails Refusal.repeated_head(3, "head02")
 }
 

@@ -79,13 +79,13 @@ fn explain(refusal: Refusal, layout: Layout) -> Text {
     :misplaced_name(line, cell) =>
       "{layout.line} {line} has {quoted(cell)} among its weights. Check the layout, and begin each "
         + "{noun} with its heading, in a cell of its own."
-    :no_heading(line) => "{layout.line} {line} has no heading. {advice}"
+    :no_heading(line, :names) => "{layout.line} {line} has no heading. {advice}"
+    :no_heading(line, :series) =>
+      "{layout.line} {line} has no heading, though another does. {remedy}"
     :not_a_head(line, heading) =>
       "{layout.line} {line} begins with {quoted(heading)}, which doesn't name a head. {advice}"
     :repeated_head(line, heading) =>
       "{layout.line} {line} begins with {quoted(heading)}, but that head already has a {noun}."
-    :out_of_series(line, heading) if heading.is_empty() =>
-      "{layout.line} {line} has no heading, though another does. {remedy}"
     :out_of_series(line, heading) => "{layout.line} {line} begins with {quoted(heading)}. The headings have to be alike but for one "
       + "number, which runs 1, 2, 3 from the first. {remedy}"
     :out_of_place(line, heading) =>

@@ -42,7 +42,7 @@ pub fn named_heads(block: [List<Text>], at: Int) -> List<HeadEntry> {
 
     if line.all(cell => is_empty(cell)) { continue }
     heading = unicode.trim(line.get(at) else "")
-    if heading.is_empty() { fail Refusal.no_heading(index + 1) }
+    if heading.is_empty() { fail Refusal.no_heading(index + 1, :names) }
     number = head_named_by(heading) else fail Refusal.not_a_head(index + 1, heading)
     if heads.any(head => head.number == number) { fail Refusal.repeated_head(index + 1, heading) }
     heads.push(HeadEntry { number, weights: weights_text(line, at) })

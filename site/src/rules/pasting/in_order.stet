@@ -17,8 +17,9 @@ pub fn doubt_about(block: [List<Text>], heading_at: Int?) -> Refusal? {
 
   at = heading_at else return (stray_heading(block) else bare_numbers(block))
   headings = cells_at(block, at)
-  if break_in_series(headings) is some(index) { return :out_of_series(index + 1, headings[index]) }
-  misleading_heading(block, at)
+  index = break_in_series(headings) else return misleading_heading(block, at)
+  if headings[index].is_empty() { return :no_heading(index + 1, :series) }
+  :out_of_series(index + 1, headings[index])
 }
 
 // Whether lines that name no head can be numbered from 1, with no can lost and none made up.
