@@ -2,8 +2,8 @@
 import unicode
 import ../numbers { read_can_weight }
 import ../samples { between_commas, read_head }
+import ./first_cell { is_word }
 import ./head_names { contains_name, count_names, phrases }
-import ./headings { is_word }
 import ./lines { Layout, is_empty }
 import ./refusal { Refusal }
 

@@ -2,8 +2,8 @@
 import unicode
 import ../measures { Weight }
 import ../numbers { read_can_weight }
+import ./first_cell { begins_with_small_number, heaviest_after_first, kind_of_first }
 import ./head_names { head_hinted_by, hint_at }
-import ./headings { own_heading, whole_number }
 import ./lines { cells_at, first_filled, weights_in }
 import ./refusal { Refusal }
 import ./series { break_in_series, holds_number, is_series }
@@ -15,7 +15,7 @@ pub fn doubt_about(block: [List<Text>], heading_at: Int?) -> Refusal? {
     every i, heading in cells_at(block, at) { holds_number(heading, i + 1) }
   }
 
-  at = heading_at else return (stray_heading(block) else bare_numbers(block))
+  at = heading_at else return heading_among_weights(block)
   headings = cells_at(block, at)
   index = break_in_series(headings) else return misleading_heading(block, at)
   if headings[index].is_empty() { return :no_heading(index + 1, :series) }
@@ -24,9 +24,7 @@ pub fn doubt_about(block: [List<Text>], heading_at: Int?) -> Refusal? {
 
 // Whether lines that name no head can be numbered from 1, with no can lost and none made up.
 pub spec fn can_go_in_order(block: [List<Text>], heading_at: Int?) -> Bool {
-  at = heading_at
-    else return not has_bare_numbers(block) and every line in block { own_heading(line) is none }
-
+  at = heading_at else return begin_with_weights(block)
   is_series(cells_at(block, at), block.size) and are_in_place(block, at)
 }
 
@@ -80,49 +78,37 @@ fn final_number(cell: Str) -> Weight? {
   read_can_weight(heading[words.size..])
 }
 
-fn stray_heading(block: [List<Text>]) -> Refusal? {
-  claim (result is none) == every line in block { own_heading(line) is none }
+// Finds a heading in a paste that was taken to have none.
+fn heading_among_weights(block: [List<Text>]) -> Refusal? {
+  claim (result is none) == begin_with_weights(block)
 
+  var numbers = List<Refusal>()
   for index, line in block {
-    if own_heading(line) is some(heading) { return :out_of_series(index + 1, heading) }
+    invariant numbers.size == block[..index].count(earlier => begins_with_small_number(earlier))
+
+    kind = kind_of_first(line)
+    cell = unicode.trim(line[first_filled(line) else continue])
+    if kind == :title { return :out_of_series(index + 1, cell) }
+    if kind is some(:bare_number | :signed_number) { numbers.push(:bare_number(index + 1, cell)) }
   }
 
-  none
+  // A small number at the top of one line among several may be a slip, as 43 is for 433. At the top
+  // of more, they're the heads' numbers.
+  if numbers.size == 1 and block.count(line => heaviest_after_first(line) is not none) != 1 {
+    return none
+  }
+
+  numbers.first()
 }
 
-// A small whole number at the top of one line among several may be a slip, as 43 is for 433. At the
-// top of more, they're the heads' numbers.
-fn bare_numbers(block: [List<Text>]) -> Refusal? {
-  claim (result is not none) == has_bare_numbers(block)
-
-  var found = List<Refusal>(), weighed_lines = 0
-  for index, line in block {
-    invariant found.size == block[..index].count(earlier => begins_with_small_number(earlier))
-    invariant weighed_lines == block[..index].count(earlier => has_later_weights(earlier))
-    invariant found.size <= weighed_lines
-
-    top = first_filled(line) else continue
-    heaviest = weights_in(line[top + 1..]).max() else continue
-    weighed_lines += 1
-    if whole_number(line[top]) is some(first) and first * 2 < heaviest {
-      found.push(:bare_number(index + 1, unicode.trim(line[top])))
-    }
-  }
-
-  if found.size >= min(weighed_lines, 2) { found.first() } else { none }
+spec fn begin_with_weights(block: [List<Text>]) -> Bool {
+  not has_bare_numbers(block) and every line in block { kind_of_first(line) != :title }
 }
 
 // Whether two lines begin with a small number, or the only one that has weights does.
 spec fn has_bare_numbers(block: [List<Text>]) -> Bool {
   small = block.count(line => begins_with_small_number(line))
   small >= 2 or (small == 1 and block.count(line => has_later_weights(line)) == 1)
-}
-
-// That's a whole number under half of a weight that follows it.
-spec fn begins_with_small_number(line: [Text]) -> Bool {
-  first_filled(line) is some(top)
-    and whole_number(line[top]) is some(first)
-    and any weight in weights_in(line[top + 1..]) { 2 * first.units < weight.units }
 }
 
 spec fn has_later_weights(line: [Text]) -> Bool {
