@@ -1,6 +1,6 @@
 // The sheet, which is saved in the browser, and all that's worked out from it.
 import storage
-import extra/undo
+import ./history
 import ./rules/adjusting { Run }
 import ./rules/cost { Unit }
 import ./rules/limits { Machine }
@@ -13,10 +13,8 @@ import ./rules/weighing
 import ./tally { Tally }
 import ./wording
 
-live store = storage.slot("sheet", Sheet.example(), on.outside_change: forget_history())
-
-var history = undo.History<Sheet>.new()
-var last_typed: Typing? = none
+// A change in another tab ends the history, or else Undo would erase what that tab has saved.
+live store = storage.slot("sheet", Sheet.example(), on.outside_change: history.forget())
 
 pub live current = @store.value
 pub live unit = @current.unit
@@ -74,10 +72,6 @@ pub fn turning(turn: Weight, from: Weight) -> Text? {
   "That's {on_dial(turn.abs())} {direction} from {on_dial(from)}."
 }
 
-pub live can_undo = @history.can_undo()
-pub live can_redo = @history.can_redo()
-
-// Each change is a step for Undo, unless it continues the typing before it.
 fn change(make_change: pure fn(edit Sheet), typed: Typing? = none) {
   before = @store.change(it => {
     was = copy it
@@ -85,31 +79,15 @@ fn change(make_change: pure fn(edit Sheet), typed: Typing? = none) {
     was
   })
 
-  if before == @store.value { return }
-  is_same_step = typed is some(next) and @last_typed is some(last) and next.continues(last)
-  if not is_same_step { @history.record(before) }
-  @last_typed = typed
+  if before != @store.value { history.record(before, typed) }
 }
 
 pub fn undo_change() {
-  var restored = copy @current
-  if @history.undo(edit restored) { restore(restored) }
+  if history.step_back(@current) is some(earlier) { @store.set(earlier) }
 }
 
 pub fn redo_change() {
-  var restored = copy @current
-  if @history.redo(edit restored) { restore(restored) }
-}
-
-fn restore(restored: Sheet) {
-  @store.set(restored)
-  @last_typed = none
-}
-
-// Otherwise Undo would erase what another tab has saved.
-fn forget_history() {
-  @history.clear()
-  @last_typed = none
+  if history.step_forward(@current) is some(later) { @store.set(later) }
 }
 
 pub fn start_over(fresh: Sheet) { change(it => it = fresh) }

@@ -1,6 +1,7 @@
 // The bar along the top. It repeats the target, which is out of sight when the sheet is scrolled.
 import icons { Icon }
 import widgets/menus
+import ../history
 import ../rules/sheet { Sheet }
 import ../worksheet
 
@@ -21,7 +22,7 @@ pub view Masthead() {
         class="ghost icon"
         aria-label="Undo"
         data-tip="Undo"
-        disabled={not worksheet.can_undo}
+        disabled={not history.can_undo}
         on.click={worksheet.undo_change()}
       >
         <Icon name={icons.undo_2}/>
@@ -30,7 +31,7 @@ pub view Masthead() {
         class="ghost icon"
         aria-label="Redo"
         data-tip="Redo"
-        disabled={not worksheet.can_redo}
+        disabled={not history.can_redo}
         on.click={worksheet.redo_change()}
       >
         <Icon name={icons.redo_2}/>

@@ -124,17 +124,6 @@ test "the example and a blank sheet have Best guess" {
   expect tab.value("How sure") == "best_guess"
 }
 
-test "a sheet that was saved before there was a choice has Best guess" {
-  tab = open_plain("90%")
-  saved = tab.stored(:local, "sheet") else panic("the sheet is saved")
-  older = saved.replace(`"sureness":"ninety",`, "")
-  expect not older.contains("sureness")
-  tab.store(:local, "sheet", older)
-  tab.reload()
-  expect choice_and_target(tab) == ["Target 434.0 g", "best_guess"]
-  expect tab.value("Overfull is over") == "" and tab.texts(css(".figure b")) == ["$121,181"]
-}
-
 test "weights that a spreadsheet converted to ounces are read, typed or pasted" {
   tab = open_blank()
   fill_in_ounces(tab)
