@@ -1,7 +1,9 @@
 // Where to Set the Filler finds the lowest setting that keeps light cans rare.
 import widgets/tooltips
 import ./copying { BrowserCopier, Copier }
-import ./rules/target { Study }
+import ./rules/findings { Findings }
+import ./rules/reading
+import ./tally { Tally }
 import ./views/answer { Answer }
 import ./views/comparison { Comparison }
 import ./views/explorer { Explorer }
@@ -10,14 +12,25 @@ import ./views/masthead { Masthead }
 import ./views/method { Method }
 import ./views/settings { CanFields, DialFields, LimitFields, MoneyFields }
 import ./views/variation { Variation }
+import ./wording
 import ./worksheet
 
 with Copier = BrowserCopier {}
 
+// The views that show these are handed them, and never read worksheet.stet, which is for the ones
+// that edit the sheet. The findings take long, so they follow just the study, and typing a price or
+// a product's name doesn't work them out again.
+live study = reading.study(worksheet.current)
+live findings: Findings? = Findings.of(try @study)
+live tally: Tally? = Tally.of(worksheet.current, try @study?.label)
+
+live target: Text? =
+  wording.on_dial(try @findings?.runs?.at_target?.setting, try @study?.dial, worksheet.unit)
+
 view Page() {
-  <Masthead/>
+  <Masthead target={@target}/>
   <main>
-    <Answer/>
+    <Answer findings={@findings} tally={@tally} to_do={reading.blocking_fields(worksheet.current)}/>
     <section class="sheet" aria-label="Your sheet">
       <CanFields/>
       <HeadFields/>
@@ -26,17 +39,21 @@ view Page() {
       <MoneyFields/>
     </section>
     <div class="findings">
-      if worksheet.study is some(study) { <Findings study={study}/> }
+      if @findings is some(findings) and @tally is some(tally) {
+        <Panels findings={findings} tally={tally} product={worksheet.current.product}/>
+      }
       <Method/>
     </div>
   </main>
   <tooltips.Tooltips/>
 }
 
-view Findings(study: Study) {
-  <Explorer study={study}/>
-  if worksheet.machine is some(whole) and whole.size > 1 and worksheet.tally is some(tally) {
-    <Comparison study={study} machine={whole} tally={tally}/>
+view Panels(findings: Findings, tally: Tally, product: Str) {
+  <Explorer findings={findings} tally={tally} product={product}/>
+  if findings.runs is some(runs) and runs.machine.size > 1 {
+    <Comparison study={findings.study} runs={runs} tally={tally}/>
   }
-  if study.known_machine() is some(known) { <Variation study={study} machine={known}/> }
+  if findings.known_machine is some(known) {
+    <Variation study={findings.study} machine={known} runs={findings.runs} tally={tally}/>
+  }
 }

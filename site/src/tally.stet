@@ -2,10 +2,15 @@
 import ./rules/adjusting { Run }
 import ./rules/cost { Costing, Unit }
 import ./rules/measures { Weight }
-import ./rules/sheet { Currency }
+import ./rules/reading
+import ./rules/sheet { Currency, Sheet }
 import ./wording
 
 pub data Tally { label: Weight, unit: Unit, currency: Currency, costing: Costing? }
+
+pub fn Tally.of(sheet: Sheet, label: Weight) -> Tally {
+  Tally { label, unit: sheet.unit, currency: sheet.currency, costing: reading.costing(sheet) }
+}
 
 pub fn Tally.overfill(self, run: Run) -> Weight { run.average - @label }
 

@@ -1,4 +1,4 @@
-// How weights, shares and money are written on the page.
+// How weights, settings, shares and money are written on the page.
 import ./rules/cost { Unit }
 import ./rules/dial { Dial }
 import ./rules/measures { Share, Weight, all_cans, one_percent }
@@ -18,6 +18,18 @@ pub fn exact(weight: Weight) -> Text { trimmed("{weight}", 0) }
 // A setting has as many places as the dial's step, so 434.0 lines up with 433.5.
 pub fn setting(weight: Weight, dial: Dial) -> Text {
   trimmed("{weight}", exact(dial.step).cut('.').1?.size else 0)
+}
+
+// Writes a setting as the dial shows it, as in "434.0 g".
+pub fn on_dial(weight: Weight, dial: Dial, unit: Unit) -> Text {
+  "{setting(weight, dial)} {unit.symbol}"
+}
+
+// Says how far to turn the dial and which way, or is none if it stays where it is.
+pub fn turning(turn: Weight, from: Weight, dial: Dial, unit: Unit) -> Text? {
+  if turn == 0 { return none }
+  direction = if turn < 0 { "down" } else { "up" }
+  "That's {on_dial(turn.abs(), dial, unit)} {direction} from {on_dial(from, dial, unit)}."
 }
 
 fn places_for(unit: Unit) -> Int {

@@ -1,40 +1,41 @@
 // The recommendation, or else what stands in its way.
-import ../rules/adjusting { Run }
-import ../rules/reading
+import ../rules/cost { Unit }
+import ../rules/findings { Findings, Runs }
+import ../rules/sheet { Field }
 import ../rules/target { Study }
 import ../tally { Tally }
 import ../wording
-import ../worksheet
 import ./gauge { Gauge }
+import ./luck { luck_warning }
 import ./margin { Margin }
 
-pub view Answer() {
+// There are no findings and no tally while any field is still `to_do`.
+pub view Answer(findings: Findings?, tally: Tally?, to_do: List<Field>) {
   <section class="answer" aria-label="Recommendation">
-    if worksheet.study is some(study) { <Gauge study={study}/> }
+    if findings is some(found) {
+      <Gauge study={found.study} runs={found.runs}/>
+    }
     <div class="words" role="status">
-      if worksheet.study is some(study) and worksheet.advice is some(advice) {
-        match advice {
-          :set_to(steps) => <Target study={study} steps={steps}/>
-          :too_few => <TooFew study={study}/>
-          :no_setting => <NoSetting study={study}/>
-          :weigh_more => <WeighMore study={study}/>
+      if findings is some(found) and tally?.unit is some(unit) {
+        match found.advice {
+          :set_to(steps) => <Target study={found.study} steps={steps} unit={unit}/>
+          :too_few => <TooFew findings={found}/>
+          :no_setting => <NoSetting findings={found} unit={unit}/>
+          :weigh_more => <WeighMore findings={found} unit={unit}/>
         }
       } else {
-        <Unfinished/>
+        <Unfinished to_do={to_do}/>
       }
     </div>
-    if worksheet.tally is some(tally)
-        and worksheet.at_target is some(run)
-        and worksheet.as_sampled is some(before) {
-      <Giveaway tally={tally} run={run} before={before}/>
-    }
-    if worksheet.study is some(study) and worksheet.tally is some(tally) {
-      <Margin study={study} tally={tally}/>
+    if findings is some(found) and found.runs is some(runs) and tally is some(prices) {
+      <Giveaway runs={runs} tally={prices}/>
+      <Margin dial={found.study.dial} runs={runs} tally={prices}/>
     }
   </section>
 }
 
-view Giveaway(tally: Tally, run: Run, before: Run) {
+view Giveaway(runs: Runs, tally: Tally) {
+  run = runs.at_target else return
   overfill = max(tally.overfill(run), 0)
 
   <dl class="giveaway">
@@ -50,28 +51,30 @@ view Giveaway(tally: Tally, run: Run, before: Run) {
         }
       </dd>
     </div>
-    if run.setting != before.setting {
+    if run.setting != runs.as_sampled.setting {
       <div>
         <dt>"Turning the dial"</dt>
-        <dd class="saving">{tally.change(before, run)}</dd>
+        <dd class="saving">{tally.change(runs.as_sampled, run)}</dd>
       </div>
     }
-    if worksheet.worst is some(worst) and worksheet.adjusted_runs?.get(worst) is some(some(after)) {
+    if runs.worst is some(worst) and runs.adjusted.get(worst) is some(some(after)) {
       <div>
         <dt>"Then adjusting head {after.machine[worst].number}"</dt>
         <dd class="saving">{tally.change(run, after)}</dd>
-        if worksheet.luck_warning(worst) is some(warning) { <dd class="aside luck">{warning}</dd> }
+        if luck_warning(runs.machine, worst) is some(warning) {
+          <dd class="aside luck">{warning}</dd>
+        }
       </div>
     }
   </dl>
 }
 
-view Target(study: Study, steps: Int) {
+view Target(study: Study, steps: Int, unit: Unit) {
   setting = study.dial.setting(steps)
-  turn = worksheet.turning(setting - study.sampled_at, study.sampled_at)
+  turn = wording.turning(setting - study.sampled_at, study.sampled_at, study.dial, unit)
 
   <h2>
-    <small>"Set the dial to "</small> <b>{worksheet.on_dial(setting)}</b>
+    <small>"Set the dial to "</small> <b>{wording.on_dial(setting, study.dial, unit)}</b>
   </h2>
   <p>
     "{turn else "That's where it stood for your samples."} "
@@ -90,38 +93,43 @@ view Target(study: Study, steps: Int) {
   </p>
 }
 
-view TooFew(study: Study) {
-  <h2>"The samples are too few to be {study.sureness.title} sure"</h2>
+view TooFew(findings: Findings) {
+  <h2>"The samples are too few to be {findings.study.sureness.title} sure"</h2>
   <p>"No setting meets every limit with that margin."</p>
-  <Remedy study={study}/>
+  <Remedy findings={findings}/>
 }
 
-view NoSetting(study: Study) {
+view NoSetting(findings: Findings, unit: Unit) {
+  dial = findings.study.dial
+
   <h2>"No setting meets every limit"</h2>
   <p>
-    if study.heavy_enough_step() is some(steps) {
-      setting = worksheet.on_dial(study.dial.setting(steps))
+    if findings.heavy_enough_step is some(steps) {
+      setting = wording.on_dial(dial.setting(steps), dial, unit)
       if steps == 0 {
         "Too many cans are overfull even at the dial's lowest mark, {setting}."
       } else {
         "The cans aren't heavy enough below {setting}, and from there up too many are overfull."
       }
     } else {
-      highest = worksheet.on_dial(study.dial.highest())
+      highest = wording.on_dial(dial.highest(), dial, unit)
       "The cans aren't heavy enough even at the dial's highest step, {highest}."
     }
   </p>
-  <Remedy study={study}/>
+  <Remedy findings={findings}/>
 }
 
-view Remedy(study: Study) {
-  if worksheet.worst is some(worst) and study.heads.get(worst) is some(culprit) {
+view Remedy(findings: Findings) {
+  runs = findings.runs else return
+
+  if runs.worst is some(worst) and runs.machine.get(worst) is some(culprit) {
     <p class="aside">"Adjusting head {culprit.number} would make a setting possible."</p>
-    if worksheet.luck_warning(worst) is some(warning) { <p class="aside luck">{warning}</p> }
+    if luck_warning(runs.machine, worst) is some(warning) { <p class="aside luck">{warning}</p> }
   }
 }
 
-view WeighMore(study: Study) {
+view WeighMore(findings: Findings, unit: Unit) {
+  study = findings.study
   unknown = study.unknown_heads()
   numbers = unknown.map(head => "{head.number}")
   without_scatter =
@@ -144,21 +152,21 @@ view WeighMore(study: Study) {
     }
     if not without_scatter.is_empty() { "Weigh more cans, or use a finer scale." }
   </p>
-  if study.known_machine() is some(machine) and worksheet.run_at_target(machine) is some(run) {
+  if findings.provisional is some(run) {
     <p class="aside">
       "Provisional: the other heads alone would need "
-      <b>{worksheet.on_dial(run.setting)}</b>
+      <b>{wording.on_dial(run.setting, study.dial, unit)}</b>
       if study.sureness != :best_guess { ", to be about {study.sureness.title} sure" }
       ". Don't set the filler by that."
     </p>
   }
 }
 
-view Unfinished() {
+view Unfinished(to_do: List<Field>) {
   <h2>"Finish the sheet"</h2>
   <p>"These need to be filled in or corrected before a setting can be found."</p>
   <ul class="to-do">
-    for field in reading.blocking_fields(worksheet.current) {
+    for field in to_do {
       <li>
         <button aria-label="Go to {field.title}" on.click={Window.focus("field-{field.name}")}>
           {field.title}

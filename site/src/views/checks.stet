@@ -7,10 +7,10 @@ import ../rules/limits { Limit, Machine }
 import ../rules/measures { Weight }
 import ../rules/sureness { Sureness }
 import ../rules/target { Study, steps_meeting }
+import ../tally { Tally }
 import ../wording
-import ../worksheet
 
-pub view Checks(study: Study, machine: Machine, steps: Int) {
+pub view Checks(study: Study, machine: Machine, steps: Int, tally: Tally) {
   <ul class="checks" aria-label="Limits">
     for i, limit in study.limits key i {
       <Check
@@ -19,26 +19,25 @@ pub view Checks(study: Study, machine: Machine, steps: Int) {
         dial={study.dial}
         steps={steps}
         sureness={study.sureness}
+        unit={tally.unit}
       />
     }
   </ul>
-  if worksheet.tally is some(tally) {
-    <p class="gauge-row cost">
-      <span>"Given away {tally.period()}"</span>
-      <span></span>
-      <b>{tally.given_away(Run.at(machine, study.dial.setting(steps)))}</b>
-    </p>
-  }
+  <p class="gauge-row cost">
+    <span>"Given away {tally.period()}"</span>
+    <span></span>
+    <b>{tally.given_away(Run.at(machine, study.dial.setting(steps)))}</b>
+  </p>
 }
 
-view Check(limit: Limit, machine: Machine, dial: Dial, steps: Int, sureness: Sureness) {
+view Check(limit: Limit, machine: Machine, dial: Dial, steps: Int, sureness: Sureness, unit: Unit) {
   live band = steps_meeting(machine, [limit], dial, sureness)
   live setting = dial.setting(steps)
   live is_met = limit.is_met(machine, @setting, sureness)
-  live figure = measure(limit, machine, @setting, sureness, worksheet.unit)
+  live figure = measure(limit, machine, @setting, sureness, unit)
 
   <li class="gauge-row" class.broken={not @is_met}>
-    <span class="rule">{describe(limit, worksheet.unit)}</span>
+    <span class="rule">{describe(limit, unit)}</span>
     <div class="track" role="img" aria-label={describe_band(@band, dial)}>
       if @band is some((first, last)) {
         <div
@@ -54,9 +53,7 @@ view Check(limit: Limit, machine: Machine, dial: Dial, steps: Int, sureness: Sur
         {@figure}
       } else {
         <span class="figures">
-          <small>
-            "best guess {measure(limit, machine, @setting, :best_guess, worksheet.unit)}"
-          </small>
+          <small>"best guess {measure(limit, machine, @setting, :best_guess, unit)}"</small>
           " cautious {@figure}"
         </span>
       }

@@ -1,38 +1,44 @@
 // What adjusting one head would save. It starts with the worst, and any other can be chosen.
 import ../plot { Axis, Bell }
 import ../rules/adjusting { Run }
+import ../rules/cost { Unit }
+import ../rules/findings { Runs, run_at_target }
 import ../rules/limits { Machine, meets_all }
 import ../rules/measures { Weight }
 import ../rules/target { Study }
 import ../tally { Tally }
 import ../wording
-import ../worksheet
 import ./curves { Ticks }
+import ./luck { luck_warning }
 
 // One bar of the comparison. It has no run if no setting would meet the limits.
 data Course { key name: Text, run: Run?, is_adjusted: Bool = false }
 
-pub view Comparison(study: Study, machine: Machine, tally: Tally) {
+// Both pictures are drawn to one scale, so that they can be compared.
+data Scale { axis: Axis, tallest: F64 }
+
+pub view Comparison(study: Study, runs: Runs, tally: Tally) {
   var chosen: Int? = none
-  live index = machine.find_where(curve => curve.number == @chosen) else worksheet.worst else 0
-  live number = machine[@index].number
-  live recentered = worksheet.run_at_target(adjusting.recentered(machine, @index))
-  live steadied = worksheet.run_at_target(adjusting.recentered_and_steadied(machine, @index))
+  live machine = runs.machine
+  live index = @machine.find_where(curve => curve.number == @chosen) else runs.worst else 0
+  live number = @machine[@index].number
+  live recentered = run_at_target(adjusting.recentered(@machine, @index), study)
+  live steadied = runs.adjusted[@index]
   live courses = [
-    Course { name: "As you sampled it", run: worksheet.as_sampled },
-    Course { name: "At the target", run: worksheet.at_target },
+    Course { name: "As you sampled it", run: runs.as_sampled },
+    Course { name: "At the target", run: runs.at_target },
     Course { name: "Head {@number} recentered", run: @recentered, is_adjusted: true },
     Course { name: "Head {@number} recentered and steadied", run: @steadied, is_adjusted: true },
   ]
   live would_help = [@recentered, @steadied].any(
-    found => found is some(run) and adjusting.is_better(run, worksheet.at_target)
+    found => found is some(run) and adjusting.is_better(run, runs.at_target)
   )
   live longest =
     @courses.filter_map(course => course.run.map(run => tally.overfill(run))).max() else 0
 
   // New numbers may have a new worst head, which an earlier choice would hide.
   task forget_choice {
-    restart on machine
+    restart on @machine
 
     @chosen = none
   }
@@ -41,29 +47,38 @@ pub view Comparison(study: Study, machine: Machine, tally: Tally) {
     <header>
       <h2>"What adjusting head {@number} would save"</h2>
       <select aria-label="Head to adjust" value={@number} on.change={@chosen = value}>
-        for i, curve in machine {
+        for i, curve in @machine {
           <option value="{curve.number}">
-            "Head {curve.number}{if worksheet.worst == i { " (worst)" } else { "" }}"
+            "Head {curve.number}{if runs.worst == i { " (worst)" } else { "" }}"
           </option>
         }
       </select>
     </header>
     <p class="summary">
-      if worksheet.worst is none { "No one head is worth adjusting. " }
-      <Departure machine={machine} index={@index} tally={tally}/>
+      if runs.worst is none { "No one head is worth adjusting. " }
+      <Departure machine={@machine} index={@index} tally={tally}/>
     </p>
-    if @would_help and worksheet.luck_warning(@index) is some(warning) {
+    if @would_help and luck_warning(@machine, @index) is some(warning) {
       <p class="warning luck">{warning}</p>
     }
-    if worksheet.at_target is some(before) and @steadied is some(after) {
+    if runs.at_target is some(before) and @steadied is some(after) {
       axis = Axis.around(
         plot.extent(before.machine, before.setting)
           + plot.extent(after.machine, after.setting)
           + [F64(study.label)]
       )
+      scale = Scale { axis, tallest: plot.tallest_scatter(@machine) }
       <div class="pair">
-        <Picture title="As it is" run={before} number={@number} axis={axis} study={study}/>
-        <Picture title="Adjusted" run={after} number={@number} axis={axis} study={study}/>
+        for (title, run) in [("As it is", before), ("Adjusted", after)] key title {
+          <Picture
+            title={title}
+            run={run}
+            number={@number}
+            scale={scale}
+            study={study}
+            unit={tally.unit}
+          />
+        }
       </div>
       <p class="small-print">
         "Head {@number} is in purple. The shaded band, from the label to the average can, is given away."
@@ -71,7 +86,13 @@ pub view Comparison(study: Study, machine: Machine, tally: Tally) {
     }
     <ol class="courses" aria-label="Overfill given away {tally.period()}">
       for course in @courses {
-        <Bar course={course} longest={@longest} study={study} tally={tally}/>
+        <Bar
+          course={course}
+          longest={@longest}
+          at_target={runs.at_target}
+          study={study}
+          tally={tally}
+        />
       }
     </ol>
     <p class="small-print">
@@ -103,13 +124,13 @@ view Departure(machine: Machine, index: Size, tally: Tally) {
 }
 
 // All the heads' curves at once, over the band from the label to the average can.
-view Picture(title: Str, run: Run, number: Int, axis: Axis, study: Study) {
-  tallest = plot.tallest_scatter(worksheet.machine else return)
+view Picture(title: Str, run: Run, number: Int, scale: Scale, study: Study, unit: Unit) {
+  (axis, tallest) = (scale.axis, scale.tallest)
   (label, average) = (axis.x(F64(study.label)), axis.x(F64(run.average)))
 
   <figure>
     <figcaption>
-      <b>{title}</b> ", set to {worksheet.on_dial(run.setting)}"
+      <b>{title}</b> ", set to {wording.on_dial(run.setting, study.dial, unit)}"
     </figcaption>
     <svg viewBox="0 0 100 100" preserveAspectRatio="none" aria-hidden="true">
       <rect class="given" x={label} y="0" width={max(average - label, 0.0)} height="100"/>
@@ -125,7 +146,7 @@ view Picture(title: Str, run: Run, number: Int, axis: Axis, study: Study) {
   </figure>
 }
 
-view Bar(course: Course, longest: Weight, study: Study, tally: Tally) {
+view Bar(course: Course, longest: Weight, at_target: Run?, study: Study, tally: Tally) {
   with_margin = if study.sureness == :best_guess { "" } else { " with the margin" }
 
   <li>
@@ -133,7 +154,7 @@ view Bar(course: Course, longest: Weight, study: Study, tally: Tally) {
       <b>{course.name}</b>
       if course.run is some(run) {
         <small>
-          "Dial at {worksheet.on_dial(run.setting)}"
+          "Dial at {wording.on_dial(run.setting, study.dial, tally.unit)}"
           if not meets_all(run.machine, study.limits, run.setting, study.sureness) {
             <span class="danger">", which breaks a limit{with_margin}"</span>
           }
@@ -146,7 +167,7 @@ view Bar(course: Course, longest: Weight, study: Study, tally: Tally) {
       <div class="length"><div style.width="{length.round()}%"></div></div>
       <div class="amount">
         <b>{tally.given_away(run)}</b>
-        if course.is_adjusted and worksheet.at_target is some(before) {
+        if course.is_adjusted and at_target is some(before) {
           <small class.success={run.average < before.average}>{tally.change(before, run)}</small>
         }
       </div>

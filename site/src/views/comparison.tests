@@ -42,6 +42,13 @@ test "another head can be tried, even if adjusting it would cost more" {
   expect tab.is_visible("What adjusting head 4 would save")
 }
 
+test "a head that was picked stays picked when a limit changes" {
+  tab = open_tab("/")
+  tab.type("Head to adjust", "Head 2")
+  tab.type("Light cans allowed", "1")
+  expect tab.is_visible("What adjusting head 2 would save")
+}
+
 test "a head that runs heavy, and is no wider than the others, saves as much either way" {
   tab = open_tab("/")
   tab.type("Head to adjust", "Head 6")

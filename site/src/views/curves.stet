@@ -1,10 +1,10 @@
 // Each head's bell curve, drawn against the limits.
 import ../plot { Axis, Bell }
+import ../rules/cost { Unit }
 import ../rules/limits { Limit, Machine }
 import ../rules/measures { Share, Weight }
 import ../rules/target { Study }
 import ../wording
-import ../worksheet
 
 table LineKind | title: Str {
   label        | "Label"
@@ -25,7 +25,7 @@ fn line_for(limit: Limit) -> LimitLine? {
 }
 
 // The axis also covers the `home` setting, so it holds still while nearby ones are tried.
-pub view Curves(study: Study, machine: Machine, setting: Weight, home: Weight) {
+pub view Curves(study: Study, machine: Machine, setting: Weight, home: Weight, unit: Unit) {
   live lines = study.limits.filter_map(limit => line_for(limit))
   live axis = Axis.around(
     @lines.map(line => F64(line.weight))
@@ -84,7 +84,7 @@ pub view Curves(study: Study, machine: Machine, setting: Weight, home: Weight) {
         }
       </div>
     }
-    <div class="lane"><Ticks axis={@axis}/><span class="heading">{worksheet.unit.name}</span></div>
+    <div class="lane"><Ticks axis={@axis}/><span class="heading">{unit.name}</span></div>
   </div>
   <ul class="key">
     <li class="key-can">"A sampled can, moved with the dial"</li>

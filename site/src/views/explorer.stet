@@ -1,35 +1,38 @@
 // The curves at the target, or at any other step of the dial that someone wants to try.
-import ../rules/target { Study }
-import ../worksheet
+import ../rules/findings { Findings }
+import ../tally { Tally }
+import ../wording
 import ./checks { Checks }
 import ./curves { Curves }
 import ./note { OperatorNote }
 
 // The step that's shown until another is tried.
-fn home_step(study: Study) -> Int {
-  match study.advice() {
+fn home_step(findings: Findings) -> Int {
+  study = findings.study
+  match findings.advice {
     :set_to(steps) => steps
-    :too_few | :no_setting => study.heavy_enough_step() else study.dial.last_step
+    :too_few | :no_setting => findings.heavy_enough_step else study.dial.last_step
     :weigh_more => study.dial.nearest_step(study.sampled_at)
   }
 }
 
-pub view Explorer(study: Study) {
+pub view Explorer(findings: Findings, tally: Tally, product: Str) {
   var tried: Int? = none
-  live home = home_step(study)
+  live study = findings.study
+  live home = home_step(findings)
   live steps = @tried else @home
-  live setting = study.dial.setting(@steps)
-  live shown = worksheet.on_dial(@setting)
+  live setting = @study.dial.setting(@steps)
+  live shown = wording.on_dial(@setting, @study.dial, tally.unit)
 
   // A step that was tried on other numbers would hide the new target.
   task forget_trial {
-    restart on study
+    restart on @study
 
     @tried = none
   }
 
-  if study.known_machine() is some(machine) {
-    <section class="panel explorer" class.cautious={study.sureness != :best_guess}>
+  if findings.known_machine is some(machine) {
+    <section class="panel explorer" class.cautious={@study.sureness != :best_guess}>
       <header>
         <h2>"Each head at {@shown}"</h2>
         if @steps != @home {
@@ -40,30 +43,36 @@ pub view Explorer(study: Study) {
               Window.focus("trial")
             }
           >
-            "Back to {worksheet.on_dial(study.dial.setting(@home))}"
+            "Back to {wording.on_dial(@study.dial.setting(@home), @study.dial, tally.unit)}"
           </button>
         }
       </header>
-      <Curves study={study} machine={machine} setting={@setting} home={study.dial.setting(@home)}/>
+      <Curves
+        study={@study}
+        machine={machine}
+        setting={@setting}
+        home={@study.dial.setting(@home)}
+        unit={tally.unit}
+      />
       <div class="gauge-row trial">
         <label for="trial">"Try another setting"</label>
         <input
           id="trial"
           type="range"
           min="0"
-          max={study.dial.last_step}
+          max={@study.dial.last_step}
           aria-valuetext={@shown}
           value={@steps}
           on.input={@tried = value}
         />
         <b>{@shown}</b>
       </div>
-      if study.whole_machine() is some(whole) {
-        <Checks study={study} machine={whole} steps={@steps}/>
+      if findings.runs is some(runs) {
+        <Checks study={@study} machine={runs.machine} steps={@steps} tally={tally}/>
       } else {
         <p class="small-print">"The limits are checked once every head is known."</p>
       }
-      <OperatorNote study={study} steps={@steps}/>
+      <OperatorNote findings={findings} steps={@steps} product={product} unit={tally.unit}/>
     </section>
   }
 }

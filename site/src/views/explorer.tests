@@ -1,5 +1,5 @@
 import test_tabs { css, open_tab }
-import ../helpers { ends, is_drawn_at }
+import ../helpers { ends, fill_in, is_drawn_at }
 
 with test_tabs
 
@@ -21,4 +21,11 @@ test "a change to the sheet goes back to the target" {
   expect tab.is_visible("Each head at 435.0 g")
   tab.type("One step", "0.1")
   expect tab.is_visible("Each head at 435.0 g") and tab.value("Try another setting") == "150"
+}
+
+test "a change to the money, the unit or the product's name leaves the slider where it is" {
+  tab = open_tab("/")
+  tab.type("Try another setting", "30")
+  fill_in(tab, [("Cost of vegetables", "2"), ("Product", "Sweet corn"), ("Weigh in", "ounces")])
+  expect tab.is_visible("Each head at 435.0 oz")
 }

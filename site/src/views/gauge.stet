@@ -1,5 +1,6 @@
 // A picture of the filler's dial, with its needle at the target.
 import ../rules/dial { Dial }
+import ../rules/findings { Runs }
 import ../rules/measures { Weight }
 import ../rules/target { Study, steps_meeting }
 import ../wording
@@ -23,10 +24,10 @@ fn arc(from: F64, to: F64, radius: F64) -> Text {
 }
 
 // The recommendation says all of this in words, so a screen reader skips it.
-pub view Gauge(study: Study) {
+pub view Gauge(study: Study, runs: Runs?) {
   live dial = study.dial
   live stride = max(@dial.last_step.ceil_div(most_ticks), 1)
-  live band = steps_meeting(try study.whole_machine(), study.limits, @dial, study.sureness)
+  live band = steps_meeting((try runs).machine, study.limits, @dial, study.sureness)
 
   <svg class="gauge" viewBox="-100 -100 200 186" aria-hidden="true">
     <path class="rim" d={arc(-sweep, sweep, 82.0)}/>

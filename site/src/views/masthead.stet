@@ -5,15 +5,15 @@ import ../history
 import ../rules/sheet { Sheet }
 import ../worksheet
 
-pub view Masthead() {
+pub view Masthead(target: Text?) {
   <header class="masthead">
     <img src="/can.svg" alt="" width="40" height="40"/>
     <hgroup>
       <h1>"Where to Set the Filler"</h1>
       <p>"The lowest setting that keeps light cans rare"</p>
     </hgroup>
-    if worksheet.at_target is some(run) {
-      <span class="verdict">"Target {worksheet.on_dial(run.setting)}"</span>
+    if target is some(setting) {
+      <span class="verdict">"Target {setting}"</span>
     } else {
       <span class="verdict none">"No target"</span>
     }

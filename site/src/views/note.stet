@@ -2,15 +2,16 @@
 import icons { Icon }
 import unicode
 import ../copying { Copier }
+import ../rules/cost { Unit }
+import ../rules/findings { Findings }
 import ../rules/note { Note }
 import ../rules/target { Study }
 import ../wording
-import ../worksheet
 
 // It's kept here so that the note comes back after a half-typed field has taken the slider away.
 var is_open = false
 
-pub view OperatorNote(study: Study, steps: Int) {
+pub view OperatorNote(findings: Findings, steps: Int, product: Str, unit: Unit) {
   fn toggle() {
     @is_open = not @is_open
     Window.scroll_into_view("operator")
@@ -21,9 +22,9 @@ pub view OperatorNote(study: Study, steps: Int) {
       <Icon name={icons.notepad_text}/>"Note for the operator"
     </button>
     if @is_open {
-      if Note.at(study, steps) is some(note) {
-        <NoteLines lines={lines_for(note, study)}/>
-      } else if study.whole_machine() is none {
+      if Note.at(findings.study, steps) is some(note) {
+        <NoteLines lines={lines_for(note, findings.study, product, unit)}/>
+      } else if findings.runs is none {
         <p class="warning">"There's no note until every head is known."</p>
       } else {
         <p class="warning">
@@ -69,14 +70,14 @@ view CopyButton(text: Text) {
   </div>
 }
 
-fn lines_for(note: Note, study: Study) -> List<Text> {
-  unit = worksheet.unit
-  product = unicode.trim(worksheet.current.product)
+fn lines_for(note: Note, study: Study, product: Str, unit: Unit) -> List<Text> {
+  name = unicode.trim(product)
   label = "{wording.exact(study.label)} {unit.symbol}"
   var lines: List<Text> = [
-    if product.is_empty() { "Label {label}" } else { "{product}, label {label}" },
-    "Set the dial to {worksheet.on_dial(note.setting)}.",
-    worksheet.turning(note.turn, study.sampled_at) else "That's where it stood for the samples.",
+    if name.is_empty() { "Label {label}" } else { "{name}, label {label}" },
+    "Set the dial to {wording.on_dial(note.setting, study.dial, unit)}.",
+    wording.turning(note.turn, study.sampled_at, study.dial, unit)
+      else "That's where it stood for the samples.",
     "Expect an average can of {wording.rounded_down(note.average, unit, study.label)}.",
   ]
 

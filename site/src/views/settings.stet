@@ -26,7 +26,7 @@ pub view CanFields() {
     <Entry field={:light_share} unit="%"/>
     <label>
       "How sure"
-      <select value={worksheet.how_sure} on.change={worksheet.set_sureness(value)}>
+      <select value={worksheet.current.sureness} on.change={worksheet.set_sureness(value)}>
         for choice in Sureness.all { <option value={choice.name}>{choice.title}</option> }
       </select>
     </label>

@@ -1,15 +1,18 @@
 // How much of the variation lies between the heads and how much within them, head by head.
 import fields
 import extra/data_table { Query }
-import ../rules/adjusting
+import ../rules/cost { Unit }
+import ../rules/dial { Dial }
+import ../rules/findings { Runs }
 import ../rules/head { Head }
 import ../rules/limits { Machine, average_can }
 import ../rules/spread { Spread }
 import ../rules/target { Study }
+import ../tally { Tally }
 import ../wording
-import ../worksheet
 
-pub view Variation(study: Study, machine: Machine) {
+// `machine` has just the heads that are known.
+pub view Variation(study: Study, machine: Machine, runs: Runs?, tally: Tally) {
   live split = Spread.of(machine)
   live between = @split.percent_between()
   live sample_sizes = study.known_heads().map(sampled => sampled.weights.size)
@@ -27,34 +30,35 @@ pub view Variation(study: Study, machine: Machine) {
       <div class="between">
         <h3><b>"{@between}%"</b> " of the variance is between heads"</h3>
         <p>
-          "Their averages differ by ±{wording.measured(@split.between, worksheet.unit)}. "
+          "Their averages differ by ±{wording.measured(@split.between, tally.unit)}. "
           "Luck in sampling alone would show about "
-          "±{wording.measured(@split.between_by_luck(@sample_sizes), worksheet.unit)}."
+          "±{wording.measured(@split.between_by_luck(@sample_sizes), tally.unit)}."
         </p>
       </div>
       <div class="within">
         <h3><b>"{100 - @between}%"</b> " is within each head"</h3>
         <p>
-          "One head's cans scatter by ±{wording.measured(@split.within, worksheet.unit)}. "
+          "One head's cans scatter by ±{wording.measured(@split.within, tally.unit)}. "
           "Recentering can't remove that."
         </p>
       </div>
     </div>
-    if machine.size > 1 { <PriceOfUnevenness machine={machine}/> }
-    <HeadTable study={study} machine={machine}/>
+    if runs is some(whole) {
+      <PriceOfUnevenness runs={whole} dial={study.dial} tally={tally}/>
+    }
+    <HeadTable study={study} machine={machine} unit={tally.unit}/>
   </section>
 }
 
-view PriceOfUnevenness(machine: Machine) {
-  tally = worksheet.tally else return
-  uneven = worksheet.at_target else return
-  even = worksheet.run_at_target(adjusting.evened(machine)) else return
+view PriceOfUnevenness(runs: Runs, dial: Dial, tally: Tally) {
+  uneven = runs.at_target else return
+  even = runs.evened else return
 
   <p class="unevenness">
     if even.average < uneven.average {
       "The unevenness costs " <b>"{tally.gap(uneven, even)} {tally.period()}"</b>
       ". If every head had the same average, the dial could go to "
-      "{worksheet.on_dial(even.setting)}."
+      "{wording.on_dial(even.setting, dial, tally.unit)}."
     } else {
       "Giving every head the same average wouldn't lower the target."
     }
@@ -68,12 +72,13 @@ data HeadRow {
   average: F64? = none,
   offset: F64? = none,
   scatter: F64? = none,
+  unit: Unit,
 }
 
 HeadRow is fields.Fields
 
-fn row_for(sampled: Head, study: Study, machine: Machine) -> HeadRow {
-  row = HeadRow { number: sampled.number, cans: sampled.weights.size }
+fn row_for(sampled: Head, study: Study, machine: Machine, unit: Unit) -> HeadRow {
+  row = HeadRow { number: sampled.number, cans: sampled.weights.size, unit }
   curve = machine.first_where(known => known.number == sampled.number) else return row
   mean = curve.mean(study.sampled_at)
   offset = mean - average_can(machine, study.sampled_at)
@@ -88,8 +93,8 @@ const columns = [
   data_table.column("scatter", "Scatter"),
 ]
 
-view HeadTable(study: Study, machine: Machine) {
-  live rows = study.heads.map(sampled => row_for(sampled, study, machine))
+view HeadTable(study: Study, machine: Machine, unit: Unit) {
+  live rows = study.heads.map(sampled => row_for(sampled, study, machine, unit))
   live table = data_table.table(@rows, row => "{row.number}", columns)
 
   <h3>"The heads as you sampled them"</h3>
@@ -118,8 +123,8 @@ fn cell_text(row: HeadRow, field: Str) -> Text? {
   match field {
     "number" => "{row.number}"
     "cans" => "{row.cans}"
-    "average" => wording.measured(try row.average, worksheet.unit)
-    "offset" => wording.signed(try row.offset, worksheet.unit)
-    else => wording.measured(try row.scatter, worksheet.unit)
+    "average" => wording.measured(try row.average, row.unit)
+    "offset" => wording.signed(try row.offset, row.unit)
+    else => wording.measured(try row.scatter, row.unit)
   }
 }

@@ -29,9 +29,9 @@ fn has_headings(block: [List<Text>], top: Int) -> Bool {
 
 // With no other line to go by, a number with a suffix is more likely a slip.
 table looks_like_heading(kind: Kind, is_alone: Bool) -> Bool {
-  :title or :word | _ => true
-  :bare_number or :number_and_words | _ => true
-  :number_with_suffix | false => true
-  :number_with_suffix | true => false
-  :signed_number or :weight | _ => false
+  :title or :word                   | _     => true
+  :bare_number or :number_and_words | _     => true
+  :number_with_suffix               | false => true
+  :number_with_suffix               | true  => false
+  :signed_number or :weight         | _     => false
 }
