@@ -16,7 +16,7 @@ The page opens with an example. Change any figure, or choose **New sheet**, then
 3. Describe the dial: where it stood for the samples, its step, and its two ends.
 4. If you like, add more limits, and the cans a year and the cost of the vegetables.
 
-The page gives the target, how sure it is, and its yearly overfill, draws each head's curve against the limits, and has a slider to try other settings. Below that are what adjusting the worst head would save, and how much of the variation is between heads or within them. The sheet is saved in the browser, and Undo goes back through the changes made since the page was opened. Typing in one field is one step, until it turns to erasing. A browser that crashes can lose the last minute, and a saved sheet that can't be read gives way to the example.
+The page gives the target, how sure it is, and its yearly overfill, draws each head's curve against the limits, and has a slider to try other settings. Below that are what adjusting the worst head would save, and how much of the variation is between heads or within them. The sheet is saved in the browser, and Undo goes back through the changes made since the page was opened. Typing in one field is one step, until it turns to erasing.
 
 In the chart, each sampled can is a dot, moved with the dial, whether its head is known or not. Cans of the same weight share a spot. Any that lie beyond the chart are counted at that edge of their head's row, as in "← 1 can", on a phone and on paper too. While no head is known there's no chart.
 
@@ -67,10 +67,32 @@ A paste replaces all the sample weights, and has a column or a row for each head
 - **With no headings,** the heads are numbered in order from 1. The paste is refused if two of them begin with a whole number under half of their heaviest weight, since those would be counted as cans.
 - **The first cells are headings** if most of those that are filled are words, or small whole numbers as in "4" and "4th". Empty cells before them do no harm. Otherwise they're weights, and a slip among them, such as "x35" or "n/a", is unreadable and leaves its head unknown. But a word of three letters or more that stands before weights, such as "Average", is still a heading, and is refused.
 
-**The page can't catch these two, so leave out averages, totals and can numbers, and check the layout:**
+## Known limits
 
-- **It can't tell "Can 1" from "Nozzle 1".** With the wrong layout, "Can 1" to "Can 8" become eight heads.
-- **It can't tell an unlabeled row of averages from cans.** They're counted as one more can from each head. In a paste with no headings, a column of averages or of can numbers becomes a head.
+These can mislead you, so check for them yourself.
+
+**In a paste,** leave out averages, totals and can numbers, and read the preview.
+
+- With the wrong layout, "Can 1" to "Can 8" become eight heads, just as nozzles would.
+- An unlabeled row of averages counts as one more can from each head. With no headings, a column of averages or can numbers becomes a head.
+- A head's number in one cell with its weights, as in `1 435.0 438.5`, is counted as a can, and pointed out. So is one that follows an accepted heading.
+- Quotes round two rows without tabs make one head.
+- With no headings, two blocks of columns with an empty row between them are joined. With a row for each head, an empty first row becomes an unknown head 1.
+- A weight with its unit in an accepted heading, as in "Nozzle 1 at 415.0 g", isn't counted.
+
+**In the figures:**
+
+- A slip in the setting when sampled that lands on the dial, such as 427 for 437, moves the target by as much.
+- A head with next to no scatter, such as `432 432 432 432 432.1`, is believed, with no warning.
+- Only the chart shows that a weighed can would be very light at the target.
+- A head's average that ends in an exact half can be rounded either way.
+- Dozens of heads on a dial of 2,000 steps can take seconds for each keystroke.
+
+**In saving:**
+
+- A saved sheet that can't be read gives way to the example with no notice.
+- New sheet doesn't ask first, and after a reload Undo can't bring the old sheet back.
+- A browser that crashes can lose the last minute, and two tabs that are typed in at the same instant can lose an entry.
 
 ## The rules, and what's proved
 
@@ -115,7 +137,7 @@ The types also check, as the page runs, that a machine has a head, that a curve 
 
 - **The model.** Each head's weights follow a bell curve, all heads fill the same number of cans, and turning the dial moves every head by that much. At Best guess, no margin is added for the smallness of a sample, which the page says.
 - **The dial** is marked in weight. Its steps count from its lowest mark, and there can be 2,000 of them.
-- **The setting when sampled** has to be from the lowest mark to the highest, as they were entered, and needn't be on a step. Otherwise its field is marked wrong and nothing is worked out, even on a sheet that was saved that way. While a mark is missing or wrong, only the mark is faulted. **A slip that lands on the dial, such as 427 for 437, can't be caught,** and moves the target by as much.
+- **The setting when sampled** has to be from the lowest mark to the highest, as they were entered, and needn't be on a step. Otherwise its field is marked wrong and nothing is worked out, even on a sheet that was saved that way. While a mark is missing or wrong, only the mark is faulted.
 - **Too few** is under five weights, which can be changed to as few as three. While a head is unknown, the page gives a provisional figure for the others, and no cost or comparison.
 - **A head whose weights are all the same** is unknown too, and the page asks for more cans or a finer scale. Weights are compared as numbers, once they're rounded to a millionth, so 432 equals 432.0. One different weight makes the head known, however small the difference. If it also has too few weights or an unreadable one, that's the reason given.
 - **A light can** is one under the label weight. A share of 0% is refused, since a bell curve never reaches it. A half-entered limit blocks the target, and a missing price doesn't.

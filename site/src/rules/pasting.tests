@@ -148,6 +148,13 @@ test "a spreadsheet's cell with a line break in it is still one cell" {
     == [HeadEntry { number: 4, weights: "431\n432" }]
 }
 
+// README.md gives both among the known limits.
+test "quotes round two rows make one head, and an empty first row is head 1" {
+  expect weights_by_head(clipboard_text.read("\"431 432\n441\"\n451\n"), :rows)
+    == ["431 432\n441", "451"]
+  expect weights_by_head(clipboard_text.read("\n431\t432\n"), :rows) == ["", "431 432"]
+}
+
 test "a refusal counts the empty columns that were skipped" {
   expect pasted_heads(cells(["Head 2||4", "431||441"]), :columns) fails Refusal.not_a_head(3, "4")
   expect pasted_heads(cells(["Head 2||", "431||441"]), :columns) fails Refusal.no_heading(3, :names)
