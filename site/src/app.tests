@@ -13,6 +13,35 @@ test "the example opens with its target" {
   )
 }
 
+test "README.md's worked example comes out as shown" {
+  tab = open_tab("/")
+  light_cans = css(".checks li:first-child .standing")
+  expect tab.texts(css(".answer h2")) == ["Set the dial to 434.0 g"]
+  expect tab.texts(light_cans) == ["1.74% met"]
+  tab.type("Try another setting", "27")
+  expect tab.is_visible("Each head at 433.5 g") and tab.texts(light_cans) == ["2.28% broken"]
+  tab.click("Back to 434.0 g")
+  expect tab.texts(css(".giveaway dd")) == [
+    "$121,181 a year",
+    "8.78 g a can, or 105,375 kg in all",
+    "saves $41,400 a year",
+    "saves $55,527 a year",
+  ]
+
+  tab.click("Note for the operator")
+  tab.click("Copy")
+  expect tab.copied() == """
+    Example: garden peas, label 425 g
+    Set the dial to 434.0 g.
+    That's 3.0 g down from 437.0 g.
+    Expect an average can of 433.78 g.
+    Head 4 runs lightest, at about 428.90 g.
+    """
+
+  tab.type("Light cans allowed", "1")
+  expect tab.texts(css(".verdict")) == ["Target 435.0 g"]
+}
+
 test "the page fits a phone, a tablet and a laptop" {
   tab = open_tab("/")
   tab.type("How sure", each("Best guess", "90%"))
