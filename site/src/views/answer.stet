@@ -27,9 +27,9 @@ pub view Answer(findings: Findings?, tally: Tally?, to_do: List<Field>) {
         <Unfinished to_do={to_do}/>
       }
     </div>
-    if findings is some(found) and found.runs is some(runs) and tally is some(prices) {
-      <Giveaway runs={runs} tally={prices}/>
-      <Margin dial={found.study.dial} runs={runs} tally={prices}/>
+    if findings is some(found) and found.runs is some(runs) and tally is some(found_tally) {
+      <Giveaway runs={runs} tally={found_tally}/>
+      <Margin dial={found.study.dial} runs={runs} tally={found_tally}/>
     }
   </section>
 }
